@@ -1,3 +1,15 @@
-import ./elo
+import cli
+import io
+import ./listings
 
-fn main() { Console.print("Every team starts at {elo.starting_rating}.") }
+// Reads match results.
+data Options { results: cli.File }
+
+Options is cli.Cli { results as "RESULTS" }
+
+fn main() -> u8 {
+  options = cli.read<Options>("tuner") catch e { return cli.report(e) }
+  rows = listings.parse(io.read_text(options.results.path()))
+  Console.print("{rows.size} rows")
+  0
+}

@@ -1,0 +1,64 @@
+// Reads the desk's CSV file, which lists results and fixtures in any order.
+import csv
+import time
+import unicode
+
+pub data Score { home: u16, away: u16 }
+
+// One row of the file. A fixture that's still to be played has no score.
+pub data Listing { date: time.Date, home: Text, away: Text, is_neutral: Bool, score: Score? }
+
+pub data BadRow { line: Int, problem: Problem }
+
+pub table Problem | message: Str {
+  missing_team    | "a team's name is blank"
+  plays_itself    | "a team can't play itself"
+  half_a_score    | "give both scores for a result, or neither for a fixture"
+  bad_neutral     | "neutral should be yes, no, true, false, 1, 0 or blank"
+}
+
+data Row {
+  date: time.Date,
+  home: Text,
+  away: Text,
+  home_score: u16?,
+  away_score: u16?,
+  neutral: Text?,
+}
+
+Row is csv.Csv
+
+const row_options = csv.RecordOptions { allow_missing: ["neutral"], trim_cells: true }
+
+pub fn parse(text: Str) -> List<Listing> {
+  var reader = csv.named_reader(text, ','), listings = List<Listing>()
+  reader.rename_columns(name => name.trim().lower_ascii())
+  while reader.next() {
+    row = reader.decode<Row>(row_options)
+    listing = row.to_listing() catch problem { fail BadRow { line: reader.line, problem } }
+    listings.push(listing)
+  }
+
+  listings
+}
+
+fn Row.to_listing(self) -> Listing {
+  home = unicode.trim(@home)
+  away = unicode.trim(@away)
+  if home.is_empty() or away.is_empty() { fail Problem.missing_team }
+  if unicode.name_key(home) == unicode.name_key(away) { fail Problem.plays_itself }
+
+  score: Score? = match (@home_score, @away_score) {
+    (some(home_score), some(away_score)) => Score { home: home_score, away: away_score }
+    (none, none) => none
+    else => fail Problem.half_a_score
+  }
+
+  is_neutral = match (@neutral else "no").lower_ascii() {
+    "yes" | "true" | "1" => true
+    "no" | "false" | "0" => false
+    else => fail Problem.bad_neutral
+  }
+
+  Listing { date: @date, home, away, is_neutral, score }
+}

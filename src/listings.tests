@@ -1,0 +1,49 @@
+const header = "date,home,away,home_score,away_score,neutral\n"
+
+test "reads results and fixtures" {
+  date = time.Date { year: 2020, month: 2, day: 29 }
+  expect parse(header + "2020-02-29, Ayr ,\"Bath, City\",3,0,\n2020-02-29,Bath,Ayr, ,,TRUE\n") == [
+    Listing {
+      date,
+      home: "Ayr",
+      away: "Bath, City",
+      is_neutral: false,
+      score: Score { home: 3, away: 0 },
+    },
+    Listing { date, home: "Bath", away: "Ayr", is_neutral: true, score: none },
+  ]
+}
+
+test "columns are found by name, and others are ignored" {
+  expect parse("Away,Crowd,Home,Date,Away_Score,Home_Score\r\nBath,900,Ayr,2020-01-01,1,2\r\n")
+    == parse(header + "2020-01-01,Ayr,Bath,2,1,no\n")
+}
+
+test "a row that makes no sense is refused, with its line" {
+  (row, problem) = each(
+    ("2020-01-01,\u{a0},Bath,1,0,", Problem.missing_team),
+    ("2020-01-01,Ayr,AYR,1,0,", Problem.plays_itself),
+    ("2020-01-01,Ayr,Bath,1,,", Problem.half_a_score),
+    ("2020-01-01,Ayr,Bath,,1,", Problem.half_a_score),
+    ("2020-01-01,Ayr,Bath,1,0,maybe", Problem.bad_neutral),
+  )
+  _ = parse("{header}2019-01-01,Ayr,Bath,0,0,\n{row}\n") catch BadRow(bad) {
+    expect bad == BadRow { line: 3, problem }
+    return
+  }
+
+  panic("the row was accepted")
+}
+
+test "a date or a score that's out of range is refused" {
+  row = each(
+    "2021-02-29,Ayr,Bath,1,0,",
+    "2021-02-28,Ayr,Bath,-1,0,",
+    "2021-02-28,Ayr,Bath,0,65536,",
+  )
+  expect parse(header + row) fails csv.RecordError { line: 2, .. }
+}
+
+test "without a column for scores, results aren't taken for fixtures" {
+  expect parse("date,home,away,hg,ag\n2020-01-01,Ayr,Bath,1,0\n") fails csv.RecordError { .. }
+}
