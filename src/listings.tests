@@ -1,4 +1,4 @@
-const header = "date,home,away,home_score,away_score,neutral\n"
+import ./helpers { header }
 
 test "reads results and fixtures" {
   date = time.Date { year: 2020, month: 2, day: 29 }
