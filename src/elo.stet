@@ -8,7 +8,8 @@ pub const whole = 10_000
 pub type Share = Int where 0 <= it <= whole
 
 pub type Speed = Int where 1 <= it <= 100
-pub type Advantage = Int where 0 <= it <= 400
+pub const max_advantage = 400
+pub type Advantage = Int where 0 <= it <= max_advantage
 pub type Percent = Int where 0 <= it <= 100
 
 // How many times the winning margin has doubled. Scores are u16s, so that's at most 15.

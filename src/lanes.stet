@@ -1,0 +1,102 @@
+// Replays a history under many formulas at once, one in each SIMD lane.
+//
+// All the lanes play the same match, so a team's ratings are one contiguous row, and the only
+// gather is from Elo's curve. The arithmetic repeats elo.stet's in 32 bits, with the same answers.
+import cpu/simd
+import ./elo { Formula, decisive_lead, millionths }
+import ./history { Match, Season }
+
+// Several vectors wide, so that one's arithmetic hides another's gather. 16 and 32 were slower.
+pub const width = 64
+
+// A rating moves by at most elo.max_gain in a match, and fading only brings it back. So until a
+// team has played this many, the gap between two ratings fits in an i32, and no `+%` or `*%` here
+// wraps.
+pub const max_played = 500_000
+
+claim 2 * max_played * elo.max_gain + elo.max_advantage <= i32.max_value()
+claim elo.max_stake * elo.whole + millionths / 2 <= i32.max_value()
+
+type Row = [i32; width]
+
+// The formulas, with a row for each setting.
+data Settings {
+  advantage: Row = [0; width],
+  fade: Row = [0; width],
+  stakes: [Row; elo.max_doublings + 1] = [[0; width]; elo.max_doublings + 1],
+}
+
+// Returns each formula's total squared error. No team may play more than max_played matches.
+pub fn total_errors(seasons: [Season], team_count: Size, formulas: [Formula]) -> List<Int> {
+  require formulas.size <= width
+
+  var settings = Settings {}  // A spare lane has no stakes, so its ratings never move.
+  for lane, formula in formulas {
+    settings.advantage[lane] = i32(formula.home_advantage)
+    settings.fade[lane] = i32(formula.fade)
+    for doublings, edit row in settings.stakes { row[lane] = i32(formula.stake(doublings)) }
+  }
+
+  replay(seasons, team_count, settings)[..formulas.size].map(error => Int(error))
+}
+
+simd fn replay(seasons: [Season], team_count: Size, settings: Settings) -> [u64; width] {
+  simd.enable_gathers()
+
+  // These are counted from the starting rating.
+  var ratings = List.filled(team_count, [i32(0); width])
+  var gains = List<Row>(), errors = [u64(0); width]
+  for season in seasons {
+    for edit row in ratings { fade(edit row, settings.fade) }
+    for day in season.days {
+      if gains.size < day.matches.size { gains.grow_to(day.matches.size, [0; width]) }
+      for i, played in day.matches { gains[i] = judge(played, ratings, settings, edit errors) }
+
+      for i, played in day.matches {
+        gain = gains[i]
+        edit home = ratings[played.pairing.home]
+        for k in 0..width { home[k] +%= gain[k] }
+        edit away = ratings[played.pairing.away]
+        for k in 0..width { away[k] -%= gain[k] }
+      }
+    }
+  }
+
+  errors
+}
+
+// Forecasts a match, adds that forecast's error to `errors`, and returns the home side's gain.
+inline fn judge(
+  played: Match,
+  ratings: [Row],
+  settings: Settings,
+  edit errors: [u64; width],
+) -> Row {
+  home = ratings[played.pairing.home]
+  away = ratings[played.pairing.away]
+  stake = settings.stakes[played.outcome.doublings]
+  home_share = i32(played.outcome.home_share)
+  advantage_mask = i32(played.pairing.is_neutral) - 1
+
+  var gain = [i32(0); width]
+  for k in 0..width {
+    lead = home[k] -% away[k] +% (settings.advantage[k] & advantage_mask)
+    surprise = home_share -% elo.curve[lead.clamp(-decisive_lead, decisive_lead) + decisive_lead]
+    size = surprise.abs()
+    points = i32.wrap((size *% u32.wrap(stake[k]) +% millionths / 2) / millionths)
+    gain[k] = if surprise < 0 { -points } else { points }
+    errors[k] +%= u64(size) *% u64(size)
+  }
+
+  gain
+}
+
+inline fn fade(edit ratings: Row, percents: Row) {
+  for k in 0..width {
+    // The hundreds are scaled apart from the rest, since the whole product might not fit.
+    size = ratings[k].abs()
+    percent = u32.wrap(percents[k])
+    points = i32.wrap((size / 100) *% percent +% ((size % 100) *% percent +% 50) / 100)
+    ratings[k] -%= if ratings[k] < 0 { 0 -% points } else { points }
+  }
+}
