@@ -1,0 +1,53 @@
+// The formulas to try: every combination of a range of values for each setting.
+import ./elo { Formula }
+
+// It's written as FIRST:LAST:STEP, FIRST:LAST or a single number.
+pub data Span { first: u16, last: u16, step: u16 = 1 } where first <= last and step > 0
+
+pub Span is Shown {
+  fn text(self) -> Text { "{@first}:{@last}:{@step}" }
+}
+
+pub Span is FromText {
+  misfit = "must be a number, FIRST:LAST or FIRST:LAST:STEP, counting upward"
+
+  fn read(text: Str) -> Span? {
+    var numbers = List<u16>()
+    for part in text.split(':') { numbers.push(try u16.of(try part.to_int())) }
+    match numbers {
+      [only] => Span { first: only, last: only }
+      [first, last] if first <= last => Span { first, last }
+      [first, last, step] if first <= last and step > 0 => Span { first, last, step }
+      else => none
+    }
+  }
+}
+
+pub fn Span.size(self) -> Size { Int(@last - @first) / @step + 1 }
+
+fn Span.at(self, index: Size) -> Int { Int(@first) + index * @step }
+
+pub type Speeds = Span where 1 <= it.first and it.last <= 100, "must be from 1 to 100"
+pub type Advantages = Span where it.last <= elo.max_advantage, "must be from 0 to 400"
+pub type Percents = Span where it.last <= 100, "must be from 0 to 100"
+
+pub data Grid { speed: Speeds, home_advantage: Advantages, margin_bonus: Percents, fade: Percents }
+
+pub fn Grid.size(self) -> Size {
+  @speed.size() * @home_advantage.size() * @margin_bonus.size() * @fade.size()
+}
+
+// Formulas are in order of speed, then home advantage, then margin bonus, and then fade.
+pub fn Grid.formula(self, index: Size) -> Formula {
+  require index < @size()
+
+  per_bonus = @fade.size()
+  per_advantage = per_bonus * @margin_bonus.size()
+  per_speed = per_advantage * @home_advantage.size()
+  Formula {
+    speed: @speed.at(index / per_speed),
+    home_advantage: @home_advantage.at(index % per_speed / per_advantage),
+    margin_bonus: @margin_bonus.at(index % per_advantage / per_bonus),
+    fade: @fade.at(index % per_bonus),
+  }
+}
