@@ -7,8 +7,10 @@ pub const starting_rating = 1500
 pub const whole = 10_000
 pub type Share = Int where 0 <= it <= whole
 
-pub type Speed = Int where 1 <= it <= 100
+pub const max_speed = 100
 pub const max_advantage = 400
+
+pub type Speed = Int where 1 <= it <= max_speed
 pub type Advantage = Int where 0 <= it <= max_advantage
 pub type Percent = Int where 0 <= it <= 100
 
@@ -63,7 +65,7 @@ pub fn expected_share(lead: Int) -> Share {
 
 // A stake is in hundredths of a point, so a stake times a share is in millionths.
 pub const millionths = 100 * whole
-pub const max_stake = 100 * (100 + 100 * max_doublings)
+pub const max_stake = max_speed * (100 + 100 * max_doublings)
 pub const max_gain = max_stake / 100
 
 pub fn Formula.stake(self, doublings: Doublings) -> Int {

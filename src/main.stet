@@ -1,15 +1,81 @@
 import cli
+import csv
 import io
+import system
+import time
+import ./grid { Advantages, Grid, Percents, Span, Speeds }
+import ./history { History }
 import ./listings
+import ./report
+import ./standings { MinMatches, Standings }
+import ./tuning { SeasonCount }
 
-// Reads match results.
-data Options { results: cli.File }
+// Tunes an Elo formula on past results, and prints rankings from the one that predicted best.
+// RESULTS is a CSV file with the columns date, home, away, home_score, away_score and, optionally,
+// neutral. A RANGE is a number, FIRST:LAST or FIRST:LAST:STEP.
+data Options {
+  results: cli.File,
+  // the month in which a season begins
+  season_start: time.Month = 7,
+  // how many of the latest seasons to keep out of the tuning (a fifth by default)
+  hold_out: SeasonCount?,
+  // a team with fewer matches is provisional
+  min_matches: MinMatches = 30,
+  // points at stake in a match
+  speed: Speeds = Span { first: 2, last: 60, step: 2 },
+  // points lent to the home side
+  home_advantage: Advantages = Span { first: 0, last: 150, step: 10 },
+  // percent more for each doubling of the winning margin
+  margin_bonus: Percents = Span { first: 0, last: 100, step: 20 },
+  // percent of the way back to 1500 between seasons
+  fade: Percents = Span { first: 0, last: 50, step: 5 },
+}
 
-Options is cli.Cli { results as "RESULTS" }
+Options is cli.Cli {
+  results as "RESULTS",
+  season_start as "--season-start MONTH",
+  speed as "--speed RANGE",
+  home_advantage as "--home-advantage RANGE",
+  margin_bonus as "--margin-bonus RANGE",
+  fade as "--fade RANGE"
+}
+
+fn run(options: Options) {
+  history = History.of(listings.parse(io.read_text(options.results.path())), options.season_start)
+  grid = Grid {
+    speed: options.speed,
+    home_advantage: options.home_advantage,
+    margin_bonus: options.margin_bonus,
+    fade: options.fade,
+  }
+
+  tuned = tuning.tune(history, grid, options.hold_out)
+  standings = Standings.of(history, tuned.replay.ratings.points, options.min_matches)
+  sections = [
+    report.formula_section(history, grid, tuned),
+    report.rankings_section(history, standings, options.min_matches),
+  ]
+  io.with_stdout(add => add(sections.join("\n")))
+}
+
+fn complain(exit_code: u8, message: Str) -> u8 {
+  io.report(exit_code, "tuner: {system.unquoted_line(message)}")
+}
 
 fn main() -> u8 {
   options = cli.read<Options>("tuner") catch e { return cli.report(e) }
-  rows = listings.parse(io.read_text(options.results.path()))
-  Console.print("{rows.size} rows")
+  run(options) catch failure {
+    return match failure {
+      io.Error(e) => complain(2, "{e}")
+      csv.ParseError(e) => complain(1, "{e}")
+      csv.RecordError(e) => complain(1, "{e}")
+      listings.BadRow(e) => complain(1, "{e.problem.message}, on line {e.line}")
+      tuning.TooFewSeasons(e) => complain(
+        1,
+        "{e.needed} seasons of results are needed to tune and check, but found {e.found}",
+      )
+    }
+  }
+
   0
 }

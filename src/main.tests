@@ -1,0 +1,83 @@
+// These tests run the real main on a simulated machine.
+import server/scenarios { CommandResult, run_command, write_file }
+import ./helpers { header }
+
+// The first three matches are the ones that replay.tests works by hand.
+const results = """
+  2020-01-01,Ayr,Bath,4,0,
+  2020-01-08,Bath,Ayr,1,1,yes
+  2020-08-01,Bath,Ayr,0,1,
+  2020-08-08,Ayr,Cork,,,
+  """
+
+const fixed_formula = "--speed 20 --home-advantage 100 --margin-bonus 50 --fade 50"
+
+fn with_tool(scene: fn()) {
+  scenarios.run(main, autostart: false, files: [("in", header + results)], scene)
+}
+
+test "the whole report" with scenarios {
+  expected = """
+    FORMULA, the best of 1 formula on 2 matches in 2019-20
+    Update speed        20  points at stake in a match  (fixed)
+    Home advantage     100  points                      (fixed)
+    Winning margin     50%  more for each doubling      (fixed)
+    Off-season fading  50%  of the way back to 1500     (fixed)
+
+    RANKINGS after the matches of 2020-08-01
+    Rank  Team  Rating  Played
+       1  Ayr     1518       3
+       2  Bath    1482       3
+
+    PROVISIONAL, with fewer than 3 matches
+    Team  Rating  Played  Last season
+    Cork    1500       0  none
+
+    """
+  with_tool(() => {
+    expect run_command("in --min-matches 3 {fixed_formula}") == CommandResult { stdout: expected }
+  })
+}
+
+test "bad results exit with 1, and print no report" with scenarios {
+  (rows, message) = each(
+    ("2020-02-30,Ayr,Bath,1,0,", "date: must be a date, such as 2026-01-02, on line 2"),
+    ("2020-02-03,Ayr,ayr,1,0,", "a team can't play itself, on line 2"),
+    ("2020-02-03,Ayr", "a row has a different number of cells than the header, on line 2"),
+    ("2020-02-03,Ayr,Bath,1,0,", "2 seasons of results are needed to tune and check, but found 1"),
+    ("", "2 seasons of results are needed to tune and check, but found 0"),
+  )
+  with_tool(() => {
+    write_file("bad", header + rows)
+    expect run_command("bad") == CommandResult { exit_code: 1, stderr: "tuner: {message}\n" }
+  })
+}
+
+test "a missing file or a bad option exits with 2" with scenarios {
+  (arguments, message) = each(
+    ("x", "\"x\": no such file or folder"),
+    ("in --speed 0:10", "--speed: must be from 1 to 100 (see --help)"),
+    ("in --fade 101", "--fade: must be from 0 to 100 (see --help)"),
+    ("in --hold-out 0", "--hold-out: must be at least 1 (see --help)"),
+  )
+  with_tool(() => {
+    expect run_command(arguments) == CommandResult { exit_code: 2, stderr: "tuner: {message}\n" }
+  })
+}
+
+test "a damaged file gets a report or a message, and never a panic" (position: u16, new_byte: u8?)
+    with scenarios {
+  var input = (header + results).into_bytes()
+  index = Int(position) % input.size
+  if new_byte is some(byte) { input[index] = byte } else { input.truncate(index) }
+  with_tool(() => {
+    write_file("damaged", input)
+    run = run_command("damaged {fixed_formula}")
+    if run.exit_code == 0 {
+      expect run.stdout.contains("RANKINGS")
+    } else {
+      expect run.exit_code == if input.utf8() is none { 2 } else { 1 }
+      expect run.stdout == "" and run.stderr.starts_with("tuner: ")
+    }
+  })
+}

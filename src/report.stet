@@ -1,0 +1,102 @@
+// Writes the sections of the report, as plain text.
+import unicode
+import ./elo { Formula }
+import ./grid { Grid, Span }
+import ./history { History, Season }
+import ./standings { Entry, MinMatches, Standings }
+import ./tuning { Tuned }
+
+pub fn formula_section(history: History, grid: Grid, tuned: Tuned) -> Text {
+  Formula { speed, home_advantage, margin_bonus, fade } = tuned.replay.ratings.formula
+  rows: [List<Text>; 4] = [
+    [
+      "Update speed",
+      "{speed}",
+      "points at stake in a match",
+      range_note(speed, grid.speed, 1, elo.max_speed),
+    ],
+    [
+      "Home advantage",
+      "{home_advantage}",
+      "points",
+      range_note(home_advantage, grid.home_advantage, 0, elo.max_advantage),
+    ],
+    [
+      "Winning margin",
+      "{margin_bonus}%",
+      "more for each doubling",
+      range_note(margin_bonus, grid.margin_bonus, 0, 100),
+    ],
+    [
+      "Off-season fading",
+      "{fade}%",
+      "of the way back to 1500",
+      range_note(fade, grid.fade, 0, 100),
+    ],
+  ]
+  formulas = counted(grid.size(), "formula", "formulas")
+  matches = describe(history, history.seasons[..tuned.tuning_count])
+  "FORMULA, the best of {formulas} on {matches}\n{unicode.format_table(rows, [:left, :right])}"
+}
+
+// A winner at an end of its range may have a better neighbor, unless the setting goes no further.
+fn range_note(value: Int, tried: Span, lowest: Int, highest: Int) -> Text {
+  if tried.size() == 1 { return "(fixed)" }
+  could_be_lower = value == tried.first and value > lowest
+  could_be_higher = value + tried.step > tried.last and value < highest
+  if could_be_lower or could_be_higher {
+    "(at an end of {tried}, so try wider)"
+  } else {
+    "(tried {tried})"
+  }
+}
+
+pub fn rankings_section(history: History, standings: Standings, min_matches: MinMatches) -> Text {
+  latest = history.latest_result() else panic("a tuned history has results")
+  var text = "RANKINGS after the matches of {latest}\n"
+  if standings.ranked.is_empty() {
+    text.add("No active team has played enough matches to be ranked.\n")
+  } else {
+    var rows: List<List<Text>> = [["Rank", "Team", "Rating", "Played"]]
+    for entry in standings.ranked {
+      rows.push([
+        "{standings.rank(entry.rating)}",
+        entry.team.name,
+        "{entry.rating}",
+        "{entry.team.played}",
+      ])
+    }
+
+    text.add(unicode.format_table(rows, [:right, :left, :right, :right]))
+  }
+
+  too_few = "PROVISIONAL, with fewer than {counted(min_matches, "match", "matches")}"
+  text.add(unranked_list(too_few, standings.provisional, history))
+  text.add(
+    unranked_list("INACTIVE, with no result in the last two seasons", standings.inactive, history)
+  )
+  text
+}
+
+fn unranked_list(title: Str, entries: [Entry], history: History) -> Text {
+  if entries.is_empty() { return "" }
+  var rows: List<List<Text>> = [["Team", "Rating", "Played", "Last season"]]
+  for entry in entries {
+    last_season = entry.team.last_season.map(year => history.season_name(year)) else "none"
+    rows.push([entry.team.name, "{entry.rating}", "{entry.team.played}", last_season])
+  }
+
+  "\n{title}\n{unicode.format_table(rows, [:left, :right, :right])}"
+}
+
+// Such as "1,140 matches from 2017-18 to 2019-20".
+fn describe(history: History, seasons: [Season]) -> Text {
+  matches = counted(seasons.sum(season => season.match_count()), "match", "matches")
+  first = history.season_name(seasons[0].year)
+  last = history.season_name(seasons[seasons.size - 1].year)
+  if seasons.size == 1 { "{matches} in {first}" } else { "{matches} from {first} to {last}" }
+}
+
+fn counted(count: Int, singular: Str, plural: Str) -> Text {
+  "{count.with_commas()} {if count == 1 { singular } else { plural }}"
+}
