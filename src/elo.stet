@@ -9,9 +9,11 @@ pub type Share = Int where 0 <= it <= whole
 
 pub const max_speed = 100
 pub const max_advantage = 400
+pub const max_bonus = 200
 
 pub type Speed = Int where 1 <= it <= max_speed
 pub type Advantage = Int where 0 <= it <= max_advantage
+pub type Bonus = Int where 0 <= it <= max_bonus
 pub type Percent = Int where 0 <= it <= 100
 
 // How many times the winning margin has doubled. Scores are u16s, so that's at most 15.
@@ -21,7 +23,7 @@ pub type Doublings = Int where 0 <= it <= max_doublings
 pub data Formula {
   speed: Speed,               // The points at stake in a match, which is Elo's K.
   home_advantage: Advantage,  // The points that the home side is lent for a forecast.
-  margin_bonus: Percent,      // What each doubling of the margin adds to the stake.
+  margin_bonus: Bonus,        // What each doubling of the margin adds to the stake.
   fade: Percent,              // How far ratings move back to the start between seasons.
 }
 
@@ -65,7 +67,7 @@ pub fn expected_share(lead: Int) -> Share {
 
 // A stake is in hundredths of a point, so a stake times a share is in millionths.
 pub const millionths = 100 * whole
-pub const max_stake = max_speed * (100 + 100 * max_doublings)
+pub const max_stake = max_speed * (100 + max_bonus * max_doublings)
 pub const max_gain = max_stake / 100
 
 pub fn Formula.stake(self, doublings: Doublings) -> Int {

@@ -29,9 +29,10 @@ fn Span.at(self, index: Size) -> Int { Int(@first) + index * @step }
 
 pub type Speeds = Span where 1 <= it.first and it.last <= elo.max_speed, "must be from 1 to 100"
 pub type Advantages = Span where it.last <= elo.max_advantage, "must be from 0 to 400"
+pub type Bonuses = Span where it.last <= elo.max_bonus, "must be from 0 to 200"
 pub type Percents = Span where it.last <= 100, "must be from 0 to 100"
 
-pub data Grid { speed: Speeds, home_advantage: Advantages, margin_bonus: Percents, fade: Percents }
+pub data Grid { speed: Speeds, home_advantage: Advantages, margin_bonus: Bonuses, fade: Percents }
 
 pub fn Grid.size(self) -> Size {
   @speed.size() * @home_advantage.size() * @margin_bonus.size() * @fade.size()

@@ -12,10 +12,10 @@ pub const width = 64
 // A rating moves by at most elo.max_gain in a match, and fading only brings it back. So until a
 // team has played this many, the gap between two ratings fits in an i32, and no `+%` or `*%` here
 // wraps.
-pub const max_played = 500_000
+pub const max_played = 300_000
 
 claim 2 * max_played * elo.max_gain + elo.max_advantage <= i32.max_value()
-claim elo.max_stake * elo.whole + millionths / 2 <= i32.max_value()
+claim elo.max_stake * elo.whole + millionths / 2 <= u32.max_value()
 
 type Row = [i32; width]
 

@@ -16,7 +16,7 @@ fn full_batch(seed: Int) -> List<Formula> {
     formulas.push(Formula {
       speed: 1 + rng.below(100),
       home_advantage: rng.below(401),
-      margin_bonus: rng.below(101),
+      margin_bonus: rng.below(201),
       fade: rng.below(101),
     })
   }
@@ -24,7 +24,7 @@ fn full_batch(seed: Int) -> List<Formula> {
   formulas
 }
 
-const wildest = Formula { speed: 100, home_advantage: 400, margin_bonus: 100, fade: 99 }
+const wildest = Formula { speed: 100, home_advantage: 400, margin_bonus: 200, fade: 99 }
 
 test "each lane has the plain replay's error" (games: List<Game>, formulas: List<Formula>) {
   expect_plain_errors(history_of_games(games), formulas.first_items(width))

@@ -3,7 +3,7 @@ import csv
 import io
 import system
 import time
-import ./grid { Advantages, Grid, Percents, Span, Speeds }
+import ./grid { Advantages, Bonuses, Grid, Percents, Span, Speeds }
 import ./history { History }
 import ./listings
 import ./report
@@ -26,7 +26,7 @@ data Options {
   // points lent to the home side
   home_advantage: Advantages = Span { first: 0, last: 150, step: 10 },
   // percent more for each doubling of the winning margin
-  margin_bonus: Percents = Span { first: 0, last: 100, step: 20 },
+  margin_bonus: Bonuses = Span { first: 0, last: 150, step: 25 },
   // percent of the way back to 1500 between seasons
   fade: Percents = Span { first: 0, last: 50, step: 5 },
 }

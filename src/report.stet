@@ -25,7 +25,7 @@ pub fn formula_section(history: History, grid: Grid, tuned: Tuned) -> Text {
       "Winning margin",
       "{margin_bonus}%",
       "more for each doubling",
-      range_note(margin_bonus, grid.margin_bonus, 0, 100),
+      range_note(margin_bonus, grid.margin_bonus, 0, elo.max_bonus),
     ],
     [
       "Off-season fading",
