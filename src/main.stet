@@ -6,6 +6,7 @@ import time
 import ./grid { Advantages, Bonuses, Grid, Percents, Span, Speeds }
 import ./history { History }
 import ./listings
+import ./odds
 import ./report
 import ./standings { MinMatches, Standings }
 import ./tuning { SeasonCount }
@@ -51,9 +52,12 @@ fn run(options: Options) {
 
   tuned = tuning.tune(history, grid, options.hold_out)
   standings = Standings.of(history, tuned.replay.ratings.points, options.min_matches)
+  draw_rate = odds.fit_draw_rate(tuned.tuning_forecasts())
+  week = odds.next_week(history, tuned.replay.ratings, draw_rate)
   sections = [
     report.formula_section(history, grid, tuned),
     report.rankings_section(history, standings, options.min_matches),
+    report.odds_section(history, week, options.min_matches),
   ]
   io.with_stdout(add => add(sections.join("\n")))
 }

@@ -8,6 +8,8 @@ const results = """
   2020-01-08,Bath,Ayr,1,1,yes
   2020-08-01,Bath,Ayr,0,1,
   2020-08-08,Ayr,Cork,,,
+  2020-08-09,Bath,Ayr,,,yes
+  2020-03-01,Ayr,Bath,,,
   """
 
 const fixed_formula = "--speed 20 --home-advantage 100 --margin-bonus 50 --fade 50"
@@ -32,6 +34,12 @@ test "the whole report" with scenarios {
     PROVISIONAL, with fewer than 3 matches
     Team  Rating  Played  Last season
     Cork    1500       0  none
+
+    NEXT WEEK'S ODDS
+    Date        Home  Away                Home win  Draw  Away win
+    2020-08-08  Ayr   Cork (provisional)       44%   45%       11%
+    2020-08-09  Bath  Ayr                      20%   49%       31%  neutral ground
+    Left out: 1 fixture dated on or before the latest result.
 
     """
   with_tool(() => {

@@ -2,7 +2,8 @@
 import unicode
 import ./elo { Formula }
 import ./grid { Grid, Span }
-import ./history { History, Season }
+import ./history { Fixture, History, Season, Team }
+import ./odds { Odds, Week }
 import ./standings { Entry, MinMatches, Standings }
 import ./tuning { Tuned }
 
@@ -87,6 +88,37 @@ fn unranked_list(title: Str, entries: [Entry], history: History) -> Text {
   }
 
   "\n{title}\n{unicode.format_table(rows, [:left, :right, :right])}"
+}
+
+pub fn odds_section(history: History, week: Week, min_matches: MinMatches) -> Text {
+  var rows: List<List<Text>> = [["Date", "Home", "Away", "Home win", "Draw", "Away win"]]
+  for preview in week.previews {
+    Fixture { date, pairing } = preview.fixture
+    Odds { home, draw, away } = preview.odds
+    home_name = marked_name(history.teams[pairing.home], min_matches)
+    away_name = marked_name(history.teams[pairing.away], min_matches)
+    var row: List<Text> = ["{date}", home_name, away_name, "{home}%", "{draw}%", "{away}%"]
+    if pairing.is_neutral { row.push("neutral ground") }
+    rows.push(row)
+  }
+
+  var text = "NEXT WEEK'S ODDS\n"
+  if week.previews.is_empty() {
+    text.add("No fixtures follow the latest result. List them as rows with blank scores.\n")
+  } else {
+    text.add(unicode.format_table(rows, [:left, :left, :left, :right, :right, :right]))
+  }
+
+  if week.overdue > 0 {
+    overdue = counted(week.overdue, "fixture", "fixtures")
+    text.add("Left out: {overdue} dated on or before the latest result.\n")
+  }
+
+  text
+}
+
+fn marked_name(team: Team, min_matches: MinMatches) -> Text {
+  if standings.is_provisional(team, min_matches) { "{team.name} (provisional)" } else { team.name }
 }
 
 // Such as "1,140 matches from 2017-18 to 2019-20".

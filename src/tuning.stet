@@ -4,10 +4,14 @@ import ./elo { Formula }
 import ./grid { Grid }
 import ./history { History, Season }
 import ./lanes
-import ./replay { Replay }
+import ./replay { Forecast, Replay }
 
 // `replay` covers every season. The first `tuning_count` of them chose its formula.
 pub data Tuned { tuning_count: Size, replay: Replay }
+
+pub fn Tuned.tuning_forecasts(self) -> [List<Forecast>] {
+  @replay.forecasts_by_season[..@tuning_count]
+}
 
 pub data TooFewSeasons { found: Size, needed: Int }
 
@@ -68,7 +72,7 @@ fn least_wrong(candidates: [Candidate]) -> Candidate {
   candidates.min_by(candidate => candidate.error) else panic("no grid or batch is empty")
 }
 
-fn error_of(forecasts_by_season: [List<replay.Forecast>]) -> Int {
+fn error_of(forecasts_by_season: [List<Forecast>]) -> Int {
   forecasts_by_season.sum(forecasts => replay.total_error(forecasts))
 }
 
