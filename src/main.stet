@@ -3,6 +3,7 @@ import csv
 import io
 import system
 import time
+import ./accuracy { Accuracy }
 import ./grid { Advantages, Bonuses, Grid, Percents, Span, Speeds }
 import ./history { History }
 import ./listings
@@ -54,10 +55,12 @@ fn run(options: Options) {
   standings = Standings.of(history, tuned.replay.ratings.points, options.min_matches)
   draw_rate = odds.fit_draw_rate(tuned.tuning_forecasts())
   week = odds.next_week(history, tuned.replay.ratings, draw_rate)
+  accuracy = Accuracy.of(history, tuned)
   sections = [
     report.formula_section(history, grid, tuned),
     report.rankings_section(history, standings, options.min_matches),
     report.odds_section(history, week, options.min_matches),
+    report.accuracy_section(accuracy),
   ]
   io.with_stdout(add => add(sections.join("\n")))
 }

@@ -41,6 +41,13 @@ test "the whole report" with scenarios {
     2020-08-09  Bath  Ayr                      20%   49%       31%  neutral ground
     Left out: 1 fixture dated on or before the latest result.
 
+    ACCURACY on the seasons that were kept out of the tuning
+    Season   Matches   Error  Baseline  Home won  Favorite won  0%         50%        100%
+    2020-21        1  0.3894    1.0000      0.0%          0.0%  ··························
+    All            1  0.3894    1.0000      0.0%          0.0%  ··························
+    Error is the mean squared error, so lower is better. The baseline knows only who is at home.
+    The percentages leave out drawn matches.
+
     """
   with_tool(() => {
     expect run_command("in --min-matches 3 {fixed_formula}") == CommandResult { stdout: expected }

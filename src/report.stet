@@ -1,5 +1,6 @@
 // Writes the sections of the report, as plain text.
 import unicode
+import ./accuracy { Accuracy, Tally }
 import ./elo { Formula }
 import ./grid { Grid, Span }
 import ./history { Fixture, History, Season, Team }
@@ -119,6 +120,41 @@ pub fn odds_section(history: History, week: Week, min_matches: MinMatches) -> Te
 
 fn marked_name(team: Team, min_matches: MinMatches) -> Text {
   if standings.is_provisional(team, min_matches) { "{team.name} (provisional)" } else { team.name }
+}
+
+pub fn accuracy_section(accuracy: Accuracy) -> Text {
+  var rows: List<List<Text>> = [
+    ["Season", "Matches", "Error", "Baseline", "Home won", "Favorite won", bar_scale],
+  ]
+  for season in accuracy.seasons { rows.push(accuracy_row(season.name, season.tally)) }
+  rows.push(accuracy_row("All", accuracy.overall))
+  "ACCURACY on the seasons that were kept out of the tuning\n"
+    + unicode.format_table(rows, [:left, :right, :right, :right, :right, :right])
+    + "Error is the mean squared error, so lower is better. The baseline knows only who is at home.\n"
+    + "The percentages leave out drawn matches.\n"
+}
+
+const bar_scale = "0%         50%        100%"
+
+fn accuracy_row(name: Str, tally: Tally) -> List<Text> {
+  var row: List<Text> = [
+    name,
+    tally.matches.with_commas(),
+    tally.mean_error().to_fixed(4),
+    tally.mean_baseline_error().to_fixed(4),
+    percent(tally.home_rate()),
+    percent(tally.favorite_rate()),
+  ]
+  if tally.decided > 0 {
+    length = (bar_scale.size * tally.favorite_wins + tally.decided / 2) / tally.decided
+    row.push("█".repeat(length) + "·".repeat(bar_scale.size - length))
+  }
+
+  row
+}
+
+fn percent(rate: F64?) -> Text {
+  rate.map(fraction => "{(100.0 * fraction).to_fixed(1)}%") else "-"
 }
 
 // Such as "1,140 matches from 2017-18 to 2019-20".
