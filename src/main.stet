@@ -4,6 +4,7 @@ import io
 import system
 import time
 import ./accuracy { Accuracy }
+import ./chart
 import ./grid { Advantages, Bonuses, Grid, Percents, Span, Speeds }
 import ./history { History }
 import ./listings
@@ -17,6 +18,8 @@ import ./tuning { SeasonCount }
 // neutral. A RANGE is a number, FIRST:LAST or FIRST:LAST:STEP.
 data Options {
   results: cli.File,
+  // also save the accuracy chart as an SVG picture
+  chart: cli.File?,
   // the month in which a season begins
   season_start: time.Month = 7,
   // how many of the latest seasons to keep out of the tuning (a fifth by default)
@@ -42,7 +45,13 @@ Options is cli.Cli {
   fade as "--fade RANGE"
 }
 
+data ChartOverResults {}
+
 fn run(options: Options) {
+  if options.chart is some(file) and io.is_same_file(file.path(), options.results.path()) {
+    fail ChartOverResults {}
+  }
+
   history = History.of(listings.parse(io.read_text(options.results.path())), options.season_start)
   grid = Grid {
     speed: options.speed,
@@ -62,6 +71,10 @@ fn run(options: Options) {
     report.odds_section(history, week, options.min_matches),
     report.accuracy_section(accuracy),
   ]
+  if options.chart is some(file) {
+    io.save_or_print(file.path(), add => add(chart.draw(accuracy)))
+  }
+
   io.with_stdout(add => add(sections.join("\n")))
 }
 
@@ -74,6 +87,7 @@ fn main() -> u8 {
   run(options) catch failure {
     return match failure {
       io.Error(e) => complain(2, "{e}")
+      ChartOverResults(_) => complain(2, "--chart would overwrite the results")
       csv.ParseError(e) => complain(1, "{e}")
       csv.RecordError(e) => complain(1, "{e}")
       listings.BadRow(e) => complain(1, "{e.problem.message}, on line {e.line}")

@@ -1,5 +1,5 @@
 // These tests run the real main on a simulated machine.
-import server/scenarios { CommandResult, run_command, write_file }
+import server/scenarios { CommandResult, read_file, run_command, write_file }
 import ./helpers { header }
 
 // The first three matches are the ones that replay.tests works by hand.
@@ -54,6 +54,13 @@ test "the whole report" with scenarios {
   })
 }
 
+test "the chart is saved, and the report stays the same" with scenarios {
+  with_tool(() => {
+    expect run_command("in --chart out.svg {fixed_formula}") == run_command("in {fixed_formula}")
+    expect read_file("out.svg") is some(svg) and svg.starts_with("<svg") and svg.contains("2020-21")
+  })
+}
+
 test "bad results exit with 1, and print no report" with scenarios {
   (rows, message) = each(
     ("2020-02-30,Ayr,Bath,1,0,", "date: must be a date, such as 2026-01-02, on line 2"),
@@ -71,6 +78,7 @@ test "bad results exit with 1, and print no report" with scenarios {
 test "a missing file or a bad option exits with 2" with scenarios {
   (arguments, message) = each(
     ("x", "\"x\": no such file or folder"),
+    ("in --chart ./in", "--chart would overwrite the results"),
     ("in --speed 0:10", "--speed: must be from 1 to 100 (see --help)"),
     ("in --fade 101", "--fade: must be from 0 to 100 (see --help)"),
     ("in --hold-out 0", "--hold-out: must be at least 1 (see --help)"),
