@@ -66,7 +66,7 @@ fn run(options: Options) {
   week = odds.next_week(history, tuned.replay.ratings, draw_rate)
   accuracy = Accuracy.of(history, tuned)
   sections = [
-    report.formula_section(history, grid, tuned),
+    report.formula_section(history, grid, tuned, draw_rate),
     report.rankings_section(history, standings, options.min_matches),
     report.odds_section(history, week, options.min_matches),
     report.accuracy_section(accuracy),

@@ -25,6 +25,7 @@ test "the whole report" with scenarios {
     Home advantage     100  points                      (fixed)
     Winning margin     50%  more for each doubling      (fixed)
     Off-season fading  50%  of the way back to 1500     (fixed)
+    Seasons begin in July. Equal sides draw 50.00% of the time.
 
     RANKINGS after the matches of 2020-08-01
     Rank  Team  Rating  Played
@@ -51,6 +52,14 @@ test "the whole report" with scenarios {
     """
   with_tool(() => {
     expect run_command("in --min-matches 3 {fixed_formula}") == CommandResult { stdout: expected }
+  })
+}
+
+test "the desk can say when seasons begin, and how many to hold out" with scenarios {
+  with_tool(() => {
+    write_file("three", header + results + "\n2021-02-01,Ayr,Bath,0,0,\n2022-02-01,Ayr,Bath,0,0,")
+    expect run_command("three --season-start 1 --hold-out 2 {fixed_formula}").stdout
+      .starts_with("FORMULA, the best of 1 formula on 3 matches in 2020\n")
   })
 }
 

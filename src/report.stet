@@ -1,14 +1,15 @@
 // Writes the sections of the report, as plain text.
+import time
 import unicode
 import ./accuracy { Accuracy, Tally }
 import ./elo { Formula }
 import ./grid { Grid, Span }
 import ./history { Fixture, History, Season, Team }
-import ./odds { Odds, Week }
+import ./odds { DrawRate, Odds, Week }
 import ./standings { Entry, MinMatches, Standings }
 import ./tuning { Tuned }
 
-pub fn formula_section(history: History, grid: Grid, tuned: Tuned) -> Text {
+pub fn formula_section(history: History, grid: Grid, tuned: Tuned, draw_rate: DrawRate) -> Text {
   Formula { speed, home_advantage, margin_bonus, fade } = tuned.replay.ratings.formula
   rows: [List<Text>; 4] = [
     [
@@ -38,7 +39,11 @@ pub fn formula_section(history: History, grid: Grid, tuned: Tuned) -> Text {
   ]
   formulas = counted(grid.size(), "formula", "formulas")
   matches = describe(history, history.seasons[..tuned.tuning_count])
-  "FORMULA, the best of {formulas} on {matches}\n{unicode.format_table(rows, [:left, :right])}"
+  month = time.month_names[history.first_month - 1]
+  draws = "{draw_rate / 100}.{(draw_rate % 100).zero_pad(2)}%"
+  "FORMULA, the best of {formulas} on {matches}\n"
+    + unicode.format_table(rows, [:left, :right])
+    + "Seasons begin in {month}. Equal sides draw {draws} of the time.\n"
 }
 
 // A winner at an end of its range may have a better neighbor, unless the setting goes no further.
