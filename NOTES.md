@@ -16,3 +16,25 @@
 4. The published formula is the one that predicted best, and the held-out seasons have no say in it.
 5. A team with too few matches is listed as provisional, and never given a rank.
 6. The odds for a match add up to 100%, and none is negative.
+
+## Other rules that a user would notice
+- Of formulas that tie, the one with the lowest speed wins, then home advantage, margin bonus and fade.
+- The report warns when a winning setting is at an end of its range, and the range could be wider.
+- At least two seasons of results are needed. The default fifth that's held out is rounded up.
+- The latest season counts as a season even if it's only partly played.
+- Ratings fade once before each season that has results, however many years were skipped.
+- Fading is rounded team by team, so it can change the total of all ratings by a few points.
+- Rankings are as of the latest result. Odds for a fixture in a later season use faded ratings.
+- A fixture dated on or before the latest result gets no odds, and the report counts those.
+- Odds are whole percentages, so a lopsided match can show 100%. The draw rate is at most 50%.
+- Teams with equal ratings share a rank, and are listed by name.
+- A team with enough matches but no result in the last two seasons is listed as inactive, with no rank.
+- A team that appears only in fixtures is provisional, at 1500.
+- Names that differ only in case or in surrounding spaces are one team, shown under its latest spelling.
+- Identical rows are separate matches, since a doubleheader can have the same score twice.
+- Scores are from 0 to 65,535. One bad row stops the run, and the message gives its line.
+- In the accuracy chart, a forecast of exactly 0.5 counts as a miss. "Home" on neutral ground is the
+  side that's listed first. The baseline expects the tuning seasons' average home result, or 0.5 on
+  neutral ground.
+- If one team has over 300,000 matches in the tuning seasons, the search runs without SIMD, and is slower.
+- `--chart` replaces its file, but refuses to replace the results.
