@@ -30,11 +30,11 @@ def goals(mean):
     return count
 
 
-def rounds(teams):
-    """Every team plays every other, at home and away, in at most 38 rounds."""
+def rounds(teams, max_opponents=19):
+    """Every team plays every other, or max_opponents of them, at home and away."""
     order = rng.sample(teams, len(teams))
     first_half = []
-    for n in range(min(len(order) - 1, 19)):
+    for n in range(min(len(order) - 1, max_opponents)):
         pairs = [(order[i], order[-1 - i]) for i in range(len(order) // 2)]
         first_half.append(pairs if n % 2 else [(b, a) for a, b in pairs])
         order.insert(1, order.pop())
@@ -60,4 +60,5 @@ def main(season_count=40, team_count=12):
                 print(f"{date},{home},{away},{score if is_played else ','}")
 
 
-main(*map(int, sys.argv[1:]))
+if __name__ == "__main__":
+    main(*map(int, sys.argv[1:]))
