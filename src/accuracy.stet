@@ -1,8 +1,7 @@
 // Measures the forecasts for the held-out seasons, beside a baseline that knows nothing of the
 // teams.
 import ./elo { Share, whole }
-import ./history { History }
-import ./replay { Forecast }
+import ./history { History, Match, Season }
 import ./tuning { Tuned }
 
 // `decided` counts the matches that weren't drawn, and the errors are totals of squares.
@@ -19,13 +18,14 @@ pub data SeasonTally { name: Text, tally: Tally }
 pub data Accuracy { seasons: List<SeasonTally>, overall: Tally }
 
 pub fn Accuracy.of(history: History, tuned: Tuned) -> Accuracy {
-  usual_share = usual_home_share(tuned.tuning_forecasts())
+  usual_share = usual_home_share(history.seasons[..tuned.tuning_count])
   var seasons = List<SeasonTally>(), overall = Tally {}
   for index in tuned.tuning_count..history.seasons.size {
     var tally = Tally {}
-    for forecast in tuned.replay.forecasts_by_season[index] {
-      tally.add(forecast, usual_share)
-      overall.add(forecast, usual_share)
+    forecasts = tuned.replay.forecasts_by_season[index]
+    for i, played in history.seasons[index].matches {
+      tally.add(played, forecasts[i], usual_share)
+      overall.add(played, forecasts[i], usual_share)
     }
 
     seasons.push(SeasonTally { name: history.season_name(history.seasons[index].year), tally })
@@ -35,12 +35,12 @@ pub fn Accuracy.of(history: History, tuned: Tuned) -> Accuracy {
 }
 
 // The share that sides took on their own ground, or a half if none played there.
-fn usual_home_share(forecasts_by_season: [List<Forecast>]) -> Share {
+fn usual_home_share(seasons: [Season]) -> Share {
   var total = 0, count = 0
-  for forecasts in forecasts_by_season {
-    for forecast in forecasts {
-      if forecast.played.pairing.is_neutral { continue }
-      total += forecast.played.outcome.home_share
+  for season in seasons {
+    for played in season.matches {
+      if played.is_neutral { continue }
+      total += played.outcome.home_share()
       count += 1
     }
   }
@@ -48,21 +48,17 @@ fn usual_home_share(forecasts_by_season: [List<Forecast>]) -> Share {
   if count == 0 { whole / 2 } else { total / count }
 }
 
-fn Tally.add(edit self, forecast: Forecast, usual_share: Share) {
-  outcome = forecast.played.outcome
-  baseline = if forecast.played.pairing.is_neutral { whole / 2 } else { usual_share }
+fn Tally.add(edit self, played: Match, expected: Share, usual_share: Share) {
+  outcome = played.outcome
+  baseline = if played.is_neutral { whole / 2 } else { usual_share }
   @matches += 1
-  @error += elo.squared_error(forecast.expected, outcome)
+  @error += elo.squared_error(expected, outcome)
   @baseline_error += elo.squared_error(baseline, outcome)
   if outcome.is_draw() { return }
 
   // A forecast of exactly a half has no favorite, so it counts as a miss.
-  home_won = outcome.home_share == whole
-  favorite_won = if home_won {
-    forecast.expected > whole / 2
-  } else {
-    forecast.expected < whole / 2
-  }
+  home_won = outcome.home_share() == whole
+  favorite_won = if home_won { expected > whole / 2 } else { expected < whole / 2 }
 
   @decided += 1
   @home_wins += Int(home_won)

@@ -27,22 +27,24 @@ pub data Formula {
   fade: Percent,              // How far ratings move back to the start between seasons.
 }
 
-// All that the ratings take from a final score.
-pub data Outcome { home_share: Share, doublings: Doublings }
+// All that the ratings take from a final score. The home side takes 0, 1 or 2 halves of the match.
+pub data Outcome { home_halves: u8 where it <= 2, doublings: u8 where it <= max_doublings }
+
+pub fn Outcome.home_share(self) -> Share { Int(@home_halves) * (whole / 2) }
 
 pub fn Outcome.of(home_score: u16, away_score: u16) -> Outcome {
-  claim (result.home_share == whole) == (home_score > away_score)
-  claim (result.home_share == 0) == (home_score < away_score)
+  claim (result.home_share() == whole) == (home_score > away_score)
+  claim (result.home_share() == 0) == (home_score < away_score)
 
-  if home_score == away_score { return Outcome { home_share: whole / 2, doublings: 0 } }
+  if home_score == away_score { return Outcome { home_halves: 1, doublings: 0 } }
   margin = max(home_score, away_score) - min(home_score, away_score)
   Outcome {
-    home_share: if home_score > away_score { whole } else { 0 },
-    doublings: margin.bit_width() - 1,
+    home_halves: if home_score > away_score { 2 } else { 0 },
+    doublings: u8(margin.bit_width() - 1),
   }
 }
 
-pub fn Outcome.is_draw(self) -> Bool { @home_share == whole / 2 }
+pub fn Outcome.is_draw(self) -> Bool { @home_halves == 1 }
 
 // By this lead the curve has rounded to a certain win, so any larger lead expects the same.
 pub const decisive_lead = 1721
@@ -80,11 +82,11 @@ pub fn Formula.stake(self, doublings: Doublings) -> Int {
 // worse than expected.
 pub fn Formula.home_gain(self, expected: Share, outcome: Outcome) -> Int {
   // A winner never loses points, a loser never gains any, and an unsurprising result moves none.
-  claim if outcome.home_share >= expected { result >= 0 }
-  claim if outcome.home_share <= expected { result <= 0 }
+  claim if outcome.home_share() >= expected { result >= 0 }
+  claim if outcome.home_share() <= expected { result <= 0 }
   claim -max_gain <= result <= max_gain
 
-  divide_rounding(@stake(outcome.doublings) * (outcome.home_share - expected), millionths)
+  divide_rounding(@stake(outcome.doublings) * (outcome.home_share() - expected), millionths)
 }
 
 // A rating after an off-season.
@@ -104,6 +106,6 @@ fn divide_rounding(amount: Int, divisor: Int) -> Int {
 
 // How wrong a forecast was. The formula with the least total of these predicted best.
 pub fn squared_error(expected: Share, outcome: Outcome) -> Int {
-  surprise = outcome.home_share - expected
+  surprise = outcome.home_share() - expected
   surprise * surprise
 }

@@ -1,11 +1,12 @@
 import time
 import ./history { History }
+import ./ledger
 import ./listings
 
 pub const header = "date,home,away,home_score,away_score,neutral\n"
 
 pub fn history_of(rows: [Str], first_month: time.Month = 7) -> History {
-  History.of(listings.parse(header + rows.join("\n")), first_month)
+  ledger.history_of(listings.parse(header + rows.join("\n")), first_month)
 }
 
 // A made-up match. There are few teams and dates, so that teams often play twice in a day, and the
@@ -26,14 +27,16 @@ type AwayOffset = Int where 1 <= it < game_teams
 
 pub fn Game.away(self) -> Int { (@home + @away_offset) % game_teams }
 
-pub fn history_of_games(games: [Game]) -> History {
-  rows = games.map(game => listings.Listing {
-    date: time.Date { year: 2000 + game.quarter / 4, month: 1 + game.quarter % 4 * 3, day: 1 },
-    home: "{game.home}",
-    away: "{game.away()}",
-    is_neutral: game.is_neutral,
-    score: listings.Score { home: game.home_score, away: game.away_score },
-  })
+pub fn Game.listing(self) -> listings.Listing {
+  listings.Listing {
+    date: time.Date { year: 2000 + @quarter / 4, month: 1 + @quarter % 4 * 3, day: 1 },
+    home: "{@home}",
+    away: "{@away()}",
+    is_neutral: @is_neutral,
+    score: listings.Score { home: @home_score, away: @away_score },
+  }
+}
 
-  History.of(rows, 7)
+pub fn history_of_games(games: [Game]) -> History {
+  ledger.history_of(games.map(game => game.listing()), 7)
 }

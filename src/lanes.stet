@@ -48,15 +48,17 @@ simd fn replay(seasons: [Season], team_count: Size, settings: Settings) -> [u64;
   var gains = List<Row>(), errors = [u64(0); width]
   for season in seasons {
     for edit row in ratings { fade(edit row, settings.fade) }
-    for day in season.days {
-      if gains.size < day.matches.size { gains.grow_to(day.matches.size, [0; width]) }
-      for i, played in day.matches { gains[i] = judge(played, ratings, settings, edit errors) }
+    var start: Size = 0
+    for end in season.day_ends {
+      matches = season.matches[replace(edit start, end)..end]
+      if gains.size < matches.size { gains.grow_to(matches.size, [0; width]) }
+      for i, played in matches { gains[i] = judge(played, ratings, settings, edit errors) }
 
-      for i, played in day.matches {
+      for i, played in matches {
         gain = gains[i]
-        edit home = ratings[played.pairing.home]
+        edit home = ratings[played.home]
         for k in 0..width { home[k] +%= gain[k] }
-        edit away = ratings[played.pairing.away]
+        edit away = ratings[played.away]
         for k in 0..width { away[k] -%= gain[k] }
       }
     }
@@ -72,11 +74,11 @@ inline fn judge(
   settings: Settings,
   edit errors: [u64; width],
 ) -> Row {
-  home = ratings[played.pairing.home]
-  away = ratings[played.pairing.away]
+  home = ratings[played.home]
+  away = ratings[played.away]
   stake = settings.stakes[played.outcome.doublings]
-  home_share = i32(played.outcome.home_share)
-  advantage_mask = i32(played.pairing.is_neutral) - 1
+  home_share = i32(played.outcome.home_share())
+  advantage_mask = i32(played.is_neutral) - 1
 
   var gain = [i32(0); width]
   for k in 0..width {

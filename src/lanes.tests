@@ -4,10 +4,8 @@ import ./history { History }
 import ./replay as plain
 
 fn expect_plain_errors(history: History, formulas: [Formula]) {
-  expect total_errors(history.seasons, history.teams.size, formulas) == formulas.map(formula => {
-    plain.run(history.seasons, history.teams.size, formula).forecasts_by_season
-      .sum(season => plain.total_error(season))
-  })
+  expect total_errors(history.seasons, history.teams.size, formulas)
+    == formulas.map(formula => plain.error_of(history.seasons, history.teams.size, formula))
 }
 
 fn full_batch(seed: Int) -> List<Formula> {

@@ -6,7 +6,7 @@ import time
 import ./accuracy { Accuracy }
 import ./chart
 import ./grid { Advantages, Bonuses, Grid, Percents, Span, Speeds }
-import ./history { History }
+import ./ledger
 import ./listings
 import ./odds
 import ./report
@@ -52,7 +52,8 @@ fn run(options: Options) {
     fail ChartOverResults {}
   }
 
-  history = History.of(listings.parse(io.read_text(options.results.path())), options.season_start)
+  history =
+    ledger.history_of(listings.parse(io.read_text(options.results.path())), options.season_start)
   grid = Grid {
     speed: options.speed,
     home_advantage: options.home_advantage,
@@ -62,7 +63,8 @@ fn run(options: Options) {
 
   tuned = tuning.tune(history, grid, options.hold_out)
   standings = Standings.of(history, tuned.replay.ratings.points, options.min_matches)
-  draw_rate = odds.fit_draw_rate(tuned.tuning_forecasts())
+  draw_rate =
+    odds.fit_draw_rate(history.seasons[..tuned.tuning_count], tuned.replay.forecasts_by_season)
   week = odds.next_week(history, tuned.replay.ratings, draw_rate)
   accuracy = Accuracy.of(history, tuned)
   sections = [

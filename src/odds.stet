@@ -1,7 +1,7 @@
 // Turns the latest ratings into odds for next week's fixtures.
 import time
 import ./elo { Share, whole }
-import ./history { Fixture, History }
+import ./history { Fixture, History, Season }
 import ./replay { Forecast, Ratings }
 
 // In percent.
@@ -11,12 +11,12 @@ pub data Odds { home: Int, draw: Int, away: Int }
 // winning below zero.
 pub type DrawRate = Int where 0 <= it <= whole / 2
 
-// Returns the rate at which these forecasts would have expected as many draws as there were.
-pub fn fit_draw_rate(forecasts_by_season: [List<Forecast>]) -> DrawRate {
+// Returns the rate at which the forecasts would have expected as many draws as these seasons had.
+pub fn fit_draw_rate(seasons: [Season], forecasts_by_season: [List<Forecast>]) -> DrawRate {
   var draws = 0, total_evenness = 0
-  for forecasts in forecasts_by_season {
-    draws += forecasts.count(forecast => forecast.played.outcome.is_draw())
-    total_evenness += forecasts.sum(forecast => evenness(forecast.expected))
+  for i, season in seasons {
+    draws += season.matches.sum(played => Int(played.outcome.is_draw()))
+    total_evenness += forecasts_by_season[i].sum(expected => evenness(expected))
   }
 
   // The divisor isn't zero, since a history's first match is between equal ratings.
@@ -55,7 +55,7 @@ pub data Week { previews: List<Preview>, overdue: Size }
 
 // Next week is the seven days from the first fixture after the latest result.
 pub fn next_week(history: History, ratings: Ratings, draw_rate: DrawRate) -> Week {
-  latest = history.latest_result() else panic("a tuned history has results")
+  latest = history.latest_result else panic("a tuned history has results")
   upcoming = history.fixtures.filter(fixture => fixture.date > latest)
   var next_season_ratings = copy ratings
   next_season_ratings.fade()

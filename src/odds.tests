@@ -12,7 +12,10 @@ const formula = Formula { speed: 100, home_advantage: 0, margin_bonus: 0, fade: 
 
 fn draw_rate_of(rows: [Str]) -> DrawRate {
   history = history_of(rows)
-  fit_draw_rate(replay.run(history.seasons, history.teams.size, formula).forecasts_by_season)
+  fit_draw_rate(
+    history.seasons,
+    replay.run(history.seasons, history.teams.size, formula).forecasts_by_season,
+  )
 }
 
 test "the draw rate is how often equal sides drew, up to a half" {

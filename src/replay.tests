@@ -9,9 +9,8 @@ test "a replay that was worked by hand" {
   formula = Formula { speed: 20, home_advantage: 100, margin_bonus: 50, fade: 50 }
   replay = run(history.seasons, 2, formula)
   expect replay.ratings.points == [1518, 1482]
-  expect replay.forecasts_by_season.map(season => season.map(forecast => forecast.expected))
-    == [[6401, 4598], [6240]]
-  expect total_error(replay.forecasts_by_season[0]) == 3599 * 3599 + 402 * 402
+  expect replay.forecasts_by_season == [[6401, 4598], [6240]]
+  expect total_error(history.seasons[0], replay.forecasts_by_season[0]) == 3599 * 3599 + 402 * 402
 }
 
 // The rules as README.md gives them, with none of the program's code. It returns each team's
@@ -55,13 +54,13 @@ test "the ratings and the error are those of a plain model" (games: List<Game>, 
     expect F64(replay.ratings.points[number]) == ratings[team.name.to_int() else panic("a number")]
   }
 
-  expect F64(replay.forecasts_by_season.sum(season => total_error(season))) == error
+  expect F64(error_of(history.seasons, history.teams.size, formula)) == error
 }
 
 fn expectations(games: [Game], formula: Formula) -> List<Int> {
   history = history_of_games(games)
   run(history.seasons, history.teams.size, formula).forecasts_by_season
-    .flat_map(season => season.map(forecast => Int(forecast.expected)))
+    .flat_map(season => season.map(forecast => Int(forecast)))
 }
 
 test "a forecast ignores its own day's scores and all later matches" (

@@ -59,7 +59,7 @@ fn range_note(value: Int, tried: Span, lowest: Int, highest: Int) -> Text {
 }
 
 pub fn rankings_section(history: History, standings: Standings, min_matches: MinMatches) -> Text {
-  latest = history.latest_result() else panic("a tuned history has results")
+  latest = history.latest_result else panic("a tuned history has results")
   var text = "RANKINGS after the matches of {latest}\n"
   if standings.ranked.is_empty() {
     text.add("No active team has played enough matches to be ranked.\n")
@@ -164,7 +164,7 @@ fn percent(rate: F64?) -> Text {
 
 // Such as "1,140 matches from 2017-18 to 2019-20".
 fn describe(history: History, seasons: [Season]) -> Text {
-  matches = counted(seasons.sum(season => season.match_count()), "match", "matches")
+  matches = counted(seasons.sum(season => season.matches.size), "match", "matches")
   first = history.season_name(seasons[0].year)
   last = history.season_name(seasons[seasons.size - 1].year)
   if seasons.size == 1 { "{matches} in {first}" } else { "{matches} from {first} to {last}" }

@@ -4,14 +4,10 @@ import ./elo { Formula }
 import ./grid { Grid }
 import ./history { History, Season }
 import ./lanes
-import ./replay { Forecast, Replay }
+import ./replay { Replay }
 
 // `replay` covers every season. The first `tuning_count` of them chose its formula.
 pub data Tuned { tuning_count: Size, replay: Replay }
-
-pub fn Tuned.tuning_forecasts(self) -> [List<Forecast>] {
-  @replay.forecasts_by_season[..@tuning_count]
-}
 
 pub data TooFewSeasons { found: Size, needed: Int }
 
@@ -22,7 +18,12 @@ pub fn tune(history: History, grid: Grid, held_out: SeasonCount?) -> Tuned {
   tuning_count = count_tuning_seasons(history.seasons.size, held_out)
   best = search(history.seasons[..tuning_count], history.teams.size, grid)
   played = replay.run(history.seasons, history.teams.size, best.formula)
-  if error_of(played.forecasts_by_season[..tuning_count]) != best.error {
+  var error = 0
+  for i in 0..tuning_count {
+    error += replay.total_error(history.seasons[i], played.forecasts_by_season[i])
+  }
+
+  if error != best.error {
     panic("the search and the plain replay disagree about the winning formula")
   }
 
@@ -54,9 +55,7 @@ fn search(seasons: [Season], team_count: Size, grid: Grid) -> Candidate {
     errors = if fits_lanes {
       lanes.total_errors(seasons, team_count, formulas)
     } else {
-      formulas.map(
-        formula => error_of(replay.run(seasons, team_count, formula).forecasts_by_season)
-      )
+      formulas.map(formula => replay.error_of(seasons, team_count, formula))
     }
 
     least_wrong(List.filled_by(formulas.size, i => Candidate {
@@ -72,18 +71,12 @@ fn least_wrong(candidates: [Candidate]) -> Candidate {
   candidates.min_by(candidate => candidate.error) else panic("no grid or batch is empty")
 }
 
-fn error_of(forecasts_by_season: [List<Forecast>]) -> Int {
-  forecasts_by_season.sum(forecasts => replay.total_error(forecasts))
-}
-
 fn most_played(seasons: [Season], team_count: Size) -> Int {
   var counts = List.filled(team_count, 0)
   for season in seasons {
-    for day in season.days {
-      for played in day.matches {
-        counts[played.pairing.home] += 1
-        counts[played.pairing.away] += 1
-      }
+    for played in season.matches {
+      counts[played.home] += 1
+      counts[played.away] += 1
     }
   }
 

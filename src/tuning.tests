@@ -13,9 +13,7 @@ test "the search finds the first formula with the least error" (games: List<Game
   history = history_of_games(games)
   best = search(history.seasons, history.teams.size, small_grid)
   errors = List.filled_by(small_grid.size(), index => {
-    error_of(
-      replay.run(history.seasons, history.teams.size, small_grid.formula(index)).forecasts_by_season
-    )
+    replay.error_of(history.seasons, history.teams.size, small_grid.formula(index))
   })
 
   expect errors.all(error => best.error <= error)
