@@ -54,11 +54,16 @@ fn Row.to_listing(self) -> Listing {
     else => fail Problem.half_a_score
   }
 
-  is_neutral = match (@neutral else "no").lower_ascii() {
-    "yes" | "true" | "1" => true
-    "no" | "false" | "0" => false
-    else => fail Problem.bad_neutral
-  }
-
+  is_neutral = read_flag(@neutral else "no") else fail Problem.bad_neutral
   Listing { date: @date, home, away, is_neutral, score }
+}
+
+pub fn read_flag(text: [u8]) -> Bool? {
+  if text == "0" or text.equals_no_case_ascii("no") or text.equals_no_case_ascii("false") {
+    false
+  } else if text == "1" or text.equals_no_case_ascii("yes") or text.equals_no_case_ascii("true") {
+    true
+  } else {
+    none
+  }
 }

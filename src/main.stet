@@ -6,10 +6,12 @@ import time
 import ./accuracy { Accuracy }
 import ./chart
 import ./grid { Advantages, Bonuses, Grid, Percents, Span, Speeds }
+import ./history { History }
 import ./ledger
 import ./listings
 import ./odds
 import ./report
+import ./skim
 import ./standings { MinMatches, Standings }
 import ./tuning { SeasonCount }
 
@@ -47,13 +49,17 @@ Options is cli.Cli {
 
 data ChartOverResults {}
 
+fn read_history(path: Path, first_month: time.Month) -> History {
+  skim.read(path, first_month)
+    else ledger.history_of(listings.parse(io.read_text(path)), first_month)
+}
+
 fn run(options: Options) {
   if options.chart is some(file) and io.is_same_file(file.path(), options.results.path()) {
     fail ChartOverResults {}
   }
 
-  history =
-    ledger.history_of(listings.parse(io.read_text(options.results.path())), options.season_start)
+  history = read_history(options.results.path(), options.season_start)
   grid = Grid {
     speed: options.speed,
     home_advantage: options.home_advantage,
