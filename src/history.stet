@@ -28,6 +28,21 @@ pub data Season {
   clashes: List<Run>,
 }
 
+// A clash, or the matches between two clashes.
+pub data Stretch { matches: [Match], is_clash: Bool }
+
+pub fn Season.stretches(self) -> List<Stretch> {
+  var stretches = List<Stretch>(), at: Size = 0
+  for clash in @clashes {
+    stretches.push(Stretch { matches: @matches[at..clash.start], is_clash: false })
+    stretches.push(Stretch { matches: @matches[clash.start..clash.end], is_clash: true })
+    at = clash.end
+  }
+
+  stretches.push(Stretch { matches: @matches[at..], is_clash: false })
+  stretches
+}
+
 pub data Team { name: Text, played: Size = 0, last_season: Int? = none }
 
 // Seasons, days and fixtures are in order of date, and no season or day is empty.

@@ -6,8 +6,7 @@ import cpu/simd
 import ./elo { Formula, decisive_lead, millionths }
 import ./history { Match, Season }
 
-// Several vectors wide, so that one's arithmetic hides another's gather. 16 and 32 were slower.
-pub const width = 64
+pub const width = 16
 
 // A rating moves by at most elo.max_gain in a match, and fading only brings it back. So until a
 // team has played this many, the gap between two ratings fits in an i32, and no `+%` or `*%` here
@@ -48,18 +47,18 @@ simd fn replay(seasons: [Season], team_count: Size, settings: Settings) -> [u64;
   var gains = List<Row>(), errors = [u64(0); width]
   for season in seasons {
     for edit row in ratings { fade(edit row, settings.fade) }
-    var start: Size = 0
-    for end in season.day_ends {
-      matches = season.matches[replace(edit start, end)..end]
-      if gains.size < matches.size { gains.grow_to(matches.size, [0; width]) }
-      for i, played in matches { gains[i] = judge(played, ratings, settings, edit errors) }
+    for stretch in season.stretches() {
+      if stretch.is_clash {
+        gains.clear()
+        for played in stretch.matches {
+          var squares = [u32(0); width]
+          gains.push(judge(played, ratings, settings, edit squares))
+          for k in 0..width { errors[k] +%= u64(squares[k]) }
+        }
 
-      for i, played in matches {
-        gain = gains[i]
-        edit home = ratings[played.home]
-        for k in 0..width { home[k] +%= gain[k] }
-        edit away = ratings[played.away]
-        for k in 0..width { away[k] -%= gain[k] }
+        for i, played in stretch.matches { settle(played, gains[i], edit ratings) }
+      } else {
+        play_in_turn(stretch.matches, settings, edit ratings, edit errors)
       }
     }
   }
@@ -67,12 +66,39 @@ simd fn replay(seasons: [Season], team_count: Size, settings: Settings) -> [u64;
   errors
 }
 
+// This many squared errors fit in a u32.
+const block_size = 42
+claim block_size * elo.whole * elo.whole <= u32.max_value()
+
+inline fn play_in_turn(
+  matches: [Match],
+  settings: Settings,
+  edit ratings: [Row],
+  edit errors: [u64; width],
+) {
+  for block in matches.chunks(block_size) {
+    var sums = [u32(0); width]
+    for played in block {
+      settle(played, judge(played, ratings, settings, edit sums), edit ratings)
+    }
+
+    for k in 0..width { errors[k] +%= u64(sums[k]) }
+  }
+}
+
+inline fn settle(played: Match, gains: Row, edit ratings: [Row]) {
+  edit home = ratings[played.home]
+  for k in 0..width { home[k] +%= gains[k] }
+  edit away = ratings[played.away]
+  for k in 0..width { away[k] -%= gains[k] }
+}
+
 // Forecasts a match, adds that forecast's error to `errors`, and returns the home side's gain.
 inline fn judge(
   played: Match,
   ratings: [Row],
   settings: Settings,
-  edit errors: [u64; width],
+  edit errors: [u32; width],
 ) -> Row {
   home = ratings[played.home]
   away = ratings[played.away]
@@ -80,17 +106,20 @@ inline fn judge(
   home_share = i32(played.outcome.home_share())
   advantage_mask = i32(played.is_neutral) - 1
 
-  var gain = [i32(0); width]
+  var gains = [i32(0); width]
   for k in 0..width {
     lead = home[k] -% away[k] +% (settings.advantage[k] & advantage_mask)
     surprise = home_share -% elo.curve[lead.clamp(-decisive_lead, decisive_lead) + decisive_lead]
-    size = surprise.abs()
-    points = i32.wrap((size *% u32.wrap(stake[k]) +% millionths / 2) / millionths)
-    gain[k] = if surprise < 0 { -points } else { points }
-    errors[k] +%= u64(size) *% u64(size)
+    gains[k] = gain(surprise, u32.wrap(stake[k]))
+    errors[k] +%= u32.wrap(surprise *% surprise)
   }
 
-  gain
+  gains
+}
+
+pub inline fn gain(surprise: i32, stake: u32) -> i32 {
+  points = i32.wrap((surprise.abs() *% stake +% millionths / 2) / millionths)
+  if surprise < 0 { -points } else { points }
 }
 
 inline fn fade(edit ratings: Row, percents: Row) {

@@ -1,7 +1,7 @@
 import ./grid { Span }
 import ./helpers { Game, history_of, history_of_games }
 
-// This has 72 formulas, which is one full batch and part of another.
+// This has 72 formulas, which is four full batches and part of another.
 const small_grid = Grid {
   speed: Span { first: 10, last: 90, step: 40 },
   home_advantage: Span { first: 0, last: 150, step: 50 },
