@@ -46,6 +46,16 @@ pub fn Outcome.of(home_score: u16, away_score: u16) -> Outcome {
 
 pub fn Outcome.is_draw(self) -> Bool { @home_halves == 1 }
 
+// Each outcome has a number, for looking it up in tables.
+pub const outcome_kinds = 3 * (max_doublings + 1)
+pub type OutcomeKind = Int where 0 <= it < outcome_kinds
+
+pub inline fn Outcome.kind(self) -> OutcomeKind { 3 * Int(@doublings) + Int(@home_halves) }
+
+pub fn Outcome.of_kind(kind: OutcomeKind) -> Outcome {
+  Outcome { home_halves: u8(kind % 3), doublings: u8(kind / 3) }
+}
+
 // By this lead the curve has rounded to a certain win, so any larger lead expects the same.
 pub const decisive_lead = 1721
 

@@ -1,0 +1,200 @@
+// Tables that give a match's exact gain, and nearly its surprise, in 16-bit lanes with no gather.
+//
+// Over a *bucket* of 16 leads, Elo's curve is almost straight. So each bucket has a line that gives
+// a *rough surprise*, chosen so that every lead's still rounds to the right gain. The lines of 32
+// buckets in a row make a *window*, which fits in two vectors and is read by shuffles.
+import masks
+import cpu/simd512
+import ./elo { Formula, Outcome, millionths }
+import ./lanes
+
+pub const width = 32
+pub type Row = [i16; width]
+
+// A rough surprise is this many times the real one, give or take the tolerance.
+pub const scale = 3
+pub const tolerance = 8
+
+const bucket_size = 16
+pub const window_size = width * bucket_size
+
+// Windows overlap, so that there's one with any usual lead near its middle.
+const lowest_lead = -1024
+const bucket_count = 128
+const window_step = 64
+pub const window_count = (bucket_count * bucket_size - window_size) / window_step + 1
+pub type WindowNumber = Int where 0 <= it < window_count
+
+pub fn window_start(number: WindowNumber) -> Int { lowest_lead + number * window_step }
+
+pub inline fn window_around(lead: i32) -> WindowNumber {
+  (Int(lead) - lowest_lead - (window_size - window_step) / 2).floor_div(window_step)
+    .clamp(0, window_count - 1)
+}
+
+pub data Window { offsets: Row = [0; width], slopes: Row = [0; width] }
+
+// Leads are counted from the window's start. An offset may have wrapped, and then this wraps back.
+pub inline fn Window.rough_surprises(self, leads: Row) -> Row {
+  var offsets = @offsets, slopes = @slopes, surprises: Row = [0; width]
+  for k in 0..width {
+    bucket = Int(u16.wrap(leads[k]) / bucket_size % width)
+    surprises[k] = offsets[bucket] +% slopes[bucket] *% leads[k]
+  }
+
+  surprises
+}
+
+// The stake as two factors, which are the same in every lane. The second is a power of two.
+pub data Stake { digits: Row = [0; width], shift: Row = [0; width] }
+
+fn Stake.of(hundredths: Int) -> Stake {
+  var places = 15
+  while hundredths << (16 + places) >= (scale * millionths) << 15 { places -= 1 }
+  Stake {
+    digits: [i16((hundredths << (16 + places)) / (scale * millionths)); width],
+    shift: [i16(1 << (15 - places)); width],
+  }
+}
+
+pub inline fn Stake.gains(self, surprises: Row) -> Row {
+  var gains: Row = [0; width]
+  for k in 0..width {
+    gains[k] = i16.wrap((i32(surprises[k]) * i32(@digits[k])) >> 16)
+  }
+
+  for k in 0..width {
+    gains[k] = i16.wrap((i32(gains[k]) * i32(@shift[k]) + (1 << 14)) >> 15)
+  }
+
+  gains
+}
+
+pub data Table {
+  stake: Stake = Stake {},
+  windows: [Window; window_count] = [Window {}; window_count],
+}
+
+// The tables for one speed and margin bonus.
+pub data Gains {
+  tables: List<Table> = [],
+  // These two are by kind of outcome. A window's bit is set if a line was found for all its
+  // buckets.
+  positions: [u8; elo.outcome_kinds] = [0; elo.outcome_kinds],
+  usable_windows: [u32; elo.outcome_kinds] = [0; elo.outcome_kinds],
+}
+
+pub simd fn Gains.of(formula: Formula, outcomes: [Outcome]) -> Gains {
+  simd512.enable()
+
+  var gains = Gains { tables: List.filled(outcomes.size, Table {}) }
+  for position, outcome in outcomes {
+    hundredths = formula.stake(outcome.doublings)
+    edit table = gains.tables[position]
+    table.stake = Stake.of(hundredths)
+
+    var firsts = [i16(0); bucket_count]
+    var slopes = [i16(0); bucket_count]
+    var rooms = [i16(0); bucket_count]
+    for part, shares in curve_parts {
+      lines = fit_lines(shares, i16(outcome.home_share()), u32(hundredths), table.stake)
+      firsts.chunk(part, width).copy_from(lines.firsts)
+      slopes.chunk(part, width).copy_from(lines.slopes)
+      rooms.chunk(part, width).copy_from(lines.rooms)
+    }
+
+    gains.positions[outcome.kind()] = u8(position)
+    for number, edit window in table.windows {
+      start = number * (window_step / bucket_size)
+      for k in 0..width { window.slopes[k] = slopes[start + k] }
+      for k in 0..width {
+        window.offsets[k] = firsts[start + k] -% slopes[start + k] *% i16(k * bucket_size)
+      }
+
+      is_usable = masks.bitmask_x32(k => rooms[start + k] < 0) == 0
+      gains.usable_windows[outcome.kind()] |= u32(is_usable) << number
+    }
+  }
+
+  gains
+}
+
+// Elo's curve with a bucket in each lane, and a row for each of a bucket's leads.
+type CurvePart = [Row; bucket_size]
+
+const curve_parts: List<CurvePart> = List.filled_by(bucket_count / width, part => curve_part(part))
+
+fn curve_part(part: Int) -> CurvePart {
+  var shares: CurvePart = [[0; width]; bucket_size]
+  for at in 0..window_size {
+    shares[at % bucket_size][at / bucket_size] =
+      i16(elo.expected_share(lowest_lead + part * window_size + at))
+  }
+
+  shares
+}
+
+// A line's `room` is how far it could be moved and still fit. If that's negative, it doesn't fit.
+data Lines { firsts: Row = [0; width], slopes: Row = [0; width], rooms: Row = [-1; width] }
+
+// Nothing here is more than 2,000 past a surprise of 30,000, so nothing wraps.
+inline fn fit_lines(shares: CurvePart, home_share: i16, hundredths: u32, stake: Stake) -> Lines {
+  // The rough surprises from `lows` to `highs` are near enough, and give the right gain.
+  var lows: CurvePart = [[0; width]; bucket_size], highs: CurvePart = [[0; width]; bucket_size]
+  for i, row in shares {
+    var exact: Row = [0; width], gain: Row = [0; width]
+    for k in 0..width { exact[k] = (home_share -% row[k]) *% scale }
+    for k in 0..width {
+      gain[k] = i16.wrap(lanes.gain(i32(home_share -% row[k]), hundredths))
+    }
+
+    var low: Row = [tolerance + 1; width]
+    var high: Row = [-tolerance - 1; width]
+    var nudge: i16 = -tolerance
+    while nudge <= tolerance {
+      var rough: Row = [0; width]
+      for k in 0..width { rough[k] = exact[k] +% nudge }
+      given = stake.gains(rough)
+      for k in 0..width {
+        low[k] = if given[k] == gain[k] { min(low[k], nudge) } else { low[k] }
+      }
+
+      for k in 0..width {
+        high[k] = if given[k] == gain[k] { nudge } else { high[k] }
+      }
+
+      nudge += 1
+    }
+
+    for k in 0..width { lows[i][k] = exact[k] +% low[k] }
+    for k in 0..width { highs[i][k] = exact[k] +% high[k] }
+  }
+
+  var lines = Lines {}
+  for tilt in [i16(-1), 0, 1] {
+    var slope: Row = [0; width]
+    var low = copy lows[bucket_size - 1]
+    var high = copy highs[bucket_size - 1]
+    for k in 0..width {
+      rise = u16.wrap(shares[bucket_size - 1][k] -% shares[0][k]) *% scale
+      slope[k] = tilt -% i16.wrap((rise +% 7) / (bucket_size - 1))
+    }
+
+    for i in reverse 0..bucket_size - 1 {
+      for k in 0..width { low[k] = max(low[k] -% slope[k], lows[i][k]) }
+      for k in 0..width { high[k] = min(high[k] -% slope[k], highs[i][k]) }
+    }
+
+    for k in 0..width {
+      // The screen takes the whole tolerance off each surprise, so the largest line loses it least.
+      first = if high[k] > 0 { high[k] } else { low[k] }
+      room = high[k] -% low[k]
+      is_better = room > lines.rooms[k]
+      lines.firsts[k] = if is_better { first } else { lines.firsts[k] }
+      lines.slopes[k] = if is_better { slope[k] } else { lines.slopes[k] }
+      lines.rooms[k] = max(room, lines.rooms[k])
+    }
+  }
+
+  lines
+}
