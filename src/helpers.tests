@@ -1,3 +1,4 @@
+import random
 import time
 import ./history { History }
 import ./ledger
@@ -39,4 +40,29 @@ pub fn Game.listing(self) -> listings.Listing {
 
 pub fn history_of_games(games: [Game]) -> History {
   ledger.history_of(games.map(game => game.listing()), 7)
+}
+
+// Eight teams of unequal strength play 25 rounds in a season. One round in ten has a clash.
+pub fn made_up_league(seed: Int, season_count: Size) -> History {
+  var rng = random.new(seed)
+  var teams = List.filled_by(8, team => team)
+  var rows = List<listings.Listing>()
+  for round in 0..25 * season_count {
+    rng.shuffle(edit teams)
+    for n in 0..4 + Int(round % 10 == 9) {
+      (home, away) = (teams[n], teams[7 - n])
+      rows.push(listings.Listing {
+        date: time.Date { year: 2000 + round / 25, month: 9, day: 1 + round % 25 },
+        home: "{home}",
+        away: "{away}",
+        is_neutral: rng.chance(0.1),
+        score: listings.Score {
+          home: u16(rng.below(3 + home / 2)),
+          away: u16(rng.below(2 + away / 2)),
+        },
+      })
+    }
+  }
+
+  ledger.history_of(rows, 7)
 }
