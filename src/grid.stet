@@ -52,3 +52,30 @@ pub fn Grid.formula(self, index: Size) -> Formula {
     fade: @fade.at(index % per_bonus),
   }
 }
+
+pub fn comes_before(a: Formula, b: Formula) -> Bool {
+  (a.speed, a.home_advantage, a.margin_bonus, a.fade)
+    < (b.speed, b.home_advantage, b.margin_bonus, b.fade)
+}
+
+// The formulas of a *family* share a speed and a margin bonus, and so have the same stakes.
+pub fn Grid.family_size(self) -> Size { @home_advantage.size() * @fade.size() }
+
+// Returns the first member of each family.
+pub fn Grid.families(self) -> List<Formula> {
+  bonuses = @margin_bonus.size()
+  List.filled_by(@speed.size() * bonuses, i => Formula {
+    ..@formula(0),
+    speed: @speed.at(i / bonuses),
+    margin_bonus: @margin_bonus.at(i % bonuses),
+  })
+}
+
+pub fn Grid.members(self, family: Formula) -> List<Formula> {
+  fades = @fade.size()
+  List.filled_by(@family_size(), i => Formula {
+    ..family,
+    home_advantage: @home_advantage.at(i / fades),
+    fade: @fade.at(i % fades),
+  })
+}

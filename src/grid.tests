@@ -25,4 +25,7 @@ test "a grid has every combination once, in order" {
   }
 
   expect List.filled_by(grid.size(), index => grid.formula(index)) == expected
+  var members = grid.families().flat_map(family => grid.members(family))
+  members.sort_with(comes_before)
+  expect members == expected
 }

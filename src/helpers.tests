@@ -1,5 +1,6 @@
 import random
 import time
+import ./grid { Grid, Span }
 import ./history { History }
 import ./ledger
 import ./listings
@@ -65,4 +66,12 @@ pub fn made_up_league(seed: Int, season_count: Size) -> History {
   }
 
   ledger.history_of(rows, 7)
+}
+
+// This has 72 formulas, which is four full batches and part of another.
+pub const small_grid = Grid {
+  speed: Span { first: 10, last: 90, step: 40 },
+  home_advantage: Span { first: 0, last: 150, step: 50 },
+  margin_bonus: Span { first: 0, last: 50, step: 50 },
+  fade: Span { first: 0, last: 100, step: 50 },
 }

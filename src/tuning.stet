@@ -1,10 +1,8 @@
 // Chooses the formula that predicted best, from the earlier seasons alone.
-import parallel
-import ./elo { Formula }
 import ./grid { Grid }
-import ./history { History, Season }
-import ./lanes
+import ./history { History }
 import ./replay { Replay }
+import ./search
 
 // `replay` covers every season. The first `tuning_count` of them chose its formula.
 pub data Tuned { tuning_count: Size, replay: Replay }
@@ -16,7 +14,7 @@ pub type SeasonCount = u16 where it >= 1, "must be at least 1"
 // `held_out` is how many of the latest seasons are kept out. It's a fifth if it isn't given.
 pub fn tune(history: History, grid: Grid, held_out: SeasonCount?) -> Tuned {
   tuning_count = count_tuning_seasons(history.seasons.size, held_out)
-  best = search(history.seasons[..tuning_count], history.teams.size, grid)
+  best = search.best(history.seasons[..tuning_count], history.teams.size, grid)
   played = replay.run(history.seasons, history.teams.size, best.formula)
   var error = 0
   for i in 0..tuning_count {
@@ -42,43 +40,4 @@ fn count_tuning_seasons(found: Size, held_out: SeasonCount?) -> Size {
   kept_out = if held_out is some(count) { Int(count) } else { max(found.ceil_div(5), 1) }
   if found <= kept_out { fail TooFewSeasons { found, needed: kept_out + 1 } }
   found - kept_out
-}
-
-data Candidate { formula: Formula, error: Int }
-
-// Of formulas that tie, the first in the grid wins, on any number of cores.
-fn search(seasons: [Season], team_count: Size, grid: Grid) -> Candidate {
-  fits_lanes = most_played(seasons, team_count) <= lanes.max_played
-  winners = parallel.filled_by(grid.size().ceil_div(lanes.width), batch => {
-    first = batch * lanes.width
-    formulas = List.filled_by(min(lanes.width, grid.size() - first), i => grid.formula(first + i))
-    errors = if fits_lanes {
-      lanes.total_errors(seasons, team_count, formulas)
-    } else {
-      formulas.map(formula => replay.error_of(seasons, team_count, formula))
-    }
-
-    least_wrong(List.filled_by(formulas.size, i => Candidate {
-      formula: formulas[i],
-      error: errors[i],
-    }))
-  })
-
-  least_wrong(winners)
-}
-
-fn least_wrong(candidates: [Candidate]) -> Candidate {
-  candidates.min_by(candidate => candidate.error) else panic("no grid or batch is empty")
-}
-
-fn most_played(seasons: [Season], team_count: Size) -> Int {
-  var counts = List.filled(team_count, 0)
-  for season in seasons {
-    for played in season.matches {
-      counts[played.home] += 1
-      counts[played.away] += 1
-    }
-  }
-
-  counts.max() else 0
 }

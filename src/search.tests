@@ -1,0 +1,46 @@
+import ./grid { Span }
+import ./helpers { Game, history_of, history_of_games, made_up_league, small_grid }
+import ./history { History }
+
+// Replays every formula by itself, and takes the first with the least error.
+fn plain_best(history: History, grid: Grid) -> Candidate {
+  errors = List.filled_by(
+    grid.size(),
+    index => replay.error_of(history.seasons, history.teams.size, grid.formula(index)),
+  )
+  error = errors.min() else panic("no grid is empty")
+  Candidate { formula: grid.formula(errors.find(error) else panic("it's there")), error }
+}
+
+fn expect_plain_best(history: History, grid: Grid) {
+  judge = Judge.new(history.seasons, history.teams.size)
+  expected = plain_best(history, grid)
+  expect by_trying_all(judge, grid) == expected
+  expect by_sifting(judge, grid) == expected
+}
+
+test "each search finds the first formula with the least error" (games: List<Game>) {
+  expect_plain_best(history_of_games(games), small_grid)
+}
+
+test "so they do over a longer history" {
+  expect_plain_best(made_up_league(each(1, 2), 4), small_grid)
+}
+
+test "when every formula ties, the first one wins" {
+  grid = Grid { ..small_grid, fade: Span { first: 0, last: 50 } }
+  expect_plain_best(
+    history_of([each("2020-01-01,Ayr,Bath,1,0,yes", "2020-01-01,Ayr,Bath,0,0,yes")]),
+    grid,
+  )
+}
+
+test "ratings that are too large for the screen are judged without it" {
+  routs = List.filled(each(7, 40), "2020-01-01,Ayr,Bath,0,65535,"[..])
+  expect_plain_best(history_of(routs + ["2021-01-01,Ayr,Bath,1,0,"]), small_grid)
+}
+
+test "the busiest team's matches are counted at home and away" {
+  history = history_of(["2020-01-01,Ayr,Bath,1,0,", "2021-01-01,Cork,Ayr,1,0,"])
+  expect most_played(history.seasons, 3) == 2
+}
