@@ -1,0 +1,179 @@
+// The tables that floors.stet replays its guides by. It says what a guide and a charge are.
+import cpu/simd512
+import ./elo { Formula, Outcome, decisive_lead }
+
+// A guide's ratings, leads and moves are in tenths of a point.
+pub const tenths = 10
+
+pub const bucket_count = 32
+pub const bucket_size = 256
+pub const lead_count = bucket_count * bucket_size
+
+// A table's charges are in this many of an error's units, so that hundreds add up in an i32.
+pub const grain = 64
+
+pub type Column = [i32; bucket_count]
+
+// For each bucket of leads, the guide's move, and a line that no charge is below. A lead that's
+// past either end can be treated as that end. Leads are counted from Terms.lowest_lead.
+pub data Table {
+  moves: Column = [0; bucket_count],
+  offsets: Column = [0; bucket_count],
+  slopes: Column = [0; bucket_count],
+}
+
+pub data Terms {
+  family: Formula,
+  weight: Int,  // Of a squared distance from the guide, against an error.
+  lowest_lead: Int,
+  reach: Int,  // How far a line has to hold on each side of its bucket.
+}
+
+// Any positive weight is sound. This one gave the highest floors.
+pub fn weight_for(family: Formula) -> Int { 1_750_000 / (4 * family.stake(0) + family.stake(1)) }
+
+pub fn Table.of(terms: Terms, outcome: Outcome) -> Table {
+  samples = sample_leads(terms.family, outcome)
+  var table = Table {}, heights = [Int.min_value(); bucket_count]
+  ideals = ideal_moves(terms, outcome)
+  least = tenths * terms.family.home_gain(elo.whole, outcome)
+  most = tenths * terms.family.home_gain(0, outcome)
+
+  // At low stakes, it matters where a move falls between two whole gains.
+  nudges: [Int] = if terms.family.stake(outcome.doublings) <= 1600 {
+    [0, -2, 2, -4, 4]
+  } else {
+    [0]
+  }
+
+  for nudge in nudges {
+    var moves = [F32(0); bucket_count]
+    var lows = [F32(0); bucket_count]
+    var highs = [F32(0); bucket_count]
+    for bucket in 0..bucket_count {
+      moves[bucket] = F32((ideals[bucket] + nudge).clamp(least, most))
+      lows[bucket] = F32(terms.lowest_lead + terms.low_end(bucket))
+      highs[bucket] = F32(terms.lowest_lead + terms.high_end(bucket))
+    }
+
+    // With these moves, every charge only rises as the lead goes further past the end.
+    (moves[0], moves[bucket_count - 1]) = (F32(most), F32(least))
+
+    // Each charge is straight in the guide's lead, so a line that's below both ends is below it
+    // all.
+    at_lows = least_charges(samples, terms.weight, lows, moves)
+    at_highs = least_charges(samples, terms.weight, highs, moves)
+    for bucket in 0..bucket_count {
+      (low, high) = (in_grains(at_lows[bucket]), in_grains(at_highs[bucket]))
+      if low + high <= heights[bucket] { continue }
+      slope = (high - low) / (terms.high_end(bucket) - terms.low_end(bucket))
+      heights[bucket] = low + high
+      table.moves[bucket] = i32(moves[bucket].to_int() else panic("a move is finite"))
+      table.slopes[bucket] = i32(slope)
+      table.offsets[bucket] =
+        i32(min(low - slope * terms.low_end(bucket), high - slope * terms.high_end(bucket)))
+    }
+  }
+
+  table
+}
+
+fn Terms.low_end(self, bucket: Int) -> Int { bucket * bucket_size - @reach }
+fn Terms.high_end(self, bucket: Int) -> Int { (bucket + 1) * bucket_size - 1 + @reach }
+
+// No slope, and no line within its bucket, is further from zero than this.
+pub fn Table.largest(self) -> Int {
+  var largest = 1
+  for bucket, slope in @slopes {
+    first = Int(@offsets[bucket]) + Int(slope) * bucket * bucket_size
+    largest = max(largest, first.abs() + Int(slope).abs() * bucket_size)
+  }
+
+  largest
+}
+
+// Any moves are sound. These make a formula's charge least when its lead is the guide's, by moving
+// a little further than the formula would.
+fn ideal_moves(terms: Terms, outcome: Outcome) -> [Int; bucket_count] {
+  var moves = [0; bucket_count]
+  for bucket, edit move in moves {
+    lead = (terms.lowest_lead + bucket * bucket_size + bucket_size / 2) / tenths
+    surprise = outcome.home_share() - elo.expected_share(lead)
+    rise = elo.expected_share(lead + 10) - elo.expected_share(lead - 10)
+    exact = F64(surprise) * (
+      F64(tenths * terms.family.stake(outcome.doublings)) / F64(elo.millionths)
+        + F64(rise) / F64(20 * tenths * terms.weight)
+    )
+    move = exact.round().to_int() else panic("the weight is positive")
+  }
+
+  moves
+}
+
+// A formula's lead and gain in tenths, and a little less than its squared error.
+data Sample { lead: F32, gain: F32, error: F32 }
+
+// Between two samples, an error sags at most this far below the straight line that joins them.
+const max_sag = 10_000
+
+// Returns both ends of each run of leads that have one gain, and enough between them for max_sag.
+// No other lead can have a lower charge than all of these.
+fn sample_leads(family: Formula, outcome: Outcome) -> List<Sample> {
+  var samples = List<Sample>(), lead = -decisive_lead
+  loop {
+    gain = gain_at(lead, family, outcome)
+
+    // The curve is rounded.
+    surprise = max((outcome.home_share() - elo.expected_share(lead)).abs() - 1, 0)
+    samples.push(Sample {
+      lead: F32(tenths * lead),
+      gain: F32(tenths * gain),
+      error: F32(surprise * surprise - max_sag),
+    })
+
+    if lead == decisive_lead { return samples }
+
+    var same = lead, beyond = min(lead + sample_spacing(lead), decisive_lead)
+    if gain_at(beyond, family, outcome) == gain { same = beyond }
+    while same + 1 < beyond {
+      middle = same + (beyond - same) / 2
+      if gain_at(middle, family, outcome) == gain { same = middle } else { beyond = middle }
+    }
+
+    lead = max(same, lead + 1)
+  }
+}
+
+fn sample_spacing(lead: Int) -> Int {
+  if lead.abs() < 520 { 12 } else if lead.abs() < 960 { 36 } else { 192 }
+}
+
+fn gain_at(lead: Int, family: Formula, outcome: Outcome) -> Int {
+  family.home_gain(elo.expected_share(lead), outcome)
+}
+
+type Floats = [F32; bucket_count]
+
+// For each of a guide's leads and moves, the least charge at any lead of a formula's.
+simd fn least_charges(samples: [Sample], weight: Int, leads: Floats, moves: Floats) -> Floats {
+  simd512.enable()
+
+  var least: Floats = [F32.max_value(); bucket_count]
+  factor = F32(-2 * weight)
+  for sample in samples {
+    for k in 0..bucket_count {
+      excess = sample.gain - moves[k]
+      charge = (factor * excess).mul_add(sample.lead - leads[k] + excess, sample.error)
+      least[k] = if charge < least[k] { charge } else { least[k] }
+    }
+  }
+
+  least
+}
+
+// Rounds down by more than the floats could be out. Only the error, one product and the result are
+// rounded, each by a part in 2^24.
+fn in_grains(charge: F32) -> Int {
+  exact = F64(charge)
+  ((exact - exact.abs() * 1e-6) / F64(grain) - 2.0).to_int() else panic("a charge is finite")
+}

@@ -1,0 +1,69 @@
+// The least charge, from its definition, by trying every lead that a formula could have.
+fn plain_least_charge(terms: Terms, outcome: Outcome, guide_lead: Int, move: Int) -> Int {
+  var least = Int.max_value()
+  for lead in -2000..=2000 {
+    expected = elo.expected_share(lead)
+    distance = tenths * lead - guide_lead
+    excess = tenths * terms.family.home_gain(expected, outcome) - move
+    growth = (distance + excess).pow(2) + excess.pow(2) - distance.pow(2)
+    least = min(least, elo.squared_error(expected, outcome) - terms.weight * growth)
+  }
+
+  least
+}
+
+type Bucket = Int where 0 <= it < bucket_count
+type Reach = Int where 0 <= it <= 2000
+
+fn terms_for(family: Formula, reach: Reach) -> Terms {
+  Terms {
+    family,
+    weight: weight_for(family),
+    lowest_lead: tenths * family.home_advantage - lead_count / 2,
+    reach,
+  }
+}
+
+fn Table.line(self, bucket: Bucket, lead: Int) -> Int {
+  grain * (Int(@offsets[bucket]) + Int(@slopes[bucket]) * lead)
+}
+
+test "no charge is below its line, which is close to the least at both ends" (
+  family: Formula,
+  outcome: Outcome,
+  reach: Reach,
+  bucket: Bucket,
+) {
+  terms = terms_for(family, reach)
+  table = Table.of(terms, outcome)
+  for lead in [terms.low_end(bucket), terms.high_end(bucket)] {
+    least = plain_least_charge(terms, outcome, terms.lowest_lead + lead, table.moves[bucket])
+    expect 0 <= least - table.line(bucket, lead) < 400_000
+  }
+}
+
+test "a lead past an end of the table is charged no less than that end" (
+  family: Formula,
+  outcome: Outcome,
+  past: u16,
+) {
+  terms = terms_for(family, 0)
+  table = Table.of(terms, outcome)
+  for (bucket, end, lead) in [(0, 0, -Int(past)), (31, lead_count - 1, lead_count + Int(past))] {
+    expect table.line(bucket, end)
+      <= plain_least_charge(terms, outcome, terms.lowest_lead + lead, table.moves[bucket])
+  }
+}
+
+test "wherever two samples fall, no error is below the line between them" {
+  home_share = each(0, 5000, 10_000)
+  surprises = List.filled_by(2 * decisive_lead + 1, i => (home_share - Int(elo.curve[i])).abs())
+  lowered = surprises.map(surprise => max(surprise - 1, 0).pow(2) - max_sag)
+  for first in 0..surprises.size {
+    var steepest = F64.infinity()  // Of the lines from `first` that pass below every error so far.
+    for at in first + 1..=min(first + sample_spacing(first - decisive_lead), surprises.size - 1) {
+      steepest = min(steepest, F64(surprises[at].pow(2) - lowered[first]) / F64(at - first))
+      expect F64(lowered[at] - lowered[first]) / F64(at - first) <= steepest
+    }
+  }
+}
