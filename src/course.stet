@@ -9,6 +9,9 @@ pub data Stage { matches: [Match], is_clash: Bool, begins_season: Bool, begins_l
 pub const max_move = 12_000
 pub const max_stage_size = 4096  // A clash may be longer.
 
+// A rating has gone too far from the start for 16 bits.
+pub data Outgrown {}
+
 pub data Course {
   stages: List<Stage> = [],
   team_count: Size,

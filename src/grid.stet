@@ -25,7 +25,7 @@ pub Span is FromText {
 
 pub fn Span.size(self) -> Size { Int(@last - @first) / @step + 1 }
 
-fn Span.at(self, index: Size) -> Int { Int(@first) + index * @step }
+pub fn Span.at(self, index: Size) -> Int { Int(@first) + index * @step }
 
 pub type Speeds = Span where 1 <= it.first and it.last <= elo.max_speed, "must be from 1 to 100"
 pub type Advantages = Span where it.last <= elo.max_advantage, "must be from 0 to 400"

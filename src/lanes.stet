@@ -16,7 +16,7 @@ pub const max_played = 300_000
 claim 2 * max_played * elo.max_gain + elo.max_advantage <= i32.max_value()
 claim elo.max_stake * elo.whole + millionths / 2 <= u32.max_value()
 
-type Row = [i32; width]
+pub type Row = [i32; width]
 
 // The formulas, with a row for each setting.
 data Settings {
@@ -86,7 +86,7 @@ inline fn play_in_turn(
   }
 }
 
-inline fn settle(played: Match, gains: Row, edit ratings: [Row]) {
+pub inline fn settle(played: Match, gains: Row, edit ratings: [Row]) {
   edit home = ratings[played.home]
   for k in 0..width { home[k] +%= gains[k] }
   edit away = ratings[played.away]

@@ -6,7 +6,7 @@
 import masks
 import cpu/simd
 import cpu/simd512
-import ./course { Stage }
+import ./course { Outgrown, Stage }
 import ./elo { Formula, decisive_lead }
 import ./gains { Gains, Row, width, window_count }
 import ./history { Match }
@@ -21,9 +21,6 @@ const max_offset = 3600
 
 claim 2 * (max_offset + course.max_move) + elo.max_advantage - gains.window_start(0)
   <= i16.max_value()
-
-// A rating has gone too far from the start for 16 bits.
-pub data Outgrown {}
 
 type Lane = Int where 0 <= it < max_formulas
 

@@ -1,5 +1,5 @@
 // Rules out the formulas of one family that can't be as good as a given error.
-import ./course { Course }
+import ./course { Course, Outgrown }
 import ./elo { Formula }
 import ./gains { Gains }
 import ./screen { Screen }
@@ -15,7 +15,7 @@ pub fn sift(course: Course, formulas: [Formula], limit: Int) -> List<Finalist> {
   tables = Gains.of(formulas[0], course.outcomes)
   var finalists = List<Finalist>()
   for batch in formulas.chunks(screen.max_formulas) {
-    finalists.append(run_screen(course, tables, batch, limit) catch screen.Outgrown(_) {
+    finalists.append(run_screen(course, tables, batch, limit) catch Outgrown(_) {
       batch.map(formula => Finalist { formula, least_error: 0 })
     })
   }
