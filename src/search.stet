@@ -105,7 +105,7 @@ fn by_sifting(judge: Judge, grid: Grid) -> Candidate {
     Agenda.new(grid),
     at_once: cores_in_use,
     next: agenda => agenda.waiting.pop().map(family => (family, agenda.found.leader.error)),
-    run: ((family, limit)) => sift_family(judge, course, grid.members(family), limit),
+    run: ((family, limit)) => sift_family(judge, course, grid, family, limit),
     finish: (agenda, more) => agenda.add(more),
   ).found
 
@@ -122,8 +122,8 @@ data Findings { leader: Candidate = no_candidate, finalists: List<Finalist> = []
 // Judging is put off in case a better leader makes it needless, but so many ties would fill memory.
 const max_put_off = 128
 
-fn sift_family(judge: Judge, course: Course, members: [Formula], limit: Int) -> Findings {
-  var found = Findings { finalists: sifting.sift(course, members, limit) }
+fn sift_family(judge: Judge, course: Course, grid: Grid, family: Formula, limit: Int) -> Findings {
+  var found = Findings { finalists: sifting.sift(course, grid, family, limit) }
   found.finalists.sort_by(finalist => finalist.least_error)
   while found.finalists.first() is some(first) {
     if found.finalists.size <= max_put_off

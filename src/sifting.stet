@@ -1,7 +1,9 @@
 // Rules out the formulas of one family that can't be as good as a given error.
 import ./course { Course, Outgrown }
 import ./elo { Formula }
+import ./floors { Floors, Guides }
 import ./gains { Gains }
+import ./grid { Grid }
 import ./screen { Screen }
 
 pub data Finalist { formula: Formula, least_error: Int }
@@ -9,31 +11,69 @@ pub data Finalist { formula: Formula, least_error: Int }
 // A guess on the high side. It only decides the order of the work.
 pub fn Finalist.likely_error(self) -> Int { @least_error + @least_error / 500 }
 
-// The formulas have to share a speed and a margin bonus. Every one whose error is at most `limit`
-// is returned.
-pub fn sift(course: Course, formulas: [Formula], limit: Int) -> List<Finalist> {
-  tables = Gains.of(formulas[0], course.outcomes)
+// Every member of the family whose error is at most `limit` is returned.
+pub fn sift(course: Course, grid: Grid, family: Formula, limit: Int) -> List<Finalist> {
+  sift_in_16_bits(course, grid, family, limit) catch Outgrown(_) {
+    grid.members(family).map(formula => Finalist { formula, least_error: 0 })
+  }
+}
+
+fn sift_in_16_bits(course: Course, grid: Grid, family: Formula, limit: Int) -> List<Finalist> {
+  guides = Guides.of(grid)
+  floors = Floors.of(course, guides, family)
+  var hopefuls = grid.members(family).filter_map(formula => {
+    least_error = floors.after(floors.checkpoints[0], formula)
+    if least_error <= limit { some(Finalist { formula, least_error }) } else { none }
+  })
+
+  if hopefuls.is_empty() { return [] }
+
+  // Formulas with like floors drop out at about the same time, which keeps their lanes full.
+  hopefuls.sort_by_int(hopeful => hopeful.least_error)
+  tables = Gains.of(family, course.outcomes)
   var finalists = List<Finalist>()
-  for batch in formulas.chunks(screen.max_formulas) {
-    finalists.append(run_screen(course, tables, batch, limit) catch Outgrown(_) {
-      batch.map(formula => Finalist { formula, least_error: 0 })
-    })
+  for batch in hopefuls.chunks(screen.max_formulas) {
+    finalists.append(
+      run_screen(course, floors, tables, batch.map(hopeful => hopeful.formula), limit)
+    )
   }
 
   finalists
 }
 
-fn run_screen(course: Course, tables: Gains, formulas: [Formula], limit: Int) -> List<Finalist> {
-  var screen = Screen.new(formulas, course.team_count), played: Size = 0
-  for stage in course.stages {
+// A formula drops out once its error so far, and its floor for the rest, add up to over the limit.
+fn run_screen(
+  course: Course,
+  floors: Floors,
+  tables: Gains,
+  formulas: [Formula],
+  limit: Int,
+) -> List<Finalist> {
+  var screen = Screen.new(formulas, course.team_count), played: Size = 0, next: Size = 1
+  for index, stage in course.stages {
+    if floors.checkpoints.get(next) is some(checkpoint) and checkpoint.stage == index {
+      next += 1
+      for lane in reverse 0..screen.formulas.size {
+        formula = screen.formulas[lane]
+        excess = screen.least_error(lane, played) + floors.after(checkpoint, formula) - limit
+        if excess > 0
+            and excess > floors.head_start(checkpoint, formula, team => screen.offset(lane, team)) {
+          screen.swap_remove(lane)
+        }
+      }
+
+      if screen.formulas.is_empty() { return [] }
+    }
+
     screen.play(stage, tables)
     played += stage.matches.size
   }
 
-  List
-    .filled_by(screen.formulas.size, lane => Finalist {
-      formula: screen.formulas[lane],
-      least_error: screen.least_error(lane, played),
-    })
-    .into_filtered(finalist => finalist.least_error <= limit)
+  var finalists = List<Finalist>()
+  for lane, formula in screen.formulas {
+    least_error = screen.least_error(lane, played)
+    if least_error <= limit { finalists.push(Finalist { formula, least_error }) }
+  }
+
+  finalists
 }
