@@ -18,6 +18,8 @@ pub data Course {
   outcomes: List<Outcome> = [],  // Each one that occurs.
 }
 
+pub fn Course.match_count(self) -> Size { @stages.sum(stage => stage.matches.size) }
+
 // `boldest` has the highest stakes that will be tried. Returns none if a clash is too much for one
 // leg, or if legs are so short that checking every team between them would outweigh the matches.
 pub fn Course.of(seasons: [Season], team_count: Size, boldest: Formula) -> Course? {

@@ -88,6 +88,17 @@ pub type Floors {
   weight: Int,
   totals: Totals,
   pub readonly checkpoints: List<Checkpoint>,  // The first is at the start.
+  pub readonly hints: List<u8>,                // Roughly one guide's gap in ratings, at each match.
+}
+
+// Only a hint's remainder by this matters, so a gap of over 800 points gets a wrong one.
+pub const hint_count = 32
+const hint_shift = 9
+const hinting_lane = 1  // Its fade is a middling one.
+
+pub fn hinted_gap(hint: Int) -> Int {
+  steps = (hint + hint_count / 2) % hint_count - hint_count / 2
+  (2 * steps + 1) * (1 << hint_shift) / (2 * tenths)
 }
 
 // The formula's error after the checkpoint is at least this, less its `head_start`.
@@ -149,31 +160,32 @@ pub simd fn Floors.of(course: Course, guides: Guides, family: Formula) -> Floors
     reach: guides.reach,
   }
 
-  var replay = Replay.new(course, guides, terms), checkpoints = List<Checkpoint>(), due = 0
-  spacing = max(
-    course.stages.sum(stage => stage.matches.size) / max_checkpoints,
-    min_matches_per_team * course.team_count,
-  )
+  var replay = Replay.new(course, guides, terms)
+  var checkpoints = List<Checkpoint>()
+  var due = 0
+  var played: Size = 0
+  var hints = List.filled(course.match_count(), u8(0))
+  spacing = max(course.match_count() / max_checkpoints, min_matches_per_team * course.team_count)
   for index, stage in course.stages {
     // Within a leg, ratings that start in 16 bits stay far inside 32.
-    if stage.begins_leg or due <= 0 { check_ratings(replay.ratings) }
-    if due <= 0 {
+    if stage.begins_leg or played >= due { check_ratings(replay.ratings) }
+    if played >= due {
       // At the start every distance is zero, so no ratings are needed.
       ratings = if index == 0 { [] } else { replay.ratings.map(row => narrowed(row)) }
       checkpoints.push(Checkpoint { stage: index, totals: replay.totals, ratings })
-      due = spacing
+      due = played + spacing
     }
 
-    due -= stage.matches.size
+    start = replace(edit played, played + stage.matches.size)
     if stage.begins_season and index > 0 { replay.fade(guides.fades) }
     if stage.is_clash {
       replay.play_clash(stage.matches, family)
     } else {
-      replay.play_in_turn(stage.matches)
+      replay.play_in_turn(stage.matches, edit hints[start..played])
     }
   }
 
-  Floors { guides, weight: terms.weight, totals: replay.totals, checkpoints }
+  Floors { guides, weight: terms.weight, totals: replay.totals, checkpoints, hints }
 }
 
 inline fn check_ratings(ratings: [Row]) {
@@ -231,14 +243,20 @@ inline fn Replay.fade(edit self, percents: Row) {
   @totals.faded_count += @ratings.size
 }
 
-simd fn Replay.play_in_turn(edit self, matches: [Match]) {
+simd fn Replay.play_in_turn(edit self, matches: [Match], edit hints: [u8]) {
+  require hints.size == matches.size
+
   simd512.enable()
 
   edit ratings = @ratings[..]
   tables = @tables[..]
-  for block in matches.chunks(@block_size) {
+  for start in 0..matches.size by @block_size {
     var charged: Row = [0; width], home_slopes: Row = [0; width]
-    for played in block {
+    for at in start..min(start + @block_size, matches.size) {
+      played = matches[at]
+      hints[at] = u8.wrap(
+        (ratings[played.home][hinting_lane] -% ratings[played.away][hinting_lane]) >> hint_shift
+      )
       moves = judge(played, ratings, tables, @shifts, edit charged, edit home_slopes)
       lanes.settle(played, moves, edit ratings)
     }

@@ -27,12 +27,12 @@ pub type WindowNumber = Int where 0 <= it < window_count
 
 pub fn window_start(number: WindowNumber) -> Int { lowest_lead + number * window_step }
 
-pub inline fn window_around(lead: i32) -> WindowNumber {
-  (Int(lead) - lowest_lead - (window_size - window_step) / 2).floor_div(window_step)
+pub fn window_around(lead: Int) -> WindowNumber {
+  (lead - lowest_lead - (window_size - window_step) / 2).floor_div(window_step)
     .clamp(0, window_count - 1)
 }
 
-pub data Window { offsets: Row = [0; width], slopes: Row = [0; width] }
+pub data Window { stake: Stake, offsets: Row = [0; width], slopes: Row = [0; width] }
 
 // Leads are counted from the window's start. An offset may have wrapped, and then this wraps back.
 pub inline fn Window.rough_surprises(self, leads: Row) -> Row {
@@ -70,50 +70,48 @@ pub inline fn Stake.gains(self, surprises: Row) -> Row {
   gains
 }
 
-pub data Table {
-  stake: Stake = Stake {},
-  windows: [Window; window_count] = [Window {}; window_count],
+// The windows for one speed and margin bonus.
+pub data Gains {
+  windows: List<Window> = [],
+  // Where each outcome's windows are. One is missing if no line was found for one of its buckets.
+  places: List<(Outcome, [u16; window_count])> = [],
 }
 
-// The tables for one speed and margin bonus.
-pub data Gains {
-  tables: List<Table> = [],
-  // These two are by kind of outcome. A window's bit is set if a line was found for all its
-  // buckets.
-  positions: [u8; elo.outcome_kinds] = [0; elo.outcome_kinds],
-  usable_windows: [u32; elo.outcome_kinds] = [0; elo.outcome_kinds],
-}
+pub const missing = u16.max_value()
 
 pub simd fn Gains.of(formula: Formula, outcomes: [Outcome]) -> Gains {
   simd512.enable()
 
-  var gains = Gains { tables: List.filled(outcomes.size, Table {}) }
-  for position, outcome in outcomes {
+  var gains = Gains {}
+  gains.windows.reserve_exact(outcomes.size * window_count)
+  for outcome in outcomes {
     hundredths = formula.stake(outcome.doublings)
-    edit table = gains.tables[position]
-    table.stake = Stake.of(hundredths)
-
+    stake = Stake.of(hundredths)
     var firsts = [i16(0); bucket_count]
     var slopes = [i16(0); bucket_count]
     var rooms = [i16(0); bucket_count]
     for part, shares in curve_parts {
-      lines = fit_lines(shares, i16(outcome.home_share()), u32(hundredths), table.stake)
+      lines = fit_lines(shares, i16(outcome.home_share()), u32(hundredths), stake)
       firsts.chunk(part, width).copy_from(lines.firsts)
       slopes.chunk(part, width).copy_from(lines.slopes)
       rooms.chunk(part, width).copy_from(lines.rooms)
     }
 
-    gains.positions[outcome.kind()] = u8(position)
-    for number, edit window in table.windows {
+    var places = [missing; window_count]
+    for number in 0..window_count {
       start = number * (window_step / bucket_size)
-      for k in 0..width { window.slopes[k] = slopes[start + k] }
+      if masks.bitmask_x32(k => rooms[start + k] < 0) != 0 { continue }
+      var window = Window { stake }
       for k in 0..width {
+        window.slopes[k] = slopes[start + k]
         window.offsets[k] = firsts[start + k] -% slopes[start + k] *% i16(k * bucket_size)
       }
 
-      is_usable = masks.bitmask_x32(k => rooms[start + k] < 0) == 0
-      gains.usable_windows[outcome.kind()] |= u32(is_usable) << number
+      places[number] = u16(gains.windows.size)
+      gains.windows.push(window)
     }
+
+    gains.places.push((outcome, places))
   }
 
   gains

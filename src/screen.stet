@@ -3,12 +3,14 @@
 // but can't choose between close ones.
 //
 // A rating is within max_offset when a leg begins, so no `+%` on a rating or a lead wraps.
+import hint
 import masks
 import cpu/simd
 import cpu/simd512
 import ./course { Outgrown, Stage }
 import ./elo { Formula, decisive_lead }
-import ./gains { Gains, Row, width, window_count }
+import ./floors { hint_count }
+import ./gains { Gains, Row, width }
 import ./history { Match }
 import ./lanes
 
@@ -22,7 +24,8 @@ const max_offset = 3600
 claim 2 * (max_offset + course.max_move) + elo.max_advantage - gains.window_start(0)
   <= i16.max_value()
 
-type Lane = Int where 0 <= it < max_formulas
+// A match's window is chosen by its hint, and by whether its ground is neutral.
+const choice_count = 2 * hint_count
 
 pub type Screen {
   pub readonly formulas: List<Formula>,  // One for each lane.
@@ -30,12 +33,12 @@ pub type Screen {
   squares: [[u64; width]; max_vectors] = [[0; width]; max_vectors],  // Totals of `square`.
   fades: Rows = zeros,
   advantages: Rows = zeros,
-  // What turns a gap in ratings into a lead that's counted from a window's start. The second half
-  // is for neutral ground.
-  shifts: List<Rows> = List.filled(2 * window_count, zeros),
-  // The lane whose lead chooses the window, with an advantage in the middle of all the lanes'.
-  pilot: Lane = 0,
-  pilot_advantage: i32 = 0,
+  // For each kind of outcome and each choice, the place of the window to try.
+  places: [[u16; choice_count]; elo.outcome_kinds] =
+    [[gains.missing; choice_count]; elo.outcome_kinds],
+  // For each choice, what turns a gap in ratings into a lead that's counted from its window's
+  // start.
+  shifts: List<Rows> = List.filled(choice_count, zeros),
   is_arranged: Bool = false,
 }
 
@@ -74,51 +77,40 @@ pub fn Screen.swap_remove(edit self, lane: Size) {
   @is_arranged = false
 }
 
-inline fn Screen.arrange(edit self) {
-  var least = @formulas[0], most = @formulas[0]
+inline fn Screen.arrange(edit self, tables: Gains) {
+  var least = elo.max_advantage, most = 0
   for lane in 0..@formulas.size.round_up(width) {
     // A spare lane has the last formula's settings, so that its leads stay near the others'.
     Formula { home_advantage, fade, .. } = @formulas[min(lane, @formulas.size - 1)]
     @advantages[lane / width][lane % width] = i16(home_advantage)
     @fades[lane / width][lane % width] = i16(fade)
-    least = Formula {
-      ..least,
-      home_advantage: min(least.home_advantage, home_advantage),
-      fade: min(least.fade, fade),
-    }
-
-    most = Formula {
-      ..most,
-      home_advantage: max(most.home_advantage, home_advantage),
-      fade: max(most.fade, fade),
-    }
+    (least, most) = (min(least, home_advantage), max(most, home_advantage))
   }
 
-  for number in 0..window_count {
+  for choice, edit shift in @shifts {
+    is_neutral = choice % 2 == 1
+    number = gains.window_around(
+      floors.hinted_gap(choice / 2) + if is_neutral { 0 } else { (least + most) / 2 }
+    )
     start = i16(gains.window_start(number))
+    for (outcome, places) in tables.places { @places[outcome.kind()][choice] = places[number] }
     for v in 0..max_vectors {
-      var shift = @advantages[v]
-      for k in 0..width { shift[k] -%= start }
-      @shifts[number][v] = shift
-      @shifts[window_count + number][v] = [-start; width]
+      for k in 0..width {
+        shift[v][k] = (if is_neutral { 0 } else { @advantages[v][k] }) -% start
+      }
     }
   }
 
-  // The first few percent of fading change the ratings most.
-  middle_fade = (2 * least.fade + most.fade) / 3
-  @pilot = @formulas.find_min_by(formula => (formula.fade - middle_fade).abs())
-    else panic("there's a formula")
-  @pilot_advantage = i32((least.home_advantage + most.home_advantage) / 2)
   @is_arranged = true
 }
 
 // The stages have to come in order, from a course for these formulas, and `tables` has to be
-// theirs.
-pub simd fn Screen.play(edit self, stage: Stage, tables: Gains) {
+// theirs. There's a hint for each match, and a wrong one only costs time.
+pub simd fn Screen.play(edit self, stage: Stage, hints: [u8], tables: Gains) {
   require not @formulas.is_empty()
 
   simd512.enable()
-  if not @is_arranged { @arrange() }
+  if not @is_arranged { @arrange(tables) }
   vectors = @formulas.size.ceil_div(width)
   for v in 0..vectors {
     if stage.begins_leg { check_offsets(@ratings, v) }
@@ -126,18 +118,18 @@ pub simd fn Screen.play(edit self, stage: Stage, tables: Gains) {
   }
 
   if stage.is_clash { return @play_together(stage.matches) }
-  var rest = stage.matches
+  var at: Size = 0
   loop {
-    done = match vectors {
-      1 => @play_in_windows<1>(rest, tables)
-      2 => @play_in_windows<2>(rest, tables)
-      3 => @play_in_windows<3>(rest, tables)
-      else => @play_in_windows<4>(rest, tables)
+    at += match vectors {
+      1 => @play_in_windows<1>(stage.matches[at..], hints[at..], tables)
+      2 => @play_in_windows<2>(stage.matches[at..], hints[at..], tables)
+      3 => @play_in_windows<3>(stage.matches[at..], hints[at..], tables)
+      else => @play_in_windows<4>(stage.matches[at..], hints[at..], tables)
     }
 
-    if done == rest.size { return }
-    @play_together(rest[done..done + 1])
-    rest = rest[done + 1..]
+    if at == stage.matches.size { return }
+    @play_together(stage.matches[at..at + 1])
+    at += 1
   }
 }
 
@@ -169,45 +161,50 @@ inline fn fade(edit ratings: [Rows], v: Size, percents: Row) {
 const block_size = 16
 
 // Plays matches until one has a lead that no window covers, and returns how many it played.
-simd fn Screen.play_in_windows<vectors>(edit self, matches: [Match], tables: Gains) -> Size {
-  require matches.size <= course.max_stage_size
+simd fn Screen.play_in_windows<vectors>(
+  edit self,
+  matches: [Match],
+  hints: [u8],
+  tables: Gains,
+) -> Size {
+  require hints.size == matches.size <= course.max_stage_size
 
   simd512.enable()
+  hint.no_inline()  // It needs all the registers.
   edit ratings = @ratings[..]
-  shifts = @shifts[..2 * window_count]
-  (pilot_vector, pilot_lane, pilot_advantage) = (@pilot / width, @pilot % width, @pilot_advantage)
+  shifts = @shifts[..choice_count]
+  windows = tables.windows[..]
   var totals = [[u32(0); width]; vectors], at: Size = 0, block_end: Size = 0
   while at == block_end and at < matches.size {
     block_end = min(at + block_size, matches.size)
     var sums = [[u16(0); width]; vectors]
     while at < block_end {
       Match { home, away, is_neutral, outcome } = matches[at]
-      gap = i32(ratings[home][pilot_vector][pilot_lane])
-        - i32(ratings[away][pilot_vector][pilot_lane])
-      number = gains.window_around(gap +% (pilot_advantage & (i32(is_neutral) - 1)))
-      shift = shifts[number + window_count * Int(is_neutral)]
+      choice = 2 * Int(hints[at] % hint_count) + Int(is_neutral)
+      window = windows.get(@places[outcome.kind()][choice]) else break
+      shift = shifts[choice]
 
+      (home_rows, away_rows) = (ratings[home], ratings[away])
+      var homes = [[i16(0); width]; vectors], aways = [[i16(0); width]; vectors]
       var leads = [[i16(0); width]; vectors], all_bits: Row = [0; width]
       for v in 0..vectors {
-        for k in 0..width {
-          leads[v][k] = ratings[home][v][k] -% ratings[away][v][k] +% shift[v][k]
-        }
-
+        for k in 0..width { homes[v][k] = home_rows[v][k] }
+        for k in 0..width { aways[v][k] = away_rows[v][k] }
+        for k in 0..width { leads[v][k] = homes[v][k] -% aways[v][k] +% shift[v][k] }
         for k in 0..width { all_bits[k] |= leads[v][k] }
       }
 
       if masks.bitmask_x32(k => u16.wrap(all_bits[k]) >= gains.window_size) != 0 { break }
-      if (tables.usable_windows[outcome.kind()] >> number) & 1 == 0 { break }
-
-      table = tables.tables[tables.positions[outcome.kind()]]
       for v in 0..vectors {
-        surprises = table.windows[number].rough_surprises(leads[v])
-        gain = table.stake.gains(surprises)
-        for k in 0..width { ratings[home][v][k] +%= gain[k] }
-        for k in 0..width { ratings[away][v][k] -%= gain[k] }
+        surprises = window.rough_surprises(leads[v])
+        gain = window.stake.gains(surprises)
+        for k in 0..width { homes[v][k] +%= gain[k] }
+        for k in 0..width { aways[v][k] -%= gain[k] }
         for k in 0..width { sums[v][k] = sums[v][k].saturating_add(square(surprises[k])) }
       }
 
+      store(homes, edit ratings[home])
+      store(aways, edit ratings[away])
       at += 1
     }
 
@@ -221,6 +218,12 @@ simd fn Screen.play_in_windows<vectors>(edit self, matches: [Match], tables: Gai
   }
 
   at
+}
+
+inline fn store<vectors>(rows: [Row; vectors], edit into: Rows) {
+  for v in 0..vectors {
+    for k in 0..width { into[v][k] = rows[v][k] }
+  }
 }
 
 // Plays simultaneous matches with any leads, by gathering from Elo's curve.

@@ -20,7 +20,12 @@ fn expect_plain_ratings(history: History, shared: Formula, count: Size, max_adva
   tables = Gains.of(shared, course.outcomes)
   var screen = Screen.new(formulas, history.teams.size), shortfall = 0.0
   for stage in course.stages {
-    screen.play(stage, tables)
+    // Most of these hints are for nearly equal sides, and the rest are wild.
+    screen.play(
+      stage,
+      stage.matches.map(_ => u8.wrap(rng.below(if rng.chance(0.9) { 2 } else { 256 }) - 1)),
+      tables,
+    )
     if screen.formulas.size > 1 {
       screen.swap_remove(rng.below(screen.formulas.size).round_down(7))
     }
@@ -38,6 +43,8 @@ fn expect_plain_ratings(history: History, shared: Formula, count: Size, max_adva
 
   shortfall
 }
+
+type Lane = Int where 0 <= it < max_formulas
 
 test "the ratings are a plain replay's, and the error is no higher" (
   games: List<Game>,

@@ -65,7 +65,7 @@ fn run_screen(
       if screen.formulas.is_empty() { return [] }
     }
 
-    screen.play(stage, tables)
+    screen.play(stage, floors.hints[played..played + stage.matches.size], tables)
     played += stage.matches.size
   }
 
