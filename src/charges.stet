@@ -5,36 +5,70 @@ import ./elo { Formula, Outcome, decisive_lead }
 // A guide's ratings, leads and moves are in tenths of a point.
 pub const tenths = 10
 
+// A table's leads are counted from Terms.origin, which is the middle of its first bucket.
 pub const bucket_count = 32
 pub const bucket_size = 256
-pub const lead_count = bucket_count * bucket_size
+pub const first_lead = -bucket_size / 2
+pub const last_lead = first_lead + bucket_count * bucket_size - 1
 
-// A table's charges are in this many of an error's units, so that hundreds add up in an i32.
-pub const grain = 64
+// This many heights add up in a u16, and this many slopes in an i16.
+pub const block_size = 16
+const max_height = 4095
+const max_slope = 2047
 
-pub type Column = [i32; bucket_count]
+// What a slope of 1 adds to a charge, for each tenth of a lead.
+pub const slope_unit = 10
 
-// For each bucket of leads, the guide's move, and a line that no charge is below. A lead that's
-// past either end can be treated as that end. Leads are counted from Terms.lowest_lead.
+// For each bucket of leads, the guide's move, and a line that no charge is below. A line's height
+// is at the middle of its bucket. A lead that's past either end can be treated as that end.
 pub data Table {
-  moves: Column = [0; bucket_count],
-  offsets: Column = [0; bucket_count],
-  slopes: Column = [0; bucket_count],
+  moves: [i16; bucket_count] = [0; bucket_count],
+  heights: [u16; bucket_count] = [0; bucket_count],
+  slopes: [i16; bucket_count] = [0; bucket_count],
+}
+
+// A height stands for a charge of `base + unit * height`.
+pub data Scale { base: Int, unit: Int }
+
+// `tables` is by kind of outcome.
+pub data Charges { tables: List<Table>, scale: Scale }
+
+pub fn Charges.of(terms: Terms, outcomes: [Outcome]) -> Charges {
+  lines_by_outcome = outcomes.map(outcome => fit_lines(terms, outcome))
+  var base = 0, tables = List<Table>()
+  for lines in lines_by_outcome {
+    for line in lines { base = min(base, line.height) }
+  }
+
+  unit = (elo.whole * elo.whole - base).ceil_div(max_height)
+  for i, outcome in outcomes {
+    tables.grow_to(outcome.kind() + 1, Table {})
+    edit table = tables[outcome.kind()]
+    for bucket, line in lines_by_outcome[i] {
+      table.moves[bucket] = i16(line.move)
+      table.heights[bucket] = u16(min((line.height - base) / unit, max_height))
+      table.slopes[bucket] = i16(line.slope)
+    }
+  }
+
+  Charges { tables, scale: Scale { base, unit } }
 }
 
 pub data Terms {
   family: Formula,
   weight: Int,  // Of a squared distance from the guide, against an error.
-  lowest_lead: Int,
+  origin: Int,
   reach: Int,  // How far a line has to hold on each side of its bucket.
 }
 
 // Any positive weight is sound. This one gave the highest floors.
 pub fn weight_for(family: Formula) -> Int { 1_750_000 / (4 * family.stake(0) + family.stake(1)) }
 
-pub fn Table.of(terms: Terms, outcome: Outcome) -> Table {
+data Line { move: Int = 0, height: Int = Int.min_value(), slope: Int = 0 }
+
+fn fit_lines(terms: Terms, outcome: Outcome) -> [Line; bucket_count] {
   samples = sample_leads(terms.family, outcome)
-  var table = Table {}, heights = [Int.min_value(); bucket_count]
+  var lines = [Line {}; bucket_count]
   ideals = ideal_moves(terms, outcome)
   least = tenths * terms.family.home_gain(elo.whole, outcome)
   most = tenths * terms.family.home_gain(0, outcome)
@@ -52,8 +86,8 @@ pub fn Table.of(terms: Terms, outcome: Outcome) -> Table {
     var highs = [F32(0); bucket_count]
     for bucket in 0..bucket_count {
       moves[bucket] = F32((ideals[bucket] + nudge).clamp(least, most))
-      lows[bucket] = F32(terms.lowest_lead + terms.low_end(bucket))
-      highs[bucket] = F32(terms.lowest_lead + terms.high_end(bucket))
+      lows[bucket] = F32(terms.origin + bucket * bucket_size - terms.half_span())
+      highs[bucket] = F32(terms.origin + bucket * bucket_size + terms.half_span())
     }
 
     // With these moves, every charge only rises as the lead goes further past the end.
@@ -63,41 +97,28 @@ pub fn Table.of(terms: Terms, outcome: Outcome) -> Table {
     // all.
     at_lows = least_charges(samples, terms.weight, lows, moves)
     at_highs = least_charges(samples, terms.weight, highs, moves)
-    for bucket in 0..bucket_count {
-      (low, high) = (in_grains(at_lows[bucket]), in_grains(at_highs[bucket]))
-      if low + high <= heights[bucket] { continue }
-      slope = (high - low) / (terms.high_end(bucket) - terms.low_end(bucket))
-      heights[bucket] = low + high
-      table.moves[bucket] = i32(moves[bucket].to_int() else panic("a move is finite"))
-      table.slopes[bucket] = i32(slope)
-      table.offsets[bucket] =
-        i32(min(low - slope * terms.low_end(bucket), high - slope * terms.high_end(bucket)))
+    for bucket, edit line in lines {
+      (low, high) = (rounded_down(at_lows[bucket]), rounded_down(at_highs[bucket]))
+      run = slope_unit * terms.half_span()
+      slope = ((high - low) / (2 * run)).clamp(-max_slope, max_slope)
+      height = min(low + slope * run, high - slope * run)
+      if height > line.height {
+        line = Line { move: moves[bucket].to_int() else panic("a move is finite"), height, slope }
+      }
     }
   }
 
-  table
+  lines
 }
 
-fn Terms.low_end(self, bucket: Int) -> Int { bucket * bucket_size - @reach }
-fn Terms.high_end(self, bucket: Int) -> Int { (bucket + 1) * bucket_size - 1 + @reach }
-
-// No slope, and no line within its bucket, is further from zero than this.
-pub fn Table.largest(self) -> Int {
-  var largest = 1
-  for bucket, slope in @slopes {
-    first = Int(@offsets[bucket]) + Int(slope) * bucket * bucket_size
-    largest = max(largest, first.abs() + Int(slope).abs() * bucket_size)
-  }
-
-  largest
-}
+fn Terms.half_span(self) -> Int { bucket_size / 2 + @reach }
 
 // Any moves are sound. These make a formula's charge least when its lead is the guide's, by moving
 // a little further than the formula would.
 fn ideal_moves(terms: Terms, outcome: Outcome) -> [Int; bucket_count] {
   var moves = [0; bucket_count]
   for bucket, edit move in moves {
-    lead = (terms.lowest_lead + bucket * bucket_size + bucket_size / 2) / tenths
+    lead = (terms.origin + bucket * bucket_size) / tenths
     surprise = outcome.home_share() - elo.expected_share(lead)
     rise = elo.expected_share(lead + 10) - elo.expected_share(lead - 10)
     exact = F64(surprise) * (
@@ -173,7 +194,7 @@ simd fn least_charges(samples: [Sample], weight: Int, leads: Floats, moves: Floa
 
 // Rounds down by more than the floats could be out. Only the error, one product and the result are
 // rounded, each by a part in 2^24.
-fn in_grains(charge: F32) -> Int {
-  exact = F64(charge)
-  ((exact - exact.abs() * 1e-6) / F64(grain) - 2.0).to_int() else panic("a charge is finite")
+fn rounded_down(charge: F32) -> Int {
+  whole = charge.to_int() else panic("a charge is finite")
+  whole - whole.abs() / 1_000_000 - 100
 }

@@ -19,13 +19,16 @@ fn terms_for(family: Formula, reach: Reach) -> Terms {
   Terms {
     family,
     weight: weight_for(family),
-    lowest_lead: tenths * family.home_advantage - lead_count / 2,
+    origin: tenths * family.home_advantage - last_lead / 2,
     reach,
   }
 }
 
-fn Table.line(self, bucket: Bucket, lead: Int) -> Int {
-  grain * (Int(@offsets[bucket]) + Int(@slopes[bucket]) * lead)
+fn Charges.line(self, outcome: Outcome, bucket: Bucket, lead: Int) -> Int {
+  table = @tables[outcome.kind()]
+  @scale.base
+    + @scale.unit * Int(table.heights[bucket])
+    + slope_unit * Int(table.slopes[bucket]) * (lead - bucket * bucket_size)
 }
 
 test "no charge is below its line, which is close to the least at both ends" (
@@ -35,10 +38,13 @@ test "no charge is below its line, which is close to the least at both ends" (
   bucket: Bucket,
 ) {
   terms = terms_for(family, reach)
-  table = Table.of(terms, outcome)
-  for lead in [terms.low_end(bucket), terms.high_end(bucket)] {
-    least = plain_least_charge(terms, outcome, terms.lowest_lead + lead, table.moves[bucket])
-    expect 0 <= least - table.line(bucket, lead) < 400_000
+  charges = Charges.of(terms, [outcome])
+  table = charges.tables[outcome.kind()]
+  for lead in [bucket * bucket_size - terms.half_span(), bucket * bucket_size + terms.half_span()] {
+    least = plain_least_charge(terms, outcome, terms.origin + lead, table.moves[bucket])
+    gap = least - charges.line(outcome, bucket, lead)
+    expect gap >= 0
+    expect gap < 200_000 + charges.scale.unit or table.slopes[bucket].abs() == max_slope
   }
 }
 
@@ -48,10 +54,14 @@ test "a lead past an end of the table is charged no less than that end" (
   past: u16,
 ) {
   terms = terms_for(family, 0)
-  table = Table.of(terms, outcome)
-  for (bucket, end, lead) in [(0, 0, -Int(past)), (31, lead_count - 1, lead_count + Int(past))] {
-    expect table.line(bucket, end)
-      <= plain_least_charge(terms, outcome, terms.lowest_lead + lead, table.moves[bucket])
+  charges = Charges.of(terms, [outcome])
+  table = charges.tables[outcome.kind()]
+  for (bucket, end, lead) in [
+    (0, first_lead, first_lead - Int(past)),
+    (31, last_lead, last_lead + Int(past)),
+  ] {
+    expect charges.line(outcome, bucket, end)
+      <= plain_least_charge(terms, outcome, terms.origin + lead, table.moves[bucket])
   }
 }
 

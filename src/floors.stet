@@ -1,5 +1,5 @@
 // Finds a *floor* for each formula of a family: an error that it can't beat over the rest of the
-// course. That takes one replay of 16 lanes, however many formulas there are.
+// course. That takes one replay of 32 lanes, however many formulas there are.
 //
 // Each lane replays a *guide*, which is a set of ratings that formulas with similar settings stay
 // near. Take any formula, and the sum of its ratings' squared distances from its guide's. Say that
@@ -13,13 +13,15 @@
 // formula can't keep beating its guide, since each time that it does, it's pulled toward it.
 //
 // Fading and clashes can also make the sum grow, and the most that they could is taken off too.
+import hint
+import masks
 import cpu/simd512
-import ./charges { Table, Terms, bucket_size, grain, lead_count, tenths }
+import ./charges { Charges, Scale, Terms, bucket_size, first_lead, last_lead, slope_unit, tenths }
 import ./course { Course, Outgrown, Stage }
 import ./elo { Formula }
+import ./gains { Row, width }
 import ./grid { Grid }
 import ./history { Match }
-import ./lanes { Row, width }
 
 // Which guide each formula has. A guide covers a range of advantages and a range of fades.
 pub type Guides {
@@ -29,23 +31,20 @@ pub type Guides {
   lanes_by_advantage: [u8; elo.max_advantage + 1] = [0; elo.max_advantage + 1],
   lanes_by_fade: [u8; 101] = [0; 101],
   reach: Int = 0,  // The furthest that an advantage is from its guide's.
-  lowest_lead: Int,
+  origin: Int,
 }
 
 pub fn Guides.of(grid: Grid) -> Guides {
   (advantages, fades) = (grid.home_advantage, grid.fade)
   fade_parts = min(fades.size(), max(4, width / advantages.size()))
   advantage_parts = min(advantages.size(), width / fade_parts)
-  var guides = Guides {
-    lowest_lead: (tenths * (advantages.at(0) + advantages.at(advantages.size() - 1)) - lead_count)
-      / 2,
-  }
-
+  middle = tenths * (advantages.at(0) + advantages.at(advantages.size() - 1)) / 2
+  var guides = Guides { origin: middle - (first_lead + last_lead) / 2 }
   for part in 0..advantage_parts {
     low = advantages.at(advantages.size() * part / advantage_parts)
     high = advantages.at(advantages.size() * (part + 1) / advantage_parts - 1)
     guides.lanes_by_advantage[low..high + 1].fill(u8(part * fade_parts))
-    guides.advantages.chunk(part, fade_parts).fill(i32(tenths * (low + high) / 2))
+    guides.advantages.chunk(part, fade_parts).fill(i16(tenths * (low + high) / 2))
     guides.reach = max(guides.reach, tenths * (high - low) / 2)
   }
 
@@ -60,7 +59,7 @@ pub fn Guides.of(grid: Grid) -> Guides {
 
     (low, high) = (fades.at(start), fades.at(end - 1))
     guides.lanes_by_fade[low..high + 1].fill(u8(part))
-    for lane in part..width by fade_parts { guides.fades[lane] = i32((low * high).isqrt()) }
+    for lane in part..width by fade_parts { guides.fades[lane] = i16((low * high).isqrt()) }
     start = end
   }
 
@@ -73,15 +72,19 @@ fn Guides.lane(self, formula: Formula) -> Size {
 
 // What the guides have run up since the course began.
 data Totals {
-  charges: [Int; width] = [0; width],        // In grains.
+  charges: [Int; width] = [0; width],
   home_slopes: [Int; width] = [0; width],    // What a tenth more of home advantage adds to those.
   faded_squares: [Int; width] = [0; width],  // Of each rating before each fade.
   faded_count: Int = 0,
   clash_growth: Int = 0,
 }
 
+// A guide's starting rating. No move is as much as 2^15, so a rating that leaves the range from 0
+// to twice this turns negative, and is noticed.
+const bias = 1 << 14
+
 // How things stood before a stage.
-pub type Checkpoint { pub readonly stage: Size, totals: Totals, ratings: List<[i16; width]> }
+pub type Checkpoint { pub readonly stage: Size, totals: Totals, ratings: List<Row> }
 
 pub type Floors {
   guides: read Guides,
@@ -117,7 +120,7 @@ pub fn Floors.after(self, checkpoint: Checkpoint, formula: Formula) -> Int {
       end.faded_squares[lane] - start.faded_squares[lane],
       end.faded_count - start.faded_count,
     )
-  grain * charged - @weight * growth
+  charged - @weight * growth
 }
 
 // `offset` gives how far a team is above the starting rating, under the formula at the checkpoint.
@@ -130,7 +133,7 @@ pub inline fn Floors.head_start(
   lane = @guides.lane(formula)
   var sum = 0
   for team, row in checkpoint.ratings {
-    distance = tenths * Int(offset(team)) - Int(row[lane])
+    distance = tenths * Int(offset(team)) + bias - Int(row[lane])
     sum += distance * distance
   }
 
@@ -156,7 +159,7 @@ pub simd fn Floors.of(course: Course, guides: Guides, family: Formula) -> Floors
   terms = Terms {
     family,
     weight: charges.weight_for(family),
-    lowest_lead: guides.lowest_lead,
+    origin: guides.origin,
     reach: guides.reach,
   }
 
@@ -167,11 +170,9 @@ pub simd fn Floors.of(course: Course, guides: Guides, family: Formula) -> Floors
   var hints = List.filled(course.match_count(), u8(0))
   spacing = max(course.match_count() / max_checkpoints, min_matches_per_team * course.team_count)
   for index, stage in course.stages {
-    // Within a leg, ratings that start in 16 bits stay far inside 32.
-    if stage.begins_leg or played >= due { check_ratings(replay.ratings) }
     if played >= due {
       // At the start every distance is zero, so no ratings are needed.
-      ratings = if index == 0 { [] } else { replay.ratings.map(row => narrowed(row)) }
+      ratings = if index == 0 { [] } else { copy replay.ratings }
       checkpoints.push(Checkpoint { stage: index, totals: replay.totals, ratings })
       due = played + spacing
     }
@@ -179,7 +180,7 @@ pub simd fn Floors.of(course: Course, guides: Guides, family: Formula) -> Floors
     start = replace(edit played, played + stage.matches.size)
     if stage.begins_season and index > 0 { replay.fade(guides.fades) }
     if stage.is_clash {
-      replay.play_clash(stage.matches, family)
+      replay.play_clash(stage.matches, family, edit hints[start..played])
     } else {
       replay.play_in_turn(stage.matches, edit hints[start..played])
     }
@@ -188,46 +189,22 @@ pub simd fn Floors.of(course: Course, guides: Guides, family: Formula) -> Floors
   Floors { guides, weight: terms.weight, totals: replay.totals, checkpoints, hints }
 }
 
-inline fn check_ratings(ratings: [Row]) {
-  var all_bits = [u32(0); width]
-  for row in ratings {
-    for k in 0..width { all_bits[k] |= row[k].abs() }
-  }
-
-  if all_bits.any(bits => bits >= 1 << 15) { fail Outgrown {} }
-}
-
-inline fn narrowed(row: Row) -> [i16; width] {
-  var narrow = [i16(0); width]
-  for k in 0..width { narrow[k] = i16.wrap(row[k]) }
-  narrow
-}
-
 data Replay {
-  tables: List<Table>,  // By kind of outcome.
-  block_size: Size,     // How many charges or slopes are sure to add up in an i32.
+  charges: Charges,
   // What turns a gap in ratings into a table's lead, at home and on neutral ground.
-  shifts: [Row; 2],
+  shifts: List<Row>,
   ratings: List<Row>,
   clash_counts: List<Int>,  // Each team's matches in the clash that's being played.
   totals: Totals = Totals {},
 }
 
 fn Replay.new(course: Course, guides: Guides, terms: Terms) -> Replay {
-  var tables = List<Table>(), largest = 1
-  for outcome in course.outcomes {
-    tables.grow_to(outcome.kind() + 1, Table {})
-    tables[outcome.kind()] = Table.of(terms, outcome)
-    largest = max(largest, tables[outcome.kind()].largest())
-  }
-
-  var shifts = [[i32(-terms.lowest_lead); width]; 2]
+  var shifts = List.filled(2, [i16(-terms.origin); width])
   for k in 0..width { shifts[0][k] += guides.advantages[k] }
   Replay {
-    tables,
-    block_size: Int(i32.max_value()) / largest,
+    charges: Charges.of(terms, course.outcomes),
     shifts,
-    ratings: List.filled(course.team_count, [0; width]),
+    ratings: List.filled(course.team_count, [bias; width]),
     clash_counts: List.filled(course.team_count, 0),
   }
 }
@@ -235,92 +212,124 @@ fn Replay.new(course: Course, guides: Guides, terms: Terms) -> Replay {
 inline fn Replay.fade(edit self, percents: Row) {
   var squares = [0; width]
   for edit row in @ratings {
-    for k in 0..width { squares[k] +%= Int(row[k] *% row[k]) }
-    for k in 0..width { row[k] -%= row[k] *% percents[k] / 100 }
+    var offsets: Row = [0; width]
+    for k in 0..width { offsets[k] = row[k] -% bias }
+    for k in 0..width { squares[k] +%= Int(i32(offsets[k]) * i32(offsets[k])) }
+    for k in 0..width {
+      row[k] -%= i16.wrap(i32(offsets[k]) * i32(percents[k]) / 100)
+    }
   }
 
   for k in 0..width { @totals.faded_squares[k] += squares[k] }
   @totals.faded_count += @ratings.size
 }
 
+// The sums over a stage. `rises` are how far the lines were above their heights, in slopes times
+// buckets.
+data Sums {
+  heights: [i32; width] = [0; width],
+  rises: [i32; width] = [0; width],
+  home_slopes: [i32; width] = [0; width],
+}
+
 simd fn Replay.play_in_turn(edit self, matches: [Match], edit hints: [u8]) {
-  require hints.size == matches.size
+  require hints.size == matches.size <= course.max_stage_size
 
   simd512.enable()
-
+  hint.no_inline()  // It needs all the registers.
   edit ratings = @ratings[..]
-  tables = @tables[..]
-  for start in 0..matches.size by @block_size {
-    var charged: Row = [0; width], home_slopes: Row = [0; width]
-    for at in start..min(start + @block_size, matches.size) {
-      played = matches[at]
-      hints[at] = u8.wrap(
-        (ratings[played.home][hinting_lane] -% ratings[played.away][hinting_lane]) >> hint_shift
-      )
-      moves = judge(played, ratings, tables, @shifts, edit charged, edit home_slopes)
-      lanes.settle(played, moves, edit ratings)
+  (tables, shifts) = (@charges.tables[..], @shifts[..2])
+  var sums = Sums {}, all_bits: Row = [0; width], at: Size = 0
+  while at < matches.size {
+    block_end = min(at + charges.block_size, matches.size)
+    var heights = [u16(0); width], rises: Row = [0; width], home_slopes: Row = [0; width]
+    while at < block_end {
+      Match { home, away, is_neutral, outcome } = matches[at]
+      (table, shift) = (tables[outcome.kind()], shifts[Int(is_neutral)])
+      var all_moves = table.moves, all_heights = table.heights, all_slopes = table.slopes
+      var homes = ratings[home]
+      var aways = ratings[away]
+      var gaps: Row = [0; width]
+      var slopes: Row = [0; width]
+      for k in 0..width { gaps[k] = homes[k] -% aways[k] }
+      for k in 0..width {
+        lead = gaps[k].saturating_add(shift[k]).clamp(first_lead, last_lead)
+        bucket = Int(u16.wrap((i32(lead) * ((1 << 15) / bucket_size) + (1 << 14)) >> 15) % width)
+        past_middle = lead *% ((1 << 16) / bucket_size)
+        slopes[k] = all_slopes[bucket]
+        heights[k] +%= all_heights[bucket]
+        rises[k] +%= i16.wrap((i32(slopes[k]) * i32(past_middle)) >> 16)
+        homes[k] +%= all_moves[bucket]
+        aways[k] -%= all_moves[bucket]
+        all_bits[k] |= homes[k] | aways[k]
+      }
+
+      ratings[home] = homes
+      ratings[away] = aways
+      hints[at] = u8.wrap(gaps[hinting_lane] >> hint_shift)
+      if not is_neutral {
+        for k in 0..width { home_slopes[k] +%= slopes[k] }
+      }
+
+      at += 1
     }
 
-    @totals.add(charged, home_slopes)
+    for k in 0..width { sums.heights[k] +%= i32(heights[k]) }
+    for k in 0..width { sums.rises[k] +%= i32(rises[k]) }
+    for k in 0..width { sums.home_slopes[k] +%= i32(home_slopes[k]) }
+  }
+
+  if masks.bitmask_x32(k => all_bits[k] < 0) != 0 { fail Outgrown {} }
+  @totals.add(sums, matches.size, @charges.scale)
+}
+
+inline fn Totals.add(edit self, sums: Sums, match_count: Size, scale: Scale) {
+  for k in 0..width {
+    @charges[k] += scale.base * match_count
+      + scale.unit * Int(sums.heights[k])
+      + slope_unit * bucket_size * Int(sums.rises[k])
+    @home_slopes[k] += slope_unit * Int(sums.home_slopes[k])
   }
 }
 
-inline fn Replay.play_clash(edit self, matches: [Match], family: Formula) {
-  var held = List<Row>()
+// Each match is played between spare copies of its teams, whose moves are then passed on.
+inline fn Replay.play_clash(edit self, matches: [Match], family: Formula, edit hints: [u8]) {
+  team_count = @ratings.size
+  var copies = List<Match>()
   for played in matches {
-    var charged: Row = [0; width], home_slopes: Row = [0; width]
-    held.push(judge(played, @ratings, @tables, @shifts, edit charged, edit home_slopes))
-    @totals.add(charged, home_slopes)
+    copies.push(Match { ..played, home: u32(@ratings.size), away: u32(@ratings.size + 1) })
+    for team in [played.home, played.away, played.home] { @ratings.push(@ratings[team]) }
     @clash_counts[played.home] += 1
     @clash_counts[played.away] += 1
   }
 
-  // The square of a sum of n excesses is at most n times the sum of their squares, and a charge has
-  // allowed for one of those for each side.
+  for part in copies.chunks(course.max_stage_size) { @play_in_turn(part, edit hints[..part.size]) }
+
+  var all_bits: Row = [0; width]
   for i, played in matches {
-    lanes.settle(played, held[i], edit @ratings)
+    var homes = @ratings[played.home], aways = @ratings[played.away]
+    (after, before) = (@ratings[team_count + 3 * i], @ratings[team_count + 3 * i + 2])
+    for k in 0..width {
+      homes[k] +%= after[k] -% before[k]
+      aways[k] -%= after[k] -% before[k]
+      all_bits[k] |= homes[k] | aways[k]
+    }
+
+    @ratings[played.home] = homes
+    @ratings[played.away] = aways
+
+    // The square of a sum of n excesses is at most n times the sum of their squares, and a charge
+    // has allowed for one of those for each side.
     most_excess =
       tenths * (family.home_gain(0, played.outcome) - family.home_gain(elo.whole, played.outcome))
     @totals.clash_growth += (@clash_counts[played.home] + @clash_counts[played.away] - 2)
       * most_excess * most_excess
   }
 
+  if masks.bitmask_x32(k => all_bits[k] < 0) != 0 { fail Outgrown {} }
+  @ratings.truncate(team_count)
   for played in matches {
     @clash_counts[played.home] = 0
     @clash_counts[played.away] = 0
   }
-}
-
-inline fn Totals.add(edit self, charged: Row, home_slopes: Row) {
-  for k in 0..width { @charges[k] += Int(charged[k]) }
-  for k in 0..width { @home_slopes[k] += Int(home_slopes[k]) }
-}
-
-// Adds up the match's least charge, and returns the home side's moves.
-inline fn judge(
-  played: Match,
-  ratings: [Row],
-  tables: [Table],
-  shifts: [Row; 2],
-  edit charged: Row,
-  edit home_slopes: Row,
-) -> Row {
-  (home, away) = (ratings[played.home], ratings[played.away])
-  shift = shifts[Int(played.is_neutral)]
-  table = tables[played.outcome.kind()]
-  var all_moves = table.moves, all_offsets = table.offsets, all_slopes = table.slopes
-  var moves: Row = [0; width], slopes: Row = [0; width]
-  for k in 0..width {
-    lead = (home[k] -% away[k] +% shift[k]).clamp(0, lead_count - 1)
-    bucket = Int(u32.wrap(lead) / bucket_size)
-    moves[k] = all_moves[bucket]
-    slopes[k] = all_slopes[bucket]
-    charged[k] +%= all_offsets[bucket] +% slopes[k] *% lead
-  }
-
-  if not played.is_neutral {
-    for k in 0..width { home_slopes[k] +%= slopes[k] }
-  }
-
-  moves
 }
