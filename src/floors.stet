@@ -209,14 +209,19 @@ fn Replay.new(course: Course, guides: Guides, terms: Terms) -> Replay {
   }
 }
 
+// Each new rating is out by at most a tenth, which fade_growth allows for.
 inline fn Replay.fade(edit self, percents: Row) {
-  var squares = [0; width]
+  var squares = [0; width], fractions: Row = [0; width]
+  for k in 0..width {
+    fractions[k] = i16.wrap(min(((i32(percents[k]) << 15) + 50) / 100, 32_767))
+  }
+
   for edit row in @ratings {
     var offsets: Row = [0; width]
     for k in 0..width { offsets[k] = row[k] -% bias }
     for k in 0..width { squares[k] +%= Int(i32(offsets[k]) * i32(offsets[k])) }
     for k in 0..width {
-      row[k] -%= i16.wrap(i32(offsets[k]) * i32(percents[k]) / 100)
+      row[k] -%= i16.wrap((i32(offsets[k]) * i32(fractions[k]) + (1 << 14)) >> 15)
     }
   }
 

@@ -1,5 +1,6 @@
 // Finds the formula with the least error. The answer is always the one that replaying every formula
 // would give, but most are ruled out by a quicker lower bound on their error.
+import cores
 import parallel
 import ./course { Course }
 import ./elo { Formula }
@@ -103,7 +104,7 @@ fn by_sifting(judge: Judge, grid: Grid) -> Candidate {
     else return by_trying_all(judge, grid)
   found = parallel.work_through(
     Agenda.new(grid),
-    at_once: cores_in_use,
+    at_once: cores.count(),
     next: agenda => agenda.waiting.pop().map(family => (family, agenda.found.leader.error)),
     run: ((family, limit)) => sift_family(judge, course, grid, family, limit),
     finish: (agenda, more) => agenda.add(more),
@@ -113,8 +114,6 @@ fn by_sifting(judge: Judge, grid: Grid) -> Candidate {
   winner.keep_better(found.leader)
   winner
 }
-
-const cores_in_use = 4
 
 // The best formula that has been judged, and the unjudged ones that might be as good.
 data Findings { leader: Candidate = no_candidate, finalists: List<Finalist> = [] }
