@@ -36,11 +36,10 @@ pub fn Outcome.of(home_score: u16, away_score: u16) -> Outcome {
   claim (result.home_share() == whole) == (home_score > away_score)
   claim (result.home_share() == 0) == (home_score < away_score)
 
-  if home_score == away_score { return Outcome { home_halves: 1, doublings: 0 } }
   margin = max(home_score, away_score) - min(home_score, away_score)
   Outcome {
-    home_halves: if home_score > away_score { 2 } else { 0 },
-    doublings: u8(margin.bit_width() - 1),
+    home_halves: u8(home_score > away_score) + u8(home_score >= away_score),
+    doublings: u8(max(margin, 1).bit_width() - 1),
   }
 }
 

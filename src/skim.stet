@@ -1,5 +1,6 @@
-// Reads a results file of the usual shape quickly, a piece at a time. It gives up on anything else,
-// such as a quoted cell or a mistake, and leaves that file to listings.stet.
+// Reads a results file of the usual shape quickly, in pieces on every core. It gives up on anything
+// else, such as a quoted cell or a mistake, and leaves that file to listings.stet.
+import cores
 import io
 import masks
 import time
@@ -16,38 +17,57 @@ pub fn read(path: Path, first_month: time.Month) -> History? {
   {
     if io.stat(path)?.kind != :file { return none }
     file = io.open(path)
-    file.fail_if_changed(
-      () => read_pieces(1 << 15, first_month, (at, edit into) => file.read_at(at, edit into))
-    )
+    file.fail_if_changed(() => {
+      cuts = Cuts { file_size: file.size(), piece_size: 60_000, overlap: 4000 }
+      read_pieces(cuts, first_month, (at, edit into) => file.read_at(at, edit into))
+    })
   } catch _ {
     none
   }
 }
 
-// The buffer has this many bytes to spare, so that a whole vector can be loaded from any cell.
-const padding = 64
+// A piece has each line that follows one of its line feeds. Its last may run on into the overlap.
+data Cuts { file_size: Size, piece_size: Size, overlap: Size }
 
 // `read_at` fills its buffer from an offset, unless the file ends first, and returns the count.
-fn read_pieces<E>(
-  piece_size: Size,
+fn read_pieces(
+  cuts: Cuts,
   first_month: time.Month,
-  read_at: fn(Int, edit [u8]) -> Int fails E,
-) -> History? fails E {
-  var reader = Reader { ledger: Ledger.new(first_month) }
-  var buffer = List.filled(piece_size + padding, u8(0)), at = 0
-  loop {
-    count = read_at(at, edit buffer[..piece_size])
-    is_last = count < piece_size
-    if is_last {
-      if buffer[..count].ends_with("\r") { return none }
-      buffer[count] = '\n'
-    }
+  read_at: concurrent fn(Int, edit [u8]) -> Int fails io.Error,
+) -> History {
+  columns = Columns.of(cuts.load(0, read_at)) else fail Unusual {}
+  cores
+    .fold(
+      List.filled_by(cuts.file_size.ceil_div(cuts.piece_size), i => i * cuts.piece_size),
+      :in_order,
+      Ledger.new(first_month),
+      at => Piece.of(cuts.load(at, read_at), min(cuts.piece_size, cuts.file_size - at), columns),
+      (edit ledger, take piece) => piece.add_to(edit ledger),
+    )
+    .finish()
+}
 
-    size = try buffer[..count + Int(is_last)].find_last('\n')
-    reader.add_lines(buffer, size + 1) catch Unusual(_) { return none }
-    if is_last { return (take reader.ledger).finish() }
-    at += size + 1
+// A buffer has this many bytes to spare, so that a whole vector can be loaded from any cell.
+const padding = 65
+
+// The end of the file is given a line feed.
+fn Cuts.load(
+  self,
+  at: Int,
+  read_at: concurrent fn(Int, edit [u8]) -> Int fails io.Error,
+) -> List<u8> {
+  size = min(@piece_size + @overlap, @file_size - at)
+  var buffer = List.filled(size + padding, u8(0))
+
+  // Asking for one more byte shows whether the file is the size that it claimed.
+  is_last = at + size == @file_size
+  if read_at(at, edit buffer[..size + 1]) != size + Int(not is_last) { fail Unusual {} }
+  if is_last {
+    if buffer[..size].ends_with("\r") { fail Unusual {} }
+    buffer[size] = '\n'
   }
+
+  buffer
 }
 
 data Columns {
@@ -60,11 +80,11 @@ data Columns {
   neutral: Size?,
 }
 
-fn Columns.of(header: Str) -> Columns? {
-  names = header.trim_prefix("\u{feff}")
-    .split(',')
-    .map(name => name.trim_chars(ascii_set(" \t\r")).lower_ascii())
-  if names.any(name => name != name.trim()) or Set.of(names).size < names.size { return none }
+fn Columns.of(buffer: [u8]) -> Columns? {
+  line = try buffer[..try buffer.find('\n')].utf8()
+  header = line.trim_prefix("\u{feff}").trim_suffix("\r")
+  names = header.split(',').map(name => name.trim().lower_ascii())
+  if header.has('"') or header.has('\r') or Set.of(names).size < names.size { return none }
   Columns {
     count: names.size,
     date: try names.find("date"),
@@ -76,36 +96,59 @@ fn Columns.of(header: Str) -> Columns? {
   }
 }
 
-// A team's cell that has been seen before. Longer ones are looked up in the ledger each time.
-data KnownName {
-  bytes: [u8; 32] = [0; 32],
-  size: Int = -1,
-  side: Side = Side { team: 0, spelling: 0 },
+// `home` and `away` are positions in Piece.names. A fixture has no outcome.
+data Row { home: u16, away: u16, is_neutral: Bool, begins_date: Bool, outcome: Outcome? }
+
+// A name may be listed more than once. There's a date for each row that begins one.
+data Piece { names: List<Text> = [], dates: List<time.Date> = [], rows: List<Row> = [] }
+
+fn Piece.of(buffer: [u8], size: Size, columns: Columns) -> Piece {
+  start = 1 + (buffer[..size].find('\n') else return Piece {})
+  end = 1 + size + (buffer[size..].find('\n') else fail Unusual {})
+  var reader = Reader {}
+  reader.add_lines(buffer[start..], end - start, columns)
+  take reader.piece
 }
 
-const slot_bits = 13
+fn Piece.add_to(self, edit ledger: Ledger) {
+  var sides = List<Side>(), dates_used: Size = 0
+  for name in @names { sides.push(ledger.enroll(name)) }
+  for row in @rows {
+    if row.begins_date {
+      ledger.set_date(@dates[dates_used])
+      dates_used += 1
+    }
 
-type Reader {
-  ledger: Ledger,
-  columns: Columns? = none,
-  cell_starts: List<u32> = [],
-  date_bytes: (u64, u16)? = none,  // The ledger's date, as it's written.
-  // For each hash, the latest name that had it. A name's position is its spelling's number.
-  slots: List<u32> = List.filled(1 << slot_bits, 0),
-  names: List<KnownName> = [KnownName {}],
+    (home, away) = (sides[row.home], sides[row.away])
+    if home.team == away.team { fail Unusual {} }
+    if row.outcome is some(outcome) {
+      ledger.add_result(home, away, row.is_neutral, outcome)
+    } else {
+      ledger.add_fixture(home, away, row.is_neutral)
+    }
+  }
+}
+
+// A team's cell that has been seen before.
+data KnownName { start: u16 = 0, size: u16 = 0, number: u16 = 0 }
+
+const slot_bits = 10
+
+data Reader {
+  piece: Piece = Piece {},
+  date_bytes: (u64, u16)? = none,  // The latest date, as it's written.
+  // For each hash, the latest two names that had it.
+  slots: List<[KnownName; 2]> = List.filled(1 << slot_bits, [KnownName {}; 2]),
 }
 
 // The buffer's first `size` bytes are whole lines.
-simd fn Reader.add_lines(edit self, buffer: [u8], size: Size) {
-  text = buffer[..size].utf8() else fail Unusual {}
-  var starts = replace(edit @cell_starts, []), first: Size = 0
-  var lines = find_cells(buffer, size, edit starts)
-  if @columns is none {
-    header = Columns.of(text.cut('\n').0) else fail Unusual {}
-    (@columns, first, lines) = (header, header.count, lines - 1)
-  }
+simd fn Reader.add_lines(edit self, buffer: [u8], size: Size, columns: Columns) {
+  require size + padding <= u16.max_value()
 
-  columns = @columns else panic("the header has been read")
+  if buffer[..size].utf8() is none { fail Unusual {} }
+  var starts = List<u16>(), first: Size = 0
+  var lines = find_cells(buffer, size, edit starts)
+  @piece.rows.reserve_exact(lines)
   while starts[first] < size {
     lines -= 1
     if buffer[starts[first]] is '\n' | '\r' {
@@ -118,7 +161,7 @@ simd fn Reader.add_lines(edit self, buffer: [u8], size: Size) {
     if buffer[next_line - 1] != '\n' { fail Unusual {} }
 
     // For now, the last cell stops short of any CR.
-    starts[first + columns.count] = next_line - u32(buffer[next_line - 2] == '\r')
+    starts[first + columns.count] = next_line - u16(buffer[next_line - 2] == '\r')
     @add_row(buffer, starts[first..], columns)
     first += columns.count
     starts[first] = next_line
@@ -126,11 +169,10 @@ simd fn Reader.add_lines(edit self, buffer: [u8], size: Size) {
 
   // Otherwise short lines were taken for one row.
   if lines != 0 { fail Unusual {} }
-  @cell_starts = starts
 }
 
 // Lists where each cell starts, and then `size`. Returns the number of lines.
-inline fn find_cells(buffer: [u8], size: Size, edit starts: List<u32>) -> Int {
+inline fn find_cells(buffer: [u8], size: Size, edit starts: List<u16>) -> Int {
   var count: Size = 1, lines = 0, after_return: u64 = 0
   for at in 0..size by 64 {
     block = buffer[at..at + 64]
@@ -147,11 +189,11 @@ inline fn find_cells(buffer: [u8], size: Size, edit starts: List<u32>) -> Int {
     var ends = feeds | (masks.bitmask_x64(k => block[k] == ',') & inside), next = count
     if starts.size < count + 72 { starts.grow_to(count + 256, 0) }
     count += ends.count_ones()
-    base = u32(at + 1)
+    base = u16(at + 1)
     while ends != 0 {
       edit dozen = starts[next..next + 12]
       for k in 0..12 {
-        dozen[k] = base + u32(masks.first_set_bit(ends))
+        dozen[k] = base + u16(masks.first_set_bit(ends))
         ends = masks.clear_first_set_bit(ends)
       }
 
@@ -163,66 +205,61 @@ inline fn find_cells(buffer: [u8], size: Size, edit starts: List<u32>) -> Int {
   lines
 }
 
-inline fn cell(buffer: [u8], starts: [u32], column: Size) -> [u8] {
+inline fn cell(buffer: [u8], starts: [u16], column: Size) -> [u8] {
   buffer[Int(starts[column])..Int(starts[column + 1]) - 1]
 }
 
-inline fn Reader.add_row(edit self, buffer: [u8], starts: [u32], columns: Columns) {
-  @set_date(cell(buffer, starts, columns.date))
-  home = @side(cell(buffer, starts, columns.home).size, buffer[Int(starts[columns.home])..])
-  away = @side(cell(buffer, starts, columns.away).size, buffer[Int(starts[columns.away])..])
-  if home.team == away.team { fail Unusual {} }
-
+inline fn Reader.add_row(edit self, buffer: [u8], starts: [u16], columns: Columns) {
+  begins_date = @add_date(cell(buffer, starts, columns.date))
+  home = @add_name(buffer, starts[columns.home], cell(buffer, starts, columns.home).size)
+  away = @add_name(buffer, starts[columns.away], cell(buffer, starts, columns.away).size)
   is_neutral = columns.neutral is some(column) and read_neutral(cell(buffer, starts, column))
   home_score = cell(buffer, starts, columns.home_score)
   away_score = cell(buffer, starts, columns.away_score)
-  if home_score.is_empty() and away_score.is_empty() {
-    @ledger.add_fixture(home, away, is_neutral)
+  outcome: Outcome? = if home_score.is_empty() and away_score.is_empty() {
+    none
   } else {
-    @ledger.add_result(
-      home,
-      away,
-      is_neutral,
-      Outcome.of(read_score(home_score), read_score(away_score)),
-    )
+    Outcome.of(read_score(home_score), read_score(away_score))
   }
+
+  @piece.rows.push(Row { home, away, is_neutral, begins_date, outcome })
 }
 
-inline fn Reader.set_date(edit self, text: [u8]) {
+// Returns whether it differs from the last row's.
+inline fn Reader.add_date(edit self, text: [u8]) -> Bool {
   if text.size != 10 { fail Unusual {} }
   bytes = (text.load_le64(0), text.load_le16(8))
-  if @date_bytes != bytes {
-    @ledger.set_date(time.Date.parse(text) else fail Unusual {})
-    @date_bytes = bytes
-  }
+  if @date_bytes == bytes { return false }
+  @piece.dates.push(time.Date.parse(text) else fail Unusual {})
+  @date_bytes = bytes
+  true
 }
 
-// The team that's named by the first `size` bytes of `rest`.
-inline fn Reader.side(edit self, size: Size, rest: [u8]) -> Side {
-  if size == 0 or size > 32 { return @enroll(rest[..size]) }
-  bytes = rest[..32]
+// Returns the name's position in the piece.
+inline fn Reader.add_name(edit self, buffer: [u8], start: u16, size: Size) -> u16 {
+  at = Int(start)
+  if size == 0 or size > 32 { return @add_new_name(buffer[at..at + size]) }
+  bytes = buffer[at..at + 32]
   spare_bits = 8 * max(8 - size, 0)
   head = bytes.load_le64(0) <<% spare_bits
   tail = bytes.load_le64(max(size - 8, 0)) <<% spare_bits
   slot = Int(((head ^ tail.rotate_left(29)) *% 0x9e37_79b9_7f4a_7c15) >> (64 - slot_bits))
-  known = @names[@slots[slot]]
-  same_bytes = masks.bitmask_x32(k => bytes[k] != known.bytes[k]).trailing_zeros()
-  if known.size == size and same_bytes >= size { known.side } else { @learn(bytes[..size], slot) }
+  for known in @slots[slot] {
+    earlier = buffer[Int(known.start)..Int(known.start) + 32]
+    same_bytes = masks.bitmask_x32(k => bytes[k] != earlier[k]).trailing_zeros()
+    if known.size == size and same_bytes >= size { return known.number }
+  }
+
+  number = @add_new_name(bytes[..size])
+  @slots[slot] = [KnownName { start, size: u16(size), number }, @slots[slot][0]]
+  number
 }
 
-fn Reader.learn(edit self, text: [u8], slot: Size) -> Side {
-  var known = KnownName { size: text.size, side: @enroll(text) }
-  known.bytes[..text.size].copy_from(text)
-  @names.grow_to(Int(known.side.spelling) + 1, KnownName {})
-  @names[known.side.spelling] = known
-  @slots[slot] = known.side.spelling
-  known.side
-}
-
-fn Reader.enroll(edit self, text: [u8]) -> Side {
+fn Reader.add_new_name(edit self, text: [u8]) -> u16 {
   name = unicode.trim(text.utf8() else fail Unusual {})
   if name.is_empty() { fail Unusual {} }
-  @ledger.enroll(name)
+  @piece.names.push(name)
+  u16(@piece.names.size - 1)
 }
 
 inline fn read_neutral(text: [u8]) -> Bool {

@@ -1,12 +1,14 @@
 import sim
 import ./helpers { Game, header }
 
-fn skimmed(file: [u8], piece_size: Size = 200) -> History? {
-  read_pieces(piece_size, 7, (at, edit into) => {
+fn skimmed(file: [u8], piece_size: Size = 30) -> History? {
+  read_pieces(Cuts { file_size: file.size, piece_size, overlap: 120 }, 7, (at, edit into) => {
     piece = file[at..].first_items(into.size)
     into[..piece.size].copy_from(piece)
     piece.size
-  })
+  }) catch Unusual(_) {
+    none
+  }
 }
 
 fn parsed(file: [u8]) -> History? {
@@ -58,7 +60,7 @@ fn any_file(games: [Game]) -> List<u8> {
 
 test "a usual file is read as the general reader reads it" (games: List<Game>, extra: u8) {
   file = any_file(games)
-  expect skimmed(file, 120 + Int(extra)) is some(history) and parsed(file) == history
+  expect skimmed(file, 1 + 3 * Int(extra)) is some(history) and parsed(file) == history
 }
 
 test "a damaged file is left alone, or read as the general reader reads it" (games: [Game; 3]) {
