@@ -42,8 +42,8 @@ pub fn Charges.of(terms: Terms, outcomes: [Outcome]) -> Charges {
 
   unit = (elo.whole * elo.whole - base).ceil_div(max_height)
   for i, outcome in outcomes {
-    tables.grow_to(outcome.kind() + 1, Table {})
-    edit table = tables[outcome.kind()]
+    tables.grow_to(outcome.kind + 1, Table {})
+    edit table = tables[outcome.kind]
     for bucket, line in lines_by_outcome[i] {
       table.moves[bucket] = i16(line.move)
       table.heights[bucket] = u16(min((line.height - base) / unit, max_height))
@@ -74,7 +74,7 @@ fn fit_lines(terms: Terms, outcome: Outcome) -> [Line; bucket_count] {
   most = tenths * terms.family.home_gain(0, outcome)
 
   // At low stakes, it matters where a move falls between two whole gains.
-  nudges: [Int] = if terms.family.stake(outcome.doublings) <= 1600 {
+  nudges: [Int] = if terms.family.stake(outcome.doublings()) <= 1600 {
     [0, -2, 2, -4, 4]
   } else {
     [0]
@@ -122,7 +122,7 @@ fn ideal_moves(terms: Terms, outcome: Outcome) -> [Int; bucket_count] {
     surprise = outcome.home_share() - elo.expected_share(lead)
     rise = elo.expected_share(lead + 10) - elo.expected_share(lead - 10)
     exact = F64(surprise) * (
-      F64(tenths * terms.family.stake(outcome.doublings)) / F64(elo.millionths)
+      F64(tenths * terms.family.stake(outcome.doublings())) / F64(elo.millionths)
         + F64(rise) / F64(20 * tenths * terms.weight)
     )
     move = exact.round().to_int() else panic("the weight is positive")

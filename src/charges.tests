@@ -25,7 +25,7 @@ fn terms_for(family: Formula, reach: Reach) -> Terms {
 }
 
 fn Charges.line(self, outcome: Outcome, bucket: Bucket, lead: Int) -> Int {
-  table = @tables[outcome.kind()]
+  table = @tables[outcome.kind]
   @scale.base
     + @scale.unit * Int(table.heights[bucket])
     + slope_unit * Int(table.slopes[bucket]) * (lead - bucket * bucket_size)
@@ -39,7 +39,7 @@ test "no charge is below its line, which is close to the least at both ends" (
 ) {
   terms = terms_for(family, reach)
   charges = Charges.of(terms, [outcome])
-  table = charges.tables[outcome.kind()]
+  table = charges.tables[outcome.kind]
   for lead in [bucket * bucket_size - terms.half_span(), bucket * bucket_size + terms.half_span()] {
     least = plain_least_charge(terms, outcome, terms.origin + lead, table.moves[bucket])
     gap = least - charges.line(outcome, bucket, lead)
@@ -55,7 +55,7 @@ test "a lead past an end of the table is charged no less than that end" (
 ) {
   terms = terms_for(family, 0)
   charges = Charges.of(terms, [outcome])
-  table = charges.tables[outcome.kind()]
+  table = charges.tables[outcome.kind]
   for (bucket, end, lead) in [
     (0, first_lead, first_lead - Int(past)),
     (31, last_lead, last_lead + Int(past)),

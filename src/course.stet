@@ -60,7 +60,7 @@ pub fn Course.of(seasons: [Season], team_count: Size, boldest: Formula) -> Cours
   }
 
   for kind in 0..elo.outcome_kinds {
-    if (planner.kinds >> kind) & 1 == 1 { course.outcomes.push(Outcome.of_kind(kind)) }
+    if (planner.kinds >> kind) & 1 == 1 { course.outcomes.push(Outcome { kind: u8(kind) }) }
   }
 
   course
@@ -73,11 +73,11 @@ data Planner { top_gains: List<Int>, moves: List<Int>, kinds: u64 = 0 }
 // Returns how many of the matches fit in the leg.
 fn Planner.add(edit self, matches: [Match]) -> Size {
   for i, played in matches {
-    gain = @top_gains[played.outcome.doublings]
+    gain = @top_gains[played.outcome.doublings()]
     @moves[played.home] += gain
     @moves[played.away] += gain
     if max(@moves[played.home], @moves[played.away]) > max_move { return i }
-    @kinds |= u64(1) << played.outcome.kind()
+    @kinds |= u64(1) << played.outcome.kind
   }
 
   matches.size

@@ -18,7 +18,10 @@ test "the stages have every match, and no leg can move a rating too far" (
     for played in stage.matches {
       expect course.outcomes.has(played.outcome)
       for team in [played.home, played.away] {
-        moves[team] += formula.home_gain(0, Outcome { ..played.outcome, home_halves: 2 })
+        moves[team] += max(
+          formula.home_gain(0, played.outcome),
+          -formula.home_gain(elo.whole, played.outcome),
+        )
       }
     }
 

@@ -27,33 +27,24 @@ pub data Formula {
   fade: Percent,              // How far ratings move back to the start between seasons.
 }
 
-// All that the ratings take from a final score. The home side takes 0, 1 or 2 halves of the match.
-pub data Outcome { home_halves: u8 where it <= 2, doublings: u8 where it <= max_doublings }
+// All that the ratings take from a final score, as one number that tables can be indexed by.
+pub const outcome_kinds = 4 * (max_doublings + 1)
+pub data Outcome { kind: u8 where it < outcome_kinds and it % 4 <= 2 }
 
-pub fn Outcome.home_share(self) -> Share { Int(@home_halves) * (whole / 2) }
+// The home side takes 0, 1 or 2 halves of the match.
+pub fn Outcome.home_share(self) -> Share { Int(@kind % 4) * (whole / 2) }
+pub fn Outcome.doublings(self) -> Doublings { Int(@kind / 4) }
 
 pub fn Outcome.of(home_score: u16, away_score: u16) -> Outcome {
   claim (result.home_share() == whole) == (home_score > away_score)
   claim (result.home_share() == 0) == (home_score < away_score)
 
   margin = max(home_score, away_score) - min(home_score, away_score)
-  Outcome {
-    home_halves: u8(home_score > away_score) + u8(home_score >= away_score),
-    doublings: u8(max(margin, 1).bit_width() - 1),
-  }
+  halves = u8(home_score > away_score) + u8(home_score >= away_score)
+  Outcome { kind: 4 * u8(max(margin, 1).bit_width() - 1) + halves }
 }
 
-pub fn Outcome.is_draw(self) -> Bool { @home_halves == 1 }
-
-// Each outcome has a number, for looking it up in tables.
-pub const outcome_kinds = 3 * (max_doublings + 1)
-pub type OutcomeKind = Int where 0 <= it < outcome_kinds
-
-pub inline fn Outcome.kind(self) -> OutcomeKind { 3 * Int(@doublings) + Int(@home_halves) }
-
-pub fn Outcome.of_kind(kind: OutcomeKind) -> Outcome {
-  Outcome { home_halves: u8(kind % 3), doublings: u8(kind / 3) }
-}
+pub fn Outcome.is_draw(self) -> Bool { @home_share() == whole / 2 }
 
 // By this lead the curve has rounded to a certain win, so any larger lead expects the same.
 pub const decisive_lead = 1721
@@ -95,7 +86,7 @@ pub fn Formula.home_gain(self, expected: Share, outcome: Outcome) -> Int {
   claim if outcome.home_share() <= expected { result <= 0 }
   claim -max_gain <= result <= max_gain
 
-  divide_rounding(@stake(outcome.doublings) * (outcome.home_share() - expected), millionths)
+  divide_rounding(@stake(outcome.doublings()) * (outcome.home_share() - expected), millionths)
 }
 
 // A rating after an off-season.
@@ -110,7 +101,7 @@ pub fn Formula.faded(self, rating: Int) -> Int {
 fn divide_rounding(amount: Int, divisor: Int) -> Int {
   require divisor > 0
 
-  if amount < 0 { -((divisor / 2 - amount) / divisor) } else { (amount + divisor / 2) / divisor }
+  (amount + amount.sign() * (divisor / 2)) / divisor
 }
 
 // How wrong a forecast was. The formula with the least total of these predicted best.

@@ -14,9 +14,9 @@ test "the two sides' shares make a whole, and a larger lead never expects less" 
 }
 
 test "margins count in doublings" {
-  expect [1, 2, 3, 4, 7, 8, 65_535].map(margin => Outcome.of(0, u16(margin)).doublings)
+  expect [1, 2, 3, 4, 7, 8, 65_535].map(margin => Outcome.of(0, u16(margin)).doublings())
     == [0, 1, 1, 2, 2, 3, 15]
-  expect Outcome.of(9, 9) == Outcome { home_halves: 1, doublings: 0 }
+  expect Outcome.of(9, 9).home_share() == 5000 and Outcome.of(9, 9).doublings() == 0
 }
 
 test "points move according to the surprise and the margin" {

@@ -250,7 +250,7 @@ simd fn Replay.play_in_turn(edit self, matches: [Match], edit hints: [u8]) {
     var heights = [u16(0); width], rises: Row = [0; width], home_slopes: Row = [0; width]
     while at < block_end {
       Match { home, away, is_neutral, outcome } = matches[at]
-      (table, shift) = (tables[outcome.kind()], shifts[Int(is_neutral)])
+      (table, shift) = (tables[outcome.kind], shifts[Int(is_neutral)])
       var all_moves = table.moves, all_heights = table.heights, all_slopes = table.slopes
       var homes = ratings[home]
       var aways = ratings[away]
@@ -271,7 +271,7 @@ simd fn Replay.play_in_turn(edit self, matches: [Match], edit hints: [u8]) {
 
       ratings[home] = homes
       ratings[away] = aways
-      hints[at] = u8.wrap(gaps[hinting_lane] >> hint_shift)
+      hints[at] = u8.wrap(u16.wrap(gaps[hinting_lane]) >> hint_shift)
       if not is_neutral {
         for k in 0..width { home_slopes[k] +%= slopes[k] }
       }

@@ -85,7 +85,7 @@ pub simd fn Gains.of(formula: Formula, outcomes: [Outcome]) -> Gains {
   var gains = Gains {}
   gains.windows.reserve_exact(outcomes.size * window_count)
   for outcome in outcomes {
-    hundredths = formula.stake(outcome.doublings)
+    hundredths = formula.stake(outcome.doublings())
     stake = Stake.of(hundredths)
     var firsts = [i16(0); bucket_count]
     var slopes = [i16(0); bucket_count]

@@ -102,7 +102,7 @@ inline fn judge(
 ) -> Row {
   home = ratings[played.home]
   away = ratings[played.away]
-  stake = settings.stakes[played.outcome.doublings]
+  stake = settings.stakes[played.outcome.doublings()]
   home_share = i32(played.outcome.home_share())
   advantage_mask = i32(played.is_neutral) - 1
 

@@ -93,7 +93,7 @@ inline fn Screen.arrange(edit self, tables: Gains) {
       floors.hinted_gap(choice / 2) + if is_neutral { 0 } else { (least + most) / 2 }
     )
     start = i16(gains.window_start(number))
-    for (outcome, places) in tables.places { @places[outcome.kind()][choice] = places[number] }
+    for (outcome, places) in tables.places { @places[outcome.kind][choice] = places[number] }
     for v in 0..max_vectors {
       for k in 0..width {
         shift[v][k] = (if is_neutral { 0 } else { @advantages[v][k] }) -% start
@@ -181,7 +181,7 @@ simd fn Screen.play_in_windows<vectors>(
     while at < block_end {
       Match { home, away, is_neutral, outcome } = matches[at]
       choice = 2 * Int(hints[at] % hint_count) + Int(is_neutral)
-      window = windows.get(@places[outcome.kind()][choice]) else break
+      window = windows.get(@places[outcome.kind][choice]) else break
       shift = shifts[choice]
 
       (home_rows, away_rows) = (ratings[home], ratings[away])
@@ -234,7 +234,7 @@ simd fn Screen.play_together(edit self, matches: [Match]) {
   var held = List<Row>.filled(matches.size, [0; width])
   for v in 0..@formulas.size.ceil_div(width) {
     for i, played in matches {
-      stake = u32(@formulas[0].stake(played.outcome.doublings))
+      stake = u32(@formulas[0].stake(played.outcome.doublings()))
       home_share = i32(played.outcome.home_share())
       (home, away) = (@ratings[played.home][v], @ratings[played.away][v])
       advantage: Row = if played.is_neutral { [0; width] } else { @advantages[v] }
