@@ -149,7 +149,7 @@ fn fade_growth(fade: elo.Percent, guide_fade: Int, squares: Int, count: Int) -> 
 }
 
 // More would rule formulas out a little sooner, but each takes time and memory for every team.
-const max_checkpoints = 32
+const max_checkpoints = 16
 const min_matches_per_team = 8
 
 pub simd fn Floors.of(course: Course, guides: Guides, family: Formula) -> Floors {
