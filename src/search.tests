@@ -44,3 +44,9 @@ test "the busiest team's matches are counted at home and away" {
   history = history_of(["2020-01-01,Ayr,Bath,1,0,", "2021-01-01,Cork,Ayr,1,0,"])
   expect most_played(history.seasons, 3) == 2
 }
+
+test "so many clashes that the floors are below zero" {
+  var rows = List<Text>()
+  for i in 0..60 { rows.push("{2000 + i / 20}-01-01,Ayr,Bath,{i % 3},1,") }
+  expect_plain_best(history_of(rows.map(row => row[..])), small_grid)
+}

@@ -55,9 +55,10 @@ fn run_screen(
       next += 1
       for lane in reverse 0..screen.formulas.size {
         formula = screen.formulas[lane]
-        excess = screen.least_error(lane, played) + floors.after(checkpoint, formula) - limit
-        if excess > 0
-            and excess > floors.head_start(checkpoint, formula, team => screen.offset(lane, team)) {
+        total = screen.least_error(lane, played) + floors.after(checkpoint, formula)
+        if total <= limit { continue }
+        if total - floors.head_start(checkpoint, formula, team => screen.offset(lane, team))
+            > limit {
           screen.swap_remove(lane)
         }
       }
