@@ -70,6 +70,8 @@ fn fit_lines(terms: Terms, outcome: Outcome) -> [Line; bucket_count] {
   samples = sample_leads(terms.family, outcome)
   var lines = [Line {}; bucket_count]
   ideals = ideal_moves(terms, outcome)
+
+  // A move has to be between these, or a charge could fall without limit as a formula's lead grew.
   least = tenths * terms.family.home_gain(elo.whole, outcome)
   most = tenths * terms.family.home_gain(0, outcome)
 
@@ -113,7 +115,7 @@ fn fit_lines(terms: Terms, outcome: Outcome) -> [Line; bucket_count] {
 
 fn Terms.half_span(self) -> Int { bucket_size / 2 + @reach }
 
-// Any moves are sound. These make a formula's charge least when its lead is the guide's, by moving
+// These make a formula's charge least when its lead is the guide's, by moving
 // a little further than the formula would.
 fn ideal_moves(terms: Terms, outcome: Outcome) -> [Int; bucket_count] {
   var moves = [0; bucket_count]

@@ -76,7 +76,7 @@ data Totals {
   home_slopes: [Int; width] = [0; width],    // What a tenth more of home advantage adds to those.
   faded_squares: [Int; width] = [0; width],  // Of each rating before each fade.
   faded_count: Int = 0,
-  clash_growth: Int = 0,
+  clash_growth: [Int; width] = [0; width],
 }
 
 // A guide's starting rating. No move is as much as 2^15, so a rating that leaves the range from 0
@@ -112,8 +112,8 @@ pub fn Floors.after(self, checkpoint: Checkpoint, formula: Formula) -> Int {
   charged = end.charges[lane]
     - start.charges[lane]
     + extra_advantage * (end.home_slopes[lane] - start.home_slopes[lane])
-  growth = end.clash_growth
-    - start.clash_growth
+  growth = end.clash_growth[lane]
+    - start.clash_growth[lane]
     + fade_growth(
       formula.fade,
       @guides.fades[lane],
@@ -325,10 +325,17 @@ inline fn Replay.play_clash(edit self, matches: [Match], family: Formula, edit h
 
     // The square of a sum of n excesses is at most n times the sum of their squares, and a charge
     // has allowed for one of those for each side.
-    most_excess =
-      tenths * (family.home_gain(0, played.outcome) - family.home_gain(elo.whole, played.outcome))
-    @totals.clash_growth += (@clash_counts[played.home] + @clash_counts[played.away] - 2)
-      * most_excess * most_excess
+    others = @clash_counts[played.home] + @clash_counts[played.away] - 2
+    least_gain = i16(tenths * family.home_gain(elo.whole, played.outcome))
+    most_gain = i16(tenths * family.home_gain(0, played.outcome))
+    var squares = [i32(0); width]
+    for k in 0..width {
+      move = after[k] -% before[k]
+      most_excess = i32(max(move -% least_gain, most_gain -% move))
+      squares[k] = most_excess * most_excess
+    }
+
+    for k in 0..width { @totals.clash_growth[k] += others * Int(squares[k]) }
   }
 
   if masks.bitmask_x32(k => all_bits[k] < 0) != 0 { fail Outgrown {} }
