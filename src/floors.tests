@@ -61,7 +61,7 @@ test "a usual formula's floor is close to its error" {
 test "every formula is within reach of its guide, which only fades if it does" (family: Formula) {
   grid = grid_for(family, any_span(elo.max_advantage), any_span(100))
   guides = Guides.of(grid)
-  for formula in grid.members(family) {
+  for formula in grid.formulas() {
     lane = guides.lane(formula)
     expect (tenths * formula.home_advantage - Int(guides.advantages[lane])).abs() <= guides.reach
     expect (guides.fades[lane] == 0) == (formula.fade == 0)

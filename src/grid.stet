@@ -58,24 +58,34 @@ pub fn comes_before(a: Formula, b: Formula) -> Bool {
     < (b.speed, b.home_advantage, b.margin_bonus, b.fade)
 }
 
-// The formulas of a *family* share a speed and a margin bonus, and so have the same stakes.
-pub fn Grid.family_size(self) -> Size { @home_advantage.size() * @fade.size() }
+pub fn Grid.formulas(self) -> List<Formula> { List.filled_by(@size(), index => @formula(index)) }
 
-// Returns the first member of each family.
-pub fn Grid.families(self) -> List<Formula> {
-  bonuses = @margin_bonus.size()
-  List.filled_by(@speed.size() * bonuses, i => Formula {
-    ..@formula(0),
-    speed: @speed.at(i / bonuses),
-    margin_bonus: @margin_bonus.at(i % bonuses),
-  })
+// Larger families would leave cores idle, and have lower floors.
+const max_family_size = 2048
+
+// The formulas of a *family* share a speed and a margin bonus, and so have the same stakes. It has
+// every fade, and as many advantages as fit.
+pub fn Grid.family_size(self) -> Size {
+  min(@home_advantage.size(), max_family_size / @fade.size()) * @fade.size()
 }
 
-pub fn Grid.members(self, family: Formula) -> List<Formula> {
-  fades = @fade.size()
-  List.filled_by(@family_size(), i => Formula {
-    ..family,
-    home_advantage: @home_advantage.at(i / fades),
-    fade: @fade.at(i % fades),
+pub fn Grid.families(self) -> List<Grid> {
+  var families = List<Grid>()
+  for speed in @speed.parts(1) {
+    for home_advantage in @home_advantage.parts(@family_size() / @fade.size()) {
+      for margin_bonus in @margin_bonus.parts(1) {
+        families.push(Grid { speed, home_advantage, margin_bonus, fade: @fade })
+      }
+    }
+  }
+
+  families
+}
+
+fn Span.parts(self, size: Size) -> List<Span> {
+  List.filled_by(@size().ceil_div(size), i => Span {
+    first: u16(@at(i * size)),
+    last: u16(@at(min((i + 1) * size, @size()) - 1)),
+    step: @step,
   })
 }

@@ -25,7 +25,18 @@ test "a grid has every combination once, in order" {
   }
 
   expect List.filled_by(grid.size(), index => grid.formula(index)) == expected
-  var members = grid.families().flat_map(family => grid.members(family))
+}
+
+test "each formula is in one family, whose members have the same stakes" {
+  grid = Grid {
+    speed: Span { first: 5, last: 9, step: 3 },
+    home_advantage: Span { first: 3, last: 400, step: each(u16(17), 200) },
+    margin_bonus: Span { first: 7, last: 8 },
+    fade: Span { first: 0, last: 100 },
+  }
+
+  var members = grid.families().flat_map(family => family.formulas())
   members.sort_with(comes_before)
-  expect members == expected
+  expect members == grid.formulas()
+  expect grid.families().all(family => family.speed.size() == 1 and family.margin_bonus.size() == 1)
 }

@@ -27,7 +27,7 @@ const no_candidate = Candidate {
 }
 
 // With less than these, a family's lanes would be mostly empty, or its tables would cost too much.
-const min_family_size = 8
+const min_family_size = 48
 const min_family_forecasts = 100_000
 
 pub fn best(seasons: [Season], team_count: Size, grid: Grid) -> Candidate {
@@ -106,7 +106,7 @@ fn by_sifting(judge: Judge, grid: Grid) -> Candidate {
     Agenda.new(grid),
     at_once: cores.count(),
     next: agenda => agenda.waiting.pop().map(family => (family, agenda.found.leader.error)),
-    run: ((family, limit)) => sift_family(judge, course, grid, family, limit),
+    run: ((family, limit)) => sift_family(judge, course, family, limit),
     finish: (agenda, more) => agenda.add(more),
   ).found
 
@@ -121,8 +121,8 @@ data Findings { leader: Candidate = no_candidate, finalists: List<Finalist> = []
 // Judging is put off in case a better leader makes it needless, but so many ties would fill memory.
 const max_put_off = 128
 
-fn sift_family(judge: Judge, course: Course, grid: Grid, family: Formula, limit: Int) -> Findings {
-  var found = Findings { finalists: sifting.sift(course, grid, family, limit) }
+fn sift_family(judge: Judge, course: Course, family: Grid, limit: Int) -> Findings {
+  var found = Findings { finalists: sifting.sift(course, family, limit) }
   found.finalists.sort_by(finalist => finalist.least_error)
   while found.finalists.first() is some(first) {
     if found.finalists.size <= max_put_off
@@ -149,9 +149,9 @@ fn Findings.add(edit self, more: Findings) {
 
 // The better the leader, the sooner the rest are ruled out. So the next family is the one that's
 // nearest to the leader, which is last in `waiting`.
-data Agenda { waiting: List<Formula>, found: Findings = Findings {} }
+data Agenda { waiting: List<Grid>, found: Findings = Findings {} }
 
-const first_guess = Formula { speed: 16, home_advantage: 0, margin_bonus: 50, fade: 0 }
+const first_guess = Formula { speed: 16, home_advantage: 50, margin_bonus: 50, fade: 0 }
 
 fn Agenda.new(grid: Grid) -> Agenda {
   var agenda = Agenda { waiting: grid.families() }
@@ -160,9 +160,13 @@ fn Agenda.new(grid: Grid) -> Agenda {
 }
 
 fn Agenda.head_for(edit self, goal: Formula) {
-  @waiting.sort_by_int(family => {
-    -2 * (family.stake(0) - goal.stake(0)).abs() - (family.stake(1) - goal.stake(1)).abs()
-  })
+  @waiting.sort_by_int(family => -distance(family.formula(family.size() / 2), goal))
+}
+
+fn distance(a: Formula, b: Formula) -> Int {
+  2 * (a.stake(0) - b.stake(0)).abs()
+    + (a.stake(1) - b.stake(1)).abs()
+    + 50 * (a.home_advantage - b.home_advantage).abs()
 }
 
 fn Agenda.add(edit self, more: Findings) {

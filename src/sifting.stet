@@ -12,16 +12,16 @@ pub data Finalist { formula: Formula, least_error: Int }
 pub fn Finalist.likely_error(self) -> Int { @least_error + @least_error / 500 }
 
 // Every member of the family whose error is at most `limit` is returned.
-pub fn sift(course: Course, grid: Grid, family: Formula, limit: Int) -> List<Finalist> {
-  sift_in_16_bits(course, grid, family, limit) catch Outgrown(_) {
-    grid.members(family).map(formula => Finalist { formula, least_error: 0 })
+pub fn sift(course: Course, family: Grid, limit: Int) -> List<Finalist> {
+  sift_in_16_bits(course, family, limit) catch Outgrown(_) {
+    family.formulas().map(formula => Finalist { formula, least_error: 0 })
   }
 }
 
-fn sift_in_16_bits(course: Course, grid: Grid, family: Formula, limit: Int) -> List<Finalist> {
-  guides = Guides.of(grid)
-  floors = Floors.of(course, guides, family)
-  var hopefuls = grid.members(family).filter_map(formula => {
+fn sift_in_16_bits(course: Course, family: Grid, limit: Int) -> List<Finalist> {
+  guides = Guides.of(family)
+  floors = Floors.of(course, guides, family.formula(0))
+  var hopefuls = family.formulas().filter_map(formula => {
     least_error = floors.after(floors.checkpoints[0], formula)
     if least_error <= limit { some(Finalist { formula, least_error }) } else { none }
   })
@@ -30,7 +30,7 @@ fn sift_in_16_bits(course: Course, grid: Grid, family: Formula, limit: Int) -> L
 
   // Formulas with like floors drop out at about the same time, which keeps their lanes full.
   hopefuls.sort_by_int(hopeful => hopeful.least_error)
-  tables = Gains.of(family, course.outcomes)
+  tables = Gains.of(family.formula(0), course.outcomes)
   var finalists = List<Finalist>()
   for batch in hopefuls.chunks(screen.max_formulas) {
     finalists.append(

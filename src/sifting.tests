@@ -12,7 +12,7 @@ test "a formula that's within the limit is kept, and one that's well over it isn
     fade: Span { first: 0, last: 98, step: 14 },
   }
 
-  members = grid.members(grid.formula(0))
+  members = grid.formulas()
   errors = Map.of(
     members,
     formula => (formula, replay.error_of(history.seasons, history.teams.size, formula)),
@@ -21,7 +21,7 @@ test "a formula that's within the limit is kept, and one that's well over it isn
     Course.of(history.seasons, history.teams.size, members[0]) else panic("it's a usual league")
   for rank in [0, 10, 60, members.size - 1] {
     limit = errors.values().sorted()[rank]
-    kept = sift(course, grid, members[0], limit).map(finalist => finalist.formula)
+    kept = sift(course, grid, limit).map(finalist => finalist.formula)
     for formula, error in errors {
       expect if kept.has(formula) { error < limit + limit / 100 } else { error > limit }
     }

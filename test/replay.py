@@ -74,6 +74,22 @@ def decades_of_results_match_a_plain_replay():
     assert len(xml.etree.ElementTree.parse("chart.svg").findall("{*}circle")) == 4 * 12
 
 
+def ruling_formulas_out_never_loses_the_best():
+    # With one fade, a grid is too narrow to sift, so those runs replay every formula in full.
+    matches = make_league(15, 40)
+    winners = sorted(run_tuner(f"--fade {fade}")[0] for fade in range(0, 51, 5))
+    assert run_tuner("")[0] == min(winners, key=lambda formula: sum(replay(matches, formula)[1][:12]))
+
+
+def a_file_is_read_as_a_pipe_is():
+    # Only the file is skimmed, in pieces on several cores.
+    with open("results.csv", "w") as out:
+        subprocess.run([sys.executable, "-B", LEAGUE.with_name("divisions.py")], stdout=out, check=True)
+    rows = pathlib.Path("results.csv").read_bytes()
+    from_pipe = subprocess.check_output([os.environ["PROGRAM"], "/dev/stdin"], input=rows)
+    assert subprocess.check_output([os.environ["PROGRAM"], "results.csv"]) == from_pipe
+
+
 def huge_ratings_dont_wrap():
     # The first count is the most that the lanes take. The second's gap wouldn't fit in 32 bits.
     for wins in (299_999, 700_000):
@@ -87,4 +103,6 @@ def huge_ratings_dont_wrap():
 
 the_best_formula_is_published()
 decades_of_results_match_a_plain_replay()
+ruling_formulas_out_never_loses_the_best()
+a_file_is_read_as_a_pipe_is()
 huge_ratings_dont_wrap()
