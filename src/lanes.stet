@@ -30,10 +30,17 @@ pub fn total_errors(seasons: [Season], team_count: Size, formulas: [Formula]) ->
   require formulas.size <= width
 
   var settings = Settings {}  // A spare lane has no stakes, so its ratings never move.
+  var stakes: Row = [0; width], raises: Row = [0; width]
   for lane, formula in formulas {
     settings.advantage[lane] = i32(formula.home_advantage)
     settings.fade[lane] = i32(formula.fade)
-    for doublings, edit row in settings.stakes { row[lane] = i32(formula.stake(doublings)) }
+    stakes[lane] = i32(formula.stake(0))
+    raises[lane] = i32(formula.stake(1) - formula.stake(0))
+  }
+
+  for edit row in settings.stakes {
+    row = stakes
+    for k in 0..width { stakes[k] += raises[k] }
   }
 
   replay(seasons, team_count, settings)[..formulas.size].map(error => Int(error))
