@@ -13,7 +13,6 @@
 // formula can't keep beating its guide, since each time that it does, it's pulled toward it.
 //
 // Fading and clashes can also make the sum grow, and the most that they could is taken off too.
-import hint
 import masks
 import cpu/simd512
 import ./charges { Charges, Scale, Terms, bucket_size, first_lead, last_lead, slope_unit, tenths }
@@ -241,7 +240,6 @@ simd fn Replay.play_in_turn(edit self, matches: [Match], edit hints: [u8]) {
   require hints.size == matches.size <= course.max_stage_size
 
   simd512.enable()
-  hint.no_inline()  // It needs all the registers.
   edit ratings = @ratings[..]
   (tables, shifts) = (@charges.tables[..], @shifts[..2])
   var sums = Sums {}, all_bits: Row = [0; width], at: Size = 0

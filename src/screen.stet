@@ -3,7 +3,6 @@
 // but can't choose between close ones.
 //
 // A rating is within max_offset when a leg begins, so no `+%` on a rating or a lead wraps.
-import hint
 import masks
 import cpu/simd
 import cpu/simd512
@@ -170,7 +169,6 @@ simd fn Screen.play_in_windows<vectors>(
   require hints.size == matches.size <= course.max_stage_size
 
   simd512.enable()
-  hint.no_inline()  // It needs all the registers.
   edit ratings = @ratings[..]
   shifts = @shifts[..choice_count]
   windows = tables.windows[..]
