@@ -36,5 +36,5 @@
 - In the accuracy chart, a forecast of exactly 0.5 counts as a miss. "Home" on neutral ground is the
   side that's listed first. The baseline expects the tuning seasons' average home result, or 0.5 on
   neutral ground.
-- If one team has over 300,000 matches in the tuning seasons, the search runs without SIMD, and is slower.
+- If one team has over 300,000 matches in the tuning seasons, exact errors are found without SIMD, which is slower.
 - `--chart` replaces its file, but refuses to replace the results.

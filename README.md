@@ -8,8 +8,7 @@ seasons that were kept out of the tuning.
     python3 demo/league.py > tmp/results.csv    # 40 made-up seasons
     tmp/tuner tmp/results.csv --chart tmp/accuracy.svg
 
-It tries 36,960 formulas by default. On 60 seasons with 105,000 matches, that takes about a second on
-four cores with AVX-512, and a second and a half with AVX2.
+It chooses among 36,960 formulas by default, which takes under a tenth of a second for 60 seasons.
 
 ## The results file
 It's a CSV file in UTF-8, with its rows in any order. A row with blank scores is a fixture. `neutral`
@@ -57,6 +56,26 @@ The best formula has the least total of (actual - expected)² over the tuning se
 chance of a draw is 4 × expected × (1 - expected) × the draw rate for equal sides, which is fitted on
 those seasons too. Each side's chance of winning is its expected result less half the chance of a draw.
 
+## Speed
+These are for `python3 demo/divisions.py`, which has 60 seasons and 110,000 results, on four cores with
+the chart saved. The finer grid is `--speed 1:40 --home-advantage 0:150:5 --margin-bonus 0:200:10`.
+
+| Formulas | With AVX-512 | With AVX2 | Memory |
+|-|-|-|-|
+| 36,960 | 0.07 s | 0.3 s | 7 MB |
+| 286,440 | 0.4 s | 1.7 s | 7.5 MB |
+
+The winner is the one that replaying every formula in full would give. A formula is only dropped when a
+lower bound on its error is above another's exact error. src/search.stet does that in three steps.
+1. One replay finds a floor for the errors of all the formulas that share a speed and a margin bonus,
+   which rules out over half of them. The top of src/floors.stet says why none can beat its floor.
+2. The rest are replayed in 16-bit lanes, with exact ratings and slightly low errors. Each drops out
+   once its error so far and its floor for the remaining matches are too much (src/screen.stet).
+3. The few that are left get their exact errors in 32-bit lanes (src/lanes.stet).
+
+It gains less if teams often play twice in a day. A file with quoted cells, or a pipe, is read by a
+general CSV reader, which adds about 0.05 s and 14 MB.
+
 ## What's proved
 - In the replay that's published, one side gains exactly what the other loses in a match, no other
   team's rating moves, and winning never costs points.
@@ -74,6 +93,9 @@ error isn't exactly the one that the search found, the program stops and publish
 
 ## What's only tested
 - Ratings match plain replays of the rules above, in src/replay.tests and test/replay.py.
-- Each lane has the same error as a plain replay, and the search picks the formula with the least.
+- Each 32-bit lane has a plain replay's error, and each 16-bit lane has its ratings.
+- No floor, and no 16-bit lane's error, is above the real error.
+- The search picks the formula that plain replays of them all would.
+- The quick reader gives the same history as the general one.
 - Held-out results don't change the formula, and later results don't change a forecast.
 - Reading the file, choosing next week's fixtures, the draw rate, the accuracy figures and the charts.
