@@ -163,16 +163,15 @@ pub simd fn Floors.of(course: Course, guides: Guides, family: Formula) -> Floors
   }
 
   var replay = Replay.new(course, guides, terms)
-  var checkpoints = List<Checkpoint>()
-  var due = 0
-  var played: Size = 0
   var hints = List.filled(course.match_count(), u8(0))
   spacing = max(course.match_count() / max_checkpoints, min_matches_per_team * course.team_count)
+
+  // At the start every distance is zero, so no ratings are needed.
+  var checkpoints: List<Checkpoint> = [Checkpoint { stage: 0, totals: Totals {}, ratings: [] }]
+  var played: Size = 0, due = spacing
   for index, stage in course.stages {
     if played >= due {
-      // At the start every distance is zero, so no ratings are needed.
-      ratings = if index == 0 { [] } else { copy replay.ratings }
-      checkpoints.push(Checkpoint { stage: index, totals: replay.totals, ratings })
+      checkpoints.push(Checkpoint { stage: index, totals: replay.totals, ratings: replay.ratings })
       due = played + spacing
     }
 

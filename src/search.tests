@@ -23,6 +23,8 @@ test "each search finds the first formula with the least error" (games: List<Gam
   expect_plain_best(history_of_games(games), small_grid)
 }
 
+test "so they do with no matches at all" { expect_plain_best(history_of([]), small_grid) }
+
 test "so they do over a longer history" {
   expect_plain_best(made_up_league(each(1, 2), 4), small_grid)
 }
