@@ -106,7 +106,7 @@ inline fn Screen.arrange(edit self, tables: Gains) {
 // The stages have to come in order, from a course for these formulas, and `tables` has to be
 // theirs. There's a hint for each match, and a wrong one only costs time.
 pub simd fn Screen.play(edit self, stage: Stage, hints: [u8], tables: Gains) {
-  require not @formulas.is_empty()
+  require not @formulas.is_empty(), hints.size == stage.matches.size
 
   simd512.enable()
   if not @is_arranged { @arrange(tables) }
