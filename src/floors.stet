@@ -69,6 +69,10 @@ fn Guides.lane(self, formula: Formula) -> Size {
   Int(@lanes_by_advantage[formula.home_advantage]) + Int(@lanes_by_fade[formula.fade])
 }
 
+fn Guides.terms(self, family: Formula) -> Terms {
+  Terms { family, weight: charges.weight_for(family), origin: @origin, reach: @reach }
+}
+
 // What the guides have run up since the course began.
 data Totals {
   charges: [Int; width] = [0; width],
@@ -155,13 +159,7 @@ pub simd fn Floors.of(course: Course, guides: Guides, family: Formula) -> Floors
   from guides
 
   simd512.enable()
-  terms = Terms {
-    family,
-    weight: charges.weight_for(family),
-    origin: guides.origin,
-    reach: guides.reach,
-  }
-
+  terms = guides.terms(family)
   var replay = Replay.new(course, guides, terms)
   var hints = List.filled(course.match_count(), u8(0))
   spacing = max(course.match_count() / max_checkpoints, min_matches_per_team * course.team_count)

@@ -75,3 +75,110 @@ test "guides that outgrow 16 bits are refused" {
   zero = Span { first: 0, last: 0 }
   expect expect_floors_hold(history, grid_for(wildest, zero, zero), wildest) fails Outgrown {}
 }
+
+// A whole floor is too far below its error to show that an allowance is missing. So the tests below
+// take one step of the argument at a time, from the ratings that are worst for it.
+
+type GuideOffset = Int where -bias <= it < bias
+
+// The guides' replay for two teams, which begin this many tenths from the starting rating.
+fn replay_from(offsets: [Int], guides: Guides, family: Formula, outcome: elo.Outcome) -> Replay {
+  var replay =
+    Replay.new(Course { team_count: 2, outcomes: [outcome] }, guides, guides.terms(family))
+  replay.ratings = offsets.map(offset => [i16(bias + offset); width])
+  replay
+}
+
+fn floors_between(before: Replay, after: Replay, guides: Guides, family: Formula) -> Floors {
+  from guides
+
+  Floors {
+    guides,
+    weight: charges.weight_for(family),
+    totals: after.totals,
+    checkpoints: [before, after].map(replay => Checkpoint {
+      stage: 0,
+      totals: replay.totals,
+      ratings: replay.ratings,
+    }),
+    hints: [],
+  }
+}
+
+// The least error that the argument allows in a step that takes a formula's ratings from `before`
+// to `after`.
+fn Floors.least_for_step(self, formula: Formula, before: [Int], after: [Int]) -> Int {
+  @after(@checkpoints[0], formula)
+    - @head_start(@checkpoints[0], formula, team => i16(before[team]))
+    + @head_start(@checkpoints[1], formula, team => i16(after[team]))
+}
+
+fn expect_fade_allowed_for(grid: Grid, formula: Formula, guide_offset: GuideOffset) {
+  guides = Guides.of(grid)
+  before = replay_from([guide_offset, guide_offset], guides, formula, elo.Outcome.of(1, 0))
+  var after = copy before
+  after.fade(guides.fades)
+  floors = floors_between(before, after, guides, formula)
+  for offset in -2000..=2000 {
+    faded = formula.faded(1500 + offset) - 1500
+    expect floors.least_for_step(formula, [offset, offset], [faded, faded]) <= 0
+  }
+}
+
+test "a fade takes no formula further from its guide than is allowed for" (
+  family: Formula,
+  guide_offset: GuideOffset,
+) {
+  grid = grid_for(family, any_span(elo.max_advantage), any_span(100))
+  expect_fade_allowed_for(grid, grid.formula(Sim.below(grid.size())), guide_offset)
+}
+
+test "nor does one that's unlike its guide's, or one that only rounds differently" {
+  formula = Formula { speed: 20, home_advantage: 0, margin_bonus: 0, fade: each(2, 50) }
+  fades = each(Span { first: 0, last: 100 }, Span { first: 2, last: 50, step: 48 })
+  grid = grid_for(formula, Span { first: 0, last: 150, step: 10 }, fades)
+  expect_fade_allowed_for(grid, formula, each(-9000, 10, 9000))
+}
+
+// Two teams play the same match `count` times in a day.
+fn expect_day_charged(grid: Grid, formula: Formula, played: Match, count: Size, guide_gap: Int) {
+  guides = Guides.of(grid)
+  before = replay_from([guide_gap / 2, -guide_gap / 2], guides, formula, played.outcome)
+  var after = copy before, hints = List.filled(count, u8(0))
+  if count == 1 {
+    after.play_in_turn([played], edit hints)
+  } else {
+    after.play_clash(List.filled(count, played), formula, edit hints)
+  }
+
+  floors = floors_between(before, after, guides, formula)
+  advantage = if played.is_neutral { 0 } else { formula.home_advantage }
+  for gap in -2200..=2200 {
+    expected = elo.expected_share(gap + advantage)
+    gain = count * formula.home_gain(expected, played.outcome)
+    expect floors.least_for_step(formula, [gap, 0], [gap + gain, -gain])
+      <= count * elo.squared_error(expected, played.outcome)
+  }
+}
+
+type MatchCount = Int where 1 <= it <= 8
+
+test "a match or a clash is charged no more than it costs, whatever the formula's ratings" (
+  family: Formula,
+  outcome: elo.Outcome,
+  is_neutral: Bool,
+  count: MatchCount,
+  guide_gap: GuideOffset,
+) {
+  grid = grid_for(family, any_span(elo.max_advantage), any_span(100))
+  formula = grid.formula(Sim.below(grid.size()))
+  played = Match { home: 0, away: 1, is_neutral, outcome }
+  expect_day_charged(grid, formula, played, count, guide_gap) catch Outgrown(_) {}
+}
+
+test "nor is one at either end of a guide's range of advantages" {
+  formula = Formula { speed: 40, home_advantage: each(0, 40), margin_bonus: 0, fade: 0 }
+  grid = grid_for(formula, Span { first: 0, last: 400, step: 10 }, Span { first: 0, last: 50 })
+  played = Match { home: 0, away: 1, is_neutral: each(false, true), outcome: elo.Outcome.of(0, 1) }
+  expect_day_charged(grid, formula, played, each(1, 2, 20), each(-700, 5000))
+}
