@@ -15,8 +15,31 @@ fn is_active(team: Team, history: History) -> Bool {
   history.seasons.last_items(2).any(season => team.last_season == season.year)
 }
 
+spec fn entries_of(teams: [Team], ratings: [Int]) -> [Entry] {
+  require ratings.size == teams.size
+
+  range_list(0, teams.size).map(number => Entry { team: teams[number], rating: ratings[number] })
+}
+
+spec fn played_lately(team: Team, history: History) -> Bool {
+  any i in max(history.seasons.size - 2, 0)..history.seasons.size {
+    team.last_season == history.seasons[i].year
+  }
+}
+
+pub spec fn is_highest_first(entries: [Entry]) -> Bool {
+  every j in 0..entries.size {
+    every i in 0..j { entries[i].rating >= entries[j].rating }
+  }
+}
+
 pub fn Standings.of(history: History, ratings: [Int], min_matches: MinMatches) -> Standings {
   require ratings.size == history.teams.size
+
+  spec everyone = entries_of(history.teams, ratings)
+
+  // Each team is in just one list, once, with its own rating.
+  claim is_permutation(result.ranked + result.inactive + result.provisional, everyone)
 
   // No team is ranked on too few matches, and no other is called provisional.
   claim every entry in result.ranked { entry.team.played >= min_matches }
@@ -29,18 +52,47 @@ pub fn Standings.of(history: History, ratings: [Int], min_matches: MinMatches) -
     }
   }
 
+  // Of the rest, just those with a result in the last two seasons are ranked.
+  claim every entry in result.ranked { played_lately(entry.team, history) }
+  claim every entry in result.inactive {
+    entry.team.played >= min_matches and not played_lately(entry.team, history)
+  }
+
+  claim is_highest_first(result.ranked)
+  claim is_highest_first(result.provisional) and is_highest_first(result.inactive)
+
   var entries =
     List.filled_by(ratings.size, i => Entry { team: history.teams[i], rating: ratings[i] })
+  prove entries == everyone
   entries.sort_by(entry => (-entry.rating, entry.team.name[..]))
   established = entries.filter(entry => not is_provisional(entry.team, min_matches))
-  Standings {
+  standings = Standings {
     ranked: established.filter(entry => is_active(entry.team, history)),
     provisional: entries.filter(entry => is_provisional(entry.team, min_matches)),
     inactive: established.filter(entry => not is_active(entry.team, history)),
   }
+
+  proof {
+    prove is_highest_first(entries)
+    filter_keeps_order(entries, entry => not is_provisional(entry.team, min_matches))
+    filter_keeps_order(established, entry => is_active(entry.team, history))
+    filter_keeps_order(established, entry => not is_active(entry.team, history))
+    prove is_permutation(standings.ranked + standings.inactive, established)
+    prove is_permutation(established + standings.provisional, entries)
+    prove is_permutation(standings.ranked + standings.inactive + standings.provisional, entries)
+  }
+
+  standings
+}
+
+proof fn filter_keeps_order(entries: [Entry], keep: fn(Entry) -> Bool) {
+  require is_highest_first(entries)
+  claim is_highest_first(entries.filter(keep))
 }
 
 // Teams with equal ratings share a rank, as in 1, 2, 2, 4.
 pub fn Standings.rank(self, rating: Int) -> Int {
+  claim if is_highest_first(@ranked) { result == 1 + @ranked.count(entry => entry.rating > rating) }
+
   1 + @ranked.partition_point(entry => entry.rating > rating)
 }
