@@ -33,8 +33,8 @@ pub fn Course.of(seasons: [Season], team_count: Size, boldest: Formula) -> Cours
     var begins_season = true, begins_leg = true
     planner.moves.fill(0)
     spare_work += season.matches.size
-    for stretch in season.stretches() {
-      var rest = stretch.matches
+    for stretch in season.stretches {
+      var rest = season.matches[stretch.start..stretch.end]
       while not rest.is_empty() {
         wanted = if stretch.is_clash { rest } else { rest.first_items(max_stage_size) }
         size = planner.add(wanted)

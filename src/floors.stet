@@ -244,7 +244,7 @@ simd fn Replay.play_in_turn(edit self, matches: [Match], edit hints: [u8]) {
     block_end = min(at + charges.block_size, matches.size)
     var heights = [u16(0); width], rises: Row = [0; width], home_slopes: Row = [0; width]
     while at < block_end {
-      Match { home, away, is_neutral, outcome } = matches[at]
+      Match { home, away, is_neutral, outcome, .. } = matches[at]
       (table, shift) = (tables[outcome.kind], shifts[Int(is_neutral)])
       var all_moves = table.moves, all_heights = table.heights, all_slopes = table.slopes
       var homes = ratings[home]

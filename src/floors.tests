@@ -172,13 +172,20 @@ test "a match or a clash is charged no more than it costs, whatever the formula'
 ) {
   grid = grid_for(family, any_span(elo.max_advantage), any_span(100))
   formula = grid.formula(Sim.below(grid.size()))
-  played = Match { home: 0, away: 1, is_neutral, outcome }
+  played = Match { home: 0, away: 1, is_neutral, outcome, day: 1 }
   expect_day_charged(grid, formula, played, count, guide_gap) catch Outgrown(_) {}
 }
 
 test "nor is one at either end of a guide's range of advantages" {
   formula = Formula { speed: 40, home_advantage: each(0, 40), margin_bonus: 0, fade: 0 }
   grid = grid_for(formula, Span { first: 0, last: 400, step: 10 }, Span { first: 0, last: 50 })
-  played = Match { home: 0, away: 1, is_neutral: each(false, true), outcome: elo.Outcome.of(0, 1) }
+  played = Match {
+    home: 0,
+    away: 1,
+    is_neutral: each(false, true),
+    outcome: elo.Outcome.of(0, 1),
+    day: 1,
+  }
+
   expect_day_charged(grid, formula, played, each(1, 2, 20), each(-700, 5000))
 }

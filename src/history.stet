@@ -1,12 +1,16 @@
 // The desk's rows as seasons of days of matches, with a number for each team.
 import time
 import ./elo { Outcome }
+import ./stretches { Appearances, Stretch }
 
 // `home` and `away` are positions in History.teams.
 pub data Pairing { home: u32, away: u32, is_neutral: Bool }
 
 // It has a Pairing's fields in place of a Pairing, whose padding would make it a third larger.
-pub data Match { home: u32, away: u32, is_neutral: Bool, outcome: Outcome }
+pub data Match { home: u32, away: u32, is_neutral: Bool, outcome: Outcome, day: SeasonDay }
+  where home != away
+
+pub spec fn Match.has(self, team: Int) -> Bool { @home == team or @away == team }
 
 pub fn Match.pairing(self) -> Pairing {
   Pairing { home: @home, away: @away, is_neutral: @is_neutral }
@@ -14,33 +18,79 @@ pub fn Match.pairing(self) -> Pairing {
 
 pub data Fixture { date: time.Date, pairing: Pairing }
 
-// Some of a season's matches, in a row.
-pub data Run { start: Size, end: Size }
+pub type Season {
+  pub readonly year: Int,  // The one in which it began.
+  pub readonly matches: List<Match>,
+  pub readonly day_ends: List<Size>,
+  pub readonly stretches: List<Stretch>,
+}
+  claim is_in_date_order(@matches) and is_cut_into_days(@matches, @day_ends)
+  claim stretches.cover(@stretches, @matches, @matches.size)
 
-// A date doesn't say which of its matches came first, so a day's matches count as simultaneous.
-// That only matters to a *clash*: those of a day's matches that have a team that plays more than
-// once in it. A clash comes last in its day. The other matches are in no particular order, and can
-// be played one by one.
-pub data Season {
-  year: Int,  // The one in which it began.
-  matches: List<Match>,
-  day_ends: List<Size>,
-  clashes: List<Run>,
+pub spec fn is_in_date_order(matches: [Match]) -> Bool {
+  every j in 0..matches.size {
+    every i in 0..j { matches[i].day <= matches[j].day }
+  }
 }
 
-// A clash, or the matches between two clashes.
-pub data Stretch { matches: [Match], is_clash: Bool }
+pub spec fn day_start(day_ends: [Size], number: Int) -> Int {
+  if 0 < number <= day_ends.size { day_ends[number - 1] } else { 0 }
+}
 
-pub fn Season.stretches(self) -> List<Stretch> {
-  var stretches = List<Stretch>(), at: Size = 0
-  for clash in @clashes {
-    stretches.push(Stretch { matches: @matches[at..clash.start], is_clash: false })
-    stretches.push(Stretch { matches: @matches[clash.start..clash.end], is_clash: true })
-    at = clash.end
+// There's at least one day, and each has every match of one date, and no other.
+pub spec fn is_cut_into_days(matches: [Match], day_ends: [Size]) -> Bool {
+  day_ends.size > 0
+    and day_ends[day_ends.size - 1] == matches.size
+    and every number, end in day_ends { is_a_day(matches, day_start(day_ends, number), end) }
+}
+
+pub spec fn is_a_day(matches: [Match], start: Int, end: Int) -> Bool {
+  0 <= start < end <= matches.size
+    and every i, played in matches { (played.day == matches[start].day) == (start <= i < end) }
+}
+
+// The matches may be in any order.
+pub fn Season.of(year: Int, take matches: List<Match>, edit appearances: Appearances) -> Season {
+  require not matches.is_empty()
+
+  // No match is lost, repeated or changed.
+  claim result.year == year and is_permutation(result.matches, old matches)
+
+  if not has_rising_days(matches) { matches.sort_by_int(played => played.day) }
+  day_ends = find_day_ends(matches)
+  arranged = stretches.arrange(edit matches, day_ends, edit appearances)
+  Season { year, matches, day_ends, stretches: arranged }
+}
+
+fn has_rising_days(matches: [Match]) -> Bool {
+  claim if result { is_in_date_order(matches) }
+
+  for at in 1..matches.size {
+    invariant is_in_date_order(matches[..min(at, matches.size)])
+
+    if matches[at - 1].day > matches[at].day { return false }
   }
 
-  stretches.push(Stretch { matches: @matches[at..], is_clash: false })
-  stretches
+  true
+}
+
+fn find_day_ends(matches: [Match]) -> List<Size> {
+  proved require is_in_date_order(matches) and matches.size > 0
+  claim is_cut_into_days(matches, result)
+
+  var ends = List<Size>()
+  for at in 1..matches.size {
+    spec start = day_start(ends, ends.size)
+
+    invariant start < at and matches[start].day == matches[at - 1].day
+    invariant start == 0 or matches[start - 1].day < matches[start].day
+    invariant every number, end in ends { is_a_day(matches, day_start(ends, number), end) }
+
+    if matches[at - 1].day != matches[at].day { ends.push(at) }
+  }
+
+  ends.push(matches.size)
+  ends
 }
 
 pub data Team { name: Text, played: Size = 0, last_season: Int? = none }
@@ -57,6 +107,20 @@ pub data History {
 // The year in which the date's season began.
 pub fn season_year(date: time.Date, first_month: time.Month) -> Int {
   if date.month >= first_month { date.year } else { date.year - 1 }
+}
+
+// Where a date comes in its season, if every month had 31 days.
+pub type SeasonDay = u16 where 1 <= it <= 12 * 31
+
+pub fn season_day(date: time.Date, first_month: time.Month) -> SeasonDay {
+  u16(31 * (date.month - first_month).floor_mod(12) + date.day)
+}
+
+// A season's year and a day in it say all that a date does about what came first.
+pub proof fn dates_keep_their_order(a: time.Date, b: time.Date, first_month: time.Month) {
+  claim (a < b)
+    == ((season_year(a, first_month), season_day(a, first_month))
+      < (season_year(b, first_month), season_day(b, first_month)))
 }
 
 pub fn History.season_of(self, date: time.Date) -> Int { season_year(date, @first_month) }

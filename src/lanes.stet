@@ -54,18 +54,19 @@ simd fn replay(seasons: [Season], team_count: Size, settings: Settings) -> [u64;
   var gains = List<Row>(), errors = [u64(0); width]
   for season in seasons {
     for edit row in ratings { fade(edit row, settings.fade) }
-    for stretch in season.stretches() {
+    for stretch in season.stretches {
+      matches = season.matches[stretch.start..stretch.end]
       if stretch.is_clash {
         gains.clear()
-        for played in stretch.matches {
+        for played in matches {
           var squares = [u32(0); width]
           gains.push(judge(played, ratings, settings, edit squares))
           for k in 0..width { errors[k] +%= u64(squares[k]) }
         }
 
-        for i, played in stretch.matches { settle(played, gains[i], edit ratings) }
+        for i, played in matches { settle(played, gains[i], edit ratings) }
       } else {
-        play_in_turn(stretch.matches, settings, edit ratings, edit errors)
+        play_in_turn(matches, settings, edit ratings, edit errors)
       }
     }
   }

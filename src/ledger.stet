@@ -2,8 +2,9 @@
 import time
 import unicode
 import ./elo { Outcome }
-import ./history { Fixture, History, Match, Pairing, Run, Season, Team }
+import ./history { Fixture, History, Match, Pairing, Season, SeasonDay, Team }
 import ./listings { Listing }
+import ./stretches { Appearances }
 
 pub fn history_of(listings: [Listing], first_month: time.Month) -> History {
   var ledger = Ledger.new(first_month)
@@ -30,9 +31,7 @@ data Mention { day: Int, home: u32, away: u32 }
 
 data Record { spelling: u32, latest: Mention, played: Size = 0, last_season: Int = Int.min_value() }
 
-// Matches of one day that were added one after another, from `start` in their season.
-data Batch { day: Int, start: Size }
-data Draft { year: Int, matches: List<Match> = [], batches: List<Batch> = [] }
+data Draft { year: Int, matches: List<Match> = [] }
 
 data Booking { date: time.Date, home: Side, away: Side, is_neutral: Bool }
 
@@ -46,7 +45,9 @@ pub type Ledger {
   bookings: List<Booking> = [],
   date: time.Date = time.Date.from_day_number(0),
   day: Int = 0,
-  open_draft: Size? = none,  // The one that the date's results are being added to.
+  open_draft: Size? = none,   // The one that the date's results are being added to.
+  season_day: SeasonDay = 1,  // The date's, if a draft is open.
+  latest_result: time.Date? = none,
 }
 
 pub fn Ledger.new(first_month: time.Month) -> Ledger { Ledger { first_month } }
@@ -77,8 +78,15 @@ pub inline fn Ledger.add_result(
   is_neutral: Bool,
   outcome: Outcome,
 ) {
-  at = @open_draft else @open_batch()
-  @drafts[at].matches.push(Match { home: home.team, away: away.team, is_neutral, outcome })
+  at = @open_draft else @open_season()
+  @drafts[at].matches.push(Match {
+    home: home.team,
+    away: away.team,
+    is_neutral,
+    outcome,
+    day: @season_day,
+  })
+
   year = @drafts[at].year
   @records[home.team].count_match(year)
   @records[away.team].count_match(year)
@@ -96,12 +104,12 @@ pub fn Ledger.add_fixture(edit self, home: Side, away: Side, is_neutral: Bool) {
 }
 
 // Returns the position of the date's season.
-fn Ledger.open_batch(edit self) -> Size {
+fn Ledger.open_season(edit self) -> Size {
   year = history.season_year(@date, @first_month)
   at = @drafts.partition_point(draft => draft.year < year)
   if @drafts.get(at)?.year != year { @drafts.insert(at, Draft { year }) }
-  edit draft = @drafts[at]
-  draft.batches.push(Batch { day: @day, start: draft.matches.size })
+  @season_day = history.season_day(@date, @first_month)
+  @latest_result = max(@latest_result else @date, @date)
   @open_draft = at
   at
 }
@@ -152,77 +160,13 @@ pub fn Ledger.finish(take self) -> History {
         is_neutral: booking.is_neutral,
       },
     }),
-    latest_result: @drafts.last().map(draft => draft.latest_date()),
+    latest_result: @latest_result,
   }
 
-  var appearances = List.filled(@records.size, Appearances {})
-  for draft in take @drafts { history.seasons.push(draft.finish(edit appearances)) }
+  var appearances = Appearances.new(@records.size)
+  for draft in take @drafts {
+    history.seasons.push(Season.of(draft.year, take draft.matches, edit appearances))
+  }
+
   history
-}
-
-fn Draft.latest_date(self) -> time.Date {
-  time.Date.from_day_number(
-    @batches.max_by(batch => batch.day)?.day else panic("no season is empty")
-  )
-}
-
-fn Draft.batch_end(self, index: Size) -> Size { @batches.get(index + 1)?.start else @matches.size }
-
-fn Draft.sorted(take self) -> Draft {
-  var is_sorted = true
-  for i in 1..@batches.size { is_sorted &= @batches[i - 1].day < @batches[i].day }
-  if is_sorted { return self }
-
-  var order = List.filled_by(@batches.size, i => i), sorted = Draft { year: @year }
-  order.sort_by_int(i => @batches[i].day)
-  sorted.matches.reserve_exact(@matches.size)
-  for i in order {
-    Batch { day, start } = @batches[i]
-    if sorted.batches.last()?.day != day {
-      sorted.batches.push(Batch { day, start: sorted.matches.size })
-    }
-
-    sorted.matches.extend(@matches[start..@batch_end(i)])
-  }
-
-  sorted
-}
-
-// The latest days on which a team has played at all, and more than once.
-data Appearances { once: Int = Int.min_value(), twice: Int = Int.min_value() }
-
-// Returns whether the team had already played that day.
-fn Appearances.add(edit self, day: Int) -> Bool {
-  is_repeat = replace(edit @once, day) == day
-  if is_repeat { @twice = day }
-  is_repeat
-}
-
-fn Draft.finish(take self, edit appearances: [Appearances]) -> Season {
-  var draft = @sorted(), clashes = List<Run>()
-  day_ends = List.filled_by(draft.batches.size, i => draft.batch_end(i))
-  for i, end in day_ends {
-    Batch { day, start } = draft.batches[i]
-    edit matches = draft.matches[start..end]
-    var has_clash = false
-    for played in matches {
-      has_clash |= appearances[played.home].add(day)
-      has_clash |= appearances[played.away].add(day)
-    }
-
-    if has_clash {
-      var size = 0
-      for at in reverse 0..matches.size {
-        if appearances[matches[at].home].twice == day
-            or appearances[matches[at].away].twice == day {
-          size += 1
-          matches.swap(at, matches.size - size)
-        }
-      }
-
-      clashes.push(Run { start: end - size, end })
-    }
-  }
-
-  Season { year: draft.year, matches: take draft.matches, day_ends, clashes }
 }

@@ -17,6 +17,8 @@ fn describe_pairing(history: History, pairing: Pairing) -> Text {
   describe(history.teams[pairing.home].name, history.teams[pairing.away].name, pairing.is_neutral)
 }
 
+data Run { start: Size, end: Size }
+
 fn days_of(season: Season) -> List<Run> {
   List.filled_by(season.day_ends.size, i => Run {
     start: season.day_ends.get(i - 1) else 0,
@@ -95,16 +97,15 @@ test "a clash has just the matches that share a team with another of their day" 
 ) {
   for season in helpers.history_of_games(games).seasons {
     days = days_of(season)
-    expect season.clashes.all(
-      clash => days.any(day => day.start <= clash.start and clash.end == day.end)
-    )
+    clashes = season.stretches.filter(stretch => stretch.is_clash)
+    expect clashes.all(clash => days.any(day => day.start <= clash.start and clash.end == day.end))
     for day in days {
       for at in day.start..day.end {
         teams = [season.matches[at].home, season.matches[at].away]
         sharing = season.matches[day.start..day.end].count(
           other => teams.has(other.home) or teams.has(other.away)
         )
-        expect season.clashes.any(clash => clash.start <= at < clash.end) == (sharing > 1)
+        expect clashes.any(clash => clash.start <= at < clash.end) == (sharing > 1)
       }
     }
   }

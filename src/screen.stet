@@ -177,7 +177,7 @@ simd fn Screen.play_in_windows<vectors>(
     block_end = min(at + block_size, matches.size)
     var sums = [[u16(0); width]; vectors]
     while at < block_end {
-      Match { home, away, is_neutral, outcome } = matches[at]
+      Match { home, away, is_neutral, outcome, .. } = matches[at]
       choice = 2 * Int(hints[at] % hint_count) + Int(is_neutral)
       window = windows.get(@places[outcome.kind][choice]) else break
       shift = shifts[choice]
