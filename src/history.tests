@@ -33,6 +33,6 @@ test "seasons can be calendar years" {
 }
 
 test "a file with no rows has no history" {
-  expect history_of([]) == History { first_month: 7 }
-  expect history_of([]).latest_result is none
+  expect history_of([])
+    == History { first_month: 7, teams: [], seasons: [], fixtures: [], latest_result: none }
 }

@@ -2,7 +2,7 @@
 import time
 import unicode
 import ./elo { Outcome }
-import ./history { Fixture, History, Match, Pairing, Season, SeasonDay, Team }
+import ./history { Fixture, History, Match, Pairing, Season, SeasonDay }
 import ./listings { Listing }
 import ./stretches { Appearances }
 
@@ -29,7 +29,7 @@ pub data Side { team: u32, spelling: u32 }
 // latest doesn't depend on the order of the file.
 data Mention { day: Int, home: u32, away: u32 }
 
-data Record { spelling: u32, latest: Mention, played: Size = 0, last_season: Int = Int.min_value() }
+data Record { spelling: u32, latest: Mention }
 
 data Draft { year: Int, matches: List<Match> = [] }
 
@@ -48,6 +48,25 @@ pub type Ledger {
   open_draft: Size? = none,   // The one that the date's results are being added to.
   season_day: SeasonDay = 1,  // The date's, if a draft is open.
   latest_result: time.Date? = none,
+}
+  claim every j in 0..@drafts.size {
+    every i in 0..j { @drafts[i].year < @drafts[j].year }
+  }
+
+  claim if @open_draft is some(at) {
+    @drafts.get(at)?.year == history.season_year(@date, @first_month)
+      and @season_day == history.season_day(@date, @first_month)
+      and @latest_result is some(latest)
+      and @date <= latest
+  }
+
+  claim every draft in @drafts {
+    history.is_over_by(draft.year, draft.matches, @latest_result, @first_month)
+  }
+
+// How many times the ledger has this match, in the season that began in `year`.
+spec fn Ledger.count_of(self, year: Int, played: Match) -> Int {
+  @drafts.sum(draft => if draft.year == year { draft.matches.count_of(played) } else { 0 })
 }
 
 pub fn Ledger.new(first_month: time.Month) -> Ledger { Ledger { first_month } }
@@ -78,6 +97,17 @@ pub inline fn Ledger.add_result(
   is_neutral: Bool,
   outcome: Outcome,
 ) {
+  // The result is filed once, under the season and the day of its date.
+  claim every year: Int {
+    every played: Match {
+      is_this_one = year == history.season_year(@date, @first_month)
+        and played.day == history.season_day(@date, @first_month)
+        and (played.home, played.away, played.is_neutral, played.outcome)
+          == (home.team, away.team, is_neutral, outcome)
+      @count_of(year, played) == (old self).count_of(year, played) + Int(is_this_one)
+    }
+  }
+
   at = @open_draft else @open_season()
   @drafts[at].matches.push(Match {
     home: home.team,
@@ -87,15 +117,7 @@ pub inline fn Ledger.add_result(
     day: @season_day,
   })
 
-  year = @drafts[at].year
-  @records[home.team].count_match(year)
-  @records[away.team].count_match(year)
   @note_spellings(home, away)
-}
-
-inline fn Record.count_match(edit self, year: Int) {
-  @played += 1
-  @last_season = max(@last_season, year)
 }
 
 pub fn Ledger.add_fixture(edit self, home: Side, away: Side, is_neutral: Bool) {
@@ -105,10 +127,19 @@ pub fn Ledger.add_fixture(edit self, home: Side, away: Side, is_neutral: Bool) {
 
 // Returns the position of the date's season.
 fn Ledger.open_season(edit self) -> Size {
+  claim @open_draft == result and @date == old @date and @first_month == old @first_month
+  claim every year: Int {
+    every played: Match { @count_of(year, played) == (old self).count_of(year, played) }
+  }
+
   year = history.season_year(@date, @first_month)
   at = @drafts.partition_point(draft => draft.year < year)
   if @drafts.get(at)?.year != year { @drafts.insert(at, Draft { year }) }
   @season_day = history.season_day(@date, @first_month)
+  proof if @latest_result is some(latest) {
+    history.dates_keep_their_order(latest, @date, @first_month)
+  }
+
   @latest_result = max(@latest_result else @date, @date)
   @open_draft = at
   at
@@ -137,6 +168,13 @@ fn Mention.sorts_after(self, other: Mention, spellings: [Text]) -> Bool {
 }
 
 pub fn Ledger.finish(take self) -> History {
+  // Each season has just the results that were filed under it.
+  claim result.seasons.size == @drafts.size
+  claim every i, season in result.seasons {
+    season.year == @drafts[i].year and is_permutation(season.matches, @drafts[i].matches)
+  }
+
+  spec drafts = @drafts
   var bookings = take @bookings
   bookings.sort_by(
     booking => (
@@ -145,28 +183,25 @@ pub fn Ledger.finish(take self) -> History {
       @spellings[booking.away.spelling][..],
     )
   )
-  var history = History {
-    first_month: @first_month,
-    teams: @records.map(record => Team {
-      name: @spellings[record.spelling],
-      played: record.played,
-      last_season: if record.played > 0 { record.last_season } else { none },
-    }),
-    fixtures: bookings.map(booking => Fixture {
-      date: booking.date,
-      pairing: Pairing {
-        home: booking.home.team,
-        away: booking.away.team,
-        is_neutral: booking.is_neutral,
-      },
-    }),
-    latest_result: @latest_result,
+  fixtures = bookings.map(booking => Fixture {
+    date: booking.date,
+    pairing: Pairing {
+      home: booking.home.team,
+      away: booking.away.team,
+      is_neutral: booking.is_neutral,
+    },
+  })
+
+  var appearances = Appearances.new(@records.size), seasons = List<Season>()
+  for at, draft in take @drafts {
+    invariant seasons.size == at
+    invariant every i, season in seasons {
+      season.year == drafts[i].year and is_permutation(season.matches, drafts[i].matches)
+    }
+
+    seasons.push(Season.of(draft.year, take draft.matches, edit appearances))
   }
 
-  var appearances = Appearances.new(@records.size)
-  for draft in take @drafts {
-    history.seasons.push(Season.of(draft.year, take draft.matches, edit appearances))
-  }
-
-  history
+  names = @records.map(record => @spellings[record.spelling])
+  History.of(@first_month, names, seasons, fixtures, @latest_result)
 }

@@ -1,4 +1,5 @@
 import ./helpers { Game }
+import ./history { Team }
 import ./listings { Score }
 
 // A History with names in place of numbers, and with its teams and each day's matches in order.
