@@ -1,5 +1,6 @@
 // The arithmetic of one match and one off-season. It's all in whole numbers, so that a reader can
 // repeat it exactly.
+import ./rules
 
 pub const starting_rating = 1500
 
@@ -49,11 +50,13 @@ pub fn Outcome.is_draw(self) -> Bool { @home_share() == whole / 2 }
 // By this lead the curve has rounded to a certain win, so any larger lead expects the same.
 pub const decisive_lead = 1721
 
-// Elo's curve, for each lead from -decisive_lead to decisive_lead.
-pub const curve: [i32; 2 * decisive_lead + 1] = tabulate_curve()
+type CurveShare = i32 where 0 <= it <= whole
 
-fn tabulate_curve() -> [i32; 2 * decisive_lead + 1] {
-  var shares = [i32(0); 2 * decisive_lead + 1]
+// Elo's curve, for each lead from -decisive_lead to decisive_lead.
+pub const curve: [CurveShare; 2 * decisive_lead + 1] = tabulate_curve()
+
+fn tabulate_curve() -> [CurveShare; 2 * decisive_lead + 1] {
+  var shares: [CurveShare; 2 * decisive_lead + 1] = [0; 2 * decisive_lead + 1]
   for lead in -decisive_lead..=decisive_lead {
     exact = F64(whole) / (1.0 + F64(10).pow(F64(-lead) / 400.0))
     shares[lead + decisive_lead] = i32(exact.round().to_int() else panic("a share is finite"))
@@ -64,6 +67,8 @@ fn tabulate_curve() -> [i32; 2 * decisive_lead + 1] {
 
 // The share of a match that a side is expected to take, when it leads by this many points.
 pub fn expected_share(lead: Int) -> Share {
+  claim result == rules.expected_share(lead)
+
   curve[lead.clamp(-decisive_lead, decisive_lead) + decisive_lead]
 }
 
@@ -85,6 +90,7 @@ pub fn Formula.home_gain(self, expected: Share, outcome: Outcome) -> Int {
   claim if outcome.home_share() >= expected { result >= 0 }
   claim if outcome.home_share() <= expected { result <= 0 }
   claim -max_gain <= result <= max_gain
+  claim result == rules.gain(rules.stake(self, outcome), outcome.home_share() - expected)
 
   divide_rounding(@stake(outcome.doublings()) * (outcome.home_share() - expected), millionths)
 }
@@ -93,6 +99,7 @@ pub fn Formula.home_gain(self, expected: Share, outcome: Outcome) -> Int {
 pub fn Formula.faded(self, rating: Int) -> Int {
   // It moves toward the starting rating, and never past it.
   claim min(rating, starting_rating) <= result <= max(rating, starting_rating)
+  claim result == rules.faded(rating, @fade)
 
   rating - divide_rounding((rating - starting_rating) * @fade, 100)
 }
@@ -106,6 +113,8 @@ fn divide_rounding(amount: Int, divisor: Int) -> Int {
 
 // How wrong a forecast was. The formula with the least total of these predicted best.
 pub fn squared_error(expected: Share, outcome: Outcome) -> Int {
+  claim result == rules.squared(outcome.home_share() - expected)
+
   surprise = outcome.home_share() - expected
   surprise * surprise
 }
