@@ -40,6 +40,11 @@ pub fn Outcome.of(home_score: u16, away_score: u16) -> Outcome {
   claim (result.home_share() == whole) == (home_score > away_score)
   claim (result.home_share() == 0) == (home_score < away_score)
 
+  // A margin of 1 has no doublings, 2 or 3 has one, 4 to 7 has two, and so on.
+  claim 1 << result.doublings()
+    <= max((Int(home_score) - Int(away_score)).abs(), 1)
+    < 2 << result.doublings()
+
   margin = max(home_score, away_score) - min(home_score, away_score)
   halves = u8(home_score > away_score) + u8(home_score >= away_score)
   Outcome { kind: 4 * u8(max(margin, 1).bit_width() - 1) + halves }

@@ -1,8 +1,11 @@
 // Turns the latest ratings into odds for next week's fixtures.
 import time
 import ./elo { Share, whole }
-import ./history { Fixture, History, Season }
+import ./history {
+  Fixture, History, Pairing, Season, are_in_date_order, dates_keep_their_order, season_day,
+}
 import ./replay { Forecast, Ratings }
+import ./rules
 
 // In percent.
 pub data Odds { home: Int, draw: Int, away: Int }
@@ -53,24 +56,104 @@ pub data Preview { fixture: Fixture, odds: Odds }
 // their day or later.
 pub data Week { previews: List<Preview>, overdue: Size }
 
+spec fn is_upcoming(fixture: Fixture, history: History) -> Bool {
+  history.latest_result is some(latest) and fixture.date > latest
+}
+
+// Whether the fixture comes after every result that has gone into the ratings.
+spec fn follows_every_result(fixture: Fixture, history: History) -> Bool {
+  year = history.season_of(fixture.date)
+  every season in history.seasons {
+    every played in season.matches {
+      (season.year, played.day) < (year, season_day(fixture.date, history.first_month))
+    }
+  }
+}
+
+// The ratings fade first if the fixture is in a later season than the latest result.
+spec fn forecast(fixture: Fixture, history: History, ratings: Ratings) -> Int {
+  Pairing { home, away, is_neutral } = fixture.pairing
+  fades = history.latest_result is some(latest)
+    and history.season_of(latest) < history.season_of(fixture.date)
+  (home_rating, away_rating) = (ratings.points.get(home) else 0, ratings.points.get(away) else 0)
+  gap = if fades {
+    rules.faded(home_rating, ratings.formula.fade) - rules.faded(away_rating, ratings.formula.fade)
+  } else {
+    home_rating - away_rating
+  }
+
+  rules.expected_share(gap + rules.advantage(ratings.formula, is_neutral))
+}
+
 // Next week is the seven days from the first fixture after the latest result.
 pub fn next_week(history: History, ratings: Ratings, draw_rate: DrawRate) -> Week {
+  spec ahead = history.fixtures.filter(fixture => is_upcoming(fixture, history))
+
+  // No fixture gets odds from a result of its own day or a later one.
+  claim every preview in result.previews { follows_every_result(preview.fixture, history) }
+
+  // Each fixture in those seven days gets odds, in order, and no other does.
+  claim result.previews.size <= ahead.size and result.overdue == history.fixtures.size - ahead.size
+  claim every i, preview in result.previews { ahead.get(i) == preview.fixture }
+  claim every i, fixture in ahead {
+    fixture.date >= ahead[0].date
+      and (i < result.previews.size) == (time.days_between(ahead[0].date, fixture.date) < 7)
+  }
+
+  claim every preview in result.previews {
+    preview.odds == Odds.of(forecast(preview.fixture, history, ratings), draw_rate)
+  }
+
   latest = history.latest_result else panic("a tuned history has results")
   upcoming = history.fixtures.filter(fixture => fixture.date > latest)
+  proof {
+    filter_same(
+      history.fixtures,
+      fixture => fixture.date > latest,
+      fixture => is_upcoming(fixture, history),
+    )
+    filter_keeps_order(history.fixtures, fixture => fixture.date > latest)
+    prove every fixture in upcoming { follows_every_result(fixture, history) } by {
+      dates_keep_their_order(latest, fixture.date, history.first_month)
+    }
+  }
+
   var next_season_ratings = copy ratings
   next_season_ratings.fade()
 
   var previews = List<Preview>()
-  for fixture in upcoming {
-    if time.days_between(upcoming[0].date, fixture.date) >= 7 { break }
+  for at, fixture in upcoming {
+    invariant previews.size == at
+    invariant every i, preview in previews {
+      preview.fixture == upcoming[i]
+        and time.days_between(upcoming[0].date, preview.fixture.date) < 7
+        and preview.odds == Odds.of(forecast(preview.fixture, history, ratings), draw_rate)
+    }
+
+    if time.days_between(upcoming[0].date, fixture.date) >= 7 {
+      prove every i in at..upcoming.size {
+        time.epoch_day(upcoming[i].date) >= time.epoch_day(fixture.date)
+      } by {
+        time.epoch_day_is_monotonic(upcoming[i].date, fixture.date)
+      }
+
+      break
+    }
+
     expected = if history.season_of(fixture.date) == history.season_of(latest) {
       ratings.expected(fixture.pairing)
     } else {
       next_season_ratings.expected(fixture.pairing)
     }
 
+    prove expected == forecast(fixture, history, ratings)
     previews.push(Preview { fixture, odds: Odds.of(expected, draw_rate) })
   }
 
   Week { previews, overdue: history.fixtures.size - upcoming.size }
+}
+
+proof fn filter_keeps_order(fixtures: [Fixture], keep: fn(Fixture) -> Bool) {
+  require are_in_date_order(fixtures)
+  claim are_in_date_order(fixtures.filter(keep))
 }
