@@ -8,6 +8,7 @@ import ./grid { Grid }
 import ./history { Season }
 import ./lanes
 import ./replay
+import ./rules
 import ./sifting { Finalist }
 
 pub data Candidate { formula: Formula, error: Int }
@@ -41,18 +42,37 @@ pub fn best(seasons: [Season], team_count: Size, grid: Grid) -> Candidate {
 }
 
 // Works out exact errors.
-data Judge { seasons: [Season], team_count: Size, fits_lanes: Bool }
+type Judge { seasons: [Season], team_count: Size, fits_lanes: Bool }
+  claim if @fits_lanes { rules.nobody_plays_more_than(lanes.max_played, @seasons) }
 
 fn Judge.new(seasons: [Season], team_count: Size) -> Judge {
+  claim result.seasons == seasons
+
   fits_lanes = seasons.sum(season => season.matches.size) <= lanes.max_played
     or most_played(seasons, team_count) <= lanes.max_played
+  prove every team: Int {
+    history.match_count(team, seasons) <= seasons.sum(season => season.matches.size)
+  }
+
   Judge { seasons, team_count, fits_lanes }
 }
 
 fn most_played(seasons: [Season], team_count: Size) -> Int {
+  claim every team: Int { history.match_count(team, seasons) <= result }
+
   var counts = List.filled(team_count, 0)
-  for season in seasons {
-    for played in season.matches {
+  for number, season in seasons {
+    invariant every team: Int {
+      (counts.get(team) else 0) == history.match_count(team, seasons[..number])
+    }
+
+    for at, played in season.matches {
+      invariant every team: Int {
+        (counts.get(team) else 0)
+          == history.match_count(team, seasons[..number])
+            + season.matches[..at].count(each => each.has(team))
+      }
+
       counts[played.home] += 1
       counts[played.away] += 1
     }

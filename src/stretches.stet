@@ -27,7 +27,7 @@ pub spec fn Stretch.suits(self, matches: [Match]) -> Bool {
   }
 }
 
-spec fn next_start(stretches: [Stretch], count: Int) -> Int {
+pub spec fn next_start(stretches: [Stretch], count: Int) -> Int {
   if 0 < count <= stretches.size { stretches[count - 1].end } else { 0 }
 }
 

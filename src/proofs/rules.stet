@@ -10,6 +10,18 @@ pub spec fn Point.is_before(self, matches: [Match]) -> Bool {
     and every i, played in matches { played == @matches()[@played + i] }
 }
 
+// They can all be forecast from the ratings at this point.
+pub spec fn Point.is_before_clash(self, matches: [Match]) -> Bool {
+  @is_before(matches)
+    and every at in @played..@played + matches.size { stretches.is_ready(@matches(), @played, at) }
+}
+
+// They can be played one by one.
+pub spec fn Point.is_before_run(self, matches: [Match]) -> Bool {
+  @is_before(matches)
+    and every at in @played..@played + matches.size { stretches.is_ready(@matches(), at, at) }
+}
+
 pub spec fn Point.surprise(self, formula: Formula) -> Int {
   if @has_next() { @next().outcome.home_share() - @forecast(formula) } else { 0 }
 }
@@ -120,4 +132,56 @@ pub proof fn same_past_same_ratings(formula: Formula, a: Point, b: Point) {
     match_is_played(formula, a.plus(-1))
     match_is_played(formula, b.plus(-1))
   }
+}
+
+pub proof fn gain_is_bounded(hundredths: Int, surprise: Int) {
+  require 0 <= hundredths <= elo.max_stake, -whole <= surprise <= whole
+  claim 100 * gain(hundredths, surprise).abs() <= hundredths + 50
+}
+
+pub proof fn square_is_bounded(surprise: Int) {
+  require -whole <= surprise <= whole
+  claim squared(surprise) <= whole * whole
+}
+
+// Fading only brings a rating back, so it can't be further out than its matches could take it.
+proof fn each_match_moves_a_rating_so_far(formula: Formula, at: Point, team: Int) {
+  require 0 <= at.season < at.seasons.size, 0 <= at.played <= at.matches().size
+  decreases (at.season, at.played)
+  claim (at.rating(formula, team) - starting_rating).abs()
+    <= elo.max_gain * (
+      history.match_count(team, at.seasons[..at.season])
+        + at.matches()[..at.played].count(played => played.has(team))
+    )
+
+  if at.played > 0 {
+    spec before = at.plus(-1)
+    each_match_moves_a_rating_so_far(formula, before, team)
+    match_is_played(formula, before)
+    gain_is_bounded(stake(formula, before.next().outcome), before.surprise(formula))
+  } else {
+    season_begins(formula, at.seasons, at.season)
+    if at.season > 0 {
+      each_match_moves_a_rating_so_far(formula, eve_of(at.seasons, at.season), team)
+    }
+  }
+}
+
+pub spec fn nobody_plays_more_than(limit: Int, seasons: [Season]) -> Bool {
+  opaque
+
+  every team: Int { history.match_count(team, seasons) <= limit }
+}
+
+pub proof fn rating_is_bounded(formula: Formula, at: Point, team: u32, limit: Int) {
+  require 0 <= at.season < at.seasons.size, 0 <= at.played <= at.matches().size
+  require nobody_plays_more_than(limit, at.seasons)
+  claim (at.rating(formula, team) - starting_rating).abs() <= elo.max_gain * limit
+
+  each_match_moves_a_rating_so_far(formula, at, team)
+  prove history.match_count(team, at.seasons) <= limit
+  prove history.match_count(team, at.seasons[..at.season + 1])
+    <= history.match_count(team, at.seasons)
+  prove at.matches()[..at.played].count(played => played.has(team))
+    <= at.matches().count(played => played.has(team))
 }
