@@ -1,10 +1,24 @@
 // The tuning seasons, cut into the stages that the fast replays take one at a time.
 import ./elo { Formula, Outcome }
 import ./history { Match, Season }
+import ./rules { Point }
+import ./stretches
+
+part proofs/course
 
 // A stage is one clash, or has matches that can be played one by one. Stages add up to *legs*, in
 // which no rating can move by more than max_move. A season begins a new leg.
-pub data Stage { matches: [Match], is_clash: Bool, begins_season: Bool, begins_leg: Bool }
+pub data Stage {
+  matches: [Match],
+  is_clash: Bool,
+  begins_season: Bool,
+  begins_leg: Bool,
+  start: ProofOnly<Point>,
+  leg: ProofOnly<Leg>,
+}
+
+// `boldest` has the highest stakes that will be tried.
+pub spec data Leg { start: Point, boldest: Formula }
 
 pub const max_move = 12_000
 pub const max_stage_size = 4096  // A clash may be longer.
@@ -20,64 +34,128 @@ pub data Course {
 
 pub fn Course.match_count(self) -> Size { @stages.sum(stage => stage.matches.size) }
 
+// The stages have every match of the seasons, once and in order.
+pub spec fn Course.is_through(self, seasons: [Season], boldest: Formula) -> Bool {
+  @is_sound(seasons, boldest) and identical(@point(seasons, @stages.size), rules.end_of(seasons))
+}
+
 // `boldest` has the highest stakes that will be tried. Returns none if a clash is too much for one
 // leg, or if legs are so short that checking every team between them would outweigh the matches.
 pub fn Course.of(seasons: [Season], team_count: Size, boldest: Formula) -> Course? {
+  claim if result is some(course) { course.is_through(seasons, boldest) }
+
   var planner = Planner {
     top_gains: List.filled_by(elo.max_doublings + 1, n => boldest.stake(n).ceil_div(100)),
     moves: List.filled(team_count, 0),
   }
 
   var course = Course { team_count }, spare_work = 0
-  for season in seasons {
+  for number, season in seasons {
+    invariant course.is_sound(seasons, boldest) and planner.is_for(boldest)
+    invariant identical(course.point(seasons, course.stages.size), rules.eve_of(seasons, number))
+
     var begins_season = true, begins_leg = true
+    spec opening = Point { seasons, season: number, played: 0 }
+    spec var leg = Leg { start: opening, boldest }
     planner.moves.fill(0)
     spare_work += season.matches.size
-    for stretch in season.stretches {
-      var rest = season.matches[stretch.start..stretch.end]
-      while not rest.is_empty() {
+    for i, stretch in season.stretches {
+      spec reached = opening.plus(stretches.next_start(season.stretches, i))
+
+      invariant course.is_sound(seasons, boldest)
+        and planner.is_for(boldest)
+        and leg.boldest == boldest
+      invariant course.leads_to(reached, leg, begins_season, begins_leg)
+        and planner.is_at(reached, leg)
+
+      prove stretch.suits(season.matches) and reached.played == stretch.start
+      var at = stretch.start
+      while at < stretch.end {
+        spec start = opening.plus(at)
+
+        invariant stretch.start <= at <= stretch.end
+        invariant not stretch.is_clash or at == stretch.start or at == stretch.end
+        invariant course.is_sound(seasons, boldest)
+          and planner.is_for(boldest)
+          and leg.boldest == boldest
+        invariant course.leads_to(start, leg, begins_season, begins_leg)
+          and planner.is_at(start, leg)
+
+        rest = season.matches[at..stretch.end]
         wanted = if stretch.is_clash { rest } else { rest.first_items(max_stage_size) }
-        size = planner.add(wanted)
+        size = planner.add(wanted, proof_only(start), proof_only(leg))
         if size == wanted.size or (size > 0 and not stretch.is_clash) {
-          course.stages.push(Stage {
+          course.add(Stage {
             matches: rest[..size],
             is_clash: stretch.is_clash,
             begins_season,
             begins_leg,
+            start: proof_only(start),
+            leg: proof_only(leg),
           })
 
-          (rest, begins_season, begins_leg) = (rest[size..], false, false)
+          (at, begins_season, begins_leg) = (at + size, false, false)
         }
 
         if size < wanted.size {
           spare_work -= team_count
           if begins_leg or spare_work < 0 { return none }
           begins_leg = true
+          spec leg = Leg { start: opening.plus(at), boldest }
           planner.moves.fill(0)
         }
       }
     }
   }
 
-  for kind in 0..elo.outcome_kinds {
-    if (planner.kinds >> kind) & 1 == 1 { course.outcomes.push(Outcome { kind: u8(kind) }) }
-  }
-
   course
 }
 
-// `moves` is how far each team could have moved in this leg, and `kinds` has a bit for each
-// outcome.
-data Planner { top_gains: List<Int>, moves: List<Int>, kinds: u64 = 0 }
+fn Course.add(edit self, stage: Stage) {
+  from stage
+
+  spec seasons = stage.start.seasons
+  proved require @is_sound(seasons, stage.leg.boldest) and stage.is_sound()
+  proved require @leads_to(stage.start, stage.leg, stage.begins_season, stage.begins_leg)
+  claim @is_sound(seasons, stage.leg.boldest)
+  claim @leads_to(stage.end(), stage.leg, false, false)
+
+  add_outcomes(stage.matches, edit @outcomes)
+  @stages.push(stage)
+}
+
+fn add_outcomes(matches: [Match], edit outcomes: List<Outcome>) {
+  claim every outcome in old outcomes { outcomes.has(outcome) }
+  claim every played in matches { outcomes.has(played.outcome) }
+
+  var is_listed = [false; elo.outcome_kinds]
+  for i, played in matches {
+    invariant every outcome in old outcomes { outcomes.has(outcome) }
+    invariant every j in 0..i { outcomes.has(matches[j].outcome) }
+    invariant every outcome: Outcome { not is_listed[outcome.kind] or outcomes.has(outcome) }
+
+    if not replace(edit is_listed[played.outcome.kind], true) {
+      outcomes.push_unique(played.outcome)
+    }
+  }
+}
+
+// `moves` is how far each team could have moved in this leg.
+data Planner { top_gains: List<Int>, moves: List<Int> }
 
 // Returns how many of the matches fit in the leg.
-fn Planner.add(edit self, matches: [Match]) -> Size {
+fn Planner.add(edit self, matches: [Match], start: ProofOnly<Point>, leg: ProofOnly<Leg>) -> Size {
+  proved require @is_for(leg.boldest) and @is_at(start, leg) and start.is_before(matches)
+  claim @is_for(leg.boldest) and result <= matches.size and leg.has_room_up_to(start.plus(result))
+  claim if result == matches.size { @is_at(start.plus(result), leg) }
+
   for i, played in matches {
+    invariant @is_for(leg.boldest) and @is_at(start.plus(i), leg)
+
     gain = @top_gains[played.outcome.doublings()]
     @moves[played.home] += gain
     @moves[played.away] += gain
     if max(@moves[played.home], @moves[played.away]) > max_move { return i }
-    @kinds |= u64(1) << played.outcome.kind
   }
 
   matches.size

@@ -84,6 +84,9 @@ pub const max_gain = max_stake / 100
 
 pub fn Formula.stake(self, doublings: Doublings) -> Int {
   claim 100 <= result <= max_stake
+  claim every outcome: Outcome {
+    outcome.doublings() != doublings or result == rules.stake(self, outcome)
+  }
 
   @speed * (100 + @margin_bonus * doublings)
 }

@@ -7,6 +7,7 @@ import masks
 import cpu/simd512
 import ./elo { Formula, Outcome, millionths }
 import ./lanes
+import ./rules
 
 pub const width = 32
 pub type Row = [i16; width]
@@ -36,6 +37,10 @@ pub data Window { stake: Stake, offsets: Row = [0; width], slopes: Row = [0; wid
 
 // Leads are counted from the window's start. An offset may have wrapped, and then this wraps back.
 pub inline fn Window.rough_surprises(self, leads: Row) -> Row {
+  claim every k in 0..width {
+    if 0 <= leads[k] < window_size { result[k] == @rough_surprise(leads[k]) }
+  }
+
   var offsets = @offsets, slopes = @slopes, surprises: Row = [0; width]
   for k in 0..width {
     bucket = Int(u16.wrap(leads[k]) / bucket_size % width)
@@ -45,10 +50,70 @@ pub inline fn Window.rough_surprises(self, leads: Row) -> Row {
   surprises
 }
 
+pub spec fn Window.rough_surprise(self, lead: Int) -> i16 {
+  opaque
+
+  if not 0 <= lead < window_size { return 0 }
+  @offsets[lead / bucket_size] +% @slopes[lead / bucket_size] *% i16(lead)
+}
+
+// At this lead, in any lane, the window has the right gain and nearly the right surprise.
+pub spec fn Window.is_right_at(self, lead: Int, surprise: Int, hundredths: Int) -> Bool {
+  (@rough_surprise(lead) - scale * surprise).abs() <= tolerance
+    and @stake.gain(@rough_surprise(lead)) == rules.gain(hundredths, surprise)
+}
+
+pub spec fn Window.is_right(self, number: WindowNumber, outcome: Outcome, hundredths: Int) -> Bool {
+  opaque
+
+  @stake.is_even() and every lead in 0..window_size {
+    @is_right_at(
+      lead,
+      outcome.home_share() - rules.expected_share(window_start(number) + lead),
+      hundredths,
+    )
+  }
+}
+
+// Tries every lead, so that nothing has to be proved about how the lines were fitted.
+inline fn Window.passes(self, number: WindowNumber, outcome: Outcome, hundredths: u32) -> Bool {
+  proved require @stake.is_even() and hundredths <= elo.max_stake
+  claim if result { @is_right(number, outcome, hundredths) }
+
+  home_share = i32(outcome.home_share())
+  shares = elo.curve[elo.decisive_lead + window_start(number)..][..window_size]
+  for row in 0..window_size / width {
+    invariant every lead in 0..row * width {
+      @is_right_at(lead, home_share - rules.expected_share(window_start(number) + lead), hundredths)
+    }
+
+    var leads: Row = [0; width], surprises = [i32(0); width], exact = [i32(0); width]
+    for k in 0..width { leads[k] = i16(row * width + k) }
+    for k in 0..width { surprises[k] = home_share - shares[row * width + k] }
+    for k in 0..width { exact[k] = lanes.gain(surprises[k], hundredths) }
+    rough = @rough_surprises(leads)
+    given = @stake.gains(rough)
+    if masks.bitmask_x32(k => i32(given[k]) != exact[k]) != 0
+        or masks.bitmask_x32(k => (i32(rough[k]) - scale * surprises[k]).abs() > tolerance) != 0 {
+      return false
+    }
+
+    prove every k in 0..width {
+      surprises[k] == home_share - rules.expected_share(window_start(number) + row * width + k)
+    }
+
+    prove every k in 0..width { @is_right_at(row * width + k, surprises[k], hundredths) }
+  }
+
+  true
+}
+
 // The stake as two factors, which are the same in every lane. The second is a power of two.
 pub data Stake { digits: Row = [0; width], shift: Row = [0; width] }
 
 fn Stake.of(hundredths: Int) -> Stake {
+  claim result.is_even()
+
   var places = 15
   while hundredths << (16 + places) >= (scale * millionths) << 15 { places -= 1 }
   Stake {
@@ -57,7 +122,23 @@ fn Stake.of(hundredths: Int) -> Stake {
   }
 }
 
+pub spec fn Stake.is_even(self) -> Bool {
+  every k in 0..width { @digits[k] == @digits[0] and @shift[k] == @shift[0] }
+}
+
+pub spec fn Stake.gain(self, surprise: i16) -> i16 {
+  opaque
+
+  i16.wrap(
+    (i32(i16.wrap((i32(surprise) * i32(@digits[0])) >> 16)) * i32(@shift[0]) + (1 << 14)) >> 15
+  )
+}
+
 pub inline fn Stake.gains(self, surprises: Row) -> Row {
+  claim if @is_even() {
+    every k in 0..width { result[k] == @gain(surprises[k]) }
+  }
+
   var gains: Row = [0; width]
   for k in 0..width {
     gains[k] = i16.wrap((i32(surprises[k]) * i32(@digits[k])) >> 16)
@@ -79,12 +160,38 @@ pub data Gains {
 
 pub const missing = u16.max_value()
 
+// The window at this place, if there is one, is the one for that number and outcome.
+pub spec fn has_right_window(
+  windows: [Window],
+  place: u16,
+  number: WindowNumber,
+  outcome: Outcome,
+  family: Formula,
+) -> Bool {
+  place == missing
+    or place < windows.size
+      and windows[place].is_right(number, outcome, rules.stake(family, outcome))
+}
+
+pub spec fn Gains.are_for(self, family: Formula) -> Bool {
+  @windows.size <= missing and every entry in @places {
+    every number in 0..window_count {
+      has_right_window(@windows, entry.1[number], number, entry.0, family)
+    }
+  }
+}
+
 pub simd fn Gains.of(formula: Formula, outcomes: [Outcome]) -> Gains {
+  require outcomes.size <= elo.outcome_kinds
+  claim result.are_for(formula)
+
   simd512.enable()
 
   var gains = Gains {}
   gains.windows.reserve_exact(outcomes.size * window_count)
-  for outcome in outcomes {
+  for done, outcome in outcomes {
+    invariant gains.are_for(formula) and gains.windows.size <= done * window_count
+
     hundredths = formula.stake(outcome.doublings())
     stake = Stake.of(hundredths)
     var firsts = [i16(0); bucket_count]
@@ -99,6 +206,11 @@ pub simd fn Gains.of(formula: Formula, outcomes: [Outcome]) -> Gains {
 
     var places = [missing; window_count]
     for number in 0..window_count {
+      invariant gains.are_for(formula) and gains.windows.size <= done * window_count + number
+      invariant every n in 0..window_count {
+        has_right_window(gains.windows, places[n], n, outcome, formula)
+      }
+
       start = number * (window_step / bucket_size)
       if masks.bitmask_x32(k => rooms[start + k] < 0) != 0 { continue }
       var window = Window { stake }
@@ -107,6 +219,7 @@ pub simd fn Gains.of(formula: Formula, outcomes: [Outcome]) -> Gains {
         window.offsets[k] = firsts[start + k] -% slopes[start + k] *% i16(k * bucket_size)
       }
 
+      if not window.passes(number, outcome, u32(hundredths)) { continue }
       places[number] = u16(gains.windows.size)
       gains.windows.push(window)
     }
