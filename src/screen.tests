@@ -36,7 +36,7 @@ fn expect_plain_ratings(history: History, shared: Formula, count: Size, max_adva
     expect List.filled_by(history.teams.size, team => 1500 + Int(screen.offset(lane, team)))
       == replay.run(history.seasons, history.teams.size, formula).ratings.points
     error = replay.error_of(history.seasons, history.teams.size, formula)
-    least = screen.least_error(lane, history.seasons.sum(season => season.matches.size))
+    least = screen.least_error(lane)
     expect least <= error
     shortfall = max(shortfall, F64(error - least) / F64(error + 1))
   }

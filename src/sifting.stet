@@ -55,7 +55,7 @@ fn run_screen(
       next += 1
       for lane in reverse 0..screen.formulas.size {
         formula = screen.formulas[lane]
-        total = screen.least_error(lane, played) + floors.after(checkpoint, formula)
+        total = screen.least_error(lane) + floors.after(checkpoint, formula)
         if total <= limit { continue }
         if total - floors.head_start(checkpoint, formula, team => screen.offset(lane, team))
             > limit {
@@ -72,7 +72,7 @@ fn run_screen(
 
   var finalists = List<Finalist>()
   for lane, formula in screen.formulas {
-    least_error = screen.least_error(lane, played)
+    least_error = screen.least_error(lane)
     if least_error <= limit { finalists.push(Finalist { formula, least_error }) }
   }
 

@@ -185,3 +185,7 @@ pub proof fn rating_is_bounded(formula: Formula, at: Point, team: u32, limit: In
   prove at.matches()[..at.played].count(played => played.has(team))
     <= at.matches().count(played => played.has(team))
 }
+
+pub spec fn have_the_same_stakes(a: Formula, b: Formula) -> Bool {
+  a.speed == b.speed and a.margin_bonus == b.margin_bonus
+}
