@@ -1,6 +1,10 @@
 // The tables that floors.stet replays its guides by. It says what a guide and a charge are.
 import cpu/simd512
 import ./elo { Formula, Outcome, decisive_lead }
+import ./rules
+import ./sag { lowered_error, sample_spacing }
+
+part proofs/charges
 
 // A guide's ratings, leads and moves are in tenths of a point.
 pub const tenths = 10
@@ -13,8 +17,8 @@ pub const last_lead = first_lead + bucket_count * bucket_size - 1
 
 // This many heights add up in a u16, and this many slopes in an i16.
 pub const block_size = 16
-const max_height = 4095
-const max_slope = 2047
+pub const max_height = 4095
+pub const max_slope = 2047
 
 // What a slope of 1 adds to a charge, for each tenth of a lead.
 pub const slope_unit = 10
@@ -34,80 +38,173 @@ pub data Scale { base: Int, unit: Int }
 pub data Charges { tables: List<Table>, scale: Scale }
 
 pub fn Charges.of(terms: Terms, outcomes: [Outcome]) -> Charges {
+  claim every outcome in outcomes { result.has_table_for(outcome, terms) }
+
   lines_by_outcome = outcomes.map(outcome => fit_lines(terms, outcome))
-  var base = 0, tables = List<Table>()
-  for lines in lines_by_outcome {
-    for line in lines { base = min(base, line.height) }
-  }
-
-  unit = (elo.whole * elo.whole - base).ceil_div(max_height)
-  for i, outcome in outcomes {
-    tables.grow_to(outcome.kind + 1, Table {})
-    edit table = tables[outcome.kind]
-    for bucket, line in lines_by_outcome[i] {
-      table.moves[bucket] = i16(line.move)
-      table.heights[bucket] = u16(min((line.height - base) / unit, max_height))
-      table.slopes[bucket] = i16(line.slope)
+  var base = 0
+  for i, lines in lines_by_outcome {
+    invariant base <= 0 and every j in 0..i {
+      every line in lines_by_outcome[j] { base <= line.height }
     }
+
+    base = min(base, lowest_height(lines))
   }
 
-  Charges { tables, scale: Scale { base, unit } }
+  scale = Scale { base, unit: (elo.whole * elo.whole - base).ceil_div(max_height) }
+  var charges = Charges { tables: [], scale }
+  for i, outcome in outcomes {
+    invariant charges.scale == scale
+      and every j in 0..i { charges.has_table_for(outcomes[j], terms) }
+
+    charges.tables.grow_to(outcome.kind + 1, Table {})
+    charges.tables[outcome.kind] = Table.of(lines_by_outcome[i], scale)
+    proof table_keeps_its_lines(
+      charges.tables[outcome.kind],
+      lines_by_outcome[i],
+      scale,
+      terms,
+      outcome,
+    )
+  }
+
+  charges
 }
+
+fn lowest_height(lines: Lines) -> Int {
+  claim every line in lines { result <= line.height }
+
+  var lowest = Int.max_value()
+  for line in lines { lowest = min(lowest, line.height) }
+  lowest
+}
+
+fn Table.of(lines: Lines, scale: Scale) -> Table {
+  proved require scale.unit > 0 and every line in lines { scale.base <= line.height }
+  claim every bucket in 0..bucket_count { result.has_line(bucket, lines[bucket], scale) }
+
+  var table = Table {}
+  for bucket, line in lines {
+    invariant every b in 0..bucket { table.has_line(b, lines[b], scale) }
+
+    table.moves[bucket] = i16(line.move)
+    table.heights[bucket] = u16(min((line.height - scale.base) / scale.unit, max_height))
+    table.slopes[bucket] = i16(line.slope)
+  }
+
+  table
+}
+
+pub type Origin = Int where -4100 <= it <= 100
+pub type Reach = Int where 0 <= it <= tenths * elo.max_advantage / 2
+pub type Weight = Int where 1 <= it <= 3500
 
 pub data Terms {
   family: Formula,
-  weight: Int,  // Of a squared distance from the guide, against an error.
-  origin: Int,
-  reach: Int,  // How far a line has to hold on each side of its bucket.
+  weight: Weight,  // Of a squared distance from the guide, against an error.
+  origin: Origin,
+  reach: Reach,  // How far a line has to hold on each side of its bucket.
 }
 
 // Any positive weight is sound. This one gave the highest floors.
-pub fn weight_for(family: Formula) -> Int { 1_750_000 / (4 * family.stake(0) + family.stake(1)) }
+pub fn weight_for(family: Formula) -> Weight { 1_750_000 / (4 * family.stake(0) + family.stake(1)) }
 
-data Line { move: Int = 0, height: Int = Int.min_value(), slope: Int = 0 }
+// A formula's gain in tenths is between these two. So is a guide's move, or a charge could fall
+// without limit as a formula's lead grew.
+pub fn Terms.gain_range(self, outcome: Outcome) -> (Int, Int) {
+  claim result.0 == @least_gain(outcome) and result.1 == @most_gain(outcome)
 
-fn fit_lines(terms: Terms, outcome: Outcome) -> [Line; bucket_count] {
-  samples = sample_leads(terms.family, outcome)
-  var lines = [Line {}; bucket_count]
+  (tenths * @family.home_gain(elo.whole, outcome), tenths * @family.home_gain(0, outcome))
+}
+
+data Line { move: Int = 0, height: Int = 0, slope: Int = 0 }
+type Lines = [Line; bucket_count]
+
+fn fit_lines(terms: Terms, outcome: Outcome) -> Lines {
+  claim terms.has_lines(outcome, result)
+
+  samples = sample_leads(terms, outcome)
   ideals = ideal_moves(terms, outcome)
-
-  // A move has to be between these, or a charge could fall without limit as a formula's lead grew.
-  least = tenths * terms.family.home_gain(elo.whole, outcome)
-  most = tenths * terms.family.home_gain(0, outcome)
+  var lines = lines_near(ideals, 0, samples, terms, outcome)
 
   // At low stakes, it matters where a move falls between two whole gains.
-  nudges: [Int] = if terms.family.stake(outcome.doublings()) <= 1600 {
-    [0, -2, 2, -4, 4]
-  } else {
-    [0]
+  if terms.family.stake(outcome.doublings()) > 1600 { return lines }
+  for nudge in [-2, 2, -4, 4] {
+    invariant terms.has_lines(outcome, lines)
+
+    others = lines_near(ideals, nudge, samples, terms, outcome)
+    for bucket, other in others {
+      invariant terms.has_lines(outcome, lines)
+
+      if other.height > lines[bucket].height { lines[bucket] = other }
+    }
   }
 
-  for nudge in nudges {
-    var moves = [F32(0); bucket_count]
-    var lows = [F32(0); bucket_count]
-    var highs = [F32(0); bucket_count]
-    for bucket in 0..bucket_count {
-      moves[bucket] = F32((ideals[bucket] + nudge).clamp(least, most))
-      lows[bucket] = F32(terms.origin + bucket * bucket_size - terms.half_span())
-      highs[bucket] = F32(terms.origin + bucket * bucket_size + terms.half_span())
+  lines
+}
+
+// Fits each bucket's line for a move that's about `nudge` from its ideal one.
+fn lines_near(
+  ideals: [Int; bucket_count],
+  nudge: Int,
+  samples: [Sample],
+  terms: Terms,
+  outcome: Outcome,
+) -> Lines {
+  proved require terms.has_samples(outcome, samples)
+  claim terms.has_lines(outcome, result)
+
+  (least, most) = terms.gain_range(outcome)
+  proof gains_are_bounded(terms, outcome, 0)
+  var moves: Row = [0; bucket_count], lows: Row = [0; bucket_count], highs: Row = [0; bucket_count]
+  for bucket in 0..bucket_count {
+    invariant every b in 0..bucket {
+      least <= moves[b] <= most
+        and lows[b] == terms.middle(b) - terms.half_span()
+        and highs[b] == terms.middle(b) + terms.half_span()
     }
 
-    // With these moves, every charge only rises as the lead goes further past the end.
-    (moves[0], moves[bucket_count - 1]) = (F32(most), F32(least))
+    moves[bucket] = i32((ideals[bucket] + nudge).clamp(least, most))
+    lows[bucket] = i32(terms.origin + bucket * bucket_size - terms.half_span())
+    highs[bucket] = i32(terms.origin + bucket * bucket_size + terms.half_span())
+  }
 
-    // Each charge is straight in the guide's lead, so a line that's below both ends is below it
-    // all.
-    at_lows = least_charges(samples, terms.weight, lows, moves)
-    at_highs = least_charges(samples, terms.weight, highs, moves)
-    for bucket, edit line in lines {
-      (low, high) = (rounded_down(at_lows[bucket]), rounded_down(at_highs[bucket]))
-      run = slope_unit * terms.half_span()
-      slope = ((high - low) / (2 * run)).clamp(-max_slope, max_slope)
-      height = min(low + slope * run, high - slope * run)
-      if height > line.height {
-        line = Line { move: moves[bucket].to_int() else panic("a move is finite"), height, slope }
-      }
+  // With these moves, every charge only rises as the lead goes further past the end.
+  (moves[0], moves[bucket_count - 1]) = (i32(most), i32(least))
+
+  // Each charge is straight in the guide's lead, so a line that's below both ends is below it all.
+  prove every sample in samples {
+    -max_lead <= sample.lead <= max_lead
+      and least <= sample.gain <= most
+      and sample.error.abs() <= elo.whole * elo.whole
+  } by {
+    gains_are_bounded(terms, outcome, sample.lead / tenths)
+  }
+
+  at_lows = least_charges(samples, lows, moves)
+  at_highs = least_charges(samples, highs, moves)
+  var lines = [Line {}; bucket_count]
+  for bucket in 0..bucket_count {
+    invariant every b in 0..bucket { terms.has_line(outcome, b, lines[b]) }
+
+    (low, high) =
+      (2 * terms.weight * Int(at_lows[bucket]), 2 * terms.weight * Int(at_highs[bucket]))
+    run = slope_unit * terms.half_span()
+    slope = ((high - low) / (2 * run)).clamp(-max_slope, max_slope)
+    lines[bucket] = Line {
+      move: moves[bucket],
+      height: min(low + slope * run, high - slope * run),
+      slope,
     }
+
+    proof line_is_below(
+      terms,
+      outcome,
+      samples,
+      bucket,
+      lines[bucket],
+      at_lows[bucket],
+      at_highs[bucket],
+    )
   }
 
   lines
@@ -133,70 +230,90 @@ fn ideal_moves(terms: Terms, outcome: Outcome) -> [Int; bucket_count] {
   moves
 }
 
-// A formula's lead and gain in tenths, and a little less than its squared error.
-data Sample { lead: F32, gain: F32, error: F32 }
+// A formula's lead and gain in tenths, and a little less than its squared error. That's divided by
+// twice the weight, so that charges fit in 32 bits.
+data Sample { lead: i32, gain: i32, error: i32 }
 
-// Between two samples, an error sags at most this far below the straight line that joins them.
-const max_sag = 10_000
+const max_lead = tenths * decisive_lead
 
 // Returns both ends of each run of leads that have one gain, and enough between them for max_sag.
 // No other lead can have a lower charge than all of these.
-fn sample_leads(family: Formula, outcome: Outcome) -> List<Sample> {
+fn sample_leads(terms: Terms, outcome: Outcome) -> List<Sample> {
+  claim terms.has_samples(outcome, result)
+
   var samples = List<Sample>(), lead = -decisive_lead
   loop {
-    gain = gain_at(lead, family, outcome)
+    invariant -decisive_lead <= lead <= decisive_lead
+    invariant every sample in samples { terms.is_sample(outcome, sample) }
+    invariant every i in 1..samples.size {
+      terms.are_neighbors(outcome, samples[i - 1].lead / tenths, samples[i].lead / tenths)
+    }
 
-    // The curve is rounded.
-    surprise = max((outcome.home_share() - elo.expected_share(lead)).abs() - 1, 0)
+    invariant if samples.is_empty() {
+      lead == -decisive_lead
+    } else {
+      samples[0].lead == -max_lead
+        and terms.are_neighbors(outcome, samples[samples.size - 1].lead / tenths, lead)
+    }
+
+    gain = gain_at(lead, terms.family, outcome)
     samples.push(Sample {
-      lead: F32(tenths * lead),
-      gain: F32(tenths * gain),
-      error: F32(surprise * surprise - max_sag),
+      lead: i32(tenths * lead),
+      gain: i32(tenths * gain),
+      error: i32(lowered_error(lead, outcome.home_share()).floor_div(2 * terms.weight)),
     })
 
     if lead == decisive_lead { return samples }
 
     var same = lead, beyond = min(lead + sample_spacing(lead), decisive_lead)
-    if gain_at(beyond, family, outcome) == gain { same = beyond }
+    if gain_at(beyond, terms.family, outcome) == gain { same = beyond }
     while same + 1 < beyond {
+      invariant lead <= same <= beyond <= min(lead + sample_spacing(lead), decisive_lead)
+      invariant terms.gain(outcome, same) == tenths * gain
+
       middle = same + (beyond - same) / 2
-      if gain_at(middle, family, outcome) == gain { same = middle } else { beyond = middle }
+      if gain_at(middle, terms.family, outcome) == gain { same = middle } else { beyond = middle }
     }
 
     lead = max(same, lead + 1)
   }
 }
 
-fn sample_spacing(lead: Int) -> Int {
-  if lead.abs() < 520 { 12 } else if lead.abs() < 960 { 36 } else { 192 }
-}
-
 fn gain_at(lead: Int, family: Formula, outcome: Outcome) -> Int {
   family.home_gain(elo.expected_share(lead), outcome)
 }
 
-type Floats = [F32; bucket_count]
+type Row = [i32; bucket_count]
 
-// For each of a guide's leads and moves, the least charge at any lead of a formula's.
-simd fn least_charges(samples: [Sample], weight: Int, leads: Floats, moves: Floats) -> Floats {
+// For each of a guide's leads and moves, the least of the samples' charges, over twice the weight.
+simd fn least_charges(samples: [Sample], leads: Row, moves: Row) -> Row {
+  proved require every sample in samples {
+    every k in 0..bucket_count { sample.is_near(leads[k], moves[k]) }
+  }
+
+  claim every sample in samples {
+    every k in 0..bucket_count { result[k] <= sample.scaled_charge(leads[k], moves[k]) }
+  }
+
   simd512.enable()
 
-  var least: Floats = [F32.max_value(); bucket_count]
-  factor = F32(-2 * weight)
-  for sample in samples {
+  var least: Row = [i32.max_value(); bucket_count]
+  for i, sample in samples {
+    invariant every j in 0..i {
+      every k in 0..bucket_count { least[k] <= samples[j].scaled_charge(leads[k], moves[k]) }
+    }
+
     for k in 0..bucket_count {
-      excess = sample.gain - moves[k]
-      charge = (factor * excess).mul_add(sample.lead - leads[k] + excess, sample.error)
-      least[k] = if charge < least[k] { charge } else { least[k] }
+      least[k] = min(least[k], sample.quick_charge(leads[k], moves[k]))
     }
   }
 
   least
 }
 
-// Rounds down by more than the floats could be out. Only the error, one product and the result are
-// rounded, each by a part in 2^24.
-fn rounded_down(charge: F32) -> Int {
-  whole = charge.to_int() else panic("a charge is finite")
-  whole - whole.abs() / 1_000_000 - 100
+inline fn Sample.quick_charge(self, guide_lead: i32, move: i32) -> i32 {
+  claim if @is_near(guide_lead, move) { result == @scaled_charge(guide_lead, move) }
+
+  excess = @gain -% move
+  @error -% excess *% (@lead -% guide_lead +% excess)
 }

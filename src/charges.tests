@@ -13,7 +13,6 @@ fn plain_least_charge(terms: Terms, outcome: Outcome, guide_lead: Int, move: Int
 }
 
 type Bucket = Int where 0 <= it < bucket_count
-type Reach = Int where 0 <= it <= 2000
 
 fn terms_for(family: Formula, reach: Reach) -> Terms {
   Terms {
@@ -62,18 +61,5 @@ test "a lead past an end of the table is charged no less than that end" (
   ] {
     expect charges.line(outcome, bucket, end)
       <= plain_least_charge(terms, outcome, terms.origin + lead, table.moves[bucket])
-  }
-}
-
-test "wherever two samples fall, no error is below the line between them" {
-  home_share = each(0, 5000, 10_000)
-  surprises = List.filled_by(2 * decisive_lead + 1, i => (home_share - Int(elo.curve[i])).abs())
-  lowered = surprises.map(surprise => max(surprise - 1, 0).pow(2) - max_sag)
-  for first in 0..surprises.size {
-    var steepest = F64.infinity()  // Of the lines from `first` that pass below every error so far.
-    for at in first + 1..=min(first + sample_spacing(first - decisive_lead), surprises.size - 1) {
-      steepest = min(steepest, F64(surprises[at].pow(2) - lowered[first]) / F64(at - first))
-      expect F64(lowered[at] - lowered[first]) / F64(at - first) <= steepest
-    }
   }
 }

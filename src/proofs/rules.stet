@@ -189,3 +189,10 @@ pub proof fn rating_is_bounded(formula: Formula, at: Point, team: u32, limit: In
 pub spec fn have_the_same_stakes(a: Formula, b: Formula) -> Bool {
   a.speed == b.speed and a.margin_bonus == b.margin_bonus
 }
+
+pub proof fn gain_never_falls(hundredths: Int, low: Int, high: Int) {
+  require hundredths >= 0, low <= high
+  claim gain(hundredths, low) <= gain(hundredths, high)
+
+  prove hundredths * low <= hundredths * high
+}
