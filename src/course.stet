@@ -29,30 +29,37 @@ pub data Outgrown {}
 pub data Course {
   stages: List<Stage> = [],
   team_count: Size,
+  seasons: [Season],
+  boldest: Formula,
   outcomes: List<Outcome> = [],  // Each one that occurs.
 }
 
 pub fn Course.match_count(self) -> Size { @stages.sum(stage => stage.matches.size) }
 
 // The stages have every match of the seasons, once and in order.
-pub spec fn Course.is_through(self, seasons: [Season], boldest: Formula) -> Bool {
-  @is_sound(seasons, boldest) and identical(@point(seasons, @stages.size), rules.end_of(seasons))
+pub spec fn Course.is_complete(self) -> Bool {
+  @is_sound() and identical(@point(@stages.size), rules.end_of(@seasons))
 }
 
 // `boldest` has the highest stakes that will be tried. Returns none if a clash is too much for one
 // leg, or if legs are so short that checking every team between them would outweigh the matches.
 pub fn Course.of(seasons: [Season], team_count: Size, boldest: Formula) -> Course? {
-  claim if result is some(course) { course.is_through(seasons, boldest) }
+  claim if result is some(course) {
+    course.is_complete() and identical(course.seasons, seasons) and course.boldest == boldest
+  }
 
   var planner = Planner {
     top_gains: List.filled_by(elo.max_doublings + 1, n => boldest.stake(n).ceil_div(100)),
     moves: List.filled(team_count, 0),
   }
 
-  var course = Course { team_count }, spare_work = 0
+  var course = Course { team_count, seasons, boldest }, spare_work = 0
   for number, season in seasons {
-    invariant course.is_sound(seasons, boldest) and planner.is_for(boldest)
-    invariant identical(course.point(seasons, course.stages.size), rules.eve_of(seasons, number))
+    invariant course.is_sound()
+      and identical(course.seasons, seasons)
+      and course.boldest == boldest
+      and planner.is_for(boldest)
+    invariant identical(course.point(course.stages.size), rules.eve_of(seasons, number))
 
     var begins_season = true, begins_leg = true
     spec opening = Point { seasons, season: number, played: 0 }
@@ -62,7 +69,9 @@ pub fn Course.of(seasons: [Season], team_count: Size, boldest: Formula) -> Cours
     for i, stretch in season.stretches {
       spec reached = opening.plus(stretches.next_start(season.stretches, i))
 
-      invariant course.is_sound(seasons, boldest)
+      invariant course.is_sound()
+        and identical(course.seasons, seasons)
+        and course.boldest == boldest
         and planner.is_for(boldest)
         and leg.boldest == boldest
       invariant course.leads_to(reached, leg, begins_season, begins_leg)
@@ -75,7 +84,9 @@ pub fn Course.of(seasons: [Season], team_count: Size, boldest: Formula) -> Cours
 
         invariant stretch.start <= at <= stretch.end
         invariant not stretch.is_clash or at == stretch.start or at == stretch.end
-        invariant course.is_sound(seasons, boldest)
+        invariant course.is_sound()
+          and identical(course.seasons, seasons)
+          and course.boldest == boldest
           and planner.is_for(boldest)
           and leg.boldest == boldest
         invariant course.leads_to(start, leg, begins_season, begins_leg)
@@ -114,10 +125,11 @@ pub fn Course.of(seasons: [Season], team_count: Size, boldest: Formula) -> Cours
 fn Course.add(edit self, stage: Stage) {
   from stage
 
-  spec seasons = stage.start.seasons
-  proved require @is_sound(seasons, stage.leg.boldest) and stage.is_sound()
+  proved require identical(stage.start.seasons, @seasons) and stage.leg.boldest == @boldest
+  claim identical(@seasons, old @seasons) and @boldest == old @boldest
+  proved require @is_sound() and stage.is_sound()
   proved require @leads_to(stage.start, stage.leg, stage.begins_season, stage.begins_leg)
-  claim @is_sound(seasons, stage.leg.boldest)
+  claim @is_sound()
   claim @leads_to(stage.end(), stage.leg, false, false)
 
   add_outcomes(stage.matches, edit @outcomes)

@@ -62,6 +62,7 @@ test "every formula is within reach of its guide, which only fades if it does" (
   grid = grid_for(family, any_span(elo.max_advantage), any_span(100))
   guides = Guides.of(grid)
   for formula in grid.formulas() {
+    expect guides.cover(formula)
     lane = guides.lane(formula)
     expect (tenths * formula.home_advantage - Int(guides.advantages[lane])).abs() <= guides.reach
     expect (guides.fades[lane] == 0) == (formula.fade == 0)
@@ -83,18 +84,16 @@ type GuideOffset = Int where -bias <= it < bias
 
 // The guides' replay for two teams, which begin this many tenths from the starting rating.
 fn replay_from(offsets: [Int], guides: Guides, family: Formula, outcome: elo.Outcome) -> Replay {
-  var replay =
-    Replay.new(Course { team_count: 2, outcomes: [outcome] }, guides, guides.terms(family))
+  terms = guides.terms(family)
+  tables = Charges.of(terms, [outcome])
+  var replay = Replay.new(2, tables, Basis { guides, terms, scale: tables.scale })
   replay.ratings = offsets.map(offset => [i16(bias + offset); width])
   replay
 }
 
-fn floors_between(before: Replay, after: Replay, guides: Guides, family: Formula) -> Floors {
-  from guides
-
+fn floors_between(before: Replay, after: Replay) -> Floors {
   Floors {
-    guides,
-    weight: charges.weight_for(family),
+    basis: after.basis,
     totals: after.totals,
     checkpoints: [before, after].map(replay => Checkpoint {
       stage: 0,
@@ -104,6 +103,9 @@ fn floors_between(before: Replay, after: Replay, guides: Guides, family: Formula
     hints: [],
   }
 }
+
+// Only proofs ask where in a history a step is.
+fn anywhere() -> ProofOnly<Point> { proof_only(rules.end_of([])) }
 
 // The least error that the argument allows in a step that takes a formula's ratings from `before`
 // to `after`.
@@ -117,8 +119,8 @@ fn expect_fade_allowed_for(grid: Grid, formula: Formula, guide_offset: GuideOffs
   guides = Guides.of(grid)
   before = replay_from([guide_offset, guide_offset], guides, formula, elo.Outcome.of(1, 0))
   var after = copy before
-  after.fade(guides.fades)
-  floors = floors_between(before, after, guides, formula)
+  after.fade(anywhere())
+  floors = floors_between(before, after)
   for offset in -2000..=2000 {
     faded = formula.faded(1500 + offset) - 1500
     expect floors.least_for_step(formula, [offset, offset], [faded, faded]) <= 0
@@ -146,12 +148,12 @@ fn expect_day_charged(grid: Grid, formula: Formula, played: Match, count: Size, 
   before = replay_from([guide_gap / 2, -guide_gap / 2], guides, formula, played.outcome)
   var after = copy before, hints = List.filled(count, u8(0))
   if count == 1 {
-    after.play_in_turn([played], edit hints)
+    after.play_in_turn([played], edit hints, anywhere())
   } else {
-    after.play_clash(List.filled(count, played), formula, edit hints)
+    after.play_clash(List.filled(count, played), edit hints, anywhere())
   }
 
-  floors = floors_between(before, after, guides, formula)
+  floors = floors_between(before, after)
   advantage = if played.is_neutral { 0 } else { formula.home_advantage }
   for gap in -2200..=2200 {
     expected = elo.expected_share(gap + advantage)

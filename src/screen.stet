@@ -13,6 +13,7 @@ import ./floors { hint_count }
 import ./gains { Gains, Row, Window, WindowNumber, width }
 import ./history { Match }
 import ./lanes
+import ./rows { minus, plus, with_bits_of }
 import ./rules { Point }
 
 part proofs/screen
@@ -169,22 +170,6 @@ inline fn shifts_from(advantages: Rows, window_start: i16) -> Rows {
   var shifts = zeros
   for v in 0..max_vectors { shifts[v] = minus(advantages[v], [window_start; width]) }
   shifts
-}
-
-inline fn plus(a: Row, b: Row) -> Row {
-  claim every k in 0..width { result[k] == a[k] +% b[k] }
-
-  var row: Row = [0; width]
-  for k in 0..width { row[k] = a[k] +% b[k] }
-  row
-}
-
-inline fn minus(a: Row, b: Row) -> Row {
-  claim every k in 0..width { result[k] == a[k] -% b[k] }
-
-  var row: Row = [0; width]
-  for k in 0..width { row[k] = a[k] -% b[k] }
-  row
 }
 
 // There's a hint for each match, and a wrong one only costs time.
@@ -484,14 +469,6 @@ inline fn play_in_window<vectors>(
   store(homes, edit ratings[home])
   store(aways, edit ratings[away])
   true
-}
-
-inline fn with_bits_of(a: Row, b: Row) -> Row {
-  claim every k in 0..width { u16.wrap(result[k]) >= max(u16.wrap(a[k]), u16.wrap(b[k])) }
-
-  var row: Row = [0; width]
-  for k in 0..width { row[k] = a[k] | b[k] }
-  row
 }
 
 inline fn with_squares_of(sums: [u16; width], surprises: Row) -> [u16; width] {

@@ -53,25 +53,25 @@ spec fn Planner.is_at(self, at: Point, leg: Leg) -> Bool {
 }
 
 // Where a replay is after that many stages.
-pub spec fn Course.point(self, seasons: [Season], count: Int) -> Point {
-  if 0 < count <= @stages.size { @stages[count - 1].end() } else { rules.eve_of(seasons, 0) }
+pub spec fn Course.point(self, count: Int) -> Point {
+  if 0 < count <= @stages.size { @stages[count - 1].end() } else { rules.eve_of(@seasons, 0) }
 }
 
-pub spec fn Course.has_sound_stage(self, i: Int, seasons: [Season], boldest: Formula) -> Bool {
+pub spec fn Course.has_sound_stage(self, i: Int) -> Bool {
   opaque
 
   require 0 <= i < @stages.size
 
   stage = @stages[i]
   stage.is_sound()
-    and stage.leg.boldest == boldest
-    and identical(stage.eve(), @point(seasons, i))
+    and stage.leg.boldest == @boldest
+    and identical(stage.eve(), @point(i))
     and (stage.begins_leg or i > 0 and identical(stage.leg, @stages[i - 1].leg))
     and every played in stage.matches { @outcomes.has(played.outcome) }
 }
 
-spec fn Course.is_sound(self, seasons: [Season], boldest: Formula) -> Bool {
-  every i in 0..@stages.size { @has_sound_stage(i, seasons, boldest) }
+spec fn Course.is_sound(self) -> Bool {
+  every i in 0..@stages.size { @has_sound_stage(i) }
 }
 
 // A stage that has these could come next.
@@ -83,7 +83,7 @@ spec fn Course.leads_to(
   begins_leg: Bool,
 ) -> Bool {
   eve = if begins_season { rules.eve_of(start.seasons, start.season) } else { start }
-  identical(eve, @point(start.seasons, @stages.size))
+  identical(eve, @point(@stages.size))
     and (not begins_season or begins_leg and start.played == 0)
     and if begins_leg {
       identical(leg.start, start)

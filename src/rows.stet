@@ -1,0 +1,27 @@
+// Arithmetic on a vector of 16-bit lanes. It wraps, so its callers prove that their sums fit.
+import ./gains { Row, width }
+
+pub inline fn plus(a: Row, b: Row) -> Row {
+  claim every k in 0..width { result[k] == a[k] +% b[k] }
+
+  var row: Row = [0; width]
+  for k in 0..width { row[k] = a[k] +% b[k] }
+  row
+}
+
+pub inline fn minus(a: Row, b: Row) -> Row {
+  claim every k in 0..width { result[k] == a[k] -% b[k] }
+
+  var row: Row = [0; width]
+  for k in 0..width { row[k] = a[k] -% b[k] }
+  row
+}
+
+pub inline fn with_bits_of(a: Row, b: Row) -> Row {
+  claim every k in 0..width { u16.wrap(result[k]) >= max(u16.wrap(a[k]), u16.wrap(b[k])) }
+  claim every k in 0..width { (result[k] < 0) == (a[k] < 0 or b[k] < 0) }
+
+  var row: Row = [0; width]
+  for k in 0..width { row[k] = a[k] | b[k] }
+  row
+}
