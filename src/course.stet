@@ -36,6 +36,10 @@ pub data Course {
 
 pub fn Course.match_count(self) -> Size { @stages.sum(stage => stage.matches.size) }
 
+pub spec fn Course.allows(self, formula: Formula) -> Bool {
+  formula.speed <= @boldest.speed and formula.margin_bonus <= @boldest.margin_bonus
+}
+
 // The stages have every match of the seasons, once and in order.
 pub spec fn Course.is_complete(self) -> Bool {
   @is_sound() and identical(@point(@stages.size), rules.end_of(@seasons))

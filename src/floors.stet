@@ -226,10 +226,7 @@ pub simd fn Floors.of(course: Course, guides: Guides, family: Formula) -> Floors
   }
 
   claim if succeeds {
-    result.checkpoints.size > 0
-      and result.checkpoints[0].stage == 0
-      and result.checkpoints[0].team_count() == 0
-      and every checkpoint in result.checkpoints { checkpoint.team_count() <= course.team_count }
+    result.begin_at_the_start() and result.have_no_more_teams_than(course)
   }
 
   simd512.enable()

@@ -75,37 +75,84 @@ pub spec fn Window.is_right(self, number: WindowNumber, outcome: Outcome, hundre
   }
 }
 
-// Tries every lead, so that nothing has to be proved about how the lines were fitted.
-inline fn Window.passes(self, number: WindowNumber, outcome: Outcome, hundredths: u32) -> Bool {
-  proved require @stake.is_even() and hundredths <= elo.max_stake
-  claim if result { @is_right(number, outcome, hundredths) }
+const row_count = bucket_count * bucket_size / width
+
+// The exact surprise and gain at each lead, from the lowest.
+data Answers { surprises: [Row; row_count], gains: [Row; row_count] }
+
+spec fn Answers.are_right_in(self, row: Int, outcome: Outcome, hundredths: Int) -> Bool {
+  0 <= row < row_count and every k in 0..width {
+    @surprises[row][k] == outcome.home_share() - rules.expected_share(lowest_lead + row * width + k)
+      and @gains[row][k] == rules.gain(hundredths, @surprises[row][k])
+  }
+}
+
+inline fn Answers.of(outcome: Outcome, hundredths: u32) -> Answers {
+  proved require hundredths <= elo.max_stake
+  claim every row in 0..row_count { result.are_right_in(row, outcome, hundredths) }
 
   home_share = i32(outcome.home_share())
-  shares = elo.curve[elo.decisive_lead + window_start(number)..][..window_size]
-  for row in 0..window_size / width {
-    invariant every lead in 0..row * width {
-      @is_right_at(lead, home_share - rules.expected_share(window_start(number) + lead), hundredths)
+  var answers = Answers { surprises: [[0; width]; row_count], gains: [[0; width]; row_count] }
+  for row in 0..row_count {
+    invariant every earlier in 0..row { answers.are_right_in(earlier, outcome, hundredths) }
+
+    var exact = [i32(0); width], surprises: Row = [0; width], gain: Row = [0; width]
+    for k in 0..width {
+      exact[k] = home_share - elo.curve[elo.decisive_lead + lowest_lead + row * width + k]
     }
 
-    var leads: Row = [0; width], surprises = [i32(0); width], exact = [i32(0); width]
+    for k in 0..width { surprises[k] = i16.wrap(exact[k]) }
+    for k in 0..width { gain[k] = i16.wrap(lanes.gain(exact[k], hundredths)) }
+    prove every k in 0..width { gain[k] == rules.gain(hundredths, exact[k]) } by {
+      rules.gain_is_bounded(hundredths, exact[k])
+    }
+
+    (answers.surprises[row], answers.gains[row]) = (surprises, gain)
+  }
+
+  answers
+}
+
+// Tries every lead, so that nothing has to be proved about how the lines were fitted.
+inline fn Window.passes(self, number: WindowNumber, answers: Answers) -> Bool {
+  proved require @stake.is_even()
+  claim every outcome: Outcome {
+    every hundredths: u32 {
+      if result and (every row in 0..row_count { answers.are_right_in(row, outcome, hundredths) }) {
+        @is_right(number, outcome, hundredths)
+      }
+    }
+  }
+
+  first_row = number * (window_step / width)
+  for row in 0..window_size / width {
+    invariant every lead in 0..row * width { @has_answer(lead, answers, first_row + lead / width) }
+
+    var leads: Row = [0; width], misses = [u16(0); width]
     for k in 0..width { leads[k] = i16(row * width + k) }
-    for k in 0..width { surprises[k] = home_share - shares[row * width + k] }
-    for k in 0..width { exact[k] = lanes.gain(surprises[k], hundredths) }
+    (surprises, exact) = (answers.surprises[first_row + row], answers.gains[first_row + row])
     rough = @rough_surprises(leads)
     given = @stake.gains(rough)
-    if masks.bitmask_x32(k => i32(given[k]) != exact[k]) != 0
-        or masks.bitmask_x32(k => (i32(rough[k]) - scale * surprises[k]).abs() > tolerance) != 0 {
+    for k in 0..width {
+      misses[k] = u16.wrap(rough[k] -% scale *% surprises[k] +% tolerance)
+    }
+
+    if masks.bitmask_x32(k => given[k] != exact[k] or misses[k] > 2 * tolerance) != 0 {
       return false
     }
 
-    prove every k in 0..width {
-      surprises[k] == home_share - rules.expected_share(window_start(number) + row * width + k)
-    }
-
-    prove every k in 0..width { @is_right_at(row * width + k, surprises[k], hundredths) }
+    prove every k in 0..width { given[k] == exact[k] and misses[k] <= 2 * tolerance }
+    prove every k in 0..width { @has_answer(row * width + k, answers, first_row + row) }
   }
 
   true
+}
+
+spec fn Window.has_answer(self, lead: Int, answers: Answers, row: Int) -> Bool {
+  if not (lead >= 0 and 0 <= row < row_count) { return false }
+  (rough, surprise) = (@rough_surprise(lead), Int(answers.surprises[row][lead % width]))
+  @stake.gain(rough) == answers.gains[row][lead % width]
+    and (surprise.abs() > elo.whole or (rough - scale * surprise).abs() <= tolerance)
 }
 
 // The stake as two factors, which are the same in every lane. The second is a power of two.
@@ -153,6 +200,7 @@ pub inline fn Stake.gains(self, surprises: Row) -> Row {
 
 // The windows for one speed and margin bonus.
 pub data Gains {
+  family: Formula,
   windows: List<Window> = [],
   // Where each outcome's windows are. One is missing if no line was found for one of its buckets.
   places: List<(Outcome, [u16; window_count])> = [],
@@ -173,24 +221,26 @@ pub spec fn has_right_window(
       and windows[place].is_right(number, outcome, rules.stake(family, outcome))
 }
 
-pub spec fn Gains.are_for(self, family: Formula) -> Bool {
+pub spec fn Gains.are_right(self) -> Bool {
   @windows.size <= missing and every entry in @places {
     every number in 0..window_count {
-      has_right_window(@windows, entry.1[number], number, entry.0, family)
+      has_right_window(@windows, entry.1[number], number, entry.0, @family)
     }
   }
 }
 
 pub simd fn Gains.of(formula: Formula, outcomes: [Outcome]) -> Gains {
   require outcomes.size <= elo.outcome_kinds
-  claim result.are_for(formula)
+  claim result.family == formula and result.are_right()
 
   simd512.enable()
 
-  var gains = Gains {}
+  var gains = Gains { family: formula }
   gains.windows.reserve_exact(outcomes.size * window_count)
   for done, outcome in outcomes {
-    invariant gains.are_for(formula) and gains.windows.size <= done * window_count
+    invariant gains.family == formula
+      and gains.are_right()
+      and gains.windows.size <= done * window_count
 
     hundredths = formula.stake(outcome.doublings())
     stake = Stake.of(hundredths)
@@ -204,9 +254,12 @@ pub simd fn Gains.of(formula: Formula, outcomes: [Outcome]) -> Gains {
       rooms.chunk(part, width).copy_from(lines.rooms)
     }
 
+    answers = Answers.of(outcome, u32(hundredths))
     var places = [missing; window_count]
     for number in 0..window_count {
-      invariant gains.are_for(formula) and gains.windows.size <= done * window_count + number
+      invariant gains.family == formula
+        and gains.are_right()
+        and gains.windows.size <= done * window_count + number
       invariant every n in 0..window_count {
         has_right_window(gains.windows, places[n], n, outcome, formula)
       }
@@ -219,7 +272,7 @@ pub simd fn Gains.of(formula: Formula, outcomes: [Outcome]) -> Gains {
         window.offsets[k] = firsts[start + k] -% slopes[start + k] *% i16(k * bucket_size)
       }
 
-      if not window.passes(number, outcome, u32(hundredths)) { continue }
+      if not window.passes(number, answers) { continue }
       places[number] = u16(gains.windows.size)
       gains.windows.push(window)
     }

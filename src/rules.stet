@@ -146,6 +146,16 @@ pub spec fn Point.error(self, formula: Formula) -> Int {
   before.error(formula) + squared(before.next().outcome.home_share() - before.forecast(formula))
 }
 
+pub spec fn total_error(formula: Formula, seasons: [Season]) -> Int {
+  end_of(seasons).error(formula)
+}
+
+// Of formulas that tie, the one with the lowest speed wins, then advantage, bonus and fade.
+pub spec fn is_at_least_as_good(a: Formula, b: Formula, seasons: [Season]) -> Bool {
+  (total_error(a, seasons), a.speed, a.home_advantage, a.margin_bonus, a.fade)
+    <= (total_error(b, seasons), b.speed, b.home_advantage, b.margin_bonus, b.fade)
+}
+
 // A forecast never uses its own match's result, another of its day or a later one. If two histories
 // agree on what came before a match's day, they give that match the same forecast.
 pub proof fn forecasts_only_use_earlier_days(formula: Formula, a: Point, b: Point) {

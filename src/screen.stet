@@ -100,9 +100,9 @@ pub fn Screen.swap_remove(edit self, lane: Size) {
   @is_arranged = false
 }
 
-inline fn Screen.arrange(edit self, tables: Gains, family: ProofOnly<Formula>) {
-  proved require tables.are_for(family) and 0 < @formulas.size <= max_formulas
-  claim @has_settings() and @is_arranged_for(tables, family)
+inline fn Screen.arrange(edit self, tables: Gains) {
+  proved require tables.are_right() and 0 < @formulas.size <= max_formulas
+  claim @has_settings() and @is_arranged_for(tables)
   claim @formulas == old @formulas
     and @ratings == old @ratings
     and @squares == old @squares
@@ -123,7 +123,7 @@ inline fn Screen.arrange(edit self, tables: Gains, family: ProofOnly<Formula>) {
   @windows = proof_only([])
   for choice in 0..choice_count {
     invariant @has_settings() and @windows.size == choice
-    invariant every c in 0..choice { @has_choice(c, tables, family) }
+    invariant every c in 0..choice { @has_choice(c, tables) }
     invariant every c in choice..choice_count {
       every kind in 0..elo.outcome_kinds { @places[kind][c] == gains.missing }
     }
@@ -134,25 +134,25 @@ inline fn Screen.arrange(edit self, tables: Gains, family: ProofOnly<Formula>) {
     )
     @windows = proof_only(@windows + [number])
     start = i16(gains.window_start(number))
-    place_windows(tables, choice, number, edit @places, family)
+    place_windows(tables, choice, number, edit @places)
     @shifts[choice] = shifts_from(if is_neutral { zeros } else { @advantages }, start)
   }
 
   @is_arranged = true
 }
 
-inline fn place_windows(
-  tables: Gains,
-  choice: Size,
-  number: WindowNumber,
-  edit places: Places,
-  family: ProofOnly<Formula>,
-) {
+inline fn place_windows(tables: Gains, choice: Size, number: WindowNumber, edit places: Places) {
   require choice < choice_count
-  proved require tables.are_for(family)
+  proved require tables.are_right()
   proved require every row in places { row[choice] == gains.missing }
   claim every outcome: Outcome {
-    gains.has_right_window(tables.windows, places[outcome.kind][choice], number, outcome, family)
+    gains.has_right_window(
+      tables.windows,
+      places[outcome.kind][choice],
+      number,
+      outcome,
+      tables.family,
+    )
   }
 
   claim every kind, row in places {
@@ -175,15 +175,16 @@ inline fn shifts_from(advantages: Rows, window_start: i16) -> Rows {
 // There's a hint for each match, and a wrong one only costs time.
 pub simd fn Screen.play(edit self, stage: Stage, hints: [u8], tables: Gains) {
   require not @formulas.is_empty(), hints.size == stage.matches.size
-  proved require stage.is_sound() and @is_at(stage.eve()) and @suits(stage.leg, tables)
+  proved require stage.is_sound() and @is_at(stage.eve()) and @can_use(tables)
+  proved require every formula in @formulas { stage.leg.allows(formula) }
   proved require stage.begins_leg or @began_near(stage.leg)
   claim @formulas == old @formulas and @team_count() == (old self).team_count()
   claim if succeeds {
-    @is_at(stage.end()) and @suits(stage.leg, tables) and @began_near(stage.leg)
+    @is_at(stage.end()) and @can_use(tables) and @began_near(stage.leg)
   }
 
   simd512.enable()
-  if not @is_arranged { @arrange(tables, proof_only(@formulas[0])) }
+  if not @is_arranged { @arrange(tables) }
   if stage.begins_leg { @begin_leg(stage) }
   if stage.is_clash { return @play_together(stage, 0, stage.matches.size) }
   vectors = @formulas.size.ceil_div(width)
@@ -191,7 +192,7 @@ pub simd fn Screen.play(edit self, stage: Stage, hints: [u8], tables: Gains) {
   loop {
     invariant @formulas == old @formulas and @team_count() == (old self).team_count()
     invariant at <= stage.matches.size and @is_at(stage.start.plus(at))
-    invariant @can_play(stage) and @is_arranged_for(tables, @formulas[0])
+    invariant @can_play(stage) and @is_arranged and @can_use(tables)
 
     at = match vectors {
       1 => @play_in_windows<1>(stage, at, hints, tables)
@@ -309,7 +310,7 @@ simd fn Screen.play_in_windows<vectors>(
   proved require not stage.is_clash
     and 0 < @formulas.size <= vectors * width
     and vectors <= max_vectors
-  proved require @can_play(stage) and @is_arranged_for(tables, @formulas[0])
+  proved require @can_play(stage) and @is_arranged and @can_use(tables)
   proved require @is_at(stage.start.plus(start))
   claim start <= result <= stage.matches.size and @is_at(stage.start.plus(result))
   claim identical(self, Screen {

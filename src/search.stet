@@ -2,36 +2,63 @@
 // would give, but most are ruled out by a quicker lower bound on their error.
 import cores
 import parallel
+import ./agenda { Agenda, Job, Queue }
 import ./course { Course }
 import ./elo { Formula }
-import ./grid { Grid }
+import ./grid { Grid, every_formula_has_an_index }
 import ./history { Season }
 import ./lanes
 import ./replay
 import ./rules
-import ./sifting { Finalist }
+import ./sifting { Finalist, is_among }
 
 pub data Candidate { formula: Formula, error: Int }
 
-// Of formulas that tie, the first in the grid wins, in whatever order they're tried.
-fn Candidate.keep_better(edit self, other: Candidate) {
-  if other.error < @error
-      or (other.error == @error and grid.comes_before(other.formula, @formula)) {
-    self = other
+// Its error is the one that the rules give.
+pub spec fn Candidate.is_right(self, seasons: [Season]) -> Bool {
+  @error == rules.total_error(@formula, seasons)
+}
+
+// It's in the grid, and no formula there has less error, or ties and comes first.
+pub spec fn is_the_best(winner: Formula, grid: Grid, seasons: [Season]) -> Bool {
+  grid.has(winner) and every formula: Formula {
+    if grid.has(formula) { rules.is_at_least_as_good(winner, formula, seasons) }
   }
 }
 
-// Any real candidate beats it.
-const no_candidate = Candidate {
-  formula: Formula { speed: 1, home_advantage: 0, margin_bonus: 0, fade: 0 },
-  error: Int.max_value(),
+// The best formula so far, if any has been judged.
+type Leader = Candidate?
+
+spec fn is_from(leader: Leader, grid: Grid, seasons: [Season]) -> Bool {
+  if leader is some(candidate) {
+    grid.has(candidate.formula) and candidate.is_right(seasons)
+  } else {
+    true
+  }
 }
+
+spec fn beats(leader: Leader, formula: Formula, seasons: [Season]) -> Bool {
+  leader is some(candidate) and rules.is_at_least_as_good(candidate.formula, formula, seasons)
+}
+
+// Of formulas that tie, the first in the grid wins, in whatever order they're tried.
+fn better_of(a: Leader, b: Leader) -> Leader {
+  (some(first), some(second)) = (a, b) else return a else b
+  is_second_better = second.error < first.error
+    or (second.error == first.error and grid.comes_before(second.formula, first.formula))
+  if is_second_better { b } else { a }
+}
+
+// A formula whose error is over this can't win.
+fn limit_of(leader: Leader) -> Int { leader?.error else Int.max_value() }
 
 // With less than these, a family's lanes would be mostly empty, or its tables would cost too much.
 const min_family_size = 48
 const min_family_forecasts = 100_000
 
 pub fn best(seasons: [Season], team_count: Size, grid: Grid) -> Candidate {
+  claim is_the_best(result.formula, grid, seasons) and result.is_right(seasons)
+
   judge = Judge.new(seasons, team_count)
   forecasts = grid.family_size() * seasons.sum(season => season.matches.size)
   if grid.family_size() >= min_family_size and forecasts >= min_family_forecasts {
@@ -81,115 +108,262 @@ fn most_played(seasons: [Season], team_count: Size) -> Int {
   counts.max() else 0
 }
 
-fn Judge.best_of(self, formulas: [Formula]) -> Candidate {
-  var winner = no_candidate
-  for batch in formulas.chunks(lanes.width) {
-    errors = if @fits_lanes {
-      lanes.total_errors(@seasons, @team_count, batch)
-    } else {
-      batch.map(formula => replay.error_of(@seasons, @team_count, formula))
+fn Judge.best_of(self, formulas: [Formula]) -> Leader {
+  claim if result is some(winner) { formulas.has(winner.formula) and winner.is_right(@seasons) }
+  claim every formula in formulas { beats(result, formula, @seasons) }
+
+  var leader: Leader = none, start: Size = 0
+  while start < formulas.size {
+    invariant start <= formulas.size
+      and every i in 0..start { beats(leader, formulas[i], @seasons) }
+    invariant if leader is some(winner) {
+      formulas.has(winner.formula) and winner.is_right(@seasons)
     }
 
-    for i, formula in batch { winner.keep_better(Candidate { formula, error: errors[i] }) }
+    batch = formulas[start..min(start + lanes.width, formulas.size)]
+    errors = @errors_of(batch)
+    for k, formula in batch {
+      invariant every i in 0..start + k { beats(leader, formulas[i], @seasons) }
+      invariant if leader is some(winner) {
+        formulas.has(winner.formula) and winner.is_right(@seasons)
+      }
+
+      leader = better_of(leader, Candidate { formula, error: errors[k] })
+    }
+
+    start += batch.size
   }
 
-  winner
+  leader
 }
 
-inline fn Judge.best_on_all_cores(
+fn Judge.errors_of(self, batch: [Formula]) -> List<Int> {
+  claim result.size == batch.size
+  claim every k, formula in batch { result[k] == rules.total_error(formula, @seasons) }
+
+  if @fits_lanes {
+    lanes.total_errors(@seasons, @team_count, batch)
+  } else {
+    batch.map(formula => replay.error_of(@seasons, @team_count, formula))
+  }
+}
+
+// Few enough to be made in one list at a time, and enough to keep every core busy.
+const max_slice = 1 << 16
+
+// `leader` and the formulas are from `grid`.
+fn Judge.best_on_all_cores(
   self,
-  count: Size,
-  formula_at: pure fn(Size) -> Formula,
-) -> Candidate {
-  parallel.fold(
-    count.ceil_div(lanes.width),
-    500,
-    no_candidate,
-    (edit winner, batch) => {
-      first = batch * lanes.width
-      winner.keep_better(
-        @best_of(List.filled_by(min(lanes.width, count - first), i => formula_at(first + i)))
-      )
-    },
-    (edit winner, take later) => winner.keep_better(later),
+  formulas: [Formula],
+  leader: Leader,
+  grid: ProofOnly<Grid>,
+) -> Leader {
+  proved require is_from(leader, grid, @seasons) and every formula in formulas { grid.has(formula) }
+  claim is_from(result, grid, @seasons)
+  claim every formula: Formula {
+    if formulas.has(formula) or beats(leader, formula, @seasons) {
+      beats(result, formula, @seasons)
+    }
+  }
+
+  winners = parallel.filled_by(
+    formulas.size.ceil_div(lanes.width),
+    n => @best_of(formulas[n * lanes.width..min((n + 1) * lanes.width, formulas.size)]),
   )
+  var best_yet = leader
+  for n, winner in winners {
+    invariant is_from(best_yet, grid, @seasons)
+    invariant every formula: Formula {
+      if beats(leader, formula, @seasons) { beats(best_yet, formula, @seasons) }
+    }
+
+    invariant every i in 0..min(n * lanes.width, formulas.size) {
+      beats(best_yet, formulas[i], @seasons)
+    }
+
+    prove every i in n * lanes.width..min((n + 1) * lanes.width, formulas.size) {
+      beats(winner, formulas[i], @seasons)
+    }
+
+    best_yet = better_of(best_yet, winner)
+  }
+
+  best_yet
 }
 
 fn by_trying_all(judge: Judge, grid: Grid) -> Candidate {
-  judge.best_on_all_cores(grid.size(), index => grid.formula(index))
+  claim is_the_best(result.formula, grid, judge.seasons) and result.is_right(judge.seasons)
+
+  var leader: Leader = none, start: Size = 0
+  while start < grid.size() {
+    invariant is_from(leader, grid, judge.seasons)
+    invariant every index in 0..min(start, grid.size()) {
+      beats(leader, grid.formula(index), judge.seasons)
+    }
+
+    slice = List.filled_by(min(max_slice, grid.size() - start), i => grid.formula(start + i))
+    leader = judge.best_on_all_cores(slice, leader, proof_only(grid))
+    prove every index in start..start + slice.size { slice[index - start] == grid.formula(index) }
+    start += slice.size
+  }
+
+  prove every formula: Formula {
+    if grid.has(formula) { beats(leader, formula, judge.seasons) }
+  } by {
+    every_formula_has_an_index(grid, formula)
+  }
+
+  leader else panic("no grid is empty")
 }
 
 fn by_sifting(judge: Judge, grid: Grid) -> Candidate {
-  course = Course.of(judge.seasons, judge.team_count, grid.formula(grid.size() - 1))
-    else return by_trying_all(judge, grid)
-  found = parallel.work_through(
-    Agenda.new(grid),
-    at_once: cores.count(),
-    next: agenda => agenda.waiting.pop().map(family => (family, agenda.found.leader.error)),
-    run: ((family, limit)) => sift_family(judge, course, family, limit),
-    finish: (agenda, more) => agenda.add(more),
-  ).found
+  claim is_the_best(result.formula, grid, judge.seasons) and result.is_right(judge.seasons)
 
-  var winner = judge.best_on_all_cores(found.finalists.size, i => found.finalists[i].formula)
-  winner.keep_better(found.leader)
-  winner
+  course = Course.of(judge.seasons, judge.team_count, grid.boldest())
+    else return by_trying_all(judge, grid)
+  families = grid.families()
+  with Agenda = Queue.new(families) {
+    reports = cores.map(families, _ => {
+      job = Agenda.next() else panic("there's a job for each family")
+      found = sift_family(judge, course, families[job.number], job.limit, grid)
+      if found.leader is some(leader) { Agenda.report(leader.formula, leader.error) }
+      Report { job, found }
+    })
+
+    conclude(judge, grid, families, reports) else by_trying_all(judge, grid)
+  }
+}
+
+data Report { job: Job, found: Findings }
+
+// Each member of the job's family is over its limit, beaten or still in the running.
+spec fn Report.is_right(self, families: [Grid], grid: Grid, seasons: [Season]) -> Bool {
+  @job.number < families.size
+    and @found.are_from(grid, seasons)
+    and @found.cover_within(@job.limit, families[@job.number], seasons)
+}
+
+// Returns none if a family was left out, or was sifted against a limit that no formula has met.
+fn conclude(judge: Judge, grid: Grid, families: [Grid], reports: [Report]) -> Candidate? {
+  spec seasons = judge.seasons
+  proved require every formula: Formula {
+    if grid.has(formula) {
+      any family in families { family.has(formula) }
+    }
+  }
+
+  proved require every report in reports { report.is_right(families, grid, seasons) }
+  claim if result is some(winner) {
+    is_the_best(winner.formula, grid, seasons) and winner.is_right(seasons)
+  }
+
+  var found = Findings {}
+  for i, report in reports {
+    invariant found.are_from(grid, seasons)
+    invariant every j in 0..i {
+      found.cover_within(reports[j].job.limit, families[reports[j].job.number], seasons)
+    }
+
+    found.add(report.found, proof_only(grid), proof_only(seasons))
+  }
+
+  var is_settled = List.filled(families.size, false)
+  for report in reports {
+    invariant is_settled.size == families.size
+    invariant every n, family in families {
+      if is_settled[n] {
+        every formula: Formula {
+          if family.has(formula) { found.cover(formula, seasons) }
+        }
+      }
+    }
+
+    if report.job.limit >= limit_of(found.leader) { is_settled[report.job.number] = true }
+  }
+
+  if is_settled.has(false) { return none }
+  finalists = found.finalists.map(finalist => finalist.formula)
+  prove every formula: Formula {
+    if is_among(formula, found.finalists) { finalists.has(formula) }
+  }
+
+  judge.best_on_all_cores(finalists, found.leader, proof_only(grid))
 }
 
 // The best formula that has been judged, and the unjudged ones that might be as good.
-data Findings { leader: Candidate = no_candidate, finalists: List<Finalist> = [] }
+data Findings { leader: Leader = none, finalists: List<Finalist> = [] }
+
+spec fn Findings.are_from(self, grid: Grid, seasons: [Season]) -> Bool {
+  is_from(@leader, grid, seasons)
+    and every finalist in @finalists { grid.has(finalist.formula) and finalist.is_sound(seasons) }
+}
+
+// The formula is either beaten or still in the running.
+spec fn Findings.cover(self, formula: Formula, seasons: [Season]) -> Bool {
+  beats(@leader, formula, seasons) or is_among(formula, @finalists)
+}
+
+spec fn Findings.cover_within(self, limit: Int, family: Grid, seasons: [Season]) -> Bool {
+  every formula: Formula {
+    if family.has(formula) {
+      sifting.is_over(limit, formula, seasons) or @cover(formula, seasons)
+    }
+  }
+}
 
 // Judging is put off in case a better leader makes it needless, but so many ties would fill memory.
 const max_put_off = 128
 
-fn sift_family(judge: Judge, course: Course, family: Grid, limit: Int) -> Findings {
+fn sift_family(judge: Judge, course: Course, family: Grid, limit: Int, grid: Grid) -> Findings {
+  spec seasons = judge.seasons
+  proved require course.is_complete() and identical(course.seasons, seasons)
+  proved require family.is_a_family_of(grid) and sifting.is_a_family_for(family, course)
+  claim result.are_from(grid, seasons) and result.cover_within(limit, family, seasons)
+
   var found = Findings { finalists: sifting.sift(course, family, limit) }
   found.finalists.sort_by(finalist => finalist.least_error)
   while found.finalists.first() is some(first) {
+    invariant found.are_from(grid, seasons) and found.cover_within(limit, family, seasons)
+
     if found.finalists.size <= max_put_off
-        and first.likely_error() >= min(limit, found.leader.error) {
+        and first.likely_error() >= min(limit, limit_of(found.leader)) {
       break
     }
 
     batch = found.finalists.first_items(lanes.width).map(finalist => finalist.formula)
+    spec before = found.finalists
     found.finalists.remove_range(0, batch.size)
-    found.add(Findings { leader: judge.best_of(batch) })
+    prove every i, finalist in before {
+      if i < batch.size {
+        batch[i] == finalist.formula
+      } else {
+        found.finalists[i - batch.size] == finalist
+      }
+    }
+
+    found.add(Findings { leader: judge.best_of(batch) }, proof_only(grid), proof_only(seasons))
   }
 
   found
 }
 
-fn Findings.add(edit self, more: Findings) {
-  if more.leader.error < @leader.error {
-    @finalists.retain(finalist => finalist.least_error <= more.leader.error)
+fn Findings.add(
+  edit self,
+  more: Findings,
+  grid: ProofOnly<Grid>,
+  seasons: ProofOnly<List<Season>>,
+) {
+  proved require @are_from(grid, seasons) and more.are_from(grid, seasons)
+  claim @are_from(grid, seasons)
+  claim every formula: Formula {
+    if (old self).cover(formula, seasons) or more.cover(formula, seasons) {
+      @cover(formula, seasons)
+    }
   }
 
-  @leader.keep_better(more.leader)
-  @finalists.append(more.finalists.filter(finalist => finalist.least_error <= @leader.error))
-}
-
-// The better the leader, the sooner the rest are ruled out. So the next family is the one that's
-// nearest to the leader, which is last in `waiting`.
-data Agenda { waiting: List<Grid>, found: Findings = Findings {} }
-
-const first_guess = Formula { speed: 16, home_advantage: 50, margin_bonus: 50, fade: 0 }
-
-fn Agenda.new(grid: Grid) -> Agenda {
-  var agenda = Agenda { waiting: grid.families() }
-  agenda.head_for(first_guess)
-  agenda
-}
-
-fn Agenda.head_for(edit self, goal: Formula) {
-  @waiting.sort_by_int(family => -distance(family.formula(family.size() / 2), goal))
-}
-
-fn distance(a: Formula, b: Formula) -> Int {
-  2 * (a.stake(0) - b.stake(0)).abs()
-    + (a.stake(1) - b.stake(1)).abs()
-    + 50 * (a.home_advantage - b.home_advantage).abs()
-}
-
-fn Agenda.add(edit self, more: Findings) {
-  if more.leader.error < @found.leader.error { @head_for(more.leader.formula) }
-  @found.add(more)
+  before = limit_of(@leader)
+  @leader = better_of(@leader, more.leader)
+  limit = limit_of(@leader)
+  if limit < before { @finalists.retain(finalist => finalist.least_error <= limit) }
+  @finalists.append(more.finalists.filter(finalist => finalist.least_error <= limit))
 }

@@ -52,3 +52,29 @@ test "so many clashes that the floors are below zero" {
   for i in 0..60 { rows.push("{2000 + i / 20}-01-01,Ayr,Bath,{i % 3},1,") }
   expect_plain_best(history_of(rows.map(row => row[..])), small_grid)
 }
+
+test "the winner is the same in whatever order the cores take and finish their jobs" {
+  history = made_up_league(4, 2)
+  expected = plain_best(history, small_grid)
+  simulate(only: [], () => {
+    expect by_sifting(Judge.new(history.seasons, history.teams.size), small_grid) == expected
+  })
+}
+
+test "reports are only trusted if they have every family, and a limit that some formula has met" {
+  history = made_up_league(4, 2)
+  judge = Judge.new(history.seasons, history.teams.size)
+  course = Course.of(judge.seasons, judge.team_count, small_grid.boldest()) else panic("it's usual")
+  families = small_grid.families()
+  winner = plain_best(history, small_grid)
+  reports = [Int.max_value(), winner.error - 1].map(limit => {
+    List.filled_by(families.size, number => Report {
+      job: Job { number, limit },
+      found: sift_family(judge, course, families[number], limit, small_grid),
+    })
+  })
+
+  expect conclude(judge, small_grid, families, reports[0]) == winner
+  expect conclude(judge, small_grid, families, reports[0][1..]) is none
+  expect conclude(judge, small_grid, families, reports[1]) is none
+}

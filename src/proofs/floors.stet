@@ -157,6 +157,14 @@ spec fn spread(ratings: [Row], k: Int, formula: Formula, at: Point, count: Int) 
 
 pub spec fn Checkpoint.team_count(self) -> Int { @ratings.size }
 
+pub spec fn Floors.begin_at_the_start(self) -> Bool {
+  @checkpoints.size > 0 and @checkpoints[0].stage == 0 and @checkpoints[0].team_count() == 0
+}
+
+pub spec fn Floors.have_no_more_teams_than(self, course: Course) -> Bool {
+  every checkpoint in @checkpoints { checkpoint.team_count() <= course.team_count }
+}
+
 pub spec fn Floors.credit_after(self, checkpoint: Checkpoint, formula: Formula) -> Int {
   k = @basis.lane(formula)
   @basis.credit(@totals.account(k), formula) - @basis.credit(checkpoint.totals.account(k), formula)

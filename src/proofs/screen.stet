@@ -47,12 +47,11 @@ spec fn Screen.is_one_family(self, leg: Leg) -> Bool {
   }
 }
 
-// The formulas are one family, which the leg and the tables were made for.
-pub spec fn Screen.suits(self, leg: Leg, tables: Gains) -> Bool {
-  @formulas.size > 0
-    and @is_one_family(leg)
-    and tables.are_for(@formulas[0])
-    and (not @is_arranged or @has_settings() and @is_arranged_for(tables, @formulas[0]))
+// The formulas are of the family that the tables were made for.
+pub spec fn Screen.can_use(self, tables: Gains) -> Bool {
+  tables.are_right()
+    and (every formula in @formulas { rules.have_the_same_stakes(formula, tables.family) })
+    and (not @is_arranged or @has_settings() and @is_arranged_for(tables))
 }
 
 pub spec fn Screen.began_near(self, leg: Leg) -> Bool {
@@ -77,11 +76,17 @@ spec fn Screen.has_settings(self) -> Bool {
   @formulas.size <= max_formulas and every lane in 0..@formulas.size { @has_settings_in(lane) }
 }
 
-spec fn Screen.has_choice(self, choice: Int, tables: Gains, family: Formula) -> Bool {
+spec fn Screen.has_choice(self, choice: Int, tables: Gains) -> Bool {
   if not 0 <= choice < min(choice_count, min(@windows.size, @shifts.size)) { return false }
   number = @windows[choice]
   (every outcome: Outcome {
-    gains.has_right_window(tables.windows, @places[outcome.kind][choice], number, outcome, family)
+    gains.has_right_window(
+      tables.windows,
+      @places[outcome.kind][choice],
+      number,
+      outcome,
+      tables.family,
+    )
   })
     and every lane, formula in @formulas {
       lane < max_formulas
@@ -90,10 +95,10 @@ spec fn Screen.has_choice(self, choice: Int, tables: Gains, family: Formula) -> 
     }
 }
 
-spec fn Screen.is_arranged_for(self, tables: Gains, family: Formula) -> Bool {
+spec fn Screen.is_arranged_for(self, tables: Gains) -> Bool {
   @is_arranged
     and tables.windows.size <= gains.missing
-    and every choice in 0..choice_count { @has_choice(choice, tables, family) }
+    and every choice in 0..choice_count { @has_choice(choice, tables) }
 }
 
 proof fn square_is_low_enough(rough: i16, surprise: Int) {
@@ -137,7 +142,8 @@ proof fn window_plays_the_match(
   away: i16,
 ) {
   require screen.can_play(stage), not stage.is_clash, 0 <= count < stage.matches.size
-  require 0 <= lane < screen.formulas.size, screen.has_choice(choice, tables, screen.formulas[0])
+  require 0 <= lane < screen.formulas.size, screen.has_choice(choice, tables)
+  require rules.have_the_same_stakes(screen.formulas[lane], tables.family)
 
   spec at = stage.start.plus(count)
   spec formula = screen.formulas[lane]
