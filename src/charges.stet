@@ -53,9 +53,6 @@ pub fn Charges.of(terms: Terms, outcomes: [Outcome]) -> Charges {
   scale = Scale { base, unit: (elo.whole * elo.whole - base).ceil_div(max_height) }
   var charges = Charges { tables: [], scale }
   for i, outcome in outcomes {
-    invariant charges.scale == scale
-      and every j in 0..i { charges.has_table_for(outcomes[j], terms) }
-
     charges.tables.grow_to(outcome.kind + 1, Table {})
     charges.tables[outcome.kind] = Table.of(lines_by_outcome[i], scale)
     proof table_keeps_its_lines(
@@ -84,8 +81,6 @@ fn Table.of(lines: Lines, scale: Scale) -> Table {
 
   var table = Table {}
   for bucket, line in lines {
-    invariant every b in 0..bucket { table.has_line(b, lines[b], scale) }
-
     table.moves[bucket] = i16(line.move)
     table.heights[bucket] = u16(min((line.height - scale.base) / scale.unit, max_height))
     table.slopes[bucket] = i16(line.slope)
@@ -129,12 +124,8 @@ fn fit_lines(terms: Terms, outcome: Outcome) -> Lines {
   // At low stakes, it matters where a move falls between two whole gains.
   if terms.family.stake(outcome.doublings()) > 1600 { return lines }
   for nudge in [-2, 2, -4, 4] {
-    invariant terms.has_lines(outcome, lines)
-
     others = lines_near(ideals, nudge, samples, terms, outcome)
     for bucket, other in others {
-      invariant terms.has_lines(outcome, lines)
-
       if other.height > lines[bucket].height { lines[bucket] = other }
     }
   }
@@ -157,12 +148,6 @@ fn lines_near(
   proof gains_are_bounded(terms, outcome, 0)
   var moves: Row = [0; bucket_count], lows: Row = [0; bucket_count], highs: Row = [0; bucket_count]
   for bucket in 0..bucket_count {
-    invariant every b in 0..bucket {
-      least <= moves[b] <= most
-        and lows[b] == terms.middle(b) - terms.half_span()
-        and highs[b] == terms.middle(b) + terms.half_span()
-    }
-
     moves[bucket] = i32((ideals[bucket] + nudge).clamp(least, most))
     lows[bucket] = i32(terms.origin + bucket * bucket_size - terms.half_span())
     highs[bucket] = i32(terms.origin + bucket * bucket_size + terms.half_span())
@@ -184,8 +169,6 @@ fn lines_near(
   at_highs = least_charges(samples, highs, moves)
   var lines = [Line {}; bucket_count]
   for bucket in 0..bucket_count {
-    invariant every b in 0..bucket { terms.has_line(outcome, b, lines[b]) }
-
     (low, high) =
       (2 * terms.weight * Int(at_lows[bucket]), 2 * terms.weight * Int(at_highs[bucket]))
     run = slope_unit * terms.half_span()
@@ -243,12 +226,6 @@ fn sample_leads(terms: Terms, outcome: Outcome) -> List<Sample> {
 
   var samples = List<Sample>(), lead = -decisive_lead
   loop {
-    invariant -decisive_lead <= lead <= decisive_lead
-    invariant every sample in samples { terms.is_sample(outcome, sample) }
-    invariant every i in 1..samples.size {
-      terms.are_neighbors(outcome, samples[i - 1].lead / tenths, samples[i].lead / tenths)
-    }
-
     invariant if samples.is_empty() {
       lead == -decisive_lead
     } else {
@@ -298,11 +275,7 @@ simd fn least_charges(samples: [Sample], leads: Row, moves: Row) -> Row {
   simd512.enable()
 
   var least: Row = [i32.max_value(); bucket_count]
-  for i, sample in samples {
-    invariant every j in 0..i {
-      every k in 0..bucket_count { least[k] <= samples[j].scaled_charge(leads[k], moves[k]) }
-    }
-
+  for sample in samples {
     for k in 0..bucket_count {
       least[k] = min(least[k], sample.quick_charge(leads[k], moves[k]))
     }

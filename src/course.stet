@@ -73,26 +73,15 @@ pub fn Course.of(seasons: [Season], team_count: Size, boldest: Formula) -> Cours
     for i, stretch in season.stretches {
       spec reached = opening.plus(stretches.next_start(season.stretches, i))
 
-      invariant course.is_sound()
-        and identical(course.seasons, seasons)
-        and course.boldest == boldest
-        and planner.is_for(boldest)
-        and leg.boldest == boldest
       invariant course.leads_to(reached, leg, begins_season, begins_leg)
         and planner.is_at(reached, leg)
 
-      prove stretch.suits(season.matches) and reached.played == stretch.start
       var at = stretch.start
       while at < stretch.end {
         spec start = opening.plus(at)
 
         invariant stretch.start <= at <= stretch.end
         invariant not stretch.is_clash or at == stretch.start or at == stretch.end
-        invariant course.is_sound()
-          and identical(course.seasons, seasons)
-          and course.boldest == boldest
-          and planner.is_for(boldest)
-          and leg.boldest == boldest
         invariant course.leads_to(start, leg, begins_season, begins_leg)
           and planner.is_at(start, leg)
 
@@ -145,9 +134,7 @@ fn add_outcomes(matches: [Match], edit outcomes: List<Outcome>) {
   claim every played in matches { outcomes.has(played.outcome) }
 
   var is_listed = [false; elo.outcome_kinds]
-  for i, played in matches {
-    invariant every outcome in old outcomes { outcomes.has(outcome) }
-    invariant every j in 0..i { outcomes.has(matches[j].outcome) }
+  for played in matches {
     invariant every outcome: Outcome { not is_listed[outcome.kind] or outcomes.has(outcome) }
 
     if not replace(edit is_listed[played.outcome.kind], true) {

@@ -261,9 +261,6 @@ pub simd fn Floors.of(course: Course, guides: Guides, family: Formula) -> Floors
       and replay.basis == basis
       and replay.charges == first.charges
       and replay.ratings.size == course.team_count
-    invariant checkpoints.size > 0
-      and checkpoints[0].stage == 0
-      and checkpoints[0].team_count() == 0
     invariant every checkpoint in checkpoints {
       checkpoint.team_count() <= course.team_count
         and basis.keeps_up(checkpoint.standing(course), replay.standing(course.point(index)))
@@ -350,13 +347,6 @@ inline fn Replay.fade(edit self, opening: ProofOnly<Point>) {
 
   spec before = @ratings
   for team in 0..@ratings.size {
-    invariant @ratings.size == before.size
-    invariant every t, row in @ratings {
-      every k in 0..width {
-        row[k] == if t < team { faded(before[t][k], fractions[k]) } else { before[t][k] }
-      }
-    }
-
     invariant every k in 0..width {
       sizes[k] == total_size(before, k, team)
         and sizes[k] <= team * bias
@@ -453,10 +443,6 @@ inline fn look_up(table: Table, gaps: Row, shift: Row) -> Entry {
   var rises: Row = [0; width]
   var slopes: Row = [0; width]
   for k in 0..width {
-    invariant every j in 0..k {
-      Entry { moves, heights, rises, slopes }.is_from(table, j, gaps[j] + shift[j])
-    }
-
     lead = gaps[k].saturating_add(shift[k]).clamp(first_lead, last_lead)
     bucket = Int(u16.wrap((i32(lead) * ((1 << 15) / bucket_size) + (1 << 14)) >> 15) % width)
     past_middle = lead *% ((1 << 16) / bucket_size)
@@ -578,21 +564,7 @@ simd fn Replay.play_in_turn(
   (tables, shifts) = (@charges.tables[..], @shifts[..2])
   var sums = Sums {}, all_bits: Row = [0; width], at: Size = 0
   while at < matches.size {
-    invariant at <= matches.size
-      and ratings.size == before.ratings.size
-      and are_in_range(ratings, all_bits)
     invariant every k in 0..width { sums.account(k).fits(at) }
-    invariant every formula: Formula {
-      k = basis.lane(formula)
-      if basis.covers(formula) and all_bits[k] >= 0 {
-        basis.slack_of(
-          before.totals.account(k).plus(sums.account(k)).with_matches(at),
-          ratings,
-          start.plus(at),
-          formula,
-        ) >= basis.slack(before.standing(start), formula)
-      }
-    }
 
     block_end = min(at + charges.block_size, matches.size)
     spec block_start = at
@@ -682,7 +654,6 @@ inline fn Replay.play_clash(
   @strays.grow_to(@ratings.size, [0; width])
   var morning_gaps = List<Row>.filled(matches.size, [0; width]), all_bits: Row = [0; width]
   for i, played in matches {
-    invariant morning_gaps.size == matches.size
     invariant every j in 0..i {
       matches[j].home < @ratings.size and matches[j].away < @ratings.size and every k in 0..width {
         morning_gaps[j][k] == @ratings[matches[j].home][k] - @ratings[matches[j].away][k]

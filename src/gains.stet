@@ -103,9 +103,6 @@ inline fn Answers.of(outcome: Outcome, hundredths: u32) -> Answers {
 
     for k in 0..width { surprises[k] = i16.wrap(exact[k]) }
     for k in 0..width { gain[k] = i16.wrap(lanes.gain(exact[k], hundredths)) }
-    prove every k in 0..width { gain[k] == rules.gain(hundredths, exact[k]) } by {
-      rules.gain_is_bounded(hundredths, exact[k])
-    }
 
     (answers.surprises[row], answers.gains[row]) = (surprises, gain)
   }
@@ -140,9 +137,6 @@ inline fn Window.passes(self, number: WindowNumber, answers: Answers) -> Bool {
     if masks.bitmask_x32(k => given[k] != exact[k] or misses[k] > 2 * tolerance) != 0 {
       return false
     }
-
-    prove every k in 0..width { given[k] == exact[k] and misses[k] <= 2 * tolerance }
-    prove every k in 0..width { @has_answer(row * width + k, answers, first_row + row) }
   }
 
   true

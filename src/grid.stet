@@ -64,13 +64,10 @@ pub fn Grid.formula(self, index: Size) -> Formula {
   per_advantage = per_bonus * @margin_bonus.size()
   per_speed = per_advantage * @home_advantage.size()
   proof {
-    digits_fit(index, per_speed, @speed.size())
-    digits_fit(index % per_speed, per_advantage, @home_advantage.size())
     digits_fit(index % per_advantage, per_bonus, @margin_bonus.size())
     span_has(@speed, index / per_speed)
     span_has(@home_advantage, index % per_speed / per_advantage)
     span_has(@margin_bonus, index % per_advantage / per_bonus)
-    span_has(@fade, index % per_bonus)
   }
 
   Formula {
@@ -105,16 +102,6 @@ pub fn Grid.boldest(self) -> Formula {
     if @has(formula) {
       formula.speed <= result.speed and formula.margin_bonus <= result.margin_bonus
     }
-  }
-
-  prove every formula: Formula {
-    if @has(formula) {
-      formula.speed <= @speed.at(@speed.size() - 1)
-        and formula.margin_bonus <= @margin_bonus.at(@margin_bonus.size() - 1)
-    }
-  } by {
-    value_has_a_place(@speed, formula.speed)
-    value_has_a_place(@margin_bonus, formula.margin_bonus)
   }
 
   Formula {
@@ -155,13 +142,7 @@ pub fn Grid.families(self) -> List<Grid> {
   bonuses = @margin_bonus.parts(1)
   var families = List<Grid>()
   for s, speed in speeds {
-    invariant every family in families { family.is_a_family_of(self) }
-    invariant every formula: Formula {
-      if @has(formula) and is_in(speeds[..s], formula.speed) { is_in_any(families, formula) }
-    }
-
     for a, home_advantage in advantages {
-      invariant every family in families { family.is_a_family_of(self) }
       invariant every formula: Formula {
         is_done = is_in(speeds[..s], formula.speed)
           or speed.has(formula.speed) and is_in(advantages[..a], formula.home_advantage)
@@ -177,21 +158,6 @@ pub fn Grid.families(self) -> List<Grid> {
         }
 
         families.push(Grid { speed, home_advantage, margin_bonus, fade: @fade })
-      }
-
-      prove every formula: Formula {
-        if is_in_any(before, formula) { is_in_any(families, formula) }
-      }
-
-      prove every i, margin_bonus in bonuses {
-        every formula: Formula {
-          if speed.has(formula.speed)
-              and home_advantage.has(formula.home_advantage)
-              and margin_bonus.has(formula.margin_bonus)
-              and @fade.has(formula.fade) {
-            families[before.size + i].has(formula) and is_in_any(families, formula)
-          }
-        }
       }
     }
   }
@@ -212,31 +178,15 @@ fn Span.parts(self, size: Size) -> List<Span> {
 
   var parts = List<Span>(), start: Size = 0
   while start < @size() {
-    invariant every part in parts {
-      part.is_part_of(self) and (size > 1 or part.first == part.last)
-    }
-
     invariant every value: Int {
       if @has(value) and @place_of(value) < start { is_in(parts, value) }
     }
 
     end = min(start + size, @size())
     part = Span { first: u16(@at(start)), last: u16(@at(end - 1)), step: @step }
-    prove every value: Int {
-      part.has(value) == (@has(value) and start <= @place_of(value) < end)
-    } by {
-      part_has_its_places(self, part, start, end, value)
-    }
 
     parts.push(part)
-    prove parts[parts.size - 1] == part
     start = end
-  }
-
-  prove every value: Int {
-    if @has(value) { @place_of(value) < @size() }
-  } by {
-    value_has_a_place(self, value)
   }
 
   parts

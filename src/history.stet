@@ -66,8 +66,6 @@ fn has_rising_days(matches: [Match]) -> Bool {
   claim if result { is_in_date_order(matches) }
 
   for at in 1..matches.size {
-    invariant is_in_date_order(matches[..min(at, matches.size)])
-
     if matches[at - 1].day > matches[at].day { return false }
   }
 
@@ -83,8 +81,6 @@ fn find_day_ends(matches: [Match]) -> List<Size> {
     spec start = day_start(ends, ends.size)
 
     invariant start < at and matches[start].day == matches[at - 1].day
-    invariant start == 0 or matches[start - 1].day < matches[start].day
-    invariant every number, end in ends { is_a_day(matches, day_start(ends, number), end) }
 
     if matches[at - 1].day != matches[at].day { ends.push(at) }
   }
@@ -165,11 +161,7 @@ pub fn History.of(
   claim result.seasons == seasons
 
   var teams = names.map(name => Team { name })
-  for i, season in seasons {
-    invariant every number, team in teams { team.is_counted_from(number, seasons[..i]) }
-
-    count_matches(season, edit teams)
-  }
+  for season in seasons { count_matches(season, edit teams) }
 
   History { first_month, teams, seasons, fixtures, latest_result }
 }

@@ -43,7 +43,6 @@ fn Settings.of(formulas: [Formula]) -> Settings {
   var settings = Settings { formulas: proof_only(formulas) }
   var stakes: Row = [0; width], raises: Row = [0; width]
   for lane, formula in formulas {
-    invariant settings.formulas == formulas
     invariant every k in 0..lane {
       settings.advantage[k] == formulas[k].home_advantage
         and settings.fade[k] == formulas[k].fade
@@ -73,7 +72,6 @@ simd fn replay(seasons: [Season], team_count: Size, settings: Settings) -> [u64;
   // These are counted from the starting rating.
   var ratings = List.filled(team_count, [i32(0); width])
   var gains = List<Row>(), errors = [u64(0); width]
-  proof rules.nothing_is_played_at_first(seasons)
   for number, season in seasons {
     spec eve = rules.eve_of(seasons, number)
 
@@ -82,8 +80,6 @@ simd fn replay(seasons: [Season], team_count: Size, settings: Settings) -> [u64;
     spec opening = Point { seasons, season: number, played: 0 }
     spec before = ratings
     for team, edit row in ratings {
-      invariant ratings.size == before.size
-      invariant every t in team..ratings.size { ratings[t] == before[t] }
       invariant every t in 0..team {
         every k, formula in settings.formulas {
           ratings[t][k] == rules.faded(before[t][k] + 1500, formula.fade) - 1500
@@ -93,20 +89,12 @@ simd fn replay(seasons: [Season], team_count: Size, settings: Settings) -> [u64;
       fade(edit row, settings.fade)
     }
 
-    prove every k, formula in settings.formulas {
-      errors[k] == opening.error(formula)
-        and every team, row in ratings { row[k] == opening.rating(formula, team) - starting_rating }
-    } by {
-      rules.season_begins(formula, seasons, number)
-    }
-
     for i, stretch in season.stretches {
       spec at = opening.plus(stretches.next_start(season.stretches, i))
 
       invariant settings.has_ratings(ratings, at) and settings.has_errors(errors, at)
 
       matches = season.matches[stretch.start..stretch.end]
-      prove stretch.suits(season.matches) and at.played == stretch.start
       if stretch.is_clash {
         play_together(matches, settings, edit ratings, edit errors, edit gains, proof_only(at))
       } else {
@@ -143,8 +131,6 @@ inline fn play_together(
   }
 
   for i, played in matches {
-    invariant settings.has_ratings(ratings, at.plus(i))
-
     settle(played, gains[i], edit ratings, proof_only(settings), proof_only(at.plus(i)))
   }
 }
@@ -166,16 +152,11 @@ inline fn play_in_turn(
 
   var start: Size = 0
   while start < matches.size {
-    invariant start <= matches.size
-    invariant settings.has_ratings(ratings, at.plus(start))
-      and settings.has_errors(errors, at.plus(start))
-
     block = matches[start..min(start + block_size, matches.size)]
     var sums = [u32(0); width]
     for i, played in block {
       spec now = at.plus(start + i)
 
-      invariant settings.has_ratings(ratings, now)
       invariant every k, formula in settings.formulas {
         errors[k] + sums[k] == now.error(formula) and sums[k] <= i * whole * whole
       }
@@ -251,14 +232,6 @@ inline fn judge(
 
   var gains = [i32(0); width]
   for k in 0..width {
-    invariant every j in k..width { errors[j] == (old errors)[j] }
-    invariant every j in 0..min(k, settings.formulas.size) {
-      formula = settings.formulas[j]
-      gains[j] == now.gain(formula)
-        and errors[j] - (old errors)[j] == now.plus(1).error(formula) - now.error(formula)
-        and errors[j] - (old errors)[j] <= whole * whole
-    }
-
     lead = home[k] -% away[k] +% (settings.advantage[k] & advantage_mask)
     surprise = home_share -% elo.curve[lead.clamp(-decisive_lead, decisive_lead) + decisive_lead]
     proof if k < settings.formulas.size {
@@ -266,7 +239,6 @@ inline fn judge(
       rules.rating_is_bounded(formula, at, played.home, max_played)
       rules.rating_is_bounded(formula, at, played.away, max_played)
       rules.ready_match_has_its_forecast(formula, at, ahead)
-      rules.match_is_played(formula, now)
       prove lead == at.lead(formula, played.pairing())
       prove surprise == now.surprise(formula)
       prove stake[k] == rules.stake(formula, played.outcome)

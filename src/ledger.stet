@@ -136,9 +136,6 @@ fn Ledger.open_season(edit self) -> Size {
   at = @drafts.partition_point(draft => draft.year < year)
   if @drafts.get(at)?.year != year { @drafts.insert(at, Draft { year }) }
   @season_day = history.season_day(@date, @first_month)
-  proof if @latest_result is some(latest) {
-    history.dates_keep_their_order(latest, @date, @first_month)
-  }
 
   @latest_result = max(@latest_result else @date, @date)
   @open_draft = at

@@ -113,9 +113,7 @@ pub fn next_week(history: History, ratings: Ratings, draw_rate: DrawRate) -> Wee
       fixture => is_upcoming(fixture, history),
     )
     filter_keeps_order(history.fixtures, fixture => fixture.date > latest)
-    prove every fixture in upcoming { follows_every_result(fixture, history) } by {
-      dates_keep_their_order(latest, fixture.date, history.first_month)
-    }
+    prove every fixture in upcoming { follows_every_result(fixture, history) }
   }
 
   var next_season_ratings = copy ratings
@@ -130,15 +128,7 @@ pub fn next_week(history: History, ratings: Ratings, draw_rate: DrawRate) -> Wee
         and preview.odds == Odds.of(forecast(preview.fixture, history, ratings), draw_rate)
     }
 
-    if time.days_between(upcoming[0].date, fixture.date) >= 7 {
-      prove every i in at..upcoming.size {
-        time.epoch_day(upcoming[i].date) >= time.epoch_day(fixture.date)
-      } by {
-        time.epoch_day_is_monotonic(upcoming[i].date, fixture.date)
-      }
-
-      break
-    }
+    if time.days_between(upcoming[0].date, fixture.date) >= 7 { break }
 
     expected = if history.season_of(fixture.date) == history.season_of(latest) {
       ratings.expected(fixture.pairing)

@@ -36,15 +36,7 @@ pub fn run(seasons: [Season], team_count: Size, formula: Formula) -> Replay {
   claim result.follows_the_rules(seasons)
 
   var ratings = Ratings.new(formula, team_count), forecasts_by_season = List<List<Forecast>>()
-  proof rules.nothing_is_played_at_first(seasons)
   for number in 0..seasons.size {
-    invariant ratings.formula == formula and ratings.points.size == team_count
-    invariant ratings.are_at(rules.eve_of(seasons, number)) and forecasts_by_season.size == number
-    invariant every season, forecasts in forecasts_by_season {
-      are_forecasts_from(Point { seasons, season, played: 0 }, forecasts, formula)
-        and forecasts.size == seasons[season].matches.size
-    }
-
     forecasts_by_season.push(ratings.play_season(seasons, number))
   }
 
@@ -56,9 +48,7 @@ pub fn error_of(seasons: [Season], team_count: Size, formula: Formula) -> Int {
   claim result == rules.end_of(seasons).error(formula)
 
   var ratings = Ratings.new(formula, team_count), error = 0
-  proof rules.nothing_is_played_at_first(seasons)
   for number, season in seasons {
-    invariant ratings.formula == formula and ratings.are_at(rules.eve_of(seasons, number))
     invariant error == rules.eve_of(seasons, number).error(formula)
 
     forecasts = ratings.play_season(seasons, number)
@@ -79,11 +69,7 @@ pub fn total_error(season: Season, forecasts: [Forecast]) -> Int {
   claim result == error_up_to(season.matches.size, season.matches, forecasts)
 
   var error = 0
-  for i, played in season.matches {
-    invariant i <= forecasts.size and error == error_up_to(i, season.matches, forecasts)
-
-    error += elo.squared_error(forecasts[i], played.outcome)
-  }
+  for i, played in season.matches { error += elo.squared_error(forecasts[i], played.outcome) }
 
   error
 }
@@ -102,12 +88,8 @@ proof fn errors_add_up(
   claim start.plus(count).error(formula)
     == rules.eve_of(seasons, season).error(formula) + error_up_to(count, start.matches(), forecasts)
 
-  if count == 0 {
-    rules.season_begins(formula, seasons, season)
-  } else {
+  if count == 0 {} else {
     errors_add_up(formula, seasons, season, forecasts, count - 1)
-    prove forecasts[count - 1] == start.plus(count - 1).forecast(formula)
-    rules.match_is_played(formula, start.plus(count - 1))
   }
 }
 
@@ -139,15 +121,11 @@ fn Ratings.play_season(edit self, seasons: [Season], number: Size) -> List<Forec
 
   season = seasons[number]
   @fade()  // Before the first season, this changes nothing.
-  proof rules.season_begins(@formula, seasons, number)
   var forecasts = List<Forecast>.filled(season.matches.size, 0), start: Size = 0
   for day, end in season.day_ends {
-    invariant @formula == old @formula and @points.size == (old @points).size
     invariant start == history.day_start(season.day_ends, day) and @are_at(opening.plus(start))
-    invariant forecasts.size == season.matches.size
     invariant every i in 0..start { forecasts[i] == opening.plus(i).forecast(@formula) }
 
-    prove history.is_a_day(season.matches, start, end)
     @play_day(
       season.matches[start..end],
       edit forecasts[start..end],
@@ -183,11 +161,9 @@ fn Ratings.play_day(edit self, matches: [Match], edit forecasts: [Forecast], at:
   }
 
   for i, played in matches {
-    invariant @formula == old @formula and @points.size == (old @points).size
     invariant @are_at(at.plus(i)) and @points.sum() == (old @points).sum()
 
     @settle(played, forecasts[i])
-    proof rules.match_is_played(@formula, at.plus(i))
   }
 }
 

@@ -166,9 +166,6 @@ pub proof fn forecasts_only_use_earlier_days(formula: Formula, a: Point, b: Poin
   claim a.forecast(formula) == b.forecast(formula)
 
   earlier_days_come_first(a)
-  earlier_days_come_first(b)
   spec played = morning(a.matches(), a.played)
   same_past_same_ratings(formula, Point { ..a, played }, Point { ..b, played })
-  unfold a.forecast(formula)
-  unfold b.forecast(formula)
 }

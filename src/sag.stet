@@ -95,6 +95,7 @@ fn try_every_lead() -> Bool {
   true
 }
 
+// A proof can read a constant's value and its type's claim, so this carries the build's result.
 type Trial { passed: Bool }
   claim if @passed {
     every lead in -decisive_lead..decisive_lead { has_its_shape_at(lead) }
@@ -109,13 +110,6 @@ proof fn curve_has_its_shape(lead: Int) {
   claim has_its_shape_at(lead)
 
   prove trial.passed
-
-  trial_shows_the_shape(trial, lead)
-}
-
-proof fn trial_shows_the_shape(any_trial: Trial, lead: Int) {
-  require any_trial.passed, -decisive_lead <= lead < decisive_lead
-  claim has_its_shape_at(lead)
 }
 
 pub proof fn curve_never_falls(low: Int, high: Int) {
@@ -153,7 +147,7 @@ pub proof fn no_error_is_below_both_ends(
       )
     }
   } by {
-    prove error_at(lead, home_share) >= lowered_error(first, home_share) + slope * (lead - first)
+    // A tilted line is lowest at one of its ends.
     cases slope + tilt >= 0
   }
 }

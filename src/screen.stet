@@ -110,8 +110,6 @@ inline fn Screen.arrange(edit self, tables: Gains) {
 
   var least = elo.max_advantage, most = 0
   for lane in 0..@formulas.size.round_up(width) {
-    invariant every l in 0..min(lane, @formulas.size) { @has_settings_in(l) }
-
     // A spare lane has the last formula's settings, so that its leads stay near the others'.
     Formula { home_advantage, fade, .. } = @formulas[min(lane, @formulas.size - 1)]
     @advantages[lane / width][lane % width] = i16(home_advantage)
@@ -190,10 +188,6 @@ pub simd fn Screen.play(edit self, stage: Stage, hints: [u8], tables: Gains) {
   vectors = @formulas.size.ceil_div(width)
   var at: Size = 0
   loop {
-    invariant @formulas == old @formulas and @team_count() == (old self).team_count()
-    invariant at <= stage.matches.size and @is_at(stage.start.plus(at))
-    invariant @can_play(stage) and @is_arranged and @can_use(tables)
-
     at = match vectors {
       1 => @play_in_windows<1>(stage, at, hints, tables)
       2 => @play_in_windows<2>(stage, at, hints, tables)
@@ -214,7 +208,6 @@ inline fn Screen.begin_leg(edit self, stage: Stage) {
   claim if succeeds { @is_at(stage.start) and @began_near(stage.leg) }
 
   for v in 0..@formulas.size.ceil_div(width) {
-    invariant @ratings.size == (old @ratings).size
     invariant every lane, formula in @formulas {
       every team in 0..@ratings.size {
         before = (old self).rating(lane, team)
@@ -330,6 +323,8 @@ simd fn Screen.play_in_windows<vectors>(
   while at == block_end and at < matches.size {
     invariant start <= at <= matches.size and ratings.size == screen.team_count()
     invariant are_at(ratings, screen.formulas, stage.start.plus(at))
+
+    // So no total wraps.
     invariant every v in 0..vectors {
       every k in 0..width { totals[v][k] <= u16.max_value() * (at - start) }
     }
@@ -448,7 +443,6 @@ inline fn play_in_window<vectors>(
   }
 
   if masks.bitmask_x32(k => u16.wrap(all_bits[k]) >= gains.window_size) != 0 { return false }
-  prove every k in 0..width { u16.wrap(all_bits[k]) < gains.window_size }
   for v in 0..vectors {
     invariant every w in 0..vectors {
       every k in 0..width {
@@ -510,7 +504,6 @@ simd fn Screen.play_together(edit self, stage: Stage, start: Size, end: Size) {
   matches = stage.matches[start..end]
   var held = List<Row>.filled(matches.size, [0; width])
   for v in 0..@formulas.size.ceil_div(width) {
-    invariant @ratings.size == (old @ratings).size and held.size == matches.size
     invariant every lane, formula in @formulas {
       count = if lane / width < v { matches.size } else { 0 }
       @bound(lane) - match_allowance * count <= opening.plus(count).error(formula)
@@ -521,7 +514,6 @@ simd fn Screen.play_together(edit self, stage: Stage, start: Size, end: Size) {
 
     var squares = @squares[v]
     for i, played in matches {
-      invariant held.size == matches.size
       invariant every lane, formula in @formulas {
         if lane / width == v {
           least_for(squares[lane % width], @played + i) <= opening.plus(i).error(formula)
@@ -553,7 +545,6 @@ simd fn Screen.play_together(edit self, stage: Stage, start: Size, end: Size) {
     @squares[v] = squares
     spec unsettled = self
     for i, played in matches {
-      invariant @ratings.size == (old @ratings).size
       invariant every lane, formula in @formulas {
         every team in 0..@ratings.size {
           @rating(lane, team)
@@ -598,7 +589,8 @@ inline fn surprises_of(outcome: Outcome, home: Row, away: Row, advantage: Row) -
   surprises
 }
 
-// Adds the surprises to `squares`, and returns the home side's gains.
+// Adds the surprises to `squares`, and returns the home side's gains. Only 2^50 matches could make
+// one of those wrap, and that would just lower it.
 inline fn judge(surprises: [i32; width], stake: u32, edit squares: [u64; width]) -> Row {
   proved require stake <= elo.max_stake
     and every k in 0..width { -elo.whole <= surprises[k] <= elo.whole }

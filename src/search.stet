@@ -77,9 +77,6 @@ fn Judge.new(seasons: [Season], team_count: Size) -> Judge {
 
   fits_lanes = seasons.sum(season => season.matches.size) <= lanes.max_played
     or most_played(seasons, team_count) <= lanes.max_played
-  prove every team: Int {
-    history.match_count(team, seasons) <= seasons.sum(season => season.matches.size)
-  }
 
   Judge { seasons, team_count, fits_lanes }
 }
@@ -114,12 +111,6 @@ fn Judge.best_of(self, formulas: [Formula]) -> Leader {
 
   var leader: Leader = none, start: Size = 0
   while start < formulas.size {
-    invariant start <= formulas.size
-      and every i in 0..start { beats(leader, formulas[i], @seasons) }
-    invariant if leader is some(winner) {
-      formulas.has(winner.formula) and winner.is_right(@seasons)
-    }
-
     batch = formulas[start..min(start + lanes.width, formulas.size)]
     errors = @errors_of(batch)
     for k, formula in batch {
@@ -181,10 +172,6 @@ fn Judge.best_on_all_cores(
       beats(best_yet, formulas[i], @seasons)
     }
 
-    prove every i in n * lanes.width..min((n + 1) * lanes.width, formulas.size) {
-      beats(winner, formulas[i], @seasons)
-    }
-
     best_yet = better_of(best_yet, winner)
   }
 
@@ -196,14 +183,12 @@ fn by_trying_all(judge: Judge, grid: Grid) -> Candidate {
 
   var leader: Leader = none, start: Size = 0
   while start < grid.size() {
-    invariant is_from(leader, grid, judge.seasons)
     invariant every index in 0..min(start, grid.size()) {
       beats(leader, grid.formula(index), judge.seasons)
     }
 
     slice = List.filled_by(min(max_slice, grid.size() - start), i => grid.formula(start + i))
     leader = judge.best_on_all_cores(slice, leader, proof_only(grid))
-    prove every index in start..start + slice.size { slice[index - start] == grid.formula(index) }
     start += slice.size
   }
 
@@ -259,7 +244,6 @@ fn conclude(judge: Judge, grid: Grid, families: [Grid], reports: [Report]) -> Ca
 
   var found = Findings {}
   for i, report in reports {
-    invariant found.are_from(grid, seasons)
     invariant every j in 0..i {
       found.cover_within(reports[j].job.limit, families[reports[j].job.number], seasons)
     }
@@ -269,7 +253,6 @@ fn conclude(judge: Judge, grid: Grid, families: [Grid], reports: [Report]) -> Ca
 
   var is_settled = List.filled(families.size, false)
   for report in reports {
-    invariant is_settled.size == families.size
     invariant every n, family in families {
       if is_settled[n] {
         every formula: Formula {
@@ -283,9 +266,6 @@ fn conclude(judge: Judge, grid: Grid, families: [Grid], reports: [Report]) -> Ca
 
   if is_settled.has(false) { return none }
   finalists = found.finalists.map(finalist => finalist.formula)
-  prove every formula: Formula {
-    if is_among(formula, found.finalists) { finalists.has(formula) }
-  }
 
   judge.best_on_all_cores(finalists, found.leader, proof_only(grid))
 }
@@ -323,23 +303,13 @@ fn sift_family(judge: Judge, course: Course, family: Grid, limit: Int, grid: Gri
   var found = Findings { finalists: sifting.sift(course, family, limit) }
   found.finalists.sort_by(finalist => finalist.least_error)
   while found.finalists.first() is some(first) {
-    invariant found.are_from(grid, seasons) and found.cover_within(limit, family, seasons)
-
     if found.finalists.size <= max_put_off
         and first.likely_error() >= min(limit, limit_of(found.leader)) {
       break
     }
 
     batch = found.finalists.first_items(lanes.width).map(finalist => finalist.formula)
-    spec before = found.finalists
     found.finalists.remove_range(0, batch.size)
-    prove every i, finalist in before {
-      if i < batch.size {
-        batch[i] == finalist.formula
-      } else {
-        found.finalists[i - batch.size] == finalist
-      }
-    }
 
     found.add(Findings { leader: judge.best_of(batch) }, proof_only(grid), proof_only(seasons))
   }

@@ -96,7 +96,6 @@ fn sift_in_16_bits(
   claim if succeeds { are_sifted_from(result, members, course.seasons, limit) }
 
   floors = Floors.of(course, guides, family)
-  prove every formula in members { floors.hold_for(formula, course) }
   var hopefuls = within_floors(members, floors, limit, proof_only(course))
   if hopefuls.is_empty() { return [] }
 
@@ -104,9 +103,6 @@ fn sift_in_16_bits(
   hopefuls.sort_by_int(hopeful => hopeful.least_error)
   formulas = hopefuls.map(hopeful => hopeful.formula)
   prove every formula in formulas { members.has(formula) }
-  prove every formula in members {
-    is_over(limit, formula, course.seasons) or formulas.has(formula)
-  }
 
   tables = Gains.of(family, course.outcomes)
   var finalists = List<Finalist>(), start: Size = 0
@@ -115,13 +111,8 @@ fn sift_in_16_bits(
       and are_sifted_from(finalists, formulas[..start], course.seasons, limit)
 
     end = min(start + screen.max_formulas, formulas.size)
-    spec before = finalists
     more = run_screen(course, floors, tables, formulas[start..end], limit)
     finalists.extend(more)
-    prove every formula: Formula {
-      is_among(formula, finalists) == (is_among(formula, before) or is_among(formula, more))
-    }
-
     start = end
   }
 
@@ -140,12 +131,8 @@ fn within_floors(
   claim are_sifted_from(result, formulas, course.seasons, limit)
 
   var hopefuls = List<Finalist>()
-  proof rules.nothing_is_played_at_first(course.seasons)
-  for i, formula in formulas {
-    invariant are_sifted_from(hopefuls, formulas[..i], course.seasons, limit)
-
+  for formula in formulas {
     least_error = floors.after(floors.checkpoints[0], formula)
-    prove least_error <= rules.total_error(formula, course.seasons)
     if least_error <= limit { hopefuls.push(Finalist { formula, least_error }) }
   }
 
@@ -178,11 +165,9 @@ fn run_screen(
   claim if succeeds { are_sifted_from(result, formulas, course.seasons, limit) }
 
   var screen = Screen.new(formulas, course.team_count), played: Size = 0, next: Size = 1
-  proof rules.nothing_is_played_at_first(course.seasons)
   for index, stage in course.stages {
     invariant screen.is_at(course.point(index)) and screen.team_count() == course.team_count
     invariant screen.formulas.size > 0 and keeps_the_best(screen, formulas, course.seasons, limit)
-    invariant screen.can_use(tables)
     invariant index == 0 or screen.began_near(course.stages[index - 1].leg)
 
     if floors.checkpoints.get(next) is some(checkpoint) and checkpoint.stage == index {
@@ -201,7 +186,6 @@ fn run_screen(
     invariant are_sifted_from(finalists, screen.formulas[..lane], course.seasons, limit)
 
     least_error = screen.least_error(lane)
-    prove least_error <= rules.total_error(formula, course.seasons)
     if least_error <= limit { finalists.push(Finalist { formula, least_error }) }
   }
 
@@ -225,18 +209,12 @@ fn drop_the_hopeless(
   claim screen.is_unarranged() or identical(screen, old screen)
 
   for lane in reverse 0..screen.formulas.size {
-    invariant lane <= screen.formulas.size
-      and screen.is_at(at)
-      and screen.team_count() == (old screen).team_count()
-    invariant keeps_the_best(screen, (old screen).formulas, course.seasons, limit)
-    invariant screen.is_unarranged() or identical(screen, old screen)
-
     formula = screen.formulas[lane]
     total = screen.least_error(lane) + floors.after(checkpoint, formula)
     if total <= limit { continue }
     head_start = floors.head_start(checkpoint, formula, team => screen.offset(lane, team))
-    prove head_start == floors.head_start_at(checkpoint, formula, at)
     if total - head_start > limit {
+      // Its error so far is at least the screen's, and the rest is at least its floor.
       prove is_over(limit, formula, course.seasons)
       screen.swap_remove(lane)
     }

@@ -52,7 +52,6 @@ pub fn arrange(
   var stretches = List<Stretch>(), covered: Size = 0, start: Size = 0
   for d, end in day_ends {
     invariant covered <= start == day_start(day_ends, d)
-    invariant is_permutation(matches, old matches)
     invariant every i, played in matches { played.day == (old matches)[i].day }
     invariant cover(stretches, matches, covered)
     invariant every at in covered..start { is_ready(matches, at, at) }
@@ -60,10 +59,8 @@ pub fn arrange(
     spec before = matches
     clash_start = appearances.put_clash_last(edit matches, start, end)
     prove every i, played in matches { played.day == before[i].day }
-    prove every stretch in stretches { stretch.suits(matches) }
     prove every at in covered..start { is_ready(matches, at, at) }
     prove every at in start..clash_start { is_ready(matches, at, at) }
-    prove every at in clash_start..end { is_ready(matches, clash_start, at) }
     if clash_start < end {
       stretches.push(Stretch { start: covered, end: clash_start, is_clash: false })
       stretches.push(Stretch { start: clash_start, end, is_clash: true })
@@ -101,9 +98,6 @@ fn Appearances.put_clash_last(edit self, edit matches: [Match], start: Size, end
   var clash_start = end
   for at in reverse start..end {
     invariant at <= clash_start <= end and is_permutation(matches, old matches)
-    invariant every i, played in matches {
-      played.day == (old matches)[i].day and (start <= i < end or played == (old matches)[i])
-    }
 
     invariant @has_repeats_of(matches, start, end)
     invariant every i in at..clash_start {
@@ -143,11 +137,6 @@ fn Appearances.find_repeats(edit self, matches: [Match]) -> Bool {
   for at, played in matches {
     invariant every i in 0..at {
       @once.get(matches[i].home) == @day and @once.get(matches[i].away) == @day
-    }
-
-    invariant @has_repeats_of(matches, 0, at)
-    invariant has_clash or every j in 0..at {
-      every i in 0..j { not share_a_team(matches[i], matches[j]) }
     }
 
     has_clash |= @add(played.home)

@@ -142,17 +142,6 @@ pub proof fn gains_are_bounded(terms: Terms, outcome: Outcome, lead: Int) {
   claim terms.least_gain(outcome) <= terms.gain(outcome, lead) <= terms.most_gain(outcome)
   claim terms.least_gain(outcome) <= 0 <= terms.most_gain(outcome)
   claim terms.most_gain(outcome) - terms.least_gain(outcome) <= tenths * elo.max_gain
-
-  spec stake = rules.stake(terms.family, outcome)
-  spec share = outcome.home_share()
-  rules.gain_never_falls(stake, share - elo.whole, share - rules.expected_share(lead))
-  rules.gain_never_falls(stake, share - rules.expected_share(lead), share)
-  prove rules.gain(stake, share - elo.whole) <= 0 <= rules.gain(stake, share)
-      and rules.gain(stake, share) - rules.gain(stake, share - elo.whole) <= elo.max_gain by {
-    cases outcome.kind % 4
-    unfold rules.gain(stake, share)
-    unfold rules.gain(stake, share - elo.whole)
-  }
 }
 
 proof fn gain_falls_with_the_lead(terms: Terms, outcome: Outcome, low: Int, high: Int) {
@@ -160,11 +149,6 @@ proof fn gain_falls_with_the_lead(terms: Terms, outcome: Outcome, low: Int, high
   claim terms.gain(outcome, low) >= terms.gain(outcome, high)
 
   sag.curve_never_falls(low, high)
-  rules.gain_never_falls(
-    rules.stake(terms.family, outcome),
-    outcome.home_share() - rules.expected_share(high),
-    outcome.home_share() - rules.expected_share(low),
-  )
 }
 
 // The charge at a sample's lead, if its error were the lowered one.
@@ -183,7 +167,6 @@ proof fn sample_is_low(
     <= lowered_error(sample.lead / tenths, outcome.home_share())
       - 2 * terms.weight * excess * (sample.lead - guide_lead + excess)
 
-  unfold sample.scaled_charge(guide_lead, move)
   prove 2 * terms.weight * least <= 2 * terms.weight * sample.scaled_charge(guide_lead, move)
 }
 
@@ -207,18 +190,15 @@ proof fn samples_are_lowest(
   spec last = samples[i].lead / tenths
   if lead == last {
     sample_is_low(terms, outcome, samples[i], guide_lead, move, least)
-    unfold terms.charge(outcome, lead, guide_lead, move)
   } else if lead <= samples[i - 1].lead / tenths {
     samples_are_lowest(terms, outcome, samples, i - 1, lead, guide_lead, move, least)
   } else {
     spec first = samples[i - 1].lead / tenths
     spec excess = terms.gain(outcome, lead) - move
-    prove terms.are_neighbors(outcome, first, last)
     gain_falls_with_the_lead(terms, outcome, first, lead)
     gain_falls_with_the_lead(terms, outcome, lead, last)
     sample_is_low(terms, outcome, samples[i - 1], guide_lead, move, least)
     sample_is_low(terms, outcome, samples[i], guide_lead, move, least)
-    prove samples[i - 1].gain - move == excess and samples[i].gain - move == excess
     sag.no_error_is_below_both_ends(
       first,
       lead,
@@ -226,7 +206,6 @@ proof fn samples_are_lowest(
       outcome.home_share(),
       -2 * terms.weight * excess * tenths,
     )
-    unfold terms.charge(outcome, lead, guide_lead, move)
   }
 }
 
@@ -241,9 +220,6 @@ pub proof fn charge_is_straight(
   claim terms.charge(outcome, lead, guide_lead + step, move)
     == terms.charge(outcome, lead, guide_lead, move)
       + 2 * terms.weight * (terms.gain(outcome, lead) - move) * step
-
-  unfold terms.charge(outcome, lead, guide_lead + step, move)
-  unfold terms.charge(outcome, lead, guide_lead, move)
 }
 
 proof fn line_is_below(
@@ -293,9 +269,6 @@ proof fn line_is_below(
     charge_is_straight(terms, outcome, lead, middle, line.move, -span)
     charge_is_straight(terms, outcome, lead, middle, line.move, span)
     charge_is_straight(terms, outcome, lead, middle, line.move, offset)
-    spec rise = 2 * terms.weight * (terms.gain(outcome, lead) - line.move) - slope_unit * line.slope
-    prove rise * offset >= min(rise * span, -rise * span)
-    unfold terms.is_above(outcome, bucket, line, lead, offset)
   }
 }
 
@@ -313,14 +286,8 @@ proof fn charge_rises_past_the_curve(
   claim terms.charge(outcome, nearest, guide_lead, move)
     <= terms.charge(outcome, lead, guide_lead, move)
 
-  prove rules.expected_share(lead) == rules.expected_share(nearest)
-  prove rules.expected_share(decisive_lead) == elo.whole
-    and rules.expected_share(-decisive_lead) == 0
   spec excess = terms.gain(outcome, lead) - move
-  prove excess * (lead - nearest) <= 0
   prove terms.weight * (excess * (lead - nearest)) <= 0
-  unfold terms.charge(outcome, nearest, guide_lead, move)
-  unfold terms.charge(outcome, lead, guide_lead, move)
 }
 
 pub spec fn nearest_lead(table_lead: Int) -> Int { max(first_lead, min(table_lead, last_lead)) }
@@ -356,13 +323,8 @@ pub proof fn no_charge_is_below_its_line(
     spec past = table_lead - nearest_lead(table_lead)
     unfold terms.has_line(outcome, bucket, line)
     prove terms.is_above(outcome, bucket, line, nearest, offset)
-    unfold terms.is_above(outcome, bucket, line, nearest, offset)
     charge_rises_past_the_curve(terms, outcome, lead, terms.middle(bucket) + offset, move)
-    charge_is_straight(terms, outcome, lead, terms.middle(bucket) + offset, move, past)
     gains_are_bounded(terms, outcome, lead)
     prove (terms.gain(outcome, lead) - move) * past >= 0
-    prove terms.weight * ((terms.gain(outcome, lead) - move) * past) >= 0
   }
-
-  unfold table.is_sound(scale, terms, outcome)
 }

@@ -102,12 +102,8 @@ proof fn rating_is_within_its_drift(leg: Leg, formula: Formula, at: Point, team:
     spec before = at.plus(-1)
     spec outcome = before.next().outcome
     rating_is_within_its_drift(leg, formula, before, team)
-    rules.match_is_played(formula, before)
     rules.gain_is_bounded(rules.stake(formula, outcome), before.surprise(formula))
-    prove rules.stake(formula, outcome) <= rules.stake(leg.boldest, outcome) by {
-      unfold rules.stake(formula, outcome)
-      unfold rules.stake(leg.boldest, outcome)
-    }
+    prove rules.stake(formula, outcome) <= rules.stake(leg.boldest, outcome)
   }
 }
 

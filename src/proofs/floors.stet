@@ -261,8 +261,6 @@ proof fn nothing_is_spread_at_first(
   decreases count
   claim spread(ratings, k, formula, rules.eve_of(seasons, 0), count) == 0
 
-  rules.nothing_is_played_at_first(seasons)
-  prove rules.squared(0) == 0
   if count > 0 {
     nothing_is_spread_at_first(ratings, k, formula, seasons, count - 1)
   }
@@ -316,13 +314,6 @@ proof fn growth_is_bounded(
       + rules.squared(away - excess)
       - rules.squared(away)
     <= 2 * excess * (morning_gap + excess) + 2 * most_excess * strays
-
-  prove excess * (home - away - morning_gap) <= most_excess * strays
-
-  unfold rules.squared(home + excess)
-  unfold rules.squared(home)
-  unfold rules.squared(away - excess)
-  unfold rules.squared(away)
 }
 
 // The entry's line is below the match's charge, by the ratings at `dawn`.
@@ -365,21 +356,12 @@ proof fn entry_is_below_the_charge(
   )
   prove gap == tenths * lead - (basis.terms.origin + table_lead + extra)
   prove basis.charged(entry.account(k, played.is_neutral).with_matches(1), formula)
-      <= basis.terms.charge(
-        played.outcome,
-        lead,
-        basis.terms.origin + table_lead + extra,
-        entry.moves[k],
-      ) by {
-    cases played.is_neutral
-  }
-
-  unfold basis.terms.charge(
-    played.outcome,
-    lead,
-    basis.terms.origin + table_lead + extra,
-    entry.moves[k],
-  )
+    <= basis.terms.charge(
+      played.outcome,
+      lead,
+      basis.terms.origin + table_lead + extra,
+      entry.moves[k],
+    )
 }
 
 proof fn credit_adds_up(
@@ -395,12 +377,6 @@ proof fn credit_adds_up(
     == basis.credit(account, formula)
       + basis.charged(lines.with_matches(1), formula)
       - basis.terms.weight * (2 * excess * strays)
-
-  unfold basis.credit(
-    account.plus(lines).with_matches(1).with_clash_growth(excess, strays),
-    formula,
-  )
-  unfold basis.credit(account, formula)
 }
 
 // The match at `at` takes the guides from `before` to `after`. It was looked up by their ratings at
@@ -466,8 +442,6 @@ proof fn match_is_paid_for(
   charges.gains_are_bounded(basis.terms, played.outcome, lead)
   rules.ready_match_has_its_forecast(formula, dawn, at.played - dawn.played)
   rules.match_is_played(formula, at)
-  prove rules.stake(formula, played.outcome) == rules.stake(basis.terms.family, played.outcome)
-  prove excess == tenths * at.gain(formula) - move
   prove after[played.home][k] == before[played.home][k] + move
     and after[played.away][k] == before[played.away][k] - move
   two_teams_move(before, after, k, formula, at, excess, before.size)
@@ -482,8 +456,6 @@ proof fn match_is_paid_for(
     2 * most_excess * strays,
   )
   credit_adds_up(basis, formula, account, entry.account(k, played.is_neutral), most_excess, strays)
-  unfold basis.slack_of(grown, after, at.plus(1), formula)
-  unfold basis.slack_of(account, before, at, formula)
 }
 
 proof fn weighs_no_more(weight: Int, was: Int, now: Int, a: Int, b: Int) {
@@ -517,10 +489,7 @@ proof fn guide_fades_closely(rating: i16, percent: Fade) {
 
   spec fraction = Int(fraction_of(percent))
   spec offset = Int(rating) - bias
-  prove 0 <= fraction and (100 * fraction - 32_768 * percent).abs() <= 100
   prove ((100 * fraction - 32_768 * percent) * offset).abs() <= 100 * bias
-  prove min(offset, 0) * 32_768 <= offset * fraction <= max(offset, 0) * 32_768
-  prove after == rating - (Int(offset) * fraction + (1 << 14)).floor_div(32_768)
 }
 
 proof fn formula_fades_closely(rating: Int, percent: elo.Percent) {
@@ -528,8 +497,6 @@ proof fn formula_fades_closely(rating: Int, percent: elo.Percent) {
     100 * (rules.faded(rating, percent) - starting_rating)
       - (100 - percent) * (rating - starting_rating)
   ).abs() <= 50
-
-  unfold rules.faded(rating, percent)
 }
 
 proof fn squares_keep_their_order(small: Int, large: Int) {
@@ -546,6 +513,8 @@ proof fn one_fade_is_bounded(before: Int, after: Int, fade: Int, difference: Int
   spec rest = 100 * after - (100 - fade) * before
   spec spare = (100 - fade) * after - 100 * before
   spec most = difference * size + fade_rounding
+
+  // The growth falls short of its bound by a perfect square.
   prove rest * rest - fade * (200 - fade) * (after * after - before * before) == spare * spare
   prove spare * spare >= 0
   squares_keep_their_order(rest, most)
@@ -587,28 +556,19 @@ proof fn fades_are_bounded(
   spec (was, now) =
     (distance(before, k, formula, eve, team), distance(after, k, formula, opening, team))
   fades_are_bounded(before, after, k, percent, formula, opening, team)
-  rules.season_begins(formula, opening.seasons, opening.season)
   guide_fades_closely(before[team][k], percent)
   formula_fades_closely(eve.rating(formula, team), formula.fade)
-  prove ((formula.fade - percent) * offset).abs() == difference * offset.abs()
   prove (100 * now - (100 - formula.fade) * was + (formula.fade - percent) * offset).abs()
     <= fade_rounding
   one_fade_is_bounded(was, now, formula.fade, difference, offset.abs())
   prove growth
-      == spread(after, k, formula, opening, team)
-        - spread(before, k, formula, eve, team)
-        + now * now
-        - was * was by {
-    unfold rules.squared(now)
-    unfold rules.squared(was)
-  }
+    == spread(after, k, formula, opening, team)
+      - spread(before, k, formula, eve, team)
+      + now * now
+      - was * was
 
   prove total_square(before, k, count)
-      == total_square(before, k, team) + offset.abs() * offset.abs() by {
-    unfold rules.squared(offset)
-  }
-
-  prove total_size(before, k, count) == total_size(before, k, team) + offset.abs()
+    == total_square(before, k, team) + offset.abs() * offset.abs()
 }
 
 proof fn quotient_grows(total: Int, more: Int, divisor: Int, growth: Int) {
@@ -650,8 +610,6 @@ proof fn fade_is_allowed_for(basis: Basis, formula: Formula, before: Standing, a
   )
   fades_are_bounded(before.ratings, after.ratings, k, percent, formula, after.at, count)
   rules.season_begins(formula, after.at.seasons, after.at.season)
-  prove fade_squares(difference, now.faded_count, now.faded_sizes, now.faded_squares)
-    == total + more
   if formula.fade > 0 {
     quotient_grows(total, more, formula.fade * (200 - formula.fade), late - early)
   }
@@ -665,6 +623,4 @@ proof fn fade_is_allowed_for(basis: Basis, formula: Formula, before: Standing, a
   )
   unfold basis.slack_of(now, after.ratings, after.at, formula)
   unfold basis.slack_of(was, before.ratings, before.at, formula)
-  unfold basis.credit(now, formula)
-  unfold basis.credit(was, formula)
 }

@@ -37,25 +37,6 @@ proof fn value_has_a_place(span: Span, value: Int) {
   claim value <= span.first + (span.size() - 1) * span.step
 }
 
-proof fn part_has_its_places(span: Span, part: Span, start: Int, end: Int, value: Int) {
-  require 0 <= start < end <= span.size(), part.step == span.step
-  require part.first == span.first + start * span.step,
-    part.last == span.first + (end - 1) * span.step
-  claim part.has(value) == (span.has(value) and start <= span.place_of(value) < end)
-
-  if part.has(value) {
-    value_has_a_place(part, value)
-    spec place = start + part.place_of(value)
-    prove value == span.first + place * span.step and place < end
-    span_has(span, place)
-    digit_is_read_back(place, span.step, 0)
-  } else if span.has(value) and start <= span.place_of(value) < end {
-    value_has_a_place(span, value)
-    digit_is_read_back(end - 1 - start, span.step, 0)
-    span_has(part, span.place_of(value) - start)
-  }
-}
-
 proof fn digits_fit(index: Int, unit: Int, count: Int) {
   require unit > 0, 0 <= index < unit * count
   claim 0 <= index / unit < count
@@ -83,8 +64,6 @@ pub proof fn every_formula_has_an_index(grid: Grid, formula: Formula) {
 
   value_has_a_place(grid.speed, formula.speed)
   value_has_a_place(grid.home_advantage, formula.home_advantage)
-  value_has_a_place(grid.margin_bonus, formula.margin_bonus)
-  value_has_a_place(grid.fade, formula.fade)
   spec (s, a) =
     (grid.speed.place_of(formula.speed), grid.home_advantage.place_of(formula.home_advantage))
   spec (b, f) = (grid.margin_bonus.place_of(formula.margin_bonus), grid.fade.place_of(formula.fade))
@@ -95,28 +74,13 @@ pub proof fn every_formula_has_an_index(grid: Grid, formula: Formula) {
   spec in_speed = a * per_advantage + in_advantage
   spec index = grid.index_of(formula)
   digit_leaves_room(b, grid.margin_bonus.size(), per_bonus, f)
-  digit_leaves_room(a, grid.home_advantage.size(), per_advantage, in_advantage)
   digit_leaves_room(s, grid.speed.size(), per_speed, in_speed)
-  prove grid.speed.size() <= 100 and grid.home_advantage.size() <= 401
   prove grid.margin_bonus.size() <= 201 and grid.fade.size() <= 101
-  product_is_bounded(per_bonus, 101, grid.margin_bonus.size(), 201)
   product_is_bounded(per_advantage, 101 * 201, grid.home_advantage.size(), 401)
-  product_is_bounded(grid.speed.size(), 100, per_speed, 101 * 201 * 401)
-  prove index == s * per_speed + in_speed by { unfold grid.index_of(formula) }
   digit_is_read_back(s, per_speed, in_speed)
-  digit_is_read_back(a, per_advantage, in_advantage)
   digit_is_read_back(b, per_bonus, f)
-  digit_is_read_back(s * grid.home_advantage.size() + a, per_advantage, in_advantage)
-  digit_is_read_back(
-    (s * grid.home_advantage.size() + a) * grid.margin_bonus.size() + b,
-    per_bonus,
-    f,
-  )
   prove index / per_speed == s and index % per_speed / per_advantage == a
   prove index % per_advantage == in_advantage and index % per_bonus == f
-  prove index % per_advantage / per_bonus == b
-  prove grid.formula(index).speed == formula.speed
   prove grid.formula(index).home_advantage == formula.home_advantage
   prove grid.formula(index).margin_bonus == formula.margin_bonus
-  prove grid.formula(index).fade == formula.fade
 }

@@ -62,10 +62,7 @@ proof fn idle_team_keeps_its_rating(formula: Formula, at: Point, count: Int, tea
   require every i in at.played..at.played + count { not at.matches()[i].has(team) }
   claim at.plus(count).rating(formula, team) == at.rating(formula, team)
 
-  if count > 0 {
-    idle_team_keeps_its_rating(formula, at, count - 1, team)
-    match_is_played(formula, at.plus(count - 1))
-  }
+  if count > 0 { idle_team_keeps_its_rating(formula, at, count - 1, team) }
 }
 
 // A match that's ready can be forecast from the ratings `count` matches before it.
@@ -76,11 +73,8 @@ pub proof fn ready_match_has_its_forecast(formula: Formula, at: Point, count: In
 
   spec played = at.plus(count).next()
   spec dawn = Point { ..at, played: morning(at.matches(), at.played + count) }
-  prove history.is_in_date_order(at.matches())
-  prove dawn.played <= at.played
   idle_team_keeps_its_rating(formula, dawn, at.played - dawn.played, played.home)
   idle_team_keeps_its_rating(formula, dawn, at.played - dawn.played, played.away)
-  unfold at.plus(count).forecast(formula)
 }
 
 proof fn earlier_days_come_first(at: Point) {
@@ -90,16 +84,8 @@ proof fn earlier_days_come_first(at: Point) {
   claim at.matches().filter(played => played.day < at.next().day) == at.matches()[..count]
 
   spec today = at.next().day
-  prove history.is_in_date_order(at.matches())
   filter_all(at.matches()[..count], played => played.day < today)
-  filter_none(at.matches()[count..], played => played.day < today)
-  filter_join(at.matches()[..count], at.matches()[count..], played => played.day < today)
   prove at.matches()[..count] + at.matches()[count..] == at.matches()
-}
-
-proof fn same_days_same_morning(a: [Match], b: [Match], at: Int) {
-  require 0 <= at < min(a.size, b.size), every i in 0..at + 1 { a[i] == b[i] }
-  claim morning(a, at) == morning(b, at)
 }
 
 pub proof fn same_past_same_ratings(formula: Formula, a: Point, b: Point) {
@@ -117,20 +103,11 @@ pub proof fn same_past_same_ratings(formula: Formula, a: Point, b: Point) {
   if a.season < 0 { return }
   if a.played == 0 {
     same_past_same_ratings(formula, eve_of(a.seasons, a.season), eve_of(b.seasons, b.season))
-    season_begins(formula, a.seasons, a.season)
-    season_begins(formula, b.seasons, b.season)
   } else {
     spec played = morning(a.matches(), a.played - 1)
-    same_days_same_morning(a.matches(), b.matches(), a.played - 1)
     same_past_same_ratings(formula, Point { ..a, played }, Point { ..b, played })
     same_past_same_ratings(formula, a.plus(-1), b.plus(-1))
-    prove a.plus(-1).forecast(formula) == b.plus(-1).forecast(formula) by {
-      unfold a.plus(-1).forecast(formula)
-      unfold b.plus(-1).forecast(formula)
-    }
-
-    match_is_played(formula, a.plus(-1))
-    match_is_played(formula, b.plus(-1))
+    prove a.plus(-1).forecast(formula) == b.plus(-1).forecast(formula)
   }
 }
 
@@ -180,8 +157,6 @@ pub proof fn rating_is_bounded(formula: Formula, at: Point, team: u32, limit: In
 
   each_match_moves_a_rating_so_far(formula, at, team)
   prove history.match_count(team, at.seasons) <= limit
-  prove history.match_count(team, at.seasons[..at.season + 1])
-    <= history.match_count(team, at.seasons)
   prove at.matches()[..at.played].count(played => played.has(team))
     <= at.matches().count(played => played.has(team))
 }
@@ -193,6 +168,4 @@ pub spec fn have_the_same_stakes(a: Formula, b: Formula) -> Bool {
 pub proof fn gain_never_falls(hundredths: Int, low: Int, high: Int) {
   require hundredths >= 0, low <= high
   claim gain(hundredths, low) <= gain(hundredths, high)
-
-  prove hundredths * low <= hundredths * high
 }

@@ -108,10 +108,7 @@ proof fn square_is_low_enough(rough: i16, surprise: Int) {
 
   spec size = surprise.abs()
   spec most = gains.scale * size + gains.tolerance
-  prove rough * rough <= most * most
-  prove 65_536 * square(rough) <= rough * rough
   prove square_weight * most * most <= 65_536 * (size * size + match_allowance)
-  unfold rules.squared(surprise)
 }
 
 // Neither side of a match is too far out for a lead to fit in 16 bits.
@@ -163,15 +160,10 @@ proof fn window_plays_the_match(
   claim away -% window.stake.gain(rough) == away - at.gain(formula)
   claim least_for(square(rough), 1) <= rules.squared(at.surprise(formula))
 
-  spec number = screen.windows[choice]
   spec stake = rules.stake(formula, played.outcome)
   lead_fits(screen, stage, count, lane, played)
   rules.ready_match_has_its_forecast(formula, at, 0)
-  prove gains.window_start(number) + lead == at.lead(formula, played.pairing())
-  prove window.is_right(number, played.outcome, stake)
-  prove window.is_right_at(lead, at.surprise(formula), stake) by {
-    unfold window.is_right(number, played.outcome, stake)
-  }
+  prove window.is_right_at(lead, at.surprise(formula), stake)
 
   rules.gain_is_bounded(stake, at.surprise(formula))
   square_is_low_enough(rough, at.surprise(formula))
