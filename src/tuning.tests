@@ -28,3 +28,15 @@ test "a fifth of the seasons are held out, rounding up" {
   expect count_tuning_seasons(0, none) fails TooFewSeasons { found: 0, needed: 2 }
   expect count_tuning_seasons(3, 3) fails TooFewSeasons { found: 3, needed: 4 }
 }
+
+// Teams are numbered as the file first names them, which the proofs take as given.
+test "held-out rows at the top of the file don't change the formula" (
+  earlier: List<Game>,
+  first: Game,
+  later: List<Game>,
+) {
+  tuning_games = ([first] + earlier).map(game => Game { ..game, quarter: game.quarter % 18 })
+  last_season = (later + [first]).map(game => Game { ..game, quarter: 18 + game.quarter % 2 })
+  expect tune(history_of_games(last_season + tuning_games), small_grid, 1).replay.ratings.formula
+    == tune(history_of_games(tuning_games + last_season), small_grid, 1).replay.ratings.formula
+}
