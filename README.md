@@ -62,8 +62,8 @@ the chart saved. The finer grid is `--speed 1:40 --home-advantage 0:150:5 --marg
 
 | Formulas | With AVX-512 | With AVX2 | Memory |
 |-|-|-|-|
-| 36,960 | 0.07 s | 0.3 s | 7 MB |
-| 286,440 | 0.4 s | 1.7 s | 7.5 MB |
+| 36,960 | 0.07 s | 0.3 s | 8.5 MB |
+| 286,440 | 0.4 s | 1.7 s | 9 MB |
 
 The winner is the one that replaying every formula in full would give. A formula is only dropped when a
 lower bound on its error is above another's exact error. src/search.stet does that in three steps.
@@ -77,25 +77,57 @@ It gains less if teams often play twice in a day. A file with quoted cells, or a
 general CSV reader, which adds about 0.05 s and 14 MB.
 
 ## What's proved
-- In the replay that's published, one side gains exactly what the other loses in a match, no other
-  team's rating moves, and winning never costs points.
-- Each of a day's forecasts in that replay comes from the ratings as they stood before that day.
-  Putting the days in order is only tested.
-- Fading never moves a rating away from 1500, or past it.
-- Every team with too few matches is in the provisional list, no other is, and none of them is ranked.
-  Counting the matches and printing the lists are only tested.
+src/rules.stet has the formula above in a form that proofs can use, and is the file to review.
+`stet prove` shows these for any results and any ranges, and takes about 90 seconds the first time.
+
+**The formula**
+- The published formula is one of those that were asked for, and none of them has less error by the
+  rules. Of formulas that tie, it's the first.
+- That covers each shortcut. A 32-bit lane has the rules' error. A 16-bit lane has their ratings, and
+  never more than their error. No formula beats its floor, with fading and clashes allowed for. So no
+  sum that wraps can change the winner.
+- It's the best on the tuning seasons alone. Two histories with the same tuning seasons get the same
+  formula, whatever comes after those.
+
+**Ratings and forecasts**
+- The ratings that are ranked, and the forecast for every match, are the ones that the rules give.
+- In a match, one side gains exactly what the other loses, no other team's rating moves, and winning
+  never costs points. Fading never moves a rating away from 1500, or past it.
+- A forecast only depends on who is playing, where, and the results of earlier days.
+- Once a result has been read, it's filed once, under its date. Seasons and days are in order of date.
+
+**Rankings and odds**
+- Each team is in just one of the three lists, once, with its own rating. A team is provisional exactly
+  when it has too few matches. Of the rest, just those with a result in the last two seasons are ranked.
+- A team's count of matches has every result that was filed for it, and no fixture.
+- Each list has the highest rating first, and a rank is one more than the number of ranked teams with
+  a higher rating.
+- A fixture only gets odds if it comes after every result. Those that do are the seven days from the
+  first one after the date of the latest result, and their ratings fade if a new season has begun.
 - A match's odds add up to 100%, none is negative, and the side that's expected to do better never has
   the smaller chance.
 
+### Where the proofs stop
+- They begin at rows that have been read, and end before anything is printed.
+- They're about runs that finish, so they don't rule out a crash or say anything about speed.
+- The rules and the code share one table of Elo's curve. It's proved to rise from 0 to 1, and its
+  values are only tested.
+- They assume that Stet's loops on several cores give what a plain loop would.
+
 ## What's checked on every run
-The winning formula is replayed without SIMD, and the published ratings come from that replay. If its
-error isn't exactly the one that the search found, the program stops and publishes nothing.
+- Three parts of the search aren't proved, and proved code checks what they give: the 16-bit tables of
+  gains, the choice of guides for the floors, and the sharing of work among cores. If a check fails,
+  slower code takes over, and the winner is the same.
+- The winning formula is replayed without SIMD, and the published ratings come from that replay. If its
+  error isn't exactly the one that the search found, the program stops and publishes nothing.
 
 ## What's only tested
-- Ratings match plain replays of the rules above, in src/replay.tests and test/replay.py.
-- Each 32-bit lane has a plain replay's error, and each 16-bit lane has its ratings.
-- No floor, and no 16-bit lane's error, is above the real error.
-- The search picks the formula that plain replays of them all would.
-- The quick reader gives the same history as the general one.
-- Held-out results don't change the formula, and later results don't change a forecast.
-- Reading the file, choosing next week's fixtures, the draw rate, the accuracy figures and the charts.
+- src/rules.stet says what this page does. The program is compared with two replays that were written
+  from this page, in src/replay.tests and test/replay.py.
+- Reading the file and the options, and telling which names are one team. The quick reader gives the
+  same history as the general one, and the order of the rows doesn't change the formula.
+- The date of the latest result is a result's own. It's only proved that no result comes after it.
+- Every fixture that was read is kept, and teams with equal ratings are in order of name.
+- src/main.stet hands each step's results to the next, and the report prints them.
+- The draw rate, the size of the odds, the accuracy figures and the charts.
+- On usual leagues, the three checks above pass, and the lower bounds are close enough to be useful.
