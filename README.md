@@ -110,7 +110,7 @@ src/rules.stet has the formula above in a form that proofs can use, and is the f
 ### Where the proofs stop
 - They begin at rows that have been read, and end before anything is printed.
 - They're about runs that finish, so they don't rule out a crash or say anything about speed.
-- The rules and the code share one table of Elo's curve. It's proved to rise from 0 to 1, and its
+- The rules and the code share one table of Elo's curve. It's proved never to fall, and its
   values are only tested.
 - They assume that Stet's loops on several cores give what a plain loop would.
 

@@ -73,10 +73,14 @@ pub fn Ledger.new(first_month: time.Month) -> Ledger { Ledger { first_month } }
 
 // Sets the date of the rows that follow.
 pub fn Ledger.set_date(edit self, date: time.Date) {
+  claim @date == date and @drafts == old @drafts
+
   if date != @date { (@date, @day, @open_draft) = (date, date.day_number(), none) }
 }
 
 pub fn Ledger.enroll(edit self, name: Str) -> Side {
+  claim @date == old @date and @drafts == old @drafts
+
   if @sides_by_spelling.get(name) is some(known) { return known }
 
   spelling = u32(@spellings.size)
@@ -97,6 +101,8 @@ pub inline fn Ledger.add_result(
   is_neutral: Bool,
   outcome: Outcome,
 ) {
+  claim @date == old @date and @first_month == old @first_month
+
   // The result is filed once, under the season and the day of its date.
   claim every year: Int {
     every played: Match {
@@ -121,6 +127,8 @@ pub inline fn Ledger.add_result(
 }
 
 pub fn Ledger.add_fixture(edit self, home: Side, away: Side, is_neutral: Bool) {
+  claim @date == old @date and @drafts == old @drafts
+
   @bookings.push(Booking { date: @date, home, away, is_neutral })
   @note_spellings(home, away)
 }

@@ -78,3 +78,19 @@ test "reports are only trusted if they have every family, and a limit that some 
   expect conclude(judge, small_grid, families, reports[0][1..]) is none
   expect conclude(judge, small_grid, families, reports[1]) is none
 }
+
+// This one is short enough to be run in many orders.
+test "the first of the families that tie wins, whichever core reports first" {
+  history = history_of(["2020-01-01,Ayr,Bath,1,0,yes"])
+  zero = Span { first: 0, last: 0 }
+  grid = Grid {
+    speed: Span { first: 17, last: 19 },
+    home_advantage: zero,
+    margin_bonus: zero,
+    fade: zero,
+  }
+
+  simulate(only: [], () => {
+    expect by_sifting(Judge.new(history.seasons, 2), grid).formula == grid.formula(0)
+  })
+}
