@@ -19,6 +19,11 @@ test "columns are found by name, and others are ignored" {
     == parse(header + "2020-01-01,Ayr,Bath,2,1,no\n")
 }
 
+test "ignored columns may share a name" {
+  expect parse("date,home,xG,home_score,away_score,xG,away\n2020-01-01,Ayr,1.7,2,1,0.4,Bath\n")
+    == parse(header + "2020-01-01,Ayr,Bath,2,1,\n")
+}
+
 test "a row that makes no sense is refused, with its line" {
   (row, problem) = each(
     ("2020-01-01,\u{a0},Bath,1,0,", Problem.missing_team),
