@@ -1,3 +1,4 @@
+import sim
 import ./helpers { header }
 
 test "reads results and fixtures" {
@@ -22,6 +23,44 @@ test "columns are found by name, and others are ignored" {
 test "ignored columns may share a name" {
   expect parse("date,home,xG,home_score,away_score,xG,away\n2020-01-01,Ayr,1.7,2,1,0.4,Bath\n")
     == parse(header + "2020-01-01,Ayr,Bath,2,1,\n")
+}
+
+// Puts more columns among the six that are read, often with headings that are alike.
+fn with_other_columns(rows: [Str], fillers: [Text]) -> Text {
+  var cells = rows.map(row => row.split(',').map(cell => "{cell}"))
+  for filler in fillers {
+    at = Sim.below(cells[0].size + 1)
+    heading: Text = sim.one_of(["xG", "XG ", "", " ", "home.xG", "1", "Half\ntime", "#{filler}"])
+    for i, edit row in cells {
+      row.insert(at, if i == 0 { heading } else { filler })
+    }
+  }
+
+  var writer = csv.Writer.for_programs(',', line_ending: sim.one_of([:lf, :crlf]))
+  for row in cells { writer.write_row(row) }
+  "{sim.one_of(["", "\u{feff}", "\n\n"])}{writer.take_text()}"
+}
+
+test "other columns change nothing, whatever their names and contents" (fillers: List<Text>) {
+  rows = [header.trim(), "2020-01-01,Ayr,Bath,2,1,yes", "2020-01-08,Bath,Ayr,,,"]
+  expect parse(with_other_columns(rows, fillers)) == parse(rows.join("\n"))
+}
+
+test "other columns don't hide a bad row's line" (count: u8) {
+  fillers = List<Text>.filled(count % 8, "x")
+  text = with_other_columns([header.trim(), "2020-01-01,Ayr,Ayr,2,1,"], fillers)
+  _ = parse(text) catch BadRow(bad) {
+    expect bad == BadRow { line: text.count("\n"), problem: :plays_itself }
+    return
+  }
+
+  panic("the row was accepted")
+}
+
+test "a column that's read can't be given twice" (fillers: List<Text>) {
+  again = each("date", "Home", " away", "home_score", "AWAY_SCORE", "neutral")
+  text = with_other_columns(["{header.trim()},{again}", "2020-01-01,Ayr,Bath,2,1,,1"], fillers)
+  expect parse(text) fails csv.ParseError { kind: :duplicate_column, .. }
 }
 
 test "a row that makes no sense is refused, with its line" {
