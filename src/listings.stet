@@ -31,8 +31,10 @@ Row is csv.Csv
 const row_options = csv.RecordOptions { allow_missing: ["neutral"], trim_cells: true }
 
 pub fn parse(text: Str) -> List<Listing> {
-  var reader = csv.named_reader(text, ','), listings = List<Listing>()
-  reader.rename_columns(name => name.trim().lower_ascii())
+  relabeled = number_ignored_columns(text)
+  var reader = csv.named_reader(if relabeled is some(changed) { changed[..] } else { text }, ',')
+  reader.rename_columns(column_name)
+  var listings = List<Listing>()
   while reader.next() {
     row = reader.decode<Row>(row_options)
     listing = row.to_listing() catch problem { fail BadRow { line: reader.line, problem } }
@@ -40,6 +42,27 @@ pub fn parse(text: Str) -> List<Listing> {
   }
 
   listings
+}
+
+pub fn column_name(heading: Str) -> Text { heading.trim().lower_ascii() }
+
+// The CSV reader refuses two columns of one name, even if neither is read. So this puts a number
+// before each ignored column's heading. It returns none if the names differ already.
+fn number_ignored_columns(text: Str) -> Text? {
+  var header = csv.reader(text, ',')
+  if not header.next() { return none }
+  names = header.row.map(column_name)
+  if Set.of(names).size == names.size { return none }
+
+  wanted = csv.column_names<Row>()
+  var changes = List<csv.Change>()
+  for at, heading in header.row {
+    if not wanted.has(names[at]) { changes.push(:set(header.row_number, at, "{at} {heading}")) }
+  }
+
+  csv.with_changes(text, csv.Writer.for_programs(','), changes) catch csv.MissingRow(_) {
+    panic("the header was just read")
+  }
 }
 
 fn Row.to_listing(self) -> Listing {
