@@ -111,3 +111,9 @@ test "a clash has just the matches that share a team with another of their day" 
     }
   }
 }
+
+test "a Turkish name in capitals is the same team" {
+  (name, in_capitals) = each(("Beşiktaş", "BEŞİKTAŞ"), ("Kasımpaşa", "KASIMPAŞA"))
+  history = helpers.history_of(["2020-01-01,{name},Ayr,1,0,", "2020-01-08,{in_capitals},Ayr,1,0,"])
+  expect history.teams.map(team => team.played) == [2, 2]
+}
