@@ -117,3 +117,44 @@ test "a Turkish name in capitals is the same team" {
   history = helpers.history_of(["2020-01-01,{name},Ayr,1,0,", "2020-01-08,{in_capitals},Ayr,1,0,"])
   expect history.teams.map(team => team.played) == [2, 2]
 }
+
+// The ledger has to count them as one, and the reader has to refuse a match between them.
+fn expect_one_team(name: Str, other: Str) {
+  history = helpers.history_of(["2020-01-01,{name},0,1,0,", "2020-01-08,0,{other},1,0,"])
+  expect history.teams.map(team => team.played) == [2, 2]
+  expect listings.parse("{helpers.header}2020-01-01,{name},{other},1,0,") fails listings.BadRow {
+    problem: :plays_itself,
+    ..,
+  }
+}
+
+test "no letter's case makes another team" {
+  for code in 0..0x2_0000 {
+    letter = Char.of(u32(code)) else continue
+    if not (unicode.is_upper(letter) or unicode.is_lower(letter)) { continue }
+    expect_one_team("{letter}", unicode.upper("{letter}"))
+    expect_one_team("{letter}", unicode.lower("{letter}"))
+  }
+}
+
+// Small and capital letters, as Turkish, German and Greek pair them.
+const letter_pairs: List<(Text, Text)> = [
+  ("i", "I"),
+  ("i", "İ"),
+  ("i", "I\u{307}"),
+  ("ı", "I"),
+  ("ş", "S\u{327}"),
+  ("ß", "SS"),
+  ("ς", "Σ"),
+]
+
+test "no mix of capitals makes another team" (first: u8, rest: List<u8>) {
+  pairs = ([first] + rest).map(n => letter_pairs[n % letter_pairs.size])
+  expect_one_team(pairs.map(pair => pair.0).join(""), pairs.map(pair => pair.1).join(""))
+}
+
+test "names with different letters, accents or words are different teams" {
+  spellings = ["Lida", "Lída", "Lïda", "Liida", "Li da", "Lda", "Lidȧ", "Liḋa", "Lida 2"]
+  rows = spellings.map(name => "2020-01-01,{name},Ayr,1,0,")
+  expect helpers.history_of(rows.map(row => row[..])).teams.size == spellings.size + 1
+}
