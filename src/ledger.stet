@@ -1,10 +1,10 @@
 // Builds a History from rows that come in any order, and keeps only twelve bytes of each.
 import time
-import unicode
 import ./elo { Outcome }
 import ./history { Fixture, History, Match, Pairing, Season, SeasonDay }
 import ./listings { Listing }
 import ./stretches { Appearances }
+import ./team_names
 
 pub fn history_of(listings: [Listing], first_month: time.Month) -> History {
   var ledger = Ledger.new(first_month)
@@ -84,7 +84,7 @@ pub fn Ledger.enroll(edit self, name: Str) -> Side {
   if @sides_by_spelling.get(name) is some(known) { return known }
 
   spelling = u32(@spellings.size)
-  team = @teams_by_key.get_or_insert(unicode.name_key(name), u32(@records.size))
+  team = @teams_by_key.get_or_insert(team_names.key(name), u32(@records.size))
   if team == @records.size {
     @records.push(Record { spelling, latest: Mention { day: Int.min_value(), home: 0, away: 0 } })
   }

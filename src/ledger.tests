@@ -1,3 +1,4 @@
+import unicode
 import ./helpers { Game }
 import ./history { Team }
 import ./listings { Score }

@@ -2,6 +2,7 @@
 import csv
 import time
 import unicode
+import ./team_names
 
 pub data Score { home: u16, away: u16 }
 
@@ -69,7 +70,7 @@ fn Row.to_listing(self) -> Listing {
   home = unicode.trim(@home)
   away = unicode.trim(@away)
   if home.is_empty() or away.is_empty() { fail Problem.missing_team }
-  if unicode.name_key(home) == unicode.name_key(away) { fail Problem.plays_itself }
+  if team_names.key(home) == team_names.key(away) { fail Problem.plays_itself }
 
   score: Score? = match (@home_score, @away_score) {
     (some(home_score), some(away_score)) => Score { home: home_score, away: away_score }
