@@ -159,3 +159,9 @@ test "names with different letters, accents or words are different teams" {
   rows = spellings.map(name => "2020-01-01,{name},Ayr,1,0,")
   expect helpers.history_of(rows.map(row => row[..])).teams.size == spellings.size + 1
 }
+
+test "a name that was pasted with a hidden character is the same team" {
+  pasted = each("St Ives\u{200e}", "St\u{a0}Ives")
+  history = helpers.history_of(["2020-01-01,St Ives,Ayr,1,0,", "2020-01-08,{pasted},Ayr,1,0,"])
+  expect history.teams.map(team => team.played) == [2, 2]
+}
