@@ -165,3 +165,13 @@ test "a name that was pasted with a hidden character is the same team" {
   history = helpers.history_of(["2020-01-01,St Ives,Ayr,1,0,", "2020-01-08,{pasted},Ayr,1,0,"])
   expect history.teams.map(team => team.played) == [2, 2]
 }
+
+test "no character that can't be seen makes another team, wherever it is" {
+  for code in 0x80..0xe_1000 {
+    hidden = Char.of(u32(code)) else continue
+    if hidden.is_space() { expect_one_team("St Ives", "{hidden}St{hidden}Ives{hidden}") }
+    if unicode.is_default_ignorable(hidden) {
+      expect_one_team("Évry", "{hidden} E{hidden}\u{301}v{hidden}ry {hidden}")
+    }
+  }
+}

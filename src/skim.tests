@@ -21,6 +21,7 @@ fn any_name(team: Int) -> Text {
   sim.one_of([
     "{team}",
     " {team}\u{a0}",
+    "\u{200e}{team}",
     "Évry {team}",
     "éVRY {team}",
     "Sporting {team} Wanderers",
@@ -93,6 +94,14 @@ test "it gives up on a row that's unusual or wrong" {
     "2020-01-01,Ayr,{"x".repeat(200)},1,0,",
   )
   expect skimmed(header + row) is none
+}
+
+test "neither reader takes a name that has nothing to see" (first: u8, rest: List<u8>) {
+  hidden: List<Text> = [" ", "\u{a0}", "\u{ad}", "\u{200b}", "\u{200e}", "\u{feff}"]
+  name = ([first] + rest.first_items(9)).map(n => hidden[n % hidden.size]).join("")
+  file = header + each("2020-01-01,{name},Ayr,1,0,", "2020-01-01,Ayr,{name},,,")
+  expect skimmed(file) is none
+  expect listings.parse(file) fails listings.BadRow { problem: :missing_team, .. }
 }
 
 test "it gives up on a header that lacks a column or repeats one" {
