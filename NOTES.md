@@ -32,6 +32,7 @@
 - A team that appears only in fixtures is provisional, at 1500.
 - Names that differ only in case or in surrounding spaces are one team, shown under its latest spelling.
   The Turkish ı and İ count as an i, and other accents make a different name.
+- Invisible characters in a name are ignored, and a no-break or other special space counts as a plain one.
 - Identical rows are separate matches, since a doubleheader can have the same score twice.
 - Scores are from 0 to 65,535. One bad row stops the run, and the message gives its line.
 - In the accuracy chart, a forecast of exactly 0.5 counts as a miss. "Home" on neutral ground is the

@@ -69,7 +69,7 @@ fn number_ignored_columns(text: Str) -> Text? {
 fn Row.to_listing(self) -> Listing {
   home = unicode.trim(@home)
   away = unicode.trim(@away)
-  if home.is_empty() or away.is_empty() { fail Problem.missing_team }
+  if team_names.is_blank(home) or team_names.is_blank(away) { fail Problem.missing_team }
   if team_names.key(home) == team_names.key(away) { fail Problem.plays_itself }
 
   score: Score? = match (@home_score, @away_score) {

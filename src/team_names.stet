@@ -6,15 +6,24 @@ pub fn key(name: Str) -> Text {
   unicode.name_key(if name.is_ascii() { name } else { simplified(name)[..] })
 }
 
+// Whether there's nothing to see in it.
+pub fn is_blank(name: Str) -> Bool {
+  unicode.trim_where(name, c => c.is_space() or unicode.is_default_ignorable(c)).is_empty()
+}
+
 const dot_above = '\u{307}'
 
+// Leaves out what can't be seen, and has one kind of space.
+//
 // Turkish pairs i with İ and ı with I, where other languages pair i with I. A name doesn't say
 // which language it's in, so all four are one letter.
 fn simplified(name: Str) -> Text {
   var plain = ""
   for c in unicode.nfd(name).chars {
+    if unicode.is_default_ignorable(c) { continue }
     if c == dot_above and (plain.ends_with("i") or plain.ends_with("I")) { continue }
-    plain.push_char(if c == 'ı' { 'i' } else { c })
+    is_odd_space = c.is_space() and Int(c) >= 0x80  // An ASCII name doesn't come this way.
+    plain.push_char(if c == 'ı' { 'i' } else if is_odd_space { ' ' } else { c })
   }
 
   plain
