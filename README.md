@@ -105,7 +105,7 @@ src/rules.stet has the formula above in a form that proofs can use, and is the f
 - A fixture only gets odds if it comes after every result. Those that do are the seven days from the
   first one after the date of the latest result, and their ratings fade if a new season has begun.
 - A match's odds add up to 100%, none is negative, and the side that's expected to do better never has
-  the smaller chance.
+  the smaller chance. Given the draw rate, they're the formula's odds, to within a percentage point.
 
 ### Where the proofs stop
 - They begin at rows that have been read, and end before anything is printed.
@@ -129,5 +129,5 @@ src/rules.stet has the formula above in a form that proofs can use, and is the f
 - The date of the latest result is a result's own. It's only proved that no result comes after it.
 - Every fixture that was read is kept, and teams with equal ratings are in order of name.
 - src/main.stet hands each step's results to the next, and the report prints them.
-- The draw rate, the size of the odds, the accuracy figures and the charts.
+- The draw rate, the accuracy figures and the charts.
 - On usual leagues, the three checks above pass, and the lower bounds are close enough to be useful.

@@ -39,6 +39,12 @@ pub fn Odds.of(expected: Share, draw_rate: DrawRate) -> Odds {
   claim if expected < whole / 2 { result.home <= result.away }
   claim if draw_rate == 0 { result.draw == 0 }
 
+  // The draw is within 0.51 of a point of the README's formula, which is in ten-billionths of a
+  // point here. A win and half a draw are within half a point of the expected share.
+  spec exact_draw = 4 * expected * (whole - expected) * draw_rate
+  claim (result.draw * 10_000_000_000 - exact_draw).abs() <= 5_100_000_000
+  claim (100 * result.home + 50 * result.draw - expected).abs() <= 50
+
   draw = (draw_rate * evenness(expected) / whole + 50) / 100
   underdog_share = min(expected, whole - expected)
   underdog = (underdog_share - 50 * draw + 49) / 100  // A half percent goes to the favorite.
