@@ -95,6 +95,7 @@ src/rules.stet has the formula above in a form that proofs can use, and is the f
   never costs points. Fading never moves a rating away from 1500, or past it.
 - A forecast only depends on who is playing, where, and the results of earlier days.
 - Once a result has been read, it's filed once, under its date. Seasons and days are in order of date.
+- A fixture that has been read is kept, with its date, its sides and its ground.
 
 **Rankings and odds**
 - Each team is in just one of the three lists, once, with its own rating. A team is provisional exactly
@@ -127,7 +128,7 @@ src/rules.stet has the formula above in a form that proofs can use, and is the f
 - Reading the file and the options, and telling which names are one team. The quick reader gives the
   same history as the general one, and the order of the rows doesn't change the formula.
 - The date of the latest result is a result's own. It's only proved that no result comes after it.
-- Every fixture that was read is kept, and teams with equal ratings are in order of name.
+- Teams with equal ratings are in order of name.
 - src/main.stet hands each step's results to the next, and the report prints them.
 - The draw rate, the accuracy figures and the charts.
 - On usual leagues, the three checks above pass, and the lower bounds are close enough to be useful.

@@ -158,7 +158,8 @@ pub fn History.of(
     is_over_by(season.year, season.matches, latest_result, first_month)
   }
 
-  claim result.seasons == seasons
+  claim result.seasons == seasons and result.fixtures == fixtures
+  claim result.first_month == first_month and result.latest_result == latest_result
 
   var teams = names.map(name => Team { name })
   for season in seasons { count_matches(season, edit teams) }

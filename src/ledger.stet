@@ -35,6 +35,11 @@ data Draft { year: Int, matches: List<Match> = [] }
 
 data Booking { date: time.Date, home: Side, away: Side, is_neutral: Bool }
 
+spec fn Booking.is_listed_as(self, fixture: Fixture) -> Bool {
+  Pairing { home, away, is_neutral } = fixture.pairing
+  (fixture.date, home, away, is_neutral) == (@date, @home.team, @away.team, @is_neutral)
+}
+
 pub type Ledger {
   first_month: time.Month,
   spellings: List<Text> = [],
@@ -73,13 +78,13 @@ pub fn Ledger.new(first_month: time.Month) -> Ledger { Ledger { first_month } }
 
 // Sets the date of the rows that follow.
 pub fn Ledger.set_date(edit self, date: time.Date) {
-  claim @date == date and @drafts == old @drafts
+  claim @date == date and @drafts == old @drafts and @bookings == old @bookings
 
   if date != @date { (@date, @day, @open_draft) = (date, date.day_number(), none) }
 }
 
 pub fn Ledger.enroll(edit self, name: Str) -> Side {
-  claim @date == old @date and @drafts == old @drafts
+  claim @date == old @date and @drafts == old @drafts and @bookings == old @bookings
 
   if @sides_by_spelling.get(name) is some(known) { return known }
 
@@ -101,7 +106,7 @@ pub inline fn Ledger.add_result(
   is_neutral: Bool,
   outcome: Outcome,
 ) {
-  claim @date == old @date and @first_month == old @first_month
+  claim @date == old @date and @first_month == old @first_month and @bookings == old @bookings
 
   // The result is filed once, under the season and the day of its date.
   claim every year: Int {
@@ -128,6 +133,7 @@ pub inline fn Ledger.add_result(
 
 pub fn Ledger.add_fixture(edit self, home: Side, away: Side, is_neutral: Bool) {
   claim @date == old @date and @drafts == old @drafts
+  claim @bookings == old @bookings + [Booking { date: @date, home, away, is_neutral }]
 
   @bookings.push(Booking { date: @date, home, away, is_neutral })
   @note_spellings(home, away)
@@ -178,6 +184,14 @@ pub fn Ledger.finish(take self) -> History {
   claim every i, season in result.seasons {
     season.year == @drafts[i].year and is_permutation(season.matches, @drafts[i].matches)
   }
+
+  // Every fixture is kept, with its date, its sides and its ground.
+  claim result.fixtures.size == @bookings.size
+  claim every booking in @bookings {
+    any fixture in result.fixtures { booking.is_listed_as(fixture) }
+  }
+
+  claim result.first_month == @first_month and result.latest_result == @latest_result
 
   spec drafts = @drafts
   var bookings = take @bookings
