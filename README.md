@@ -93,9 +93,9 @@ src/rules.stet has the formula above in a form that proofs can use, and is the f
 - The ratings that are ranked, and the forecast for every match, are the ones that the rules give.
 - In a match, one side gains exactly what the other loses, no other team's rating moves, and winning
   never costs points. Fading never moves a rating away from 1500, or past it.
-- A forecast only depends on who is playing, where, and the results of earlier days.
-- Once a result has been read, it's filed once, under its date. Seasons and days are in order of date.
-- A fixture that has been read is kept, with its date, its sides and its ground.
+- Under one formula, a forecast only depends on who is playing, where, and the results of earlier days.
+- A result that the file's reader hands over is filed once, under its date. A fixture is kept, with
+  its date, its sides and its ground. Seasons and days are in order of date.
 
 **Rankings and odds**
 - Each team is in just one of the three lists, once, with its own rating. A team is provisional exactly
@@ -109,7 +109,8 @@ src/rules.stet has the formula above in a form that proofs can use, and is the f
   the smaller chance. Given the draw rate, they're the formula's odds, to within a percentage point.
 
 ### Where the proofs stop
-- They begin at rows that have been read, and end before anything is printed.
+- They begin when the file's reader hands over a match, and end before anything is printed.
+- They take the reader's word for which names are one team, so a club with two names is two teams.
 - They're about runs that finish, so they don't rule out a crash or say anything about speed.
 - The rules and the code share one table of Elo's curve. It's proved never to fall, and its
   values are only tested.
@@ -125,8 +126,9 @@ src/rules.stet has the formula above in a form that proofs can use, and is the f
 ## What's only tested
 - src/rules.stet says what this page does. The program is compared with two replays that were written
   from this page, in src/replay.tests and test/replay.py.
-- Reading the file and the options, and telling which names are one team. The quick reader gives the
-  same history as the general one, and the order of the rows doesn't change the formula.
+- Reading the file and the options, and telling which names are one team. Each row is handed over once,
+  with the right date, sides and score. The quick reader gives the same history as the general one, and
+  the order of the rows doesn't change the formula.
 - The date of the latest result is a result's own. It's only proved that no result comes after it.
 - Teams with equal ratings are in order of name.
 - src/main.stet hands each step's results to the next, and the report prints them.
