@@ -8,6 +8,15 @@
   clock is never read, so the same file always gives the same report.
 - **What does "predicted best" mean?** The least squared error between the expected and the actual
   result (the Brier score), over the seasons that are used for tuning.
+- **Should identical rows get a warning?** They're separate matches, since a doubleheader can have the
+  same score twice. So results that are pasted in twice count twice, and nothing says so.
+- **Should a date that's far from the others be refused?** It isn't. One result in 2205 makes a new
+  latest season, so every rating fades and no fixture gets odds.
+- **Should names that are nearly alike get a warning, or be joined?** They're two teams if they differ
+  in an accent (as Greek capitals do), in the kind of apostrophe or by a doubled space, or if a club
+  was renamed.
+- **Should a line break in a cell be refused?** CSV allows it between quotes. So two ditto marks (") in
+  one column join their rows, and a result is lost without a warning.
 
 ## Rules that must always hold
 1. Ratings are whole numbers, and are the ones that I'd get by replaying the matches one by one.
@@ -27,14 +36,15 @@
 - Rankings are as of the latest result. Odds for a fixture in a later season use faded ratings.
 - A fixture dated on or before the latest result gets no odds, and the report counts those.
 - Odds are whole percentages, so a lopsided match can show 100%. The draw rate is at most 50%.
+- If exactly equal sides have an odd number of percentage points to share, the home side gets the extra one.
 - Teams with equal ratings share a rank, and are listed by name.
 - A team with enough matches but no result in the last two seasons is listed as inactive, with no rank.
 - A team that appears only in fixtures is provisional, at 1500.
 - Names that differ only in case or in surrounding spaces are one team, shown under its latest spelling.
   The Turkish ı and İ count as an i, and other accents make a different name.
 - Invisible characters in a name are ignored, and a no-break or other special space counts as a plain one.
-- Identical rows are separate matches, since a doubleheader can have the same score twice.
-- Scores are from 0 to 65,535. One bad row stops the run, and the message gives its line.
+- Scores are from 0 to 65,535. One bad row stops the run, and the message gives its line. A row of
+  empty cells is a bad row. A file that isn't UTF-8 counts as unreadable, and no line is given.
 - In the accuracy chart, a forecast of exactly 0.5 counts as a miss. "Home" on neutral ground is the
   side that's listed first. The baseline expects the tuning seasons' average home result, or 0.5 on
   neutral ground.
