@@ -8,10 +8,6 @@
   clock is never read, so the same file always gives the same report.
 - **What does "predicted best" mean?** The least squared error between the expected and the actual
   result (the Brier score), over the seasons that are used for tuning.
-- **Should identical rows get a warning?** They're separate matches, since a doubleheader can have the
-  same score twice. So results that are pasted in twice count twice, and nothing says so.
-- **Should a date that's far from the others be refused?** It isn't. One result in 2205 makes a new
-  latest season, so every rating fades and no fixture gets odds.
 - **Should names that are nearly alike get a warning, or be joined?** They're two teams if they differ
   in an accent (as Greek capitals do), in the kind of apostrophe or by a doubled space, or if a club
   was renamed.
@@ -25,6 +21,8 @@
 4. The published formula is the one that predicted best, and the held-out seasons have no say in it.
 5. A team with too few matches is listed as provisional, and never given a rank.
 6. The odds for a match add up to 100%, and none is negative.
+7. If a report is printed, every line that gives a result counts exactly once.
+8. A warning appears exactly when its rule says so, in any order of rows, and never changes the report.
 
 ## Other rules that a user would notice
 - Of formulas that tie, the one with the lowest speed wins, then home advantage, margin bonus and fade.
@@ -43,8 +41,14 @@
 - Names that differ only in case or in surrounding spaces are one team, shown under its latest spelling.
   The Turkish ı and İ count as an i, and other accents make a different name.
 - Invisible characters in a name are ignored, and a no-break or other special space counts as a plain one.
-- Scores are from 0 to 65,535. One bad row stops the run, and the message gives its line. A row of
-  empty cells is a bad row. A file that isn't UTF-8 counts as unreadable, and no line is given.
+- Scores are from 0 to 65,535. One bad row stops the run, and the message gives its line.
+- A file that isn't UTF-8 is a mistake in the results. The message gives the first line with such a
+  byte, even if there's a bad row above it.
+- Below the header, a row whose cells are all empty or only spaces is skipped, however many it has, and
+  still counts in line numbers. The cells may be quoted, and a tab or a no-break space is a space.
+- A repeated result, or a gap of over 300 days between results, gets a warning and still counts.
+- Warnings follow the report, so a run that can't write its chart or its report gives none.
+- Of the pairs that are repeated on the latest date, the warning names the first in order of name.
 - In the accuracy chart, a forecast of exactly 0.5 counts as a miss. "Home" on neutral ground is the
   side that's listed first. The baseline expects the tuning seasons' average home result, or 0.5 on
   neutral ground.
