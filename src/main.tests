@@ -113,3 +113,38 @@ test "a damaged file gets a report or a message, and never a panic" (position: u
     }
   })
 }
+
+const desk_options = "--min-matches 2 --speed 20 --home-advantage 50 --margin-bonus 50 --fade 25"
+
+fn run_on(file: [u8]) -> CommandResult {
+  write_file("results.csv", file)
+  run_command("results.csv {desk_options}")
+}
+
+fn refusal(message: Str) -> CommandResult {
+  CommandResult { exit_code: 1, stderr: "tuner: {message}\n" }
+}
+
+const line_break = "a cell has a line break or isn't closed, so check the quotation marks"
+
+test "ditto marks stop the run, whether or not their column is read" with scenarios {
+  in_ground = """
+    date,home,away,home_score,away_score,ground
+    2024-04-20,Ashby,Brook,2,0,Park
+    2024-04-27,Ashby,Carrow,1,0,"
+    2024-05-04,Ashby,Dunmore,0,3,"
+    2024-09-07,Brook,Ashby,1,1,Lane
+
+    """
+  in_home = """
+    date,home,away,home_score,away_score
+    2024-04-20,Ashby,Brook,2,0
+    2024-04-27,",Carrow,1,0
+    2024-05-04,",Dunmore,0,3
+    2024-09-07,Brook,Ashby,1,1
+
+    """
+  with_tool(() => {
+    expect run_on(each(in_ground, in_home)) == refusal("{line_break}, on line 3")
+  })
+}
