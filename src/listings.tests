@@ -91,3 +91,47 @@ test "a date or a score that's out of range is refused" {
 test "without a column for scores, results aren't taken for fixtures" {
   expect parse("date,home,away,hg,ag\n2020-01-01,Ayr,Bath,1,0\n") fails csv.RecordError { .. }
 }
+
+type Column = Int where 0 <= it < 7
+type Slip = ditto | opening_quote | line_feed | carriage_return | both_breaks
+
+// How a line was typed. Each slip leaves a quoted cell open at a line break.
+data Typing { is_quoted: Bool, follows_blank_line: Bool, slip: (Column, Slip)? }
+
+fn Typing.line(self, plain: Str) -> Text {
+  var cells = plain.split(',').map(cell => "{cell}")
+  if @is_quoted and @slip is none { cells = cells.map(cell => "\"{cell}\"") }
+  if @slip is some((column, slip)) {
+    cells[column] = match slip {
+      :ditto => "\""
+      :opening_quote => "\"{cells[column]}"
+      :line_feed => "\"{cells[column]}\n\""
+      :carriage_return => "\"\r{cells[column]}\""
+      :both_breaks => "\"\r\n{cells[column]}\""
+    }
+  }
+
+  cells.join(",")
+}
+
+test "each line is read once, or the first that doesn't end its row is refused" (
+  first: Typing,
+  rest: List<Typing>,
+) {
+  var text = "", first_slip: Int? = none
+  for number, typing in [first] + rest {
+    if typing.follows_blank_line { text.add("\n") }
+    if typing.slip is not none and first_slip is none { first_slip = text.count("\n") + 1 }
+    row = "2020-01-01,{number},Ayr,1,0,,Park"
+    text.add(typing.line(if number == 0 { "{header.trim()},ground" } else { row }))
+    text.add(sim.one_of(["\n", "\r\n"]))
+  }
+
+  listings = parse(text) catch BadRow(bad) {
+    expect bad.line == first_slip and bad.problem.message.contains("quotation marks")
+    return
+  }
+
+  expect first_slip is none
+  expect listings.map(listing => listing.home) == List.filled_by(rest.size, i => "{i + 1}")
+}
