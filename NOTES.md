@@ -11,8 +11,6 @@
 - **Should names that are nearly alike get a warning, or be joined?** They're two teams if they differ
   in an accent (as Greek capitals do), in the kind of apostrophe or by a doubled space, or if a club
   was renamed.
-- **Should a line break in a cell be refused?** CSV allows it between quotes. So two ditto marks (") in
-  one column join their rows, and a result is lost without a warning.
 
 ## Rules that must always hold
 1. Ratings are whole numbers, and are the ones that I'd get by replaying the matches one by one.
@@ -42,6 +40,7 @@
   The Turkish ı and İ count as an i, and other accents make a different name.
 - Invisible characters in a name are ignored, and a no-break or other special space counts as a plain one.
 - Scores are from 0 to 65,535. One bad row stops the run, and the message gives its line.
+- A carriage return between quotation marks is a line break too. Unicode's other separators aren't.
 - A file that isn't UTF-8 is a mistake in the results. The message gives the first line with such a
   byte, even if there's a bad row above it.
 - Below the header, a row whose cells are all empty or only spaces is skipped, however many it has, and

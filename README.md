@@ -12,7 +12,8 @@ It chooses among 36,960 formulas by default, which takes under a tenth of a seco
 
 ## The results file
 It's a CSV file in UTF-8, with its rows in any order. A row with blank scores is a fixture. `neutral`
-is optional, and other columns are ignored.
+is optional, and other columns are ignored. A row is one line: a cell may be quoted, but a line break in
+any cell stops the run. So don't use ditto marks (").
 
     date,home,away,home_score,away_score,neutral
     2025-09-06,Ashby Town,Brook Rovers,2,1,

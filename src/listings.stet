@@ -1,5 +1,6 @@
 // Reads the desk's CSV file, which lists results and fixtures in any order.
 import csv
+import system
 import time
 import unicode
 import ./team_names
@@ -12,6 +13,7 @@ pub data Listing { date: time.Date, home: Text, away: Text, is_neutral: Bool, sc
 pub data BadRow { line: Int, problem: Problem }
 
 pub table Problem | message: Str {
+  line_break      | "a cell has a line break or isn't closed, so check the quotation marks"
   missing_team    | "a team's name is blank"
   plays_itself    | "a team can't play itself"
   half_a_score    | "give both scores for a result, or neither for a fixture"
@@ -31,15 +33,28 @@ Row is csv.Csv
 
 const row_options = csv.RecordOptions { allow_missing: ["neutral"], trim_cells: true }
 
+// A row is one line. CSV lets a quoted cell run on, but then two ditto marks would join their rows.
 pub fn parse(text: Str) -> List<Listing> {
-  relabeled = number_ignored_columns(text)
-  var reader = csv.named_reader(if relabeled is some(changed) { changed[..] } else { text }, ',')
-  reader.rename_columns(column_name)
+  var reader = csv.named_line_reader_with(csv.Options { max_row_bytes: system.no_limit })
   var listings = List<Listing>()
-  while reader.next() {
-    row = reader.decode<Row>(row_options)
-    listing = row.to_listing() catch problem { fail BadRow { line: reader.line, problem } }
-    listings.push(listing)
+  for index, written in text.lines() {
+    line = index + 1
+    step = if reader.names.is_empty() {
+      reader.add_line(with_column_names(written))
+    } else {
+      reader.add_line(written)
+    }
+
+    has_quoted_return = written.has('\r') and step is not :invalid(:bare_cr)
+    if reader.is_mid_row() or has_quoted_return { fail BadRow { line, problem: :line_break } }
+    match step {
+      :need_input => {}
+      :invalid(kind) => fail csv.ParseError { line, kind }
+      :row => {
+        row = reader.decode<Row>(row_options)
+        listings.push(row.to_listing() catch problem { fail BadRow { line, problem } })
+      }
+    }
   }
 
   listings
@@ -47,23 +62,24 @@ pub fn parse(text: Str) -> List<Listing> {
 
 pub fn column_name(heading: Str) -> Text { heading.trim().lower_ascii() }
 
-// The CSV reader refuses two columns of one name, even if neither is read. So this puts a number
-// before each ignored column's heading. It returns none if the names differ already.
-fn number_ignored_columns(text: Str) -> Text? {
-  var header = csv.reader(text, ',')
-  if not header.next() { return none }
-  names = header.row.map(column_name)
-  if Set.of(names).size == names.size { return none }
+// Puts each column's name in place of its heading. A line that's blank or isn't CSV is left as it
+// is, for the reader to skip or refuse.
+fn with_column_names(header: Str) -> Text {
+  rows = csv.rows(header, ',') catch csv.ParseError(_) { return header }
+  headings = rows.first() else return header
+  var names = headings.map(column_name)
 
-  wanted = csv.column_names<Row>()
-  var changes = List<csv.Change>()
-  for at, heading in header.row {
-    if not wanted.has(names[at]) { changes.push(:set(header.row_number, at, "{at} {heading}")) }
+  // The reader refuses two columns of one name, even if neither is read. So those get numbers.
+  if Set.of(names).size < names.size {
+    wanted = csv.column_names<Row>()
+    for at, edit name in names {
+      if not wanted.has(name) { name = column_name("{at} {headings[at]}") }
+    }
   }
 
-  csv.with_changes(text, csv.Writer.for_programs(','), changes) catch csv.MissingRow(_) {
-    panic("the header was just read")
-  }
+  var writer = csv.Writer.for_programs(',')
+  writer.write_row(names)
+  writer.take_text()
 }
 
 fn Row.to_listing(self) -> Listing {

@@ -30,7 +30,7 @@ fn with_other_columns(rows: [Str], fillers: [Text]) -> Text {
   var cells = rows.map(row => row.split(',').map(cell => "{cell}"))
   for filler in fillers {
     at = Sim.below(cells[0].size + 1)
-    heading: Text = sim.one_of(["xG", "XG ", "", " ", "home.xG", "1", "Half\ntime", "#{filler}"])
+    heading: Text = sim.one_of(["xG", "XG ", "", " ", "home.xG", "1", "Half, time", "#{filler}"])
     for i, edit row in cells {
       row.insert(at, if i == 0 { heading } else { filler })
     }
@@ -43,7 +43,19 @@ fn with_other_columns(rows: [Str], fillers: [Text]) -> Text {
 
 test "other columns change nothing, whatever their names and contents" (fillers: List<Text>) {
   rows = [header.trim(), "2020-01-01,Ayr,Bath,2,1,yes", "2020-01-08,Bath,Ayr,,,"]
-  expect parse(with_other_columns(rows, fillers)) == parse(rows.join("\n"))
+  expect parse(with_other_columns(rows, fillers.map(on_one_line))) == parse(rows.join("\n"))
+}
+
+fn on_one_line(text: Text) -> Text { text.replace("\n", " ").replace("\r", " ") }
+
+test "a line break is refused even in an ignored column" (fillers: List<Text>, more: Text) {
+  broken = "{more}{each("\n", "\r")}"
+  text = with_other_columns([header.trim(), "2020-01-01,Ayr,Bath,2,1,"], fillers + [broken])
+  expect parse(text) fails BadRow { problem: :line_break, .. }
+}
+
+test "a long cell is read" {
+  expect parse("{header}2020-01-01,Ayr,Bath,2,1,{" ".repeat(2 << 20)}").size == 1
 }
 
 test "other columns don't hide a bad row's line" (count: u8) {
@@ -59,7 +71,8 @@ test "other columns don't hide a bad row's line" (count: u8) {
 
 test "a column that's read can't be given twice" (fillers: List<Text>) {
   again = each("date", "Home", " away", "home_score", "AWAY_SCORE", "neutral")
-  text = with_other_columns(["{header.trim()},{again}", "2020-01-01,Ayr,Bath,2,1,,1"], fillers)
+  rows = ["{header.trim()},{again}", "2020-01-01,Ayr,Bath,2,1,,1"]
+  text = with_other_columns(rows.map(row => row[..]), fillers.map(on_one_line))
   expect parse(text) fails csv.ParseError { kind: :duplicate_column, .. }
 }
 
