@@ -148,3 +148,26 @@ test "ditto marks stop the run, whether or not their column is read" with scenar
     expect run_on(each(in_ground, in_home)) == refusal("{line_break}, on line 3")
   })
 }
+
+test "a space or an apostrophe doesn't split a club, but an accent does" with scenarios {
+  file = """
+    date,home,away,home_score,away_score
+    2024-04-20,King's  Lynn,Málaga,2,0
+    2024-04-27,Malaga,King's Lynn,1,1
+    2024-05-04,Málaga,KING‘S LYNN,0,1
+    2024-09-07,King’s Lynn,Malaga,4,0
+
+    """
+  rankings = """
+    Rank  Team         Rating  Played
+       1  King’s Lynn    1535       4
+       2  Malaga         1483       2
+       3  Málaga         1482       2
+
+    NEXT WEEK'S ODDS
+    """
+  with_tool(() => {
+    run = run_on(file)
+    expect run.stdout.contains(rankings) and run.exit_code == 0 and run.stderr == ""
+  })
+}
