@@ -175,3 +175,34 @@ test "no character that can't be seen makes another team, wherever it is" {
     }
   }
 }
+
+// Each list has ways to type one thing. No two lists look alike.
+const name_parts: List<List<Text>> = [
+  [" ", "  ", "   ", "\u{a0}", " \u{a0}", "\u{2003} ", " \u{200b} "],
+  ["'", "‘", "’"],
+  ["s", "S"],
+  ["é", "É", "e\u{301}"],
+  ["e"],
+  ["`"],
+]
+
+// Two ways to type one part of a name.
+data Part { kind: u8, first_way: u8, second_way: u8 }
+
+test "no way to type its spaces and apostrophes makes another team" (parts: List<Part>) {
+  var name = "A", other = "A"
+  for part in parts {
+    ways = name_parts[part.kind % name_parts.size]
+    name.add(ways[part.first_way % ways.size])
+    other.add(ways[part.second_way % ways.size])
+  }
+
+  expect_one_team("{name}z", "{other}z")
+}
+
+test "a name with one part changed, left out or doubled is another team" {
+  parts = name_parts.map(ways => ways[0])
+  middles = [""] + parts + parts[1..].map(part => part + part)
+  rows = middles.map(middle => "2020-01-01,A{middle}z,Ayr,1,0,")
+  expect helpers.history_of(rows.map(row => row[..])).teams.size == middles.size + 1
+}
