@@ -8,9 +8,6 @@
   clock is never read, so the same file always gives the same report.
 - **What does "predicted best" mean?** The least squared error between the expected and the actual
   result (the Brier score), over the seasons that are used for tuning.
-- **Should names that are nearly alike get a warning, or be joined?** They're two teams if they differ
-  in an accent (as Greek capitals do), in the kind of apostrophe or by a doubled space, or if a club
-  was renamed.
 
 ## Rules that must always hold
 1. Ratings are whole numbers, and are the ones that I'd get by replaying the matches one by one.
@@ -39,6 +36,8 @@
 - Names that differ only in case or in surrounding spaces are one team, shown under its latest spelling.
   The Turkish ı and İ count as an i, and other accents make a different name.
 - Invisible characters in a name are ignored, and a no-break or other special space counts as a plain one.
+- When names are compared, a run of spaces counts as one space, and ‘ and ’ count as '. A tab inside a
+  name isn't a space.
 - Scores are from 0 to 65,535. One bad row stops the run, and the message gives its line.
 - A carriage return between quotation marks is a line break too. Unicode's other separators aren't.
 - A file that isn't UTF-8 is a mistake in the results. The message gives the first line with such a

@@ -3,7 +3,8 @@ import unicode
 
 // Two names are one team if they have the same key.
 pub fn key(name: Str) -> Text {
-  unicode.name_key(if name.is_ascii() { name } else { simplified(name)[..] })
+  is_simple = name.is_ascii() and not name.contains("  ")
+  unicode.name_key(if is_simple { name } else { simplified(name)[..] })
 }
 
 // Whether there's nothing to see in it.
@@ -13,7 +14,8 @@ pub fn is_blank(name: Str) -> Bool {
 
 const dot_above = '\u{307}'
 
-// Leaves out what can't be seen, and has one kind of space.
+// Leaves out what can't be seen, and has one kind of apostrophe, and one space for a run of any
+// kinds.
 //
 // Turkish pairs i with İ and ı with I, where other languages pair i with I. A name doesn't say
 // which language it's in, so all four are one letter.
@@ -22,8 +24,11 @@ fn simplified(name: Str) -> Text {
   for c in unicode.nfd(name).chars {
     if unicode.is_default_ignorable(c) { continue }
     if c == dot_above and (plain.ends_with("i") or plain.ends_with("I")) { continue }
-    is_odd_space = c.is_space() and Int(c) >= 0x80  // An ASCII name doesn't come this way.
-    plain.push_char(if c == 'ı' { 'i' } else if is_odd_space { ' ' } else { c })
+    if c == ' ' or (c.is_space() and Int(c) >= 0x80) {
+      if not plain.ends_with(" ") { plain.push(' ') }
+    } else {
+      plain.push_char(if c == 'ı' { 'i' } else if c is '‘' | '’' { '\'' } else { c })
+    }
   }
 
   plain
