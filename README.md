@@ -36,8 +36,8 @@ A range is `FIRST:LAST:STEP`, `FIRST:LAST` or one number. Every combination is t
 
     tmp/tuner tmp/results.csv --hold-out 5 --speed 5:25 --margin-bonus 100:200:10 --fade 30
 
-The exit code is 1 for a mistake in the results, and 2 for a bad option or a file that can't be read
-or written.
+The exit code is 1 for a mistake in the results, which includes a byte that isn't UTF-8. It's 2 for a bad
+option or a file that can't be read or written.
 
 ## The formula, for readers
 Every team starts at 1500. Halves are rounded away from zero.

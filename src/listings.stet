@@ -13,6 +13,7 @@ pub data Listing { date: time.Date, home: Text, away: Text, is_neutral: Bool, sc
 pub data BadRow { line: Int, problem: Problem }
 
 pub table Problem | message: Str {
+  not_utf8        | "there's a byte that isn't UTF-8, so save the file as UTF-8"
   line_break      | "a cell has a line break or isn't closed, so check the quotation marks"
   missing_team    | "a team's name is blank"
   plays_itself    | "a team can't play itself"
@@ -32,6 +33,13 @@ data Row {
 Row is csv.Csv
 
 const row_options = csv.RecordOptions { allow_missing: ["neutral"], trim_cells: true }
+
+pub fn text_of(file: [u8]) -> Str {
+  file.utf8() else {
+    at = file.find_invalid_utf8() else panic("it isn't UTF-8")
+    fail BadRow { line: 1 + file[..at].count(byte => byte == '\n'), problem: :not_utf8 }
+  }
+}
 
 // A row is one line. CSV lets a quoted cell run on, but then two ditto marks would join their rows.
 pub fn parse(text: Str) -> List<Listing> {

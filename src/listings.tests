@@ -148,3 +148,16 @@ test "each line is read once, or the first that doesn't end its row is refused" 
   expect first_slip is none
   expect listings.map(listing => listing.home) == List.filled_by(rest.size, i => "{i + 1}")
 }
+
+test "the line that's given is the first that isn't UTF-8" (pieces: List<u8>) {
+  // Among these are the two halves of é.
+  alphabet: [List<u8>; 6] = [['a'], ['\n'], ['\r', '\n'], [0xc3, 0xa9], [0xc3], [0xa9]]
+  file = pieces.flat_map(n => alphabet[n % alphabet.size])
+  first_bad = file.split('\n').list().find_where(line => line.utf8() is none)
+  text = text_of(file) catch BadRow(bad) {
+    expect first_bad == bad.line - 1 and bad.problem == :not_utf8
+    return
+  }
+
+  expect first_bad is none and text.bytes == file
+}

@@ -51,7 +51,7 @@ data ChartOverResults {}
 
 fn read_history(path: Path, first_month: time.Month) -> History {
   skim.read(path, first_month)
-    else ledger.history_of(listings.parse(io.read_text(path)), first_month)
+    else ledger.history_of(listings.parse(listings.text_of(io.read(path))), first_month)
 }
 
 fn run(options: Options) {

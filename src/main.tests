@@ -108,7 +108,7 @@ test "a damaged file gets a report or a message, and never a panic" (position: u
     if run.exit_code == 0 {
       expect run.stdout.contains("RANKINGS")
     } else {
-      expect run.exit_code == if input.utf8() is none { 2 } else { 1 }
+      expect run.exit_code == 1
       expect run.stdout == "" and run.stderr.starts_with("tuner: ")
     }
   })
@@ -169,5 +169,14 @@ test "a space or an apostrophe doesn't split a club, but an accent does" with sc
   with_tool(() => {
     run = run_on(file)
     expect run.stdout.contains(rankings) and run.exit_code == 0 and run.stderr == ""
+  })
+}
+
+test "a file that isn't UTF-8 is refused at its first such line" with scenarios {
+  malaga = concat(["2020-01-01,M", [0xe1], "laga,Ayr,1,0,\n"])
+  message = "there's a byte that isn't UTF-8, so save the file as UTF-8, on line 4"
+  with_tool(() => {
+    above = "{header}2020-01-01,Évry,Ayr,1,{each("0", "nil")},\r\n\n"
+    expect run_on(concat([above, malaga, malaga, results])) == refusal(message)
   })
 }
