@@ -42,8 +42,8 @@
 - A carriage return between quotation marks is a line break too. Unicode's other separators aren't.
 - A file that isn't UTF-8 is a mistake in the results. The message gives the first line with such a
   byte, even if there's a bad row above it.
-- Below the header, a row whose cells are all empty or only spaces is skipped, however many it has, and
-  still counts in line numbers. The cells may be quoted, and a tab or a no-break space is a space.
+- A row of empty cells is skipped however many it has, and still counts in line numbers. Its cells may
+  be quoted, and may hold tabs or no-break spaces.
 - A repeated result, or a gap of over 300 days between results, gets a warning and still counts.
 - Warnings follow the report, so a run that can't write its chart or its report gives none.
 - Of the pairs that are repeated on the latest date, the warning names the first in order of name.

@@ -13,7 +13,8 @@ It chooses among 36,960 formulas by default, which takes under a tenth of a seco
 ## The results file
 It's a CSV file in UTF-8, with its rows in any order. A row with blank scores is a fixture. `neutral`
 is optional, and other columns are ignored. A row is one line: a cell may be quoted, but a line break in
-any cell stops the run. So don't use ditto marks (").
+any cell stops the run. So don't use ditto marks ("). Below the header, a row whose cells are all
+empty or only spaces is skipped.
 
     date,home,away,home_score,away_score,neutral
     2025-09-06,Ashby Town,Brook Rovers,2,1,
@@ -74,8 +75,8 @@ lower bound on its error is above another's exact error. src/search.stet does th
    once its error so far and its floor for the remaining matches are too much (src/screen.stet).
 3. The few that are left get their exact errors in 32-bit lanes (src/lanes.stet).
 
-It gains less if teams often play twice in a day. A file with quoted cells, or a pipe, is read by a
-general CSV reader, which adds about 0.05 s and 14 MB.
+It gains less if teams often play twice in a day. A file with quoted cells or rows of empty cells,
+or a pipe, is read by a general CSV reader, which adds about 0.05 s and 18 MB.
 
 ## What's proved
 src/rules.stet has the formula above in a form that proofs can use, and is the file to review.

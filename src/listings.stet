@@ -57,6 +57,8 @@ pub fn parse(text: Str) -> List<Listing> {
     if reader.is_mid_row() or has_quoted_return { fail BadRow { line, problem: :line_break } }
     match step {
       :need_input => {}
+      :row if are_empty(reader.row) => {}
+      :invalid(:wrong_cell_count) if has_only_empty_cells(written) => {}
       :invalid(kind) => fail csv.ParseError { line, kind }
       :row => {
         row = reader.decode<Row>(row_options)
@@ -66,6 +68,15 @@ pub fn parse(text: Str) -> List<Listing> {
   }
 
   listings
+}
+
+// A spreadsheet saves a row that has nothing in it as commas.
+fn are_empty(cells: [Text]) -> Bool { cells.all(cell => unicode.trim(cell).is_empty()) }
+
+fn has_only_empty_cells(line: Str) -> Bool {
+  var reader = csv.reader_with_blank_lines(line, ',')
+  _ = reader.next() catch csv.ParseError(_) { return false }
+  are_empty(reader.row)
 }
 
 pub fn column_name(heading: Str) -> Text { heading.trim().lower_ascii() }

@@ -161,3 +161,51 @@ test "the line that's given is the first that isn't UTF-8" (pieces: List<u8>) {
 
   expect first_bad is none and text.bytes == file
 }
+
+fn empty_cells(count: Size) -> List<Text> {
+  List.filled_by(count, _ => sim.one_of(["", " ", "   ", "\t", "\u{a0}", "\"\"", "\" \""]))
+}
+
+test "rows of empty cells are like blank lines, however wide" (widths: List<u8>) {
+  var text: Text = header, plain: Text = header
+  for number, width in widths {
+    row = "2020-01-01,{number},Ayr,1,0,\n"
+    text.add("{empty_cells(width % 10).join(",")}{sim.one_of(["\n", "\r\n"])}{row}")
+    plain.add(row)
+  }
+
+  expect parse(text) == parse(plain)
+  _ = parse("{text}2020-01-01,Ayr,Ayr,1,0,") catch BadRow(bad) {
+    expect bad == BadRow { line: 2 + 2 * widths.size, problem: :plays_itself }
+    return
+  }
+
+  panic("the row was accepted")
+}
+
+test "a row of empty cells but one is refused, however wide" (width: u8) {
+  var cells = empty_cells(1 + width % 9)
+  cells[Sim.below(cells.size)] =
+    each("x", "0", "\",\"", "\"\"\"\"", " \"\"", "\"", "\"\n\"", "\u{feff}")
+  _ = parse("{header}{cells.join(",")}\n") catch failure {
+    line = match failure {
+      BadRow(e) => e.line
+      csv.ParseError(e) => e.line
+      csv.RecordError(e) => e.line
+    }
+
+    expect line == 2
+    return
+  }
+
+  panic("the row was skipped")
+}
+
+test "a row of empty cells above the header isn't skipped" {
+  expect parse(",,,,,\n{header}") fails csv.RecordError { line: 2, .. }
+}
+
+test "a ditto mark is blamed even in a row that's too wide" {
+  text = "{header}2020-01-01,Ayr,Bath,1,0,,,,\"\n2020-01-08,Ayr,Bath,1,0,,,,\"\n"
+  expect parse(text) fails BadRow { line: 2, problem: :line_break }
+}

@@ -139,13 +139,15 @@ test "ditto marks stop the run, whether or not their column is read" with scenar
   in_home = """
     date,home,away,home_score,away_score
     2024-04-20,Ashby,Brook,2,0
+    ,,,,
     2024-04-27,",Carrow,1,0
     2024-05-04,",Dunmore,0,3
     2024-09-07,Brook,Ashby,1,1
 
     """
   with_tool(() => {
-    expect run_on(each(in_ground, in_home)) == refusal("{line_break}, on line 3")
+    expect run_on(in_ground) == refusal("{line_break}, on line 3")
+    expect run_on(in_home) == refusal("{line_break}, on line 4")
   })
 }
 
@@ -178,5 +180,46 @@ test "a file that isn't UTF-8 is refused at its first such line" with scenarios 
   with_tool(() => {
     above = "{header}2020-01-01,Évry,Ayr,1,{each("0", "nil")},\r\n\n"
     expect run_on(concat([above, malaga, malaga, results])) == refusal(message)
+  })
+}
+
+test "rows of empty cells are skipped, and quoted cells are read" with scenarios {
+  file = """
+    date,home,away,home_score,away_score,ground
+    2024-04-27,Carrow,"Ashby, North",1,1,"The ""Old"" Park"
+    ,,,,,
+    2024-05-04,"Ashby, North",Brook,2,0,
+     , ,
+    2024-09-07,Brook,Carrow,0,1,Lane
+    2024-09-14,Brook,"Ashby, North",,,Lane
+    ,,,,,
+
+    """
+  tables = """
+       1  Ashby, North    1510       2
+       1  Carrow          1510       2
+       3  Brook           1479       2
+
+    NEXT WEEK'S ODDS
+    Date        Home   Away          Home win  Draw  Away win
+    2024-09-14  Brook  Ashby, North       28%   50%       22%
+    """
+  with_tool(() => {
+    run = run_on(file)
+    expect run.stdout.contains(tables) and run.exit_code == 0 and run.stderr == ""
+  })
+}
+
+test "a row with something in an ignored column isn't skipped" with scenarios {
+  file = """
+    date,home,away,home_score,away_score,ground
+    2024-05-04,Ashby,Brook,2,0,Park
+    ,,,,,
+    ,,,,,Lane
+    2024-09-07,Brook,Ashby,1,1,Lane
+
+    """
+  with_tool(() => {
+    expect run_on(file) == refusal("date: must be a date, such as 2026-01-02, on line 4")
   })
 }

@@ -107,3 +107,12 @@ test "neither reader takes a name that has nothing to see" (first: u8, rest: Lis
 test "it gives up on a header that lacks a column or repeats one" {
   expect skimmed(each("", "date,home,away\n", "HOME,{header}")) is none
 }
+
+test "rows of empty cells are left alone, or skipped as the general reader skips them" (
+  widths: [u8; 3],
+) {
+  row = "2020-01-01,Ayr,Bath,1,0,\n"
+  file = header + widths.map(width => "{",".repeat(width % 8)}\n{row}").join("")
+  expect parsed(file) == parsed(header + row.repeat(3))
+  if skimmed(file) is some(history) { expect parsed(file) == history }
+}
