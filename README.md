@@ -21,6 +21,15 @@ empty or only spaces is skipped.
     2026-09-05,Brook Rovers,Ashby Town,0,0,yes
     2026-09-12,Ashby Town,Brook Rovers,,,
 
+### Warnings
+Some slips could also be true, so the rows still count. Warnings go to standard error after the report,
+and change neither the report, the chart nor the exit code. Fixtures never cause one.
+
+    tuner: warning: repeated results: 2, the latest on 2024-05-04 (Ashby and Brook)
+
+- A *repeat* is a result beyond the first between the same two teams on one date, whichever is at home
+  and whatever the score. It may be a doubleheader, or rows that were pasted in twice.
+
 ## Options
 | Option | Default | What it sets |
 |-|-|-|

@@ -213,6 +213,13 @@ pub proof fn dates_keep_their_order(a: time.Date, b: time.Date, first_month: tim
 
 pub fn History.season_of(self, date: time.Date) -> Int { season_year(date, @first_month) }
 
+// The date of a day in the season that began in `year`.
+pub fn History.date_of(self, year: Int, day: SeasonDay) -> time.Date {
+  months = @first_month - 1 + (day - 1) / 31
+  time.Date.of(year + months / 12, months % 12 + 1, (day - 1) % 31 + 1)
+    else panic("the day came from a date")
+}
+
 // Such as "2019-20", or "2019" if seasons are calendar years.
 pub fn History.season_name(self, year: Int) -> Text {
   if @first_month == 1 { "{year}" } else { "{year}-{((year + 1) % 100).zero_pad(2)}" }

@@ -14,6 +14,7 @@ import ./report
 import ./skim
 import ./standings { MinMatches, Standings }
 import ./tuning { SeasonCount }
+import ./warnings
 
 // Tunes an Elo formula on past results, and prints rankings from the one that predicted best.
 // RESULTS is a CSV file with the columns date, home, away, home_score, away_score and, optionally,
@@ -84,7 +85,10 @@ fn run(options: Options) {
   }
 
   io.with_stdout(add => add(sections.join("\n")))
+  for warning in warnings.lines(history) { warn(warning) }
 }
+
+fn warn(message: Str) { Log.line("tuner: warning: {system.unquoted_line(message)}") }
 
 fn complain(exit_code: u8, message: Str) -> u8 {
   io.report(exit_code, "tuner: {system.unquoted_line(message)}")

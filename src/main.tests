@@ -223,3 +223,38 @@ test "a row with something in an ignored column isn't skipped" with scenarios {
     expect run_on(file) == refusal("date: must be a date, such as 2026-01-02, on line 4")
   })
 }
+
+const pasted_twice = """
+  date,home,away,home_score,away_score
+  2024-05-04,Ashby,Brook,2,0
+  2024-04-27,Carrow,Ashby,1,1
+  2024-09-07,Brook,Carrow,0,1
+  2024-04-27,Carrow,Ashby,1,1
+  2024-05-04,Brook,Ashby,1,0
+  2024-09-07,Brook,Carrow,,
+  2024-09-14,Ashby,Carrow,,
+
+  """
+
+test "repeated results get a warning, and still count" with scenarios {
+  rankings = """
+       1  Carrow    1510       3
+       2  Ashby     1504       4
+       3  Brook     1486       3
+    """
+  with_tool(() => {
+    run = run_on(pasted_twice)
+    expect run.exit_code == 0 and run.stdout.contains(rankings)
+    expect run.stderr
+      == "tuner: warning: repeated results: 2, the latest on 2024-05-04 (Ashby and Brook)\n"
+  })
+}
+
+test "a run that prints no report gives no warning" with scenarios {
+  (option, exit_code) = each(("--hold-out 2", 1), ("--chart missing/out.svg", 2))
+  with_tool(() => {
+    write_file("twice", pasted_twice)
+    run = run_command("twice {option} {fixed_formula}")
+    expect run.exit_code == exit_code and run.stdout == "" and not run.stderr.contains("warning")
+  })
+}
