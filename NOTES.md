@@ -44,7 +44,6 @@
   byte, even if there's a bad row above it.
 - A row of empty cells is skipped however many it has, and still counts in line numbers. Its cells may
   be quoted, and may hold tabs or no-break spaces.
-- A gap of over 300 days between results gets a warning.
 - Warnings follow the report, so a run that can't write its chart or its report gives none.
 - Of the pairs that are repeated on the latest date, the warning names the first in order of name.
 - In the accuracy chart, a forecast of exactly 0.5 counts as a miss. "Home" on neutral ground is the

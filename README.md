@@ -26,9 +26,16 @@ Some slips could also be true, so the rows still count. Warnings go to standard 
 and change neither the report, the chart nor the exit code. Fixtures never cause one.
 
     tuner: warning: repeated results: 2, the latest on 2024-05-04 (Ashby and Brook)
+    tuner: warning: gaps of over 300 days between results: 1, the latest from 2024-09-07 to 2204-09-14
 
 - A *repeat* is a result beyond the first between the same two teams on one date, whichever is at home
   and whatever the score. It may be a doubleheader, or rows that were pasted in twice.
+- A *gap* is more than 300 days from one result to the next in order of date. It may be a pause in the
+  league, or a mistyped year, which can fade every rating and remove all odds.
+
+The program can't spot a wrong date that leaves no such gap, a repeat under another date, or a club with
+two names. Names that differ in case, in the number of spaces between words or in a curly apostrophe are
+one team. Names that differ in an accent are two, and so is a club that was renamed.
 
 ## Options
 | Option | Default | What it sets |

@@ -1,9 +1,11 @@
 // Finds likely slips in the results. They may be real, so each gets a warning and changes nothing.
+import time
 import ./history { History, Match, Season, SeasonDay }
 
 pub fn lines(history: History) -> List<Text> {
   var found = List<Text>()
   if about_repeats(history) is some(line) { found.push(line) }
+  if about_gaps(history) is some(line) { found.push(line) }
   found
 }
 
@@ -51,4 +53,37 @@ fn repeats_in(season: Season) -> List<Meeting> {
 fn Meeting.of(year: Int, played: Match) -> Meeting {
   Match { home, away, day, .. } = played
   Meeting { year, day, low: min(home, away), high: max(home, away) }
+}
+
+const max_pause_days = 300
+
+// Two dates that have results, with none between them.
+data Gap { start: time.Date, end: time.Date }
+
+fn about_gaps(history: History) -> Text? {
+  gaps = find_gaps(result_dates(history))
+  Gap { start, end } = try gaps.last()
+  "gaps of over {max_pause_days} days between results: {gaps.size}, the latest from {start} to {end}"
+}
+
+fn find_gaps(dates: [time.Date]) -> List<Gap> {
+  var gaps = List<Gap>()
+  for at in 1..dates.size {
+    (start, end) = (dates[at - 1], dates[at])
+    if end.day_number() - start.day_number() > max_pause_days { gaps.push(Gap { start, end }) }
+  }
+
+  gaps
+}
+
+// Each date that has a result, in order.
+fn result_dates(history: History) -> List<time.Date> {
+  var dates = List<time.Date>()
+  for season in history.seasons {
+    for end in season.day_ends {
+      dates.push(history.date_of(season.year, season.matches[end - 1].day))
+    }
+  }
+
+  dates
 }

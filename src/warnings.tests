@@ -18,12 +18,19 @@ test "a repeat is each result beyond the first, whoever is at home and whatever 
   expect lines(history_of(rows)) == ["repeated results: 2, the latest on 2020-01-01 (Ayr and Bath)"]
 }
 
+test "a fixture doesn't bridge a gap, even from the first date to the last" {
+  rows = ["9999-12-31,Ayr,Bath,1,0,", "0000-01-01,Ayr,Bath,1,0,", "0000-12-31,Ayr,Bath,1,0,"]
+  expect lines(history_of([rows[0], rows[1], "0000-06-01,Ayr,Bath,,,", rows[2]], each(1..=12)))
+    == ["gaps of over 300 days between results: 2, the latest from 0000-12-31 to 9999-12-31"]
+}
+
 test "a file with no results has no warnings" {
   expect lines(history_of([])).is_empty()
   expect lines(history_of(["2020-01-01,Ayr,Bath,,,", "2030-01-01,Ayr,Bath,,,"])).is_empty()
 }
 
-// There are few teams and dates, so that repeats are common. Some dates are a year apart.
+// There are few teams and dates, so that repeats are common. Some dates are a year apart, and
+// some are 299, 300 or 301 days apart.
 data Entry { step: Step, next_day: Bool, home: u8, away: u8, goals: u16? }
 type Step = Int where 0 <= it < 4
 
@@ -52,6 +59,18 @@ fn plain_lines(rows: [Listing]) -> List<Text> {
   if repeats.map(repeat => repeat.0).max() is some(date) {
     pair = repeats.filter(repeat => repeat.0 == date).map(repeat => repeat.1).sorted()[0]
     found.push("repeated results: {repeats.size}, the latest on {date} ({pair})")
+  }
+
+  dates = results.map(row => row.date).sorted()
+  var gaps = List<Text>()
+  for at in 1..dates.size {
+    if dates[at - 1].plus_days(300) is some(limit) and dates[at] > limit {
+      gaps.push("from {dates[at - 1]} to {dates[at]}")
+    }
+  }
+
+  if gaps.last() is some(gap) {
+    found.push("gaps of over 300 days between results: {gaps.size}, the latest {gap}")
   }
 
   found
