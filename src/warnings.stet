@@ -1,6 +1,7 @@
 // Finds likely slips in the results. They may be real, so each gets a warning and changes nothing.
 import time
 import ./history { History, Match, Season, SeasonDay }
+import ./stretches { next_start }
 
 pub fn lines(history: History) -> List<Text> {
   var found = List<Text>()
@@ -12,7 +13,19 @@ pub fn lines(history: History) -> List<Text> {
 // Two teams on one date, whichever is at home. `low` and `high` are positions in History.teams.
 data Meeting { year: Int, day: SeasonDay, low: u32, high: u32 }
 
+spec fn Meeting.has(self, played: Match) -> Bool {
+  played.day == @day and @low < @high and played.has(@low) and played.has(@high)
+}
+
+spec fn Meeting.count_in(self, matches: [Match]) -> Int { matches.count(played => @has(played)) }
+
+spec fn Meeting.result_count(self, seasons: [Season]) -> Int {
+  seasons.sum(season => if season.year == @year { @count_in(season.matches) } else { 0 })
+}
+
 fn about_repeats(history: History) -> Text? {
+  claim (result is none) == every meeting: Meeting { meeting.result_count(history.seasons) <= 1 }
+
   repeats = find_repeats(history.seasons)
   latest = try repeats.min_by(repeat => (-repeat.year, -Int(repeat.day), repeat.names(history)))
   date = history.date_of(latest.year, latest.day)
@@ -30,19 +43,47 @@ fn Meeting.names(self, history: History) -> (Str, Str) {
 
 // Lists a meeting once for each result that it has beyond the first.
 fn find_repeats(seasons: [Season]) -> List<Meeting> {
+  proved require history.are_in_order(seasons)
+  claim every meeting: Meeting {
+    result.count_of(meeting) == max(meeting.result_count(seasons) - 1, 0)
+  }
+
   var repeats = List<Meeting>()
-  for season in seasons { repeats.append(repeats_in(season)) }
+  for at, season in seasons {
+    invariant every meeting: Meeting {
+      repeats.count_of(meeting) == max(meeting.result_count(seasons[..at]) - 1, 0)
+    }
+
+    prove every meeting: Meeting {
+      if meeting.year == season.year { meeting.result_count(seasons[..at]) == 0 }
+    }
+
+    repeats.append(repeats_in(season))
+  }
+
   repeats
 }
 
 // Both teams of a repeat play twice in a day, so it can only be in a clash.
 fn repeats_in(season: Season) -> List<Meeting> {
+  claim are_repeats_of(result, season.year, season.matches)
+
+  spec matches = season.matches
   var repeats = List<Meeting>()
-  for stretch in season.stretches {
+  for number, stretch in season.stretches {
+    invariant are_repeats_of(repeats, season.year, matches[..next_start(season.stretches, number)])
+
     if not stretch.is_clash { continue }
     var seen = Set<Meeting>()
     for at in stretch.start..stretch.end {
+      invariant are_repeats_of(repeats, season.year, matches[..at])
+      invariant every meeting: Meeting {
+        seen.has(meeting)
+          == (meeting.year == season.year and meeting.count_in(matches[stretch.start..at]) > 0)
+      }
+
       meeting = Meeting.of(season.year, season.matches[at])
+      prove meeting.count_in(matches[..stretch.start]) == 0
       if not seen.add(meeting) { repeats.push(meeting) }
     }
   }
@@ -50,7 +91,18 @@ fn repeats_in(season: Season) -> List<Meeting> {
   repeats
 }
 
+spec fn are_repeats_of(repeats: [Meeting], year: Int, matches: [Match]) -> Bool {
+  every meeting: Meeting {
+    repeats.count_of(meeting)
+      == if meeting.year == year { max(meeting.count_in(matches) - 1, 0) } else { 0 }
+  }
+}
+
 fn Meeting.of(year: Int, played: Match) -> Meeting {
+  claim every meeting: Meeting {
+    (meeting == result) == (meeting.year == year and meeting.has(played))
+  }
+
   Match { home, away, day, .. } = played
   Meeting { year, day, low: min(home, away), high: max(home, away) }
 }
