@@ -213,8 +213,22 @@ pub proof fn dates_keep_their_order(a: time.Date, b: time.Date, first_month: tim
 
 pub fn History.season_of(self, date: time.Date) -> Int { season_year(date, @first_month) }
 
+pub spec fn Season.is_on(self, at: Int, date: time.Date, first_month: time.Month) -> Bool {
+  @year == season_year(date, first_month) and @matches.get(at)?.day == season_day(date, first_month)
+}
+
+pub spec fn Season.has_result_on(self, date: time.Date, first_month: time.Month) -> Bool {
+  any at in 0..@matches.size { @is_on(at, date, first_month) }
+}
+
+pub spec fn History.has_result_on(self, date: time.Date) -> Bool {
+  any season in @seasons { season.has_result_on(date, @first_month) }
+}
+
 // The date of a day in the season that began in `year`.
 pub fn History.date_of(self, year: Int, day: SeasonDay) -> time.Date {
+  claim season_year(result, @first_month) == year and season_day(result, @first_month) == day
+
   months = @first_month - 1 + (day - 1) / 31
   time.Date.of(year + months / 12, months % 12 + 1, (day - 1) % 31 + 1)
     else panic("the day came from a date")

@@ -56,6 +56,10 @@ fn read_history(path: Path, first_month: time.Month) -> History {
 }
 
 fn run(options: Options) {
+  // A warning only follows a report that was printed in full, so it can't change the report or
+  // chart.
+  claim before warn(_) { io.with_stdout returned _ }
+
   if options.chart is some(file) and io.is_same_file(file.path(), options.results.path()) {
     fail ChartOverResults {}
   }

@@ -1,6 +1,6 @@
 // Finds likely slips in the results. They may be real, so each gets a warning and changes nothing.
 import time
-import ./history { History, Match, Season, SeasonDay }
+import ./history { History, Match, Season, SeasonDay, day_start }
 import ./stretches { next_start }
 
 pub fn lines(history: History) -> List<Text> {
@@ -112,15 +112,38 @@ const max_pause_days = 300
 // Two dates that have results, with none between them.
 data Gap { start: time.Date, end: time.Date }
 
+spec fn Gap.is_in(self, history: History) -> Bool {
+  history.has_result_on(@start)
+    and history.has_result_on(@end)
+    and @end.day_number() - @start.day_number() > 300
+    and every date: time.Date {
+      if @start < date < @end { not history.has_result_on(date) }
+    }
+}
+
 fn about_gaps(history: History) -> Text? {
-  gaps = find_gaps(result_dates(history))
+  claim (result is none) == every gap: Gap { not gap.is_in(history) }
+
+  gaps = find_gaps(history)
   Gap { start, end } = try gaps.last()
   "gaps of over {max_pause_days} days between results: {gaps.size}, the latest from {start} to {end}"
 }
 
-fn find_gaps(dates: [time.Date]) -> List<Gap> {
+fn find_gaps(history: History) -> List<Gap> {
+  // It lists just the gaps, each once, and the latest comes last.
+  claim every gap: Gap { result.has(gap) == gap.is_in(history) }
+  claim every j in 0..result.size {
+    every i in 0..j { result[i].end < result[j].end }
+  }
+
+  dates = result_dates(history)
   var gaps = List<Gap>()
   for at in 1..dates.size {
+    invariant every gap in gaps { gap.is_in(history) and gap.end <= dates[at - 1] }
+    invariant every gap: Gap {
+      if gap.is_in(history) and gap.end <= dates[at - 1] { gaps.has(gap) }
+    }
+
     (start, end) = (dates[at - 1], dates[at])
     if end.day_number() - start.day_number() > max_pause_days { gaps.push(Gap { start, end }) }
   }
@@ -128,13 +151,46 @@ fn find_gaps(dates: [time.Date]) -> List<Gap> {
   gaps
 }
 
-// Each date that has a result, in order.
+spec fn are_rising(dates: [time.Date]) -> Bool {
+  every j in 0..dates.size {
+    every i in 0..j { dates[i] < dates[j] }
+  }
+}
+
 fn result_dates(history: History) -> List<time.Date> {
+  claim are_rising(result)
+  claim every date: time.Date { result.has(date) == history.has_result_on(date) }
+
   var dates = List<time.Date>()
-  for season in history.seasons {
-    for end in season.day_ends {
-      dates.push(history.date_of(season.year, season.matches[end - 1].day))
+  for at, season in history.seasons {
+    invariant are_rising(dates)
+    invariant every date: time.Date {
+      dates.has(date)
+        == any i in 0..at { history.seasons[i].has_result_on(date, history.first_month) }
     }
+
+    dates.append(dates_in(season, history))
+  }
+
+  dates
+}
+
+fn dates_in(season: Season, history: History) -> List<time.Date> {
+  claim are_rising(result)
+  claim every date: time.Date {
+    result.has(date) == season.has_result_on(date, history.first_month)
+  }
+
+  var dates = List<time.Date>()
+  for number, end in season.day_ends {
+    spec start = day_start(season.day_ends, number)
+
+    invariant are_rising(dates)
+    invariant every date: time.Date {
+      dates.has(date) == any i in 0..start { season.is_on(i, date, history.first_month) }
+    }
+
+    dates.push(history.date_of(season.year, season.matches[end - 1].day))
   }
 
   dates
