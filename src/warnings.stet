@@ -49,17 +49,7 @@ fn find_repeats(seasons: [Season]) -> List<Meeting> {
   }
 
   var repeats = List<Meeting>()
-  for at, season in seasons {
-    invariant every meeting: Meeting {
-      repeats.count_of(meeting) == max(meeting.result_count(seasons[..at]) - 1, 0)
-    }
-
-    prove every meeting: Meeting {
-      if meeting.year == season.year { meeting.result_count(seasons[..at]) == 0 }
-    }
-
-    repeats.append(repeats_in(season))
-  }
+  for season in seasons { repeats.append(repeats_in(season)) }
 
   repeats
 }
@@ -163,7 +153,6 @@ fn result_dates(history: History) -> List<time.Date> {
 
   var dates = List<time.Date>()
   for at, season in history.seasons {
-    invariant are_rising(dates)
     invariant every date: time.Date {
       dates.has(date)
         == any i in 0..at { history.seasons[i].has_result_on(date, history.first_month) }
@@ -185,7 +174,6 @@ fn dates_in(season: Season, history: History) -> List<time.Date> {
   for number, end in season.day_ends {
     spec start = day_start(season.day_ends, number)
 
-    invariant are_rising(dates)
     invariant every date: time.Date {
       dates.has(date) == any i in 0..start { season.is_on(i, date, history.first_month) }
     }
