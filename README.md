@@ -126,6 +126,13 @@ src/rules.stet has the formula above in a form that proofs can use, and is the f
 - A match's odds add up to 100%, none is negative, and the side that's expected to do better never has
   the smaller chance. Given the draw rate, they're the formula's odds, to within a percentage point.
 
+**Warnings**
+- There's a warning of repeats exactly when two teams have more than one result on a date. The repeats
+  that it counts are each pair's results beyond the first on each date.
+- There's a warning of gaps exactly when two results are over 300 days apart with none between them.
+  The list that it counts has each such gap once, with the latest last.
+- The program only warns after it has printed the whole report.
+
 ### Where the proofs stop
 - They begin when the file's reader hands over a match, and end before anything is printed.
 - They take the reader's word for which names are one team, so a club with two names is two teams.
@@ -144,9 +151,11 @@ src/rules.stet has the formula above in a form that proofs can use, and is the f
 ## What's only tested
 - src/rules.stet says what this page does. The program is compared with two replays that were written
   from this page, in src/replay.tests and test/replay.py.
-- Reading the file and the options, and telling which names are one team. Each row is handed over once,
-  with the right date, sides and score. The quick reader gives the same history as the general one, and
-  the order of the rows doesn't change the formula.
+- Reading the file and the options, and telling which names are one team. Each line that gives a result
+  is handed over once, with the right date, sides and score, or the run stops. The quick reader gives the
+  same history as the general one, and the order of the rows doesn't change the formula.
+- The warnings' words, numbers and order, and which repeat is named. They're compared with a plain
+  version of their rules, on shuffled rows.
 - The date of the latest result is a result's own. It's only proved that no result comes after it.
 - Teams with equal ratings are in order of name.
 - src/main.stet hands each step's results to the next, and the report prints them.
