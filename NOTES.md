@@ -18,6 +18,10 @@
 6. The odds for a match add up to 100%, and none is negative.
 7. If a report is printed, every line that gives a result counts exactly once.
 8. A warning appears exactly when its rule says so, in any order of rows, and never changes the report.
+9. An account adds up: its opening rating plus its changes is the published rating, and a match's change
+   is the opposite of that in the opponent's account.
+10. Under one formula, the ratings and ranks on the `--since` date don't depend on any later result.
+11. Neither `--since` nor `--team` changes the formula, ratings, ranks, odds, accuracy, chart or warnings.
 
 ## Other rules that a user would notice
 - Of formulas that tie, the one with the lowest speed wins, then home advantage, margin bonus and fade.
@@ -51,3 +55,9 @@
   neutral ground.
 - If one team has over 300,000 matches in the tuning seasons, exact errors are found without SIMD, which is slower.
 - `--chart` replaces its file, but refuses to replace the results.
+- With `--since`, a team goes by its latest spelling, even if that's from after the date.
+- On a season's first day, "Their rating" in an account is the opponent's after the fading.
+- An account's opponents are in the order that the rankings use for names, which is by code point, so
+  capitals come before small letters.
+- A fading in the tuning seasons isn't a match, so it doesn't bring on the line about the tuning.
+- A bad row is reported before an unknown `--team`, and an unknown `--team` before too few seasons.
