@@ -62,6 +62,20 @@ pub fn Season.of(year: Int, take matches: List<Match>, edit appearances: Appeara
   Season { year, matches, day_ends, stretches: arranged }
 }
 
+// The season as it stood after its first `count` matches.
+fn Season.cut_short(self, count: Size) -> Season {
+  require 0 < count <= @matches.size
+  claim result.year == @year and result.matches == @matches[..count]
+
+  matches = @matches[..count]
+  Season {
+    year: @year,
+    matches,
+    day_ends: find_day_ends(matches),
+    stretches: @stretches.map(stretch => stretch.cut_short(count)),
+  }
+}
+
 fn has_rising_days(matches: [Match]) -> Bool {
   claim if result { is_in_date_order(matches) }
 
@@ -165,6 +179,20 @@ pub fn History.of(
   for season in seasons { count_matches(season, edit teams) }
 
   History { first_month, teams, seasons, fixtures, latest_result }
+}
+
+// The history as if the results had ended on the date. Every team keeps its number and its name.
+pub fn History.until(self, date: time.Date) -> History {
+  last_day = (@season_of(date), season_day(date, @first_month))
+  var seasons = List<Season>(), latest_result: time.Date? = none
+  for season in @seasons {
+    count = season.matches.partition_point(played => (season.year, played.day) <= last_day)
+    if count == 0 { break }
+    seasons.push(season.cut_short(count))
+    latest_result = @date_of(season.year, season.matches[count - 1].day)
+  }
+
+  History.of(@first_month, @teams.map(team => team.name), seasons, [], latest_result)
 }
 
 fn count_matches(season: Season, edit teams: [Team]) {

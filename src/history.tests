@@ -36,3 +36,28 @@ test "a file with no rows has no history" {
   expect history_of([])
     == History { first_month: 7, teams: [], seasons: [], fixtures: [], latest_result: none }
 }
+
+test "a history can end on a date, and keeps that day's results" {
+  june_30 = time.Date { year: 2020, month: 6, day: 30 }
+  past = history_of(rows).until(june_30)
+  expect past.seasons.map(season => (season.year, season.day_ends)) == [(2019, [1, 3])]
+  expect past.latest_result == june_30 and past.fixtures.is_empty()
+}
+
+test "a history that ends in mid-season keeps every team, and counts only the results so far" {
+  past = history_of(rows).until(time.Date { year: 2020, month: 6, day: 29 })
+  expect past.latest_result == time.Date { year: 2019, month: 12, day: 31 }
+  expect past.teams == [
+    Team { name: "Ayr", played: 1, last_season: 2019 },
+    Team { name: "Cork", played: 1, last_season: 2019 },
+    Team { name: "Derry" },
+    Team { name: "Bath" },
+  ]
+}
+
+test "a history can end before its first result, or after its latest" {
+  history = history_of(rows)
+  expect history.until(time.Date { year: 2019, month: 12, day: 30 }).seasons.is_empty()
+  expect history.until(time.Date { year: 9999, month: 12, day: 31 })
+    == History { ..history, fixtures: [] }
+}

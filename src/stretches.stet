@@ -9,6 +9,11 @@ import ./history { Match, day_start, is_cut_into_days }
 // A clash, or the matches between two clashes.
 pub data Stretch { start: Size, end: Size, is_clash: Bool }
 
+// What's left of it, which may be nothing, if the season ends after `count` matches.
+pub fn Stretch.cut_short(self, count: Size) -> Stretch {
+  Stretch { ..self, start: min(@start, count), end: min(@end, count) }
+}
+
 pub spec fn share_a_team(a: Match, b: Match) -> Bool { a.has(b.home) or a.has(b.away) }
 
 // Match `at` can be forecast once the first `played` are over: they have every earlier day, and
