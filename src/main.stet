@@ -10,6 +10,7 @@ import ./history { History }
 import ./ledger
 import ./listings
 import ./odds
+import ./past { Past }
 import ./report
 import ./skim
 import ./standings { MinMatches, Standings }
@@ -23,6 +24,8 @@ data Options {
   results: cli.File,
   // also save the accuracy chart as an SVG picture
   chart: cli.File?,
+  // show how ranks and ratings have changed since this date
+  since: time.Date?,
   // the month in which a season begins
   season_start: time.Month = 7,
   // how many of the latest seasons to keep out of the tuning (a fifth by default)
@@ -41,6 +44,7 @@ data Options {
 
 Options is cli.Cli {
   results as "RESULTS",
+  since as "--since DATE",
   season_start as "--season-start MONTH",
   speed as "--speed RANGE",
   home_advantage as "--home-advantage RANGE",
@@ -74,13 +78,15 @@ fn run(options: Options) {
 
   tuned = tuning.tune(history, grid, options.hold_out)
   standings = Standings.of(history, tuned.replay.ratings.points, options.min_matches)
+  formula = tuned.replay.ratings.formula
+  past = options.since.map(date => Past.of(history, date, formula, options.min_matches))
   draw_rate =
     odds.fit_draw_rate(history.seasons[..tuned.tuning_count], tuned.replay.forecasts_by_season)
   week = odds.next_week(history, tuned.replay.ratings, draw_rate)
   accuracy = Accuracy.of(history, tuned)
   sections = [
     report.formula_section(history, grid, tuned, draw_rate),
-    report.rankings_section(history, standings, options.min_matches),
+    report.rankings_section(history, standings, options.min_matches, past),
     report.odds_section(history, week, options.min_matches),
     report.accuracy_section(accuracy),
   ]

@@ -301,3 +301,76 @@ test "a run that prints no report gives no warning" with scenarios {
     expect run.exit_code == exit_code and run.stdout == "" and not run.stderr.contains("warning")
   })
 }
+
+const small_league = """
+  date,home,away,home_score,away_score,neutral
+  2023-04-15,Ashby,Brook,2,0,
+  2023-04-15,Carrow,Elmley,1,1,
+  2023-04-22,Elmley,Ashby,3,0,
+  2023-04-22,Brook,Carrow,0,1,
+  2024-04-20,Brook,Ashby,1,1,
+  2024-01-13,Ashby,Carrow,4,0,
+  2024-04-27,Carrow,Brook,2,1,
+  2024-09-07,Dunmore,Ashby,2,0,
+  2024-09-07,Brook,Carrow,3,1,
+  2024-09-14,Ashby,Brook,0,5,yes
+  2024-09-14,Carrow,Dunmore,1,1,
+  2024-09-15,Fenwick,Carrow,0,4,
+  2024-09-21,Ashby,Garth,,,
+
+  """
+
+const one_formula = "--speed 15 --home-advantage 50"
+
+fn run_weekly(file: Str, options: Str, ranges: Str = one_formula) -> CommandResult {
+  write_file("results.csv", file)
+  run_command(
+    "results.csv --chart out.svg --min-matches 2 --margin-bonus 25 --fade 25 {ranges} {options}"
+  )
+}
+
+// The run with other rankings in place of its own.
+fn with_rankings(run: CommandResult, rankings: Str) -> CommandResult {
+  start = run.stdout.find_bytes("RANKINGS") else panic("a report has rankings")
+  end = run.stdout.find_bytes("\nNEXT WEEK") else panic("a report has odds")
+  CommandResult { ..run, stdout: run.stdout[..start] + rankings + run.stdout[end..] }
+}
+
+test "--since shows what has moved in each list, and changes nothing else" with scenarios {
+  rankings = """
+    RANKINGS after the matches of 2024-09-15, with changes since 2024-09-07
+    Rank  Move  Team     Rating  Change  Played
+       1   new  Dunmore    1509      +1       2
+       2     0  Brook      1505     +11       6
+       2    +1  Carrow     1505     +12       7
+       4    -3  Ashby      1489     -11       6
+
+    PROVISIONAL, with fewer than 2 matches
+    Team     Rating  Change  Played  Last season
+    Garth      1500       0       0  none
+    Fenwick    1487     -13       1  2024-25
+
+    INACTIVE, with no result in the last two seasons
+    Team    Rating  Change  Played  Last season
+    Elmley    1505       0       2  2022-23
+
+    """
+  with_tool(() => {
+    plain = run_weekly(small_league, "")
+    plain_chart = read_file("out.svg")
+    expect run_weekly(small_league, "--since 2024-09-07") == with_rankings(plain, rankings)
+    expect read_file("out.svg") == plain_chart
+  })
+}
+
+test "a bad --since exits with 2, and gives no report or chart" with scenarios {
+  date = each("2024-02-30", "2024-9-7", "07/09/2024", "20240907", "2024-09-07T00:00:00Z")
+  with_tool(() => {
+    expect run_weekly(small_league, "--since {date}") == CommandResult {
+      exit_code: 2,
+      stderr: "tuner: --since must be a date, such as 2026-01-02 (see --help)\n",
+    }
+
+    expect read_file("out.svg") is none
+  })
+}

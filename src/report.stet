@@ -6,6 +6,7 @@ import ./elo { Formula }
 import ./grid { Grid, Span }
 import ./history { Fixture, History, Season, Team }
 import ./odds { DrawRate, Odds, Week }
+import ./past { Past }
 import ./standings { Entry, MinMatches, Standings }
 import ./tuning { Tuned }
 
@@ -58,34 +59,46 @@ fn range_note(value: Int, tried: Span, lowest: Int, highest: Int) -> Text {
   }
 }
 
-pub fn rankings_section(history: History, standings: Standings, min_matches: MinMatches) -> Text {
+// With a `past`, the lists also show what has moved since then.
+pub fn rankings_section(
+  history: History,
+  standings: Standings,
+  min_matches: MinMatches,
+  past: Past?,
+) -> Text {
   latest = history.latest_result else panic("a tuned history has results")
-  var text = "RANKINGS after the matches of {latest}\n"
-  if standings.ranked.is_empty() {
-    text.add("No active team has played enough matches to be ranked.\n")
-  } else {
-    var rows: List<List<Text>> = [["Rank", "Team", "Rating", "Played"]]
-    for entry in standings.ranked {
-      rows.push([
-        "{standings.rank(entry.rating)}",
-        entry.team.name,
-        "{entry.rating}",
-        "{entry.team.played}",
-      ])
-    }
-
-    text.add(unicode.format_table(rows, [:right, :left, :right, :right]))
-  }
-
+  since = past.map(then => ", with changes since {then.date}") else ""
   too_few = "PROVISIONAL, with fewer than {counted(min_matches, "match", "matches")}"
-  text.add(unranked_list(too_few, standings.provisional, history))
-  text.add(
-    unranked_list("INACTIVE, with no result in the last two seasons", standings.inactive, history)
-  )
-  text
+  inactive = "INACTIVE, with no result in the last two seasons"
+  "RANKINGS after the matches of {latest}{since}\n"
+    + ranked_list(standings, past)
+    + unranked_list(too_few, standings.provisional, history, past)
+    + unranked_list(inactive, standings.inactive, history, past)
 }
 
-fn unranked_list(title: Str, entries: [Entry], history: History) -> Text {
+fn ranked_list(standings: Standings, past: Past?) -> Text {
+  if standings.ranked.is_empty() {
+    return "No active team has played enough matches to be ranked.\n"
+  }
+
+  var rows: List<List<Text>> = [["Rank", "Team", "Rating", "Played"]]
+  for entry in standings.ranked {
+    rows.push([
+      "{standings.rank(entry.rating)}",
+      entry.team.name,
+      "{entry.rating}",
+      "{entry.team.played}",
+    ])
+  }
+
+  then = past else return unicode.format_table(rows, [:right, :left, :right, :right])
+  moves = standings.ranked.map(entry => then.places_climbed(entry, standings.rank(entry.rating)))
+  insert_column(edit rows, 1, "Move", moves.map(places => places.map(signed) else "new"))
+  insert_column(edit rows, 4, "Change", changes(standings.ranked, then))
+  unicode.format_table(rows, [:right, :right, :left, :right, :right, :right])
+}
+
+fn unranked_list(title: Str, entries: [Entry], history: History, past: Past?) -> Text {
   if entries.is_empty() { return "" }
   var rows: List<List<Text>> = [["Team", "Rating", "Played", "Last season"]]
   for entry in entries {
@@ -93,7 +106,22 @@ fn unranked_list(title: Str, entries: [Entry], history: History) -> Text {
     rows.push([entry.team.name, "{entry.rating}", "{entry.team.played}", last_season])
   }
 
-  "\n{title}\n{unicode.format_table(rows, [:left, :right, :right])}"
+  then = past else return "\n{title}\n{unicode.format_table(rows, [:left, :right, :right])}"
+  insert_column(edit rows, 2, "Change", changes(entries, then))
+  "\n{title}\n{unicode.format_table(rows, [:left, :right, :right, :right])}"
+}
+
+fn changes(entries: [Entry], past: Past) -> List<Text> {
+  entries.map(entry => signed(past.points_gained(entry)))
+}
+
+fn insert_column(edit rows: [List<Text>], at: Size, heading: Str, cells: [Text]) {
+  rows[0].insert(at, heading)
+  for i, cell in cells { rows[i + 1].insert(at, cell) }
+}
+
+fn signed(number: Int) -> Text {
+  if number > 0 { "+{number}" } else { "{number}" }
 }
 
 pub fn odds_section(history: History, week: Week, min_matches: MinMatches) -> Text {

@@ -3,7 +3,8 @@ import ./history { History, Team }
 
 pub type MinMatches = u32 where it >= 1, "must be at least 1"
 
-pub data Entry { team: Team, rating: Int }
+// `number` is the team's position in History.teams.
+pub data Entry { number: Size, team: Team, rating: Int }
 
 // Each list has the highest rating first, and equal ratings in order of name.
 pub data Standings { ranked: List<Entry>, provisional: List<Entry>, inactive: List<Entry> }
@@ -18,7 +19,8 @@ fn is_active(team: Team, history: History) -> Bool {
 spec fn entries_of(teams: [Team], ratings: [Int]) -> [Entry] {
   require ratings.size == teams.size
 
-  range_list(0, teams.size).map(number => Entry { team: teams[number], rating: ratings[number] })
+  range_list(0, teams.size)
+    .map(number => Entry { number, team: teams[number], rating: ratings[number] })
 }
 
 spec fn played_lately(team: Team, history: History) -> Bool {
@@ -48,7 +50,7 @@ pub fn Standings.of(history: History, ratings: [Int], min_matches: MinMatches) -
   // Every team with too few matches is listed as provisional, with its own rating.
   claim every number, team in history.teams {
     if team.played < min_matches {
-      result.provisional.has(Entry { team, rating: ratings[number] })
+      result.provisional.has(Entry { number, team, rating: ratings[number] })
     }
   }
 
@@ -61,8 +63,12 @@ pub fn Standings.of(history: History, ratings: [Int], min_matches: MinMatches) -
   claim is_highest_first(result.ranked)
   claim is_highest_first(result.provisional) and is_highest_first(result.inactive)
 
-  var entries =
-    List.filled_by(ratings.size, i => Entry { team: history.teams[i], rating: ratings[i] })
+  var entries = List.filled_by(ratings.size, number => Entry {
+    number,
+    team: history.teams[number],
+    rating: ratings[number],
+  })
+
   prove entries == everyone
   entries.sort_by(entry => (-entry.rating, entry.team.name[..]))
   established = entries.filter(entry => not is_provisional(entry.team, min_matches))
