@@ -137,7 +137,12 @@ fn Ratings.play_season(edit self, seasons: [Season], number: Size) -> List<Forec
   forecasts
 }
 
-fn Ratings.play_day(edit self, matches: [Match], edit forecasts: [Forecast], at: ProofOnly<Point>) {
+pub fn Ratings.play_day(
+  edit self,
+  matches: [Match],
+  edit forecasts: [Forecast],
+  at: ProofOnly<Point>,
+) {
   require forecasts.size == matches.size
   proved require @are_at(at) and at.is_before(matches)
   proved require history.is_a_day(at.matches(), at.played, at.played + matches.size)

@@ -1,0 +1,128 @@
+// Explains one team's rating, with a line for each match and each fading.
+import time
+import ./elo { Formula, Share, starting_rating, whole }
+import ./history { History, Match }
+import ./listings { Score }
+import ./replay { Forecast, Ratings }
+import ./rules { Point }
+import ./scorebook { Scorebook }
+
+// `team` is a position in History.teams.
+pub data Account { team: u32, opening: Int, lines: List<Line> }
+
+pub data Line { date: time.Date, cause: Cause, change: Int }
+pub type Cause = fading | played(Encounter)
+
+// A match from this team's side. The stake is in hundredths of a point.
+pub data Encounter {
+  opponent: u32,
+  ground: Ground,
+  scored: u16,
+  conceded: u16,
+  their_rating: Int,
+  expected: Share,
+  stake: Int,
+}
+
+pub type Ground = home | away | neutral
+
+// It's for the scorebook's team, and covers everything after `since`, or else the whole history.
+pub fn Account.of(
+  history: History,
+  take scorebook: Scorebook,
+  formula: Formula,
+  since: time.Date?,
+) -> Account {
+  var ratings = Ratings.new(formula, history.teams.size), lines = List<Line>()
+  for number in 0..history.seasons.size {
+    add_season(history, number, edit ratings, edit scorebook, edit lines)
+  }
+
+  opening =
+    starting_rating + lines.sum(line => if is_after(line.date, since) { 0 } else { line.change })
+  lines.retain(line => is_after(line.date, since))
+  lines.sort_by(line => line.sort_key(history))
+  Account { team: scorebook.team, opening, lines }
+}
+
+fn is_after(date: time.Date, since: time.Date?) -> Bool {
+  if since is some(start) { date > start } else { true }
+}
+
+// No name is empty, so a fading comes before its date's matches.
+fn Line.sort_key(self, history: History) -> (time.Date, Str, Str, u16, u16) {
+  from history
+
+  match @cause {
+    :fading => (@date, "", "", 0, 0)
+    :played(Encounter { opponent, ground, scored, conceded, .. }) =>
+      (@date, history.teams[opponent].name[..], ground.name, scored, conceded)
+  }
+}
+
+fn add_season(
+  history: History,
+  number: Size,
+  edit ratings: Ratings,
+  edit scorebook: Scorebook,
+  edit lines: List<Line>,
+) {
+  season = history.seasons[number]
+  unfaded = ratings.points[scorebook.team]
+  ratings.fade()
+  has_played = not lines.is_empty()
+  if has_played {
+    lines.push(Line {
+      date: history.date_of(season.year, season.matches[0].day),
+      cause: :fading,
+      change: ratings.points[scorebook.team] - unfaded,
+    })
+  }
+
+  var forecasts = List<Forecast>.filled(season.matches.size, 0), start: Size = 0
+  for end in season.day_ends {
+    today = season.matches[start..end]
+    date = history.date_of(season.year, today[0].day)
+    lines.append(lines_of_day(date, today, ratings, edit scorebook))
+    ratings.play_day(
+      today,
+      edit forecasts[start..end],
+      proof_only(Point { seasons: history.seasons, season: number, played: start }),
+    )
+    start = end
+  }
+}
+
+fn lines_of_day(
+  date: time.Date,
+  matches: [Match],
+  morning: Ratings,
+  edit scorebook: Scorebook,
+) -> List<Line> {
+  team = scorebook.team
+  var lines = List<Line>()
+  for played in matches {
+    if played.home != team and played.away != team { continue }
+    lines.push(Line.of(team, date, played, scorebook.take_score(date, played), morning))
+  }
+
+  lines
+}
+
+fn Line.of(team: u32, date: time.Date, played: Match, score: Score, morning: Ratings) -> Line {
+  is_home = played.home == team
+  opponent = if is_home { played.away } else { played.home }
+  home_expected = morning.expected(played.pairing())
+  home_gain = morning.formula.home_gain(home_expected, played.outcome)
+  encounter = Encounter {
+    opponent,
+    ground: if played.is_neutral { :neutral } else if is_home { :home } else { :away },
+    scored: if is_home { score.home } else { score.away },
+    conceded: if is_home { score.away } else { score.home },
+    their_rating: morning.points[opponent],
+    expected: if is_home { home_expected } else { whole - home_expected },
+    stake: morning.formula.stake(played.outcome.doublings()),
+  }
+
+  Line { date, cause: :played(encounter), change: if is_home { home_gain } else { -home_gain } }
+}
