@@ -3,6 +3,7 @@ import csv
 import io
 import system
 import time
+import ./account { Account }
 import ./accuracy { Accuracy }
 import ./chart
 import ./grid { Advantages, Bonuses, Grid, Percents, Span, Speeds }
@@ -12,6 +13,7 @@ import ./listings
 import ./odds
 import ./past { Past }
 import ./report
+import ./scorebook { Scorebook, UnknownTeam }
 import ./skim
 import ./standings { MinMatches, Standings }
 import ./tuning { SeasonCount }
@@ -26,6 +28,8 @@ data Options {
   chart: cli.File?,
   // show how ranks and ratings have changed since this date
   since: time.Date?,
+  // explain this team's rating, match by match
+  team: Text?,
   // the month in which a season begins
   season_start: time.Month = 7,
   // how many of the latest seasons to keep out of the tuning (a fifth by default)
@@ -45,6 +49,7 @@ data Options {
 Options is cli.Cli {
   results as "RESULTS",
   since as "--since DATE",
+  team as "--team NAME",
   season_start as "--season-start MONTH",
   speed as "--speed RANGE",
   home_advantage as "--home-advantage RANGE",
@@ -54,9 +59,13 @@ Options is cli.Cli {
 
 data ChartOverResults {}
 
-fn read_history(path: Path, first_month: time.Month) -> History {
-  skim.read(path, first_month)
-    else ledger.history_of(listings.parse(listings.text_of(io.read(path))), first_month)
+// There's a scorebook if a team is named. Only the general reader keeps the scores for one.
+fn read_results(path: Path, first_month: time.Month, team: Text?) -> (History, Scorebook?) {
+  if team is none and skim.read(path, first_month) is some(skimmed) { return (skimmed, none) }
+  rows = listings.parse(listings.text_of(io.read(path)))
+  history = ledger.history_of(rows, first_month)
+  scorebook = team.map(name => Scorebook.of(name, rows, history))
+  (history, scorebook)
 }
 
 fn run(options: Options) {
@@ -68,7 +77,7 @@ fn run(options: Options) {
     fail ChartOverResults {}
   }
 
-  history = read_history(options.results.path(), options.season_start)
+  (history, scorebook) = read_results(options.results.path(), options.season_start, options.team)
   grid = Grid {
     speed: options.speed,
     home_advantage: options.home_advantage,
@@ -84,12 +93,17 @@ fn run(options: Options) {
     odds.fit_draw_rate(history.seasons[..tuned.tuning_count], tuned.replay.forecasts_by_season)
   week = odds.next_week(history, tuned.replay.ratings, draw_rate)
   accuracy = Accuracy.of(history, tuned)
-  sections = [
+  var sections: List<Text> = [
     report.formula_section(history, grid, tuned, draw_rate),
     report.rankings_section(history, standings, options.min_matches, past),
     report.odds_section(history, week, options.min_matches),
     report.accuracy_section(accuracy),
   ]
+  if scorebook is some(scores) {
+    account = Account.of(history, scores, formula, options.since)
+    sections.push(report.account_section(history, account, tuned, options.min_matches))
+  }
+
   if options.chart is some(file) {
     io.save_or_print(file.path(), add => add(chart.draw(accuracy)))
   }
@@ -110,6 +124,7 @@ fn main() -> u8 {
     return match failure {
       io.Error(e) => complain(2, "{e}")
       ChartOverResults(_) => complain(2, "--chart would overwrite the results")
+      UnknownTeam(e) => complain(2, "--team: \"{e.name}\" is in no result or fixture")
       csv.ParseError(e) => complain(1, "{e}")
       csv.RecordError(e) => complain(1, "{e}")
       listings.BadRow(e) => complain(1, "{e.problem.message}, on line {e.line}")

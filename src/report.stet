@@ -1,6 +1,7 @@
 // Writes the sections of the report, as plain text.
 import time
 import unicode
+import ./account { Account, Cause, Encounter }
 import ./accuracy { Accuracy, Tally }
 import ./elo { Formula }
 import ./grid { Grid, Span }
@@ -41,7 +42,7 @@ pub fn formula_section(history: History, grid: Grid, tuned: Tuned, draw_rate: Dr
   formulas = counted(grid.size(), "formula", "formulas")
   matches = describe(history, history.seasons[..tuned.tuning_count])
   month = time.month_names[history.first_month - 1]
-  draws = "{draw_rate / 100}.{(draw_rate % 100).zero_pad(2)}%"
+  draws = "{with_places(draw_rate, 2)}%"
   "FORMULA, the best of {formulas} on {matches}\n"
     + unicode.format_table(rows, [:left, :right])
     + "Seasons begin in {month}. Equal sides draw {draws} of the time.\n"
@@ -188,6 +189,72 @@ fn accuracy_row(name: Str, tally: Tally) -> List<Text> {
 
 fn percent(rate: F64?) -> Text {
   rate.map(fraction => "{(100.0 * fraction).to_fixed(1)}%") else "-"
+}
+
+pub fn account_section(
+  history: History,
+  account: Account,
+  tuned: Tuned,
+  min_matches: MinMatches,
+) -> Text {
+  var rows: List<List<Text>> = [
+    [
+      "Date", "Opponent", "Ground", "Score", "Their rating", "Expected", "Stake", "Change",
+      "Rating",
+    ],
+  ]
+  var rating = account.opening
+  for line in account.lines {
+    rating += line.change
+    rows.push(
+      ["{line.date}"] + cause_cells(line.cause, history) + [signed(line.change), "{rating}"]
+    )
+  }
+
+  // The heading is a table too, so that a control character in the name is replaced as elsewhere.
+  name = marked_name(history.teams[account.team], min_matches)
+  var text = unicode.format_table([["ACCOUNT of {name}, from {account.opening} to {rating}"]], [])
+  if account.lines.is_empty() { return text + "Nothing to show.\n" }
+  text.add(unicode.format_table(rows, [
+    :left,
+    :left,
+    :left,
+    :right,
+    :right,
+    :right,
+    :right,
+    :right,
+    :right,
+  ]))
+
+  last_tuned = history.seasons[tuned.tuning_count - 1].year
+  if account.lines.any(
+    line => line.cause is :played(_) and history.season_of(line.date) <= last_tuned
+  ) {
+    text.add("Matches up to {history.season_name(last_tuned)} were used in the tuning.\n")
+  }
+
+  text
+}
+
+fn cause_cells(cause: Cause, history: History) -> List<Text> {
+  match cause {
+    :fading => ["(fading)", "", "", "", "", ""]
+    :played(Encounter { opponent, ground, scored, conceded, their_rating, expected, stake }) => [
+      history.teams[opponent].name,
+      ground.name,
+      "{scored}-{conceded}",
+      "{their_rating}",
+      with_places(expected, 4),
+      with_places(stake, 2),
+    ]
+  }
+}
+
+// With two places, 1875 is "18.75".
+fn with_places(units: Size, places: Size) -> Text {
+  one = 10.pow(places)
+  "{units / one}.{(units % one).zero_pad(places)}"
 }
 
 // Such as "1,140 matches from 2017-18 to 2019-20".
