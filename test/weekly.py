@@ -1,0 +1,89 @@
+#!/usr/bin/env python3
+"""Tries --since and --team on 110,000 results, and checks $PROGRAM's reports as a reader could."""
+import decimal
+import os
+import pathlib
+import random
+import re
+import subprocess
+import sys
+
+DIVISIONS = pathlib.Path(__file__).resolve().parent.parent / "demo" / "divisions.py"
+HEADER, *ROWS = subprocess.check_output([sys.executable, "-B", DIVISIONS], text=True).splitlines()
+SETTINGS = ("--speed", "--home-advantage", "--margin-bonus", "--fade")
+
+
+def run(rows, *options):
+    """Returns the report, which is the same for a file and for its shuffled rows in a pipe."""
+    pathlib.Path("results.csv").write_text("\n".join([HEADER, *rows]))
+    shuffled = "\n".join([HEADER, *random.Random(1).sample(rows, len(rows))])
+    from_file, from_pipe = [
+        subprocess.check_output([os.environ["PROGRAM"], name, *options], input=piped, encoding="utf-8")
+        for name, piped in (("results.csv", ""), ("/dev/stdin", shuffled))
+    ]
+    assert from_file == from_pipe
+    return from_file
+
+
+def table(report, title):
+    """Returns the cells of each line below the title."""
+    section = next((part for part in report.split("\n\n") if part.startswith(title)), "")
+    return [re.split("  +", line.strip()) for line in section.splitlines()[1:]]
+
+
+def teams_in(report):
+    lists = [table(report, title) for title in ("RANKINGS", "PROVISIONAL", "INACTIVE")]
+    rows = [dict(zip(lines[0], cells)) for lines in lists for cells in lines[1:]]
+    return {row["Team"]: row for row in rows}
+
+
+def signed(number):
+    return f"{number:+}" if number else "0"
+
+
+PLAIN = run(ROWS)
+FORMULA = dict(zip(SETTINGS, (int(cells[1].rstrip("%")) for cells in table(PLAIN, "FORMULA"))))
+
+
+def teams_as_of(date):
+    options = [f"{name}={value}" for name, value in FORMULA.items()]
+    return teams_in(run([row for row in ROWS if row[:10] <= date], *options))
+
+
+def movement_is_from_the_shorter_files_report_under_the_same_formula():
+    for date in ("1968-09-30", "2000-07-15", "2026-10-10", "2100-01-01"):
+        then, expected = teams_as_of(date), teams_in(PLAIN)
+        for name, now in expected.items():
+            before = then.get(name, {"Rating": 1500})
+            now["Change"] = signed(int(now["Rating"]) - int(before["Rating"]))
+            if "Rank" in now:
+                now["Move"] = signed(int(before["Rank"]) - int(now["Rank"])) if "Rank" in before else "new"
+        assert teams_in(run(ROWS, "--since", date)) == expected
+
+
+def an_account_of_sixty_seasons_can_be_checked_by_hand():
+    name = ROWS[0].split(",")[1]
+    report = run(ROWS, "--team", name.upper())
+    assert report.startswith(PLAIN + "\nACCOUNT")
+    rating, played = 1500, 0
+    for _, *cause, change, total in table(report, "ACCOUNT")[1:-1]:
+        rating += int(change)
+        assert int(total) == rating
+        if cause == ["(fading)"]:
+            continue
+        played += 1
+        _, ground, score, their_rating, expected, stake = cause
+        # No team in this file plays twice in a day, so the row above has its morning's rating.
+        advantage = {"home": 1, "neutral": 0, "away": -1}[ground] * FORMULA["--home-advantage"]
+        lead = rating - int(change) + advantage - int(their_rating)
+        assert expected == f"{1 / (1 + 10 ** (-lead / 400)):.4f}"
+        ours, theirs = map(int, score.split("-"))
+        actual = decimal.Decimal((ours > theirs) + (ours >= theirs)) / 2
+        gain = decimal.Decimal(stake) * (actual - decimal.Decimal(expected))
+        assert change == signed(int(gain.to_integral_value(decimal.ROUND_HALF_UP)))
+    published = teams_in(PLAIN)[name]
+    assert (rating, played) == (int(published["Rating"]), int(published["Played"]))
+
+
+movement_is_from_the_shorter_files_report_under_the_same_formula()
+an_account_of_sixty_seasons_can_be_checked_by_hand()
