@@ -10,6 +10,49 @@ seasons that were kept out of the tuning.
 
 It chooses among 36,960 formulas by default, which takes under a tenth of a second for 60 seasons.
 
+## The weekly routine
+1. Fill in the week's scores in the results file, and add next week's fixtures.
+2. Run it with `--since` and the date in last week's RANKINGS heading, and look into any warning.
+3. If a reader asks why a club has its rating, add `--team`. Leave out `--since` for its whole history.
+
+```
+tmp/tuner tmp/results.csv --since 2026-12-27 --chart tmp/accuracy.svg
+tmp/tuner tmp/results.csv --since 2026-12-27 --team "Ashby Town"
+```
+
+Don't subtract last week's report by hand, since a new season may have retuned the formula.
+
+### What has moved
+`--since DATE` compares now with *then*, which is after every result dated on or before DATE, replayed
+under the formula that this report publishes. A fading counts as being on the date of its season's first
+result. DATE may be before the first result or after the latest.
+
+    RANKINGS after the matches of 2024-09-15, with changes since 2024-09-07
+    Rank  Move  Team     Rating  Change  Played
+       1   new  Dunmore    1509      +1       2
+       2     0  Brook      1505     +11       6
+       2    +1  Carrow     1505     +12       7
+
+- *Change* is the rating now less the rating then, which was 1500 for a team that hadn't played. The
+  provisional and inactive lists have it too.
+- *Move* is the places climbed, from the rankings as they'd be if the results had ended on DATE. A team
+  that was provisional or inactive then is `new`.
+
+### A team's account
+`--team NAME` ends the report with that team's account. NAME is matched as names in the results are.
+
+    ACCOUNT of Holt, from 1527 to 1518
+    Date        Opponent  Ground  Score  Their rating  Expected  Stake  Change  Rating
+    2023-09-09  (fading)                                                    -7    1520
+    2023-09-09  Brook     away      1-1          1436    0.5488  40.00      -2    1518
+
+- Each of its results has a row, with its own score first and its own expected result. *Their rating* is
+  from the start of that day. A reader can check each Change as Stake × (actual - Expected), rounded.
+- Each fading after its first result has a row, even if it's 0 or the team sat that season out.
+- One day's matches are in order of opponent, ground and score, and *Rating* is the running total.
+- If it shows a match from the tuning seasons, a last line says so, since the formula was chosen with
+  that result in hand.
+
 ## The results file
 It's a CSV file in UTF-8, with its rows in any order. A row with blank scores is a fixture. `neutral`
 is optional, and other columns are ignored. A row is one line: a cell may be quoted, but a line break in
@@ -41,6 +84,8 @@ one team. Names that differ in an accent are two, and so is a club that was rena
 | Option | Default | What it sets |
 |-|-|-|
 | `--chart FILE` | | Where to save the accuracy chart as an SVG picture |
+| `--since DATE` | | The date to show movement from, and to begin an account after |
+| `--team NAME` | | The team whose account ends the report |
 | `--season-start MONTH` | 7 | The month in which a season begins. Give 1 for a summer sport |
 | `--hold-out N` | a fifth | How many of the latest seasons are kept out of the tuning |
 | `--min-matches N` | 30 | A team with fewer matches is provisional |
@@ -54,7 +99,7 @@ A range is `FIRST:LAST:STEP`, `FIRST:LAST` or one number. Every combination is t
     tmp/tuner tmp/results.csv --hold-out 5 --speed 5:25 --margin-bonus 100:200:10 --fade 30
 
 The exit code is 1 for a mistake in the results, which includes a byte that isn't UTF-8. It's 2 for a bad
-option or a file that can't be read or written.
+option, a `--team` that's in no result or fixture, or a file that can't be read or written.
 
 ## The formula, for readers
 Every team starts at 1500. Halves are rounded away from zero.
@@ -92,7 +137,8 @@ lower bound on its error is above another's exact error. src/search.stet does th
 3. The few that are left get their exact errors in 32-bit lanes (src/lanes.stet).
 
 It gains less if teams often play twice in a day. A file with quoted cells or rows of empty cells,
-or a pipe, is read by a general CSV reader, which adds about 0.05 s and 18 MB.
+or a pipe, is read by a general CSV reader, which adds about 0.05 s and 18 MB. So is any file with
+`--team`, since the quick reader keeps no scores.
 
 ## What's proved
 src/rules.stet has the formula above in a form that proofs can use, and is the file to review.
