@@ -1,7 +1,7 @@
 // Explains one team's rating, with a line for each match and each fading.
 import time
 import ./elo { Formula, Share, starting_rating, whole }
-import ./history { History, Match }
+import ./history { History, Match, day_start }
 import ./listings { Score }
 import ./replay { Forecast, Ratings }
 import ./rules { Point }
@@ -26,6 +26,13 @@ pub data Encounter {
 
 pub type Ground = home | away | neutral
 
+spec fn total(lines: [Line]) -> Int { lines.sum(line => line.change) }
+
+// The lines take the team from the start to its rating at this point.
+spec fn lead_to(lines: [Line], at: Point, formula: Formula, team: Int) -> Bool {
+  starting_rating + total(lines) == at.rating(formula, team)
+}
+
 // It's for the scorebook's team, and covers everything after `since`, or else the whole history.
 pub fn Account.of(
   history: History,
@@ -33,8 +40,17 @@ pub fn Account.of(
   formula: Formula,
   since: time.Date?,
 ) -> Account {
+  // It adds up to the rating that the rules give, which is the one that's published.
+  claim result.team == (old scorebook).team
+  claim result.opening + total(result.lines)
+    == rules.end_of(history.seasons).rating(formula, result.team)
+
   var ratings = Ratings.new(formula, history.teams.size), lines = List<Line>()
   for number in 0..history.seasons.size {
+    invariant scorebook.team == (old scorebook).team and ratings.formula == formula
+    invariant ratings.are_at(rules.eve_of(history.seasons, number))
+    invariant lead_to(lines, rules.eve_of(history.seasons, number), formula, scorebook.team)
+
     add_season(history, number, edit ratings, edit scorebook, edit lines)
   }
 
@@ -67,6 +83,14 @@ fn add_season(
   edit scorebook: Scorebook,
   edit lines: List<Line>,
 ) {
+  spec opening = Point { seasons: history.seasons, season: number, played: 0 }
+  spec eve = rules.eve_of(history.seasons, number)
+  spec close = rules.eve_of(history.seasons, number + 1)
+  require number < history.seasons.size
+  proved require ratings.are_at(eve) and lead_to(lines, eve, ratings.formula, scorebook.team)
+  claim scorebook.team == (old scorebook).team and ratings.formula == (old ratings).formula
+  claim ratings.are_at(close) and lead_to(lines, close, ratings.formula, scorebook.team)
+
   season = history.seasons[number]
   unfaded = ratings.points[scorebook.team]
   ratings.fade()
@@ -80,15 +104,16 @@ fn add_season(
   }
 
   var forecasts = List<Forecast>.filled(season.matches.size, 0), start: Size = 0
-  for end in season.day_ends {
+  for day, end in season.day_ends {
+    invariant start == day_start(season.day_ends, day) and ratings.are_at(opening.plus(start))
+    invariant lead_to(lines, opening.plus(start), ratings.formula, scorebook.team)
+
     today = season.matches[start..end]
     date = history.date_of(season.year, today[0].day)
-    lines.append(lines_of_day(date, today, ratings, edit scorebook))
-    ratings.play_day(
-      today,
-      edit forecasts[start..end],
-      proof_only(Point { seasons: history.seasons, season: number, played: start }),
+    lines.append(
+      lines_of_day(date, today, ratings, edit scorebook, proof_only(opening.plus(start)))
     )
+    ratings.play_day(today, edit forecasts[start..end], proof_only(opening.plus(start)))
     start = end
   }
 }
@@ -98,10 +123,22 @@ fn lines_of_day(
   matches: [Match],
   morning: Ratings,
   edit scorebook: Scorebook,
+  at: ProofOnly<Point>,
 ) -> List<Line> {
+  proved require morning.are_at(at) and at.is_before(matches)
+  proved require history.is_a_day(at.matches(), at.played, at.played + matches.size)
+  claim scorebook.team == (old scorebook).team
+  claim at.rating(morning.formula, scorebook.team) + total(result)
+    == at.plus(matches.size).rating(morning.formula, scorebook.team)
+
   team = scorebook.team
   var lines = List<Line>()
-  for played in matches {
+  for i, played in matches {
+    invariant at.rating(morning.formula, team) + total(lines)
+      == at.plus(i).rating(morning.formula, team)
+
+    proof rules.ready_match_has_its_forecast(morning.formula, at, i)
+    proof rules.match_is_played(morning.formula, at.plus(i))
     if played.home != team and played.away != team { continue }
     lines.push(Line.of(team, date, played, scorebook.take_score(date, played), morning))
   }

@@ -173,6 +173,7 @@ pub fn History.of(
   }
 
   claim result.seasons == seasons and result.fixtures == fixtures
+  claim result.teams.size == names.size
   claim result.first_month == first_month and result.latest_result == latest_result
 
   var teams = names.map(name => Team { name })
@@ -181,11 +182,36 @@ pub fn History.of(
   History { first_month, teams, seasons, fixtures, latest_result }
 }
 
+// Its first `count` matches are on or before that day, and the rest come after it.
+pub spec fn Season.has_played_by(self, count: Int, last_day: (Int, SeasonDay)) -> Bool {
+  0 <= count <= @matches.size
+    and every at, played in @matches { (at < count) == ((@year, played.day) <= last_day) }
+}
+
+pub spec fn Season.is_cut_from(self, full: Season, last_day: (Int, SeasonDay)) -> Bool {
+  @year == full.year
+    and full.has_played_by(@matches.size, last_day)
+    and @matches == full.matches[..@matches.size]
+}
+
 // The history as if the results had ended on the date. Every team keeps its number and its name.
 pub fn History.until(self, date: time.Date) -> History {
-  last_day = (@season_of(date), season_day(date, @first_month))
+  // It has every result on or before the date, and no other.
+  claim result.teams.size == @teams.size and result.seasons.size <= @seasons.size
+  claim every i, season in result.seasons { season.is_cut_from(@seasons[i], @day_of(date)) }
+  claim every i in result.seasons.size..@seasons.size {
+    @seasons[i].has_played_by(0, @day_of(date))
+  }
+
+  last_day = @day_of(date)
   var seasons = List<Season>(), latest_result: time.Date? = none
-  for season in @seasons {
+  for number, season in @seasons {
+    invariant seasons.size == number
+    invariant every i, kept in seasons { kept.is_cut_from(@seasons[i], last_day) }
+    invariant every kept in seasons {
+      is_over_by(kept.year, kept.matches, latest_result, @first_month)
+    }
+
     count = season.matches.partition_point(played => (season.year, played.day) <= last_day)
     if count == 0 { break }
     seasons.push(season.cut_short(count))
@@ -240,6 +266,11 @@ pub proof fn dates_keep_their_order(a: time.Date, b: time.Date, first_month: tim
 }
 
 pub fn History.season_of(self, date: time.Date) -> Int { season_year(date, @first_month) }
+
+// The year of the date's season, and its day in that.
+pub fn History.day_of(self, date: time.Date) -> (Int, SeasonDay) {
+  (@season_of(date), season_day(date, @first_month))
+}
 
 pub spec fn Season.is_on(self, at: Int, date: time.Date, first_month: time.Month) -> Bool {
   @year == season_year(date, first_month) and @matches.get(at)?.day == season_day(date, first_month)

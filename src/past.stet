@@ -3,7 +3,8 @@ import time
 import ./elo { Formula }
 import ./history { History }
 import ./replay
-import ./standings { Entry, MinMatches, Standings }
+import ./rules
+import ./standings { Entry, MinMatches }
 
 // Both lists are in the order of History.teams. A provisional or inactive team has no rank.
 pub data Past { date: time.Date, ratings: List<Int>, ranks: List<Int?> }
@@ -14,12 +15,17 @@ pub fn Past.of(
   formula: Formula,
   min_matches: MinMatches,
 ) -> Past {
+  // They're what the rules give for the results up to the date, so no later one has a say.
+  claim result.date == date and result.ratings.size == history.teams.size
+  claim every team, rating in result.ratings {
+    rating == rules.end_of(history.until(date).seasons).rating(formula, team)
+  }
+
+  claim result.ranks == standings.ranks_by_team(history.until(date), result.ratings, min_matches)
+
   earlier = history.until(date)
   ratings = replay.run(earlier.seasons, earlier.teams.size, formula).ratings.points
-  standings = Standings.of(earlier, ratings, min_matches)
-  var ranks = List<Int?>.filled(ratings.size, none)
-  for entry in standings.ranked { ranks[entry.number] = standings.rank(entry.rating) }
-  Past { date, ratings, ranks }
+  Past { date, ratings, ranks: standings.ranks_by_team(earlier, ratings, min_matches) }
 }
 
 pub fn Past.points_gained(self, now: Entry) -> Int { now.rating - @ratings[now.number] }

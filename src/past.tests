@@ -1,4 +1,5 @@
 import ./helpers { Game, history_of, history_of_games }
+import ./standings { Standings }
 
 const no_advantage = Formula { speed: 20, home_advantage: 0, margin_bonus: 0, fade: 50 }
 

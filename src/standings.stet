@@ -29,6 +29,18 @@ spec fn played_lately(team: Team, history: History) -> Bool {
   }
 }
 
+pub spec fn is_ranked(team: Team, history: History, min_matches: MinMatches) -> Bool {
+  team.played >= min_matches and played_lately(team, history)
+}
+
+// One more than the number of ranked teams with a higher rating.
+pub spec fn rank_of(rating: Int, history: History, ratings: [Int], min_matches: MinMatches) -> Int {
+  require ratings.size == history.teams.size
+
+  1 + entries_of(history.teams, ratings)
+    .count(entry => is_ranked(entry.team, history, min_matches) and entry.rating > rating)
+}
+
 pub spec fn is_highest_first(entries: [Entry]) -> Bool {
   every j in 0..entries.size {
     every i in 0..j { entries[i].rating >= entries[j].rating }
@@ -101,4 +113,65 @@ pub fn Standings.rank(self, rating: Int) -> Int {
   claim if is_highest_first(@ranked) { result == 1 + @ranked.count(entry => entry.rating > rating) }
 
   1 + @ranked.partition_point(entry => entry.rating > rating)
+}
+
+// Each team's rank, in the order of History.teams. A provisional or inactive team has none.
+pub fn ranks_by_team(history: History, ratings: [Int], min_matches: MinMatches) -> List<Int?> {
+  require ratings.size == history.teams.size
+  claim result.size == ratings.size
+  claim every number, rank in result {
+    (rank is not none) == is_ranked(history.teams[number], history, min_matches)
+  }
+
+  claim every number, rank in result {
+    if rank is some(place) {
+      place == rank_of(ratings[number], history, ratings, min_matches)
+    }
+  }
+
+  standings = Standings.of(history, ratings, min_matches)
+  prove every rating in ratings {
+    rank_of(rating, history, ratings, min_matches)
+      == 1 + standings.ranked.count(entry => entry.rating > rating)
+  } by {
+    only_the_ranked_count(standings, history, ratings, min_matches, rating)
+  }
+
+  List<Int?>.filled_by(ratings.size, number => {
+    team = history.teams[number]
+    if is_provisional(team, min_matches) or not is_active(team, history) { return none }
+    standings.rank(ratings[number])
+  })
+}
+
+proof fn only_the_ranked_count(
+  standings: Standings,
+  history: History,
+  ratings: [Int],
+  min_matches: MinMatches,
+  rating: Int,
+) {
+  spec listed = standings.ranked + standings.inactive + standings.provisional
+
+  require ratings.size == history.teams.size,
+    is_permutation(listed, entries_of(history.teams, ratings))
+  require every entry in standings.ranked { is_ranked(entry.team, history, min_matches) }
+  require every entry in standings.inactive { not is_ranked(entry.team, history, min_matches) }
+  require every entry in standings.provisional { not is_ranked(entry.team, history, min_matches) }
+
+  claim rank_of(rating, history, ratings, min_matches)
+    == 1 + standings.ranked.count(entry => entry.rating > rating)
+
+  prove rank_of(rating, history, ratings, min_matches)
+    == 1
+      + listed.count(entry => is_ranked(entry.team, history, min_matches) and entry.rating > rating)
+  prove standings.inactive.count(
+    entry => is_ranked(entry.team, history, min_matches) and entry.rating > rating
+  ) == 0
+  prove standings.provisional.count(
+    entry => is_ranked(entry.team, history, min_matches) and entry.rating > rating
+  ) == 0
+  prove standings.ranked.count(
+    entry => is_ranked(entry.team, history, min_matches) and entry.rating > rating
+  ) == standings.ranked.count(entry => entry.rating > rating)
 }
