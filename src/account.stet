@@ -1,11 +1,13 @@
 // Explains one team's rating, with a line for each match and each fading.
 import time
 import ./elo { Formula, Share, starting_rating, whole }
-import ./history { History, Match, day_start }
+import ./history { History, Match, SeasonDay, day_start, is_a_day }
 import ./listings { Score }
 import ./replay { Forecast, Ratings }
 import ./rules { Point }
 import ./scorebook { Scorebook }
+
+part proofs/account
 
 // `team` is a position in History.teams.
 pub data Account { team: u32, opening: Int, lines: List<Line> }
@@ -28,11 +30,6 @@ pub type Ground = home | away | neutral
 
 spec fn total(lines: [Line]) -> Int { lines.sum(line => line.change) }
 
-// The lines take the team from the start to its rating at this point.
-spec fn lead_to(lines: [Line], at: Point, formula: Formula, team: Int) -> Bool {
-  starting_rating + total(lines) == at.rating(formula, team)
-}
-
 // It's for the scorebook's team, and covers everything after `since`, or else the whole history.
 pub fn Account.of(
   history: History,
@@ -45,17 +42,38 @@ pub fn Account.of(
   claim result.opening + total(result.lines)
     == rules.end_of(history.seasons).rating(formula, result.team)
 
+  // It opens on the rating that --since compares with.
+  claim if since is none { result.opening == starting_rating }
+  claim every earlier: History {
+    if since is some(date) and earlier.is_cut_from(history, date) {
+      result.opening == rules.end_of(earlier.seasons).rating(formula, result.team)
+    }
+  }
+
   var ratings = Ratings.new(formula, history.teams.size), lines = List<Line>()
   for number in 0..history.seasons.size {
     invariant scorebook.team == (old scorebook).team and ratings.formula == formula
     invariant ratings.are_at(rules.eve_of(history.seasons, number))
-    invariant lead_to(lines, rules.eve_of(history.seasons, number), formula, scorebook.team)
+    invariant lead_to(
+      lines,
+      rules.eve_of(history.seasons, number),
+      history,
+      formula,
+      scorebook.team,
+    )
 
     add_season(history, number, edit ratings, edit scorebook, edit lines)
   }
 
   opening =
     starting_rating + lines.sum(line => if is_after(line.date, since) { 0 } else { line.change })
+  proof {
+    if since is some(date) {
+      prove opening == starting_rating + total_by(lines, history.day_of(date), history)
+      gains_give_the_rating_then(history, date, formula, scorebook.team)
+    }
+  }
+
   lines.retain(line => is_after(line.date, since))
   lines.sort_by(line => line.sort_key(history))
   Account { team: scorebook.team, opening, lines }
@@ -87,9 +105,10 @@ fn add_season(
   spec eve = rules.eve_of(history.seasons, number)
   spec close = rules.eve_of(history.seasons, number + 1)
   require number < history.seasons.size
-  proved require ratings.are_at(eve) and lead_to(lines, eve, ratings.formula, scorebook.team)
+  proved require ratings.are_at(eve)
+    and lead_to(lines, eve, history, ratings.formula, scorebook.team)
   claim scorebook.team == (old scorebook).team and ratings.formula == (old ratings).formula
-  claim ratings.are_at(close) and lead_to(lines, close, ratings.formula, scorebook.team)
+  claim ratings.are_at(close) and lead_to(lines, close, history, ratings.formula, scorebook.team)
 
   season = history.seasons[number]
   unfaded = ratings.points[scorebook.team]
@@ -106,14 +125,25 @@ fn add_season(
   var forecasts = List<Forecast>.filled(season.matches.size, 0), start: Size = 0
   for day, end in season.day_ends {
     invariant start == day_start(season.day_ends, day) and ratings.are_at(opening.plus(start))
-    invariant lead_to(lines, opening.plus(start), ratings.formula, scorebook.team)
+    invariant lead_to(lines, opening.plus(start), history, ratings.formula, scorebook.team)
 
+    spec so_far = lines
     today = season.matches[start..end]
     date = history.date_of(season.year, today[0].day)
     lines.append(
       lines_of_day(date, today, ratings, edit scorebook, proof_only(opening.plus(start)))
     )
     ratings.play_day(today, edit forecasts[start..end], proof_only(opening.plus(start)))
+    proof a_day_is_added(
+      so_far,
+      lines[so_far.size..],
+      opening.plus(start),
+      end - start,
+      date,
+      history,
+      ratings.formula,
+      scorebook.team,
+    )
     start = end
   }
 }
@@ -126,10 +156,11 @@ fn lines_of_day(
   at: ProofOnly<Point>,
 ) -> List<Line> {
   proved require morning.are_at(at) and at.is_before(matches)
-  proved require history.is_a_day(at.matches(), at.played, at.played + matches.size)
+  proved require is_a_day(at.matches(), at.played, at.played + matches.size)
   claim scorebook.team == (old scorebook).team
   claim at.rating(morning.formula, scorebook.team) + total(result)
     == at.plus(matches.size).rating(morning.formula, scorebook.team)
+  claim every line in result { line.date == date }
 
   team = scorebook.team
   var lines = List<Line>()

@@ -194,14 +194,20 @@ pub spec fn Season.is_cut_from(self, full: Season, last_day: (Int, SeasonDay)) -
     and @matches == full.matches[..@matches.size]
 }
 
+// It has every result on or before the date, and no other.
+pub spec fn History.is_cut_from(self, full: History, date: time.Date) -> Bool {
+  @seasons.size <= full.seasons.size and every i, season in full.seasons {
+    if i < @seasons.size {
+      @seasons[i].is_cut_from(season, full.day_of(date))
+    } else {
+      season.has_played_by(0, full.day_of(date))
+    }
+  }
+}
+
 // The history as if the results had ended on the date. Every team keeps its number and its name.
 pub fn History.until(self, date: time.Date) -> History {
-  // It has every result on or before the date, and no other.
-  claim result.teams.size == @teams.size and result.seasons.size <= @seasons.size
-  claim every i, season in result.seasons { season.is_cut_from(@seasons[i], @day_of(date)) }
-  claim every i in result.seasons.size..@seasons.size {
-    @seasons[i].has_played_by(0, @day_of(date))
-  }
+  claim result.is_cut_from(self, date) and result.teams.size == @teams.size
 
   last_day = @day_of(date)
   var seasons = List<Season>(), latest_result: time.Date? = none
