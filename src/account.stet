@@ -30,6 +30,26 @@ pub type Ground = home | away | neutral
 
 spec fn total(lines: [Line]) -> Int { lines.sum(line => line.change) }
 
+// The line is the team's side of the next match. The rules give the other side the opposite change.
+spec fn Line.tells_of(self, at: Point, formula: Formula, team: Int) -> Bool {
+  :played(Encounter { opponent, expected, stake, .. }) = @cause else return false
+  played = at.matches().get(at.played) else return false
+  played.has(team)
+    and opponent == (if played.home == team { played.away } else { played.home })
+    and at.forecast(formula) == (if played.home == team { expected } else { whole - expected })
+    and stake == rules.stake(formula, played.outcome)
+    and @change == rules.part_of(at.gain(formula), played, team)
+}
+
+spec fn Line.is_borne_out(self, history: History, formula: Formula, team: Int) -> Bool {
+  @cause is :fading or any number, season in history.seasons {
+    any played in 0..season.matches.size {
+      season.is_on(played, @date, history.first_month)
+        and @tells_of(Point { seasons: history.seasons, season: number, played }, formula, team)
+    }
+  }
+}
+
 // It's for the scorebook's team, and covers everything after `since`, or else the whole history.
 pub fn Account.of(
   history: History,
@@ -50,6 +70,12 @@ pub fn Account.of(
     }
   }
 
+  // Each match that it shows was played after that date, and has the figures that the rules give.
+  claim every line in result.lines { line.is_borne_out(history, formula, result.team) }
+  claim if since is some(date) {
+    every line in result.lines { line.date > date }
+  }
+
   var ratings = Ratings.new(formula, history.teams.size), lines = List<Line>()
   for number in 0..history.seasons.size {
     invariant scorebook.team == (old scorebook).team and ratings.formula == formula
@@ -61,6 +87,7 @@ pub fn Account.of(
       formula,
       scorebook.team,
     )
+    invariant every line in lines { line.is_borne_out(history, formula, scorebook.team) }
 
     add_season(history, number, edit ratings, edit scorebook, edit lines)
   }
@@ -107,8 +134,10 @@ fn add_season(
   require number < history.seasons.size
   proved require ratings.are_at(eve)
     and lead_to(lines, eve, history, ratings.formula, scorebook.team)
+  proved require every line in lines { line.is_borne_out(history, ratings.formula, scorebook.team) }
   claim scorebook.team == (old scorebook).team and ratings.formula == (old ratings).formula
   claim ratings.are_at(close) and lead_to(lines, close, history, ratings.formula, scorebook.team)
+  claim every line in lines { line.is_borne_out(history, ratings.formula, scorebook.team) }
 
   season = history.seasons[number]
   unfaded = ratings.points[scorebook.team]
@@ -126,6 +155,7 @@ fn add_season(
   for day, end in season.day_ends {
     invariant start == day_start(season.day_ends, day) and ratings.are_at(opening.plus(start))
     invariant lead_to(lines, opening.plus(start), history, ratings.formula, scorebook.team)
+    invariant every line in lines { line.is_borne_out(history, ratings.formula, scorebook.team) }
 
     spec so_far = lines
     today = season.matches[start..end]
@@ -160,18 +190,28 @@ fn lines_of_day(
   claim scorebook.team == (old scorebook).team
   claim at.rating(morning.formula, scorebook.team) + total(result)
     == at.plus(matches.size).rating(morning.formula, scorebook.team)
-  claim every line in result { line.date == date }
+  claim every line in result {
+    line.date == date and any played in at.played..at.played + matches.size {
+      line.tells_of(Point { ..at, played }, morning.formula, scorebook.team)
+    }
+  }
 
   team = scorebook.team
   var lines = List<Line>()
   for i, played in matches {
     invariant at.rating(morning.formula, team) + total(lines)
       == at.plus(i).rating(morning.formula, team)
+    invariant every line in lines {
+      line.date == date and any earlier in at.played..at.played + i {
+        line.tells_of(Point { ..at, played: earlier }, morning.formula, team)
+      }
+    }
 
     proof rules.ready_match_has_its_forecast(morning.formula, at, i)
     proof rules.match_is_played(morning.formula, at.plus(i))
     if played.home != team and played.away != team { continue }
     lines.push(Line.of(team, date, played, scorebook.take_score(date, played), morning))
+    prove lines[lines.size - 1].tells_of(at.plus(i), morning.formula, team)
   }
 
   lines
