@@ -172,6 +172,14 @@ src/rules.stet has the formula above in a form that proofs can use, and is the f
 - A match's odds add up to 100%, none is negative, and the side that's expected to do better never has
   the smaller chance. Given the draw rate, they're the formula's odds, to within a percentage point.
 
+**Movement and accounts**
+- The ratings then are the ones that the rules give for just the results on or before DATE. Who was
+  ranked then, and where, follows from those results too, so no later one has a say.
+- An account opens on the rating then, or on 1500, and that plus its changes is the rating that the rules
+  give now.
+- Each match in an account is a result of that team's from after DATE, with its date and opponent, and
+  the rules' expected result, stake and change. The rules give the opponent the opposite change.
+
 **Warnings**
 - There's a warning of repeats exactly when two teams have more than one result on a date. The repeats
   that it counts are each pair's results beyond the first on each date.
@@ -202,6 +210,9 @@ src/rules.stet has the formula above in a form that proofs can use, and is the f
   same history as the general one, and the order of the rows doesn't change the formula.
 - The warnings' words, numbers and order, and which repeat is named. They're compared with a plain
   version of their rules, on shuffled rows.
+- The subtractions that give Change and Move, and that `--since` and `--team` change nothing else.
+- An account has just one row for each result and each fading, in order. Its grounds, scores, opponents'
+  ratings, running total and line about the tuning are right.
 - The date of the latest result is a result's own. It's only proved that no result comes after it.
 - Teams with equal ratings are in order of name.
 - src/main.stet hands each step's results to the next, and the report prints them.
