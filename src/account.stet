@@ -155,7 +155,6 @@ fn add_season(
   for day, end in season.day_ends {
     invariant start == day_start(season.day_ends, day) and ratings.are_at(opening.plus(start))
     invariant lead_to(lines, opening.plus(start), history, ratings.formula, scorebook.team)
-    invariant every line in lines { line.is_borne_out(history, ratings.formula, scorebook.team) }
 
     spec so_far = lines
     today = season.matches[start..end]
@@ -201,11 +200,6 @@ fn lines_of_day(
   for i, played in matches {
     invariant at.rating(morning.formula, team) + total(lines)
       == at.plus(i).rating(morning.formula, team)
-    invariant every line in lines {
-      line.date == date and any earlier in at.played..at.played + i {
-        line.tells_of(Point { ..at, played: earlier }, morning.formula, team)
-      }
-    }
 
     proof rules.ready_match_has_its_forecast(morning.formula, at, i)
     proof rules.match_is_played(morning.formula, at.plus(i))

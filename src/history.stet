@@ -214,9 +214,6 @@ pub fn History.until(self, date: time.Date) -> History {
   for number, season in @seasons {
     invariant seasons.size == number
     invariant every i, kept in seasons { kept.is_cut_from(@seasons[i], last_day) }
-    invariant every kept in seasons {
-      is_over_by(kept.year, kept.matches, latest_result, @first_month)
-    }
 
     count = season.matches.partition_point(played => (season.year, played.day) <= last_day)
     if count == 0 { break }

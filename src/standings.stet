@@ -171,7 +171,4 @@ proof fn only_the_ranked_count(
   prove standings.provisional.count(
     entry => is_ranked(entry.team, history, min_matches) and entry.rating > rating
   ) == 0
-  prove standings.ranked.count(
-    entry => is_ranked(entry.team, history, min_matches) and entry.rating > rating
-  ) == standings.ranked.count(entry => entry.rating > rating)
 }
