@@ -1,13 +1,10 @@
 # Notes
 
 ## Open questions about the spec
-- **When does a season begin?** The spec only gives dates. It's 1 July unless `--season-start` names
-  another month, so a summer sport has to say so.
-- **How many matches are too few?** Fewer than 30, unless `--min-matches` says otherwise.
-- **Which week is "next week"?** The seven days from the first fixture after the latest result. The
-  clock is never read, so the same file always gives the same report.
-- **What does "predicted best" mean?** The least squared error between the expected and the actual
-  result (the Brier score), over the seasons that are used for tuning.
+- **Should `--match` give odds for a date on or before the latest result?** The ticket says "any match",
+  but the published ratings may already hold that match or later ones, which rule 3 forbids. So it's
+  refused with exit code 2, just as such a fixture gets no odds. To ask how two clubs would fare now,
+  name any later date.
 
 ## Rules that must always hold
 1. Ratings are whole numbers, and are the ones that I'd get by replaying the matches one by one.
@@ -22,8 +19,13 @@
    is the opposite of that in the opponent's account.
 10. Under one formula, the ratings and ranks on the `--since` date don't depend on any later result.
 11. Neither `--since` nor `--team` changes the formula, ratings, ranks, odds, accuracy, chart or warnings.
+12. A match that's in next week's odds and in the odds on request has the same odds in both.
+13. `--match` changes nothing else in the report, the chart or the warnings.
 
 ## Other rules that a user would notice
+- Next week is the seven days from the first fixture after the latest result. The clock is never read, so
+  the same file always gives the same report.
+- A result that's entered late counts by its own date, so it isn't movement since a later `--since` date.
 - Of formulas that tie, the one with the lowest speed wins, then home advantage, margin bonus and fade.
 - The report warns when a winning setting is at an end of its range, and the range could be wider.
 - At least two seasons of results are needed. The default fifth that's held out is rounded up.
@@ -61,3 +63,7 @@
   capitals come before small letters.
 - A fading in the tuning seasons isn't a match, so it doesn't bring on the line about the tuning.
 - A bad row is reported before an unknown `--team`, and an unknown `--team` before too few seasons.
+- A `--match` is one line, so a line break anywhere in it is refused. So is one whose cells are all empty.
+- A `--match` that's given twice gets two rows. Its ground is its own, even if a fixture lists another.
+- A `--match` that can't be read is reported before the results are read. One with an unknown name or too
+  early a date is reported after a bad row or an unknown `--team`, and before too few seasons.
