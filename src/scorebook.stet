@@ -3,7 +3,7 @@ import time
 import ./elo { Outcome }
 import ./history { History, Match, Pairing }
 import ./listings { Listing, Score }
-import ./team_names
+import ./roster { Roster }
 
 pub data UnknownTeam { name: Text }
 
@@ -15,14 +15,13 @@ pub type Scorebook { pub readonly team: u32, scores: Map<Summary, List<Score>> }
 
 // The history has to be the one that was built from these listings.
 pub fn Scorebook.of(name: Str, listings: [Listing], history: History) -> Scorebook {
-  var numbers = Map<Text, u32>()
-  for number, team in history.teams { numbers[team_names.key(team.name)] = u32(number) }
-  team = numbers.get(team_names.key(name)) else fail UnknownTeam { name }
+  roster = Roster.of(history.teams)
+  team = roster.find(name) else fail UnknownTeam { name }
 
   var scores = Map<Summary, List<Score>>()
   for listing in listings {
     score = listing.score else continue
-    (home, away) = (number_of(listing.home, numbers), number_of(listing.away, numbers))
+    (home, away) = (number_of(listing.home, roster), number_of(listing.away, roster))
     if home != team and away != team { continue }
     summary = Summary {
       date: listing.date,
@@ -36,8 +35,8 @@ pub fn Scorebook.of(name: Str, listings: [Listing], history: History) -> Scorebo
   Scorebook { team, scores }
 }
 
-fn number_of(name: Str, numbers: Map<Text, u32>) -> u32 {
-  numbers.get(team_names.key(name)) else panic("the history has every team that's listed")
+fn number_of(name: Str, roster: Roster) -> u32 {
+  roster.find(name) else panic("the history has every team that's listed")
 }
 
 // Each score is handed out once.
