@@ -19,6 +19,7 @@ pub table Problem | message: Str {
   plays_itself    | "a team can't play itself"
   half_a_score    | "give both scores for a result, or neither for a fixture"
   bad_neutral     | "neutral should be yes, no, true, false, 1, 0 or blank"
+  not_a_fixture   | "give a date, two teams and perhaps neutral, and quote a name that has a comma"
 }
 
 data Row {
@@ -68,6 +69,23 @@ pub fn parse(text: Str) -> List<Listing> {
   }
 
   listings
+}
+
+// Reads one row that has only a date, two teams and perhaps `neutral`, in that order.
+pub fn parse_fixture(line: Str) -> Listing {
+  if line.has('\n') or line.has('\r') { fail Problem.line_break }
+  header = match csv.rows(line, ',') {
+    [[_, _, _]] => "date,home,away"
+    [[_, _, _, _]] => "date,home,away,neutral"
+    else => fail Problem.not_a_fixture
+  }
+
+  options = csv.RecordOptions {
+    ..row_options,
+    allow_missing: ["home_score", "away_score", "neutral"],
+  }
+
+  csv.decode<Row>("{header}\n{line}", ',', options)[0].to_listing()
 }
 
 // A spreadsheet saves a row that has nothing in it as commas.
