@@ -1,4 +1,4 @@
-// Turns the latest ratings into odds for next week's fixtures.
+// Turns the latest ratings into odds for next week's fixtures, or for any other that's to come.
 import time
 import ./elo { Share, whole }
 import ./history {
@@ -122,31 +122,52 @@ pub fn next_week(history: History, ratings: Ratings, draw_rate: DrawRate) -> Wee
     prove every fixture in upcoming { follows_every_result(fixture, history) }
   }
 
+  count = upcoming.partition_point(fixture => time.days_between(upcoming[0].date, fixture.date) < 7)
+  Week {
+    previews: previews_of(upcoming[..count], history, ratings, draw_rate),
+    overdue: history.fixtures.size - upcoming.size,
+  }
+}
+
+// The fixtures may be in any order, and needn't be the history's own.
+pub fn previews_of(
+  fixtures: [Fixture],
+  history: History,
+  ratings: Ratings,
+  draw_rate: DrawRate,
+) -> List<Preview> {
+  // No caller can get odds from a result of the fixture's own day or a later one.
+  proved require every fixture in fixtures { follows_every_result(fixture, history) }
+
+  claim result.size == fixtures.size
+  claim every i, preview in result {
+    preview.fixture == fixtures[i]
+      and preview.odds == Odds.of(forecast(preview.fixture, history, ratings), draw_rate)
+  }
+
+  latest = history.latest_result else panic("a tuned history has results")
   var next_season_ratings = copy ratings
   next_season_ratings.fade()
 
   var previews = List<Preview>()
-  for at, fixture in upcoming {
+  for at, fixture in fixtures {
     invariant previews.size == at
     invariant every i, preview in previews {
-      preview.fixture == upcoming[i]
-        and time.days_between(upcoming[0].date, preview.fixture.date) < 7
+      preview.fixture == fixtures[i]
         and preview.odds == Odds.of(forecast(preview.fixture, history, ratings), draw_rate)
     }
 
-    if time.days_between(upcoming[0].date, fixture.date) >= 7 { break }
-
-    expected = if history.season_of(fixture.date) == history.season_of(latest) {
-      ratings.expected(fixture.pairing)
-    } else {
+    expected = if history.season_of(fixture.date) > history.season_of(latest) {
       next_season_ratings.expected(fixture.pairing)
+    } else {
+      ratings.expected(fixture.pairing)
     }
 
     prove expected == forecast(fixture, history, ratings)
     previews.push(Preview { fixture, odds: Odds.of(expected, draw_rate) })
   }
 
-  Week { previews, overdue: history.fixtures.size - upcoming.size }
+  previews
 }
 
 proof fn filter_keeps_order(fixtures: [Fixture], keep: fn(Fixture) -> Bool) {

@@ -49,3 +49,16 @@ test "a fixture gets no odds from results of its own day or later" {
   expect week_of(["2020-05-01,Ayr,Bath,1,0,", "2020-05-01,Cork,Ayr,,,", "2020-04-01,Ayr,Bath,,,"])
     == Week { previews: [], overdue: 2 }
 }
+
+test "any later fixture gets odds, in the order given, and ratings fade only once" {
+  history = history_of(["2020-05-01,Ayr,Bath,1,0,"])
+  ratings = replay.run(history.seasons, 2, Formula { ..formula, fade: 50 }).ratings
+  fixtures = [(9999, 12, 31), (2020, 6, 30), (2020, 7, 1)].map(((year, month, day)) => Fixture {
+    date: time.Date { year, month, day },
+    pairing: Pairing { home: 0, away: 1, is_neutral: false },
+  })
+
+  // Ayr leads by 100 points, and by 50 after a fading.
+  expect previews_of(fixtures, history, ratings, 0).map(preview => preview.odds.home)
+    == [57, 64, 57]
+}
