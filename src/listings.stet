@@ -85,7 +85,9 @@ pub fn parse_fixture(line: Str) -> Listing {
     allow_missing: ["home_score", "away_score", "neutral"],
   }
 
-  csv.decode<Row>("{header}\n{line}", ',', options)[0].to_listing()
+  var reader = csv.named_reader("{header}\n{line}", ',')
+  if not reader.next() { panic("the line has cells") }
+  reader.decode<Row>(options).to_listing()
 }
 
 // A spreadsheet saves a row that has nothing in it as commas.

@@ -1,0 +1,62 @@
+import time
+import ./helpers { history_of }
+
+const rows: [Str] = [
+  "2020-01-01,King's Lynn,Ayr,2,0,",
+  "2020-05-01,Ayr,Bath,1,1,",
+  "2020-06-01,Cork,Ayr,,,",
+]
+
+fn fixtures_for(texts: [Str]) -> List<Fixture> {
+  fixtures_of(texts.map(text => Request.parse(text)), history_of(rows))
+}
+
+fn reason_for(text: Str) -> Text {
+  _ = fixtures_for(["2021-01-01,Ayr,Bath", text]) catch BadRequest(bad) {
+    expect bad.text == text
+    return bad.reason
+  }
+
+  panic("the request was accepted")
+}
+
+test "each request becomes a fixture, in the order given, under any spelling" {
+  expect fixtures_for(["2021-01-01,cork,KING’S  LYNN,yes", "2020-05-02, Ayr ,\u{200e}Bath"]) == [
+    Fixture {
+      date: time.Date { year: 2021, month: 1, day: 1 },
+      pairing: Pairing { home: 3, away: 0, is_neutral: true },
+    },
+    Fixture {
+      date: time.Date { year: 2020, month: 5, day: 2 },
+      pairing: Pairing { home: 1, away: 2, is_neutral: false },
+    },
+  ]
+}
+
+test "a request that makes no sense is refused, with the reason" {
+  (text, reason) = each(
+    ("2021-02-30,Ayr,Bath", "date: must be a date, such as 2026-01-02"),
+    (",,", "date: must be a date, such as 2026-01-02"),
+    ("2021-01-01,\"Ayr,Bath", "a quote isn't closed"),
+    ("2021-01-01,Ayr,Bath,maybe", "neutral should be yes, no, true, false, 1, 0 or blank"),
+    ("2021-01-01,Ayr,AYR", "a team can't play itself"),
+    ("2021-01-01,Ayr,\u{a0}", "a team's name is blank"),
+    ("2021-01-01,Áyr,Bath", "\"Áyr\" is in no result or fixture"),
+    ("2021-01-01,Ayr,\"Bath, City\"", "\"Bath, City\" is in no result or fixture"),
+  )
+  expect reason_for(text) == reason
+}
+
+test "a request on or before the latest result is refused, whoever played then" {
+  date = each("1999-01-01", "2020-01-01", "2020-04-30", "2020-05-01")
+  expect reason_for("{date},{each("Ayr,Bath", "King's Lynn,Cork")}")
+    == "the date must be after the latest result, on 2020-05-01"
+}
+
+test "a damaged request is a fixture or is refused, and never panics" (position: u8, typed: Text) {
+  whole = "2021-01-01,\"King's Lynn\",Ayr,no"
+  at = position % (whole.size + 1)
+  text = whole[..at] + typed + each(whole[at..], "")
+  fixtures = fixtures_for([text]) catch BadRequest(_) { return }
+  expect fixtures is [only] and only.pairing.home != only.pairing.away
+}
