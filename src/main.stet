@@ -13,6 +13,7 @@ import ./listings
 import ./odds
 import ./past { Past }
 import ./report
+import ./requests { BadRequest, Request }
 import ./scorebook { Scorebook, UnknownTeam }
 import ./skim
 import ./standings { MinMatches, Standings }
@@ -30,6 +31,8 @@ data Options {
   since: time.Date?,
   // explain this team's rating, match by match
   team: Text?,
+  // give odds for a match after the latest result (repeatable; add ,yes for neutral ground)
+  matches: List<Text>,
   // the month in which a season begins
   season_start: time.Month = 7,
   // how many of the latest seasons to keep out of the tuning (a fifth by default)
@@ -50,6 +53,7 @@ Options is cli.Cli {
   results as "RESULTS",
   since as "--since DATE",
   team as "--team NAME",
+  matches as "--match DATE,HOME,AWAY",
   season_start as "--season-start MONTH",
   speed as "--speed RANGE",
   home_advantage as "--home-advantage RANGE",
@@ -77,7 +81,9 @@ fn run(options: Options) {
     fail ChartOverResults {}
   }
 
+  asked = options.matches.map(text => Request.parse(text))
   (history, scorebook) = read_results(options.results.path(), options.season_start, options.team)
+  requested = requests.fixtures_of(asked, history)
   grid = Grid {
     speed: options.speed,
     home_advantage: options.home_advantage,
@@ -97,8 +103,13 @@ fn run(options: Options) {
     report.formula_section(history, grid, tuned, draw_rate),
     report.rankings_section(history, standings, options.min_matches, past),
     report.odds_section(history, week, options.min_matches),
-    report.accuracy_section(accuracy),
   ]
+  if not requested.is_empty() {
+    previews = odds.previews_of(requested, history, tuned.replay.ratings, draw_rate)
+    sections.push(report.requests_section(history, previews, options.min_matches))
+  }
+
+  sections.push(report.accuracy_section(accuracy))
   if scorebook is some(scores) {
     account = Account.of(history, scores, formula, options.since)
     sections.push(report.account_section(history, account, tuned, options.min_matches))
@@ -125,6 +136,7 @@ fn main() -> u8 {
       io.Error(e) => complain(2, "{e}")
       ChartOverResults(_) => complain(2, "--chart would overwrite the results")
       UnknownTeam(e) => complain(2, "--team: \"{e.name}\" is in no result or fixture")
+      BadRequest(e) => complain(2, "--match \"{e.text}\": {e.reason}")
       csv.ParseError(e) => complain(1, "{e}")
       csv.RecordError(e) => complain(1, "{e}")
       listings.BadRow(e) => complain(1, "{e.problem.message}, on line {e.line}")

@@ -559,3 +559,135 @@ test "a control character in a name doesn't reach the account's heading" with sc
     expect report.contains("ACCOUNT of Ash\u{fffd}by, from") and not report.contains("\u{1b}")
   })
 }
+
+// Holt is inactive, and Garth has only a fixture.
+const cup_league = """
+  date,home,away,home_score,away_score,neutral
+  2022-09-03,Ashby,Holt,0,3,
+  2022-09-10,Holt,Brook,2,0,
+  2022-09-17,Brook,Carrow,1,1,
+  2023-09-09,Ashby,Brook,2,0,
+  2023-09-16,Carrow,Ashby,4,0,
+  2023-09-23,"Lynn, King's",Carrow,0,2,
+  2023-09-30,Brook,"Lynn, King's",1,1,yes
+  2024-09-07,Ashby,Brook,0,2,
+  2024-09-14,Carrow,"Lynn, King's",3,0,
+  2024-09-21,Ashby,Carrow,,,
+  2024-10-19,Garth,Brook,,,
+
+  """
+
+const cup_formula = "--speed 40 --home-advantage 50"
+
+fn run_cup(matches: [Str], options: Str = cup_formula, file: Str = cup_league) -> CommandResult {
+  write_file("results.csv", file)
+  asked = matches.map(cells => "--match '{cells}'").join(" ")
+  run_command(
+    "results.csv --chart out.svg --min-matches 2 --margin-bonus 50 --fade 50 {options} {asked}"
+  )
+}
+
+// Checks that the matches add this table after next week's odds, and change nothing else.
+fn expect_odds(
+  matches: [Str],
+  odds_table: Str,
+  options: Str = cup_formula,
+  file: Str = cup_league,
+) {
+  plain = run_cup([], options, file)
+  plain_chart = read_file("out.svg")
+  stdout = plain.stdout.replace("\nACCURACY", "\nODDS ON REQUEST\n{odds_table}\n\nACCURACY")
+  expect plain.exit_code == 0
+  expect run_cup(matches, options, file) == CommandResult { ..plain, stdout }
+  expect read_file("out.svg") == plain_chart
+}
+
+test "--match adds a row for each match, in the order given and marked as next week's are"
+    with scenarios {
+  odds_table = """
+    Date        Home    Away                 Home win  Draw  Away win
+    2025-01-11  Carrow  Ashby                     59%   24%       17%
+    2024-11-02  Brook   Garth (provisional)       38%   29%       33%  neutral ground
+    """
+  with_tool(
+    () => expect_odds(["2025-01-11,Carrow,Ashby", "2024-11-02,Brook,Garth,yes"], odds_table)
+  )
+}
+
+test "ratings fade once for a match in any later season" with scenarios {
+  matches: [Str] = ["2025-06-30,Carrow,Ashby", "2025-07-01,Carrow,Ashby", "2030-01-05,Carrow,Ashby"]
+  odds_table = """
+    Date        Home    Away   Home win  Draw  Away win
+    2025-06-30  Carrow  Ashby       59%   24%       17%
+    2025-07-01  Carrow  Ashby       51%   27%       22%
+    2030-01-05  Carrow  Ashby       51%   27%       22%
+    """
+  with_tool(() => expect_odds(matches, odds_table))
+}
+
+test "one of next week's matches has the same odds on request, on the same ground" with scenarios {
+  fixture = "2024-09-21,Ashby,Carrow"
+  odds_table = """
+    Date        Home   Away    Home win  Draw  Away win
+    2024-09-21  Ashby  Carrow       28%   28%       44%
+    2024-09-21  Ashby  Carrow       22%   27%       51%  neutral ground
+    2024-09-21  Ashby  Carrow       28%   28%       44%
+    """
+  with_tool(() => {
+    expect run_cup([]).stdout.contains("2024-09-21  Ashby  Carrow       28%   28%       44%\n")
+    expect_odds(["{fixture},", "{fixture},1", "{fixture},no"], odds_table)
+  })
+}
+
+test "a requested team keeps its usual spelling, and may be inactive" with scenarios {
+  odds_table = """
+    Date        Home          Away  Home win  Draw  Away win
+    2024-12-26  Lynn, King's  Holt       35%   29%       36%
+    """
+  with_tool(() => expect_odds([`2024-12-26,"LYNN,  KING’S", holt`], odds_table))
+}
+
+test "--match works with tuning, --since and --team" with scenarios {
+  options = "--speed 10:40:10 --home-advantage 0:100:50 --since 2024-09-07 --team Carrow"
+  odds_table = """
+    Date        Home   Away    Home win  Draw  Away win
+    2024-10-05  Brook  Carrow       37%   29%       34%
+    """
+  with_tool(() => expect_odds(["2024-10-05,Brook,Carrow"], odds_table, options))
+}
+
+test "--match follows --season-start, and needs no fixture to come" with scenarios {
+  // Every fixture is overdue, and the seasons have the same results as if they began in July.
+  file = cup_league.replace("2024-09-21", "2024-09-14").replace("2024-10-19", "2024-09-01")
+  matches: [Str] = ["2024-09-15,Carrow,Ashby", "2025-01-01,Carrow,Ashby"]
+  odds_table = """
+    Date        Home    Away   Home win  Draw  Away win
+    2024-09-15  Carrow  Ashby       59%   24%       17%
+    2025-01-01  Carrow  Ashby       51%   27%       22%
+    """
+  with_tool(() => expect_odds(matches, odds_table, "{cup_formula} --season-start 1", file))
+}
+
+test "a match that can't have odds exits with 2, and gives no report or chart" with scenarios {
+  (cells, reason) = each(
+    ("2025-01-11,Brook,Ashby Town", "\"Ashby Town\" is in no result or fixture"),
+    ("2025-01-11,Carrow,carrow", "a team can't play itself"),
+    ("2025-02-30,Carrow,Ashby", "date: must be a date, such as 2026-01-02"),
+    ("2025-01-11,Carrow,Ashby,2", "neutral should be yes, no, true, false, 1, 0 or blank"),
+    ("", "give a date, two teams and perhaps neutral, and quote a name that has a comma"),
+    ("2024-09-07,Ashby,Brook", "the date must be after the latest result, on 2024-09-14"),
+    ("2024-09-14,Ashby,Brook", "the date must be after the latest result, on 2024-09-14"),
+  )
+  with_tool(() => {
+    expect run_cup(["2025-01-11,Carrow,Ashby", cells])
+      == CommandResult { exit_code: 2, stderr: "tuner: --match \"{cells}\": {reason}\n" }
+    expect read_file("out.svg") is none
+  })
+}
+
+test "a file with no results has too few seasons, even with --match" with scenarios {
+  with_tool(() => {
+    expect run_cup(["2025-01-11,Ayr,Bath"], file: "{header}2025-01-11,Ayr,Bath,,,")
+      == refusal("2 seasons of results are needed to tune and check, but found 0")
+  })
+}

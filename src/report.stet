@@ -6,7 +6,7 @@ import ./accuracy { Accuracy, Tally }
 import ./elo { Formula }
 import ./grid { Grid, Span }
 import ./history { Fixture, History, Season, Team }
-import ./odds { DrawRate, Odds, Week }
+import ./odds { DrawRate, Odds, Preview, Week }
 import ./past { Past }
 import ./standings { Entry, MinMatches, Standings }
 import ./tuning { Tuned }
@@ -126,8 +126,28 @@ fn signed(number: Int) -> Text {
 }
 
 pub fn odds_section(history: History, week: Week, min_matches: MinMatches) -> Text {
+  var text = "NEXT WEEK'S ODDS\n"
+  if week.previews.is_empty() {
+    text.add("No fixtures follow the latest result. List them as rows with blank scores.\n")
+  } else {
+    text.add(odds_table(history, week.previews, min_matches))
+  }
+
+  if week.overdue > 0 {
+    overdue = counted(week.overdue, "fixture", "fixtures")
+    text.add("Left out: {overdue} dated on or before the latest result.\n")
+  }
+
+  text
+}
+
+pub fn requests_section(history: History, previews: [Preview], min_matches: MinMatches) -> Text {
+  "ODDS ON REQUEST\n" + odds_table(history, previews, min_matches)
+}
+
+fn odds_table(history: History, previews: [Preview], min_matches: MinMatches) -> Text {
   var rows: List<List<Text>> = [["Date", "Home", "Away", "Home win", "Draw", "Away win"]]
-  for preview in week.previews {
+  for preview in previews {
     Fixture { date, pairing } = preview.fixture
     Odds { home, draw, away } = preview.odds
     home_name = marked_name(history.teams[pairing.home], min_matches)
@@ -137,19 +157,7 @@ pub fn odds_section(history: History, week: Week, min_matches: MinMatches) -> Te
     rows.push(row)
   }
 
-  var text = "NEXT WEEK'S ODDS\n"
-  if week.previews.is_empty() {
-    text.add("No fixtures follow the latest result. List them as rows with blank scores.\n")
-  } else {
-    text.add(unicode.format_table(rows, [:left, :left, :left, :right, :right, :right]))
-  }
-
-  if week.overdue > 0 {
-    overdue = counted(week.overdue, "fixture", "fixtures")
-    text.add("Left out: {overdue} dated on or before the latest result.\n")
-  }
-
-  text
+  unicode.format_table(rows, [:left, :left, :left, :right, :right, :right])
 }
 
 fn marked_name(team: Team, min_matches: MinMatches) -> Text {
