@@ -1,6 +1,7 @@
 #!/usr/bin/env python3
-"""Tries --since and --team on 110,000 results, and checks $PROGRAM's reports as a reader could."""
+"""Tries --since, --team and --match on 110,000 results, and checks $PROGRAM's reports as a reader could."""
 import decimal
+import itertools
 import os
 import pathlib
 import random
@@ -85,5 +86,22 @@ def an_account_of_sixty_seasons_can_be_checked_by_hand():
     assert (rating, played) == (int(published["Rating"]), int(published["Played"]))
 
 
+def requested_matches_get_the_odds_that_they_would_as_fixtures():
+    results = [row for row in ROWS if row.split(",")[3]]
+    names = sorted({row.split(",")[1] for row in results})
+    pairs = list(itertools.permutations(names, 2))
+    # A season begins between these dates, so only the second has faded ratings.
+    matches = [
+        (("2027-06-30", "2027-07-01")[n % 2], home, away, "yes" if n % 3 == 0 else "")
+        for n, (home, away) in enumerate(random.Random(2).sample(pairs, 5000))
+    ]
+    listed = run(results + [f"{date},{home},{away},,,{neutral}" for date, home, away, neutral in matches])
+    as_fixtures = {tuple(cells[:3]): cells for cells in table(listed, "NEXT WEEK")}
+    report = run(ROWS, *(f"--match={','.join(cells).upper()}" for cells in matches))
+    assert table(report, "ODDS ON REQUEST")[1:] == [as_fixtures[cells[:3]] for cells in matches]
+    assert re.sub(r"ODDS ON REQUEST\n(.+\n)+\n", "", report) == PLAIN
+
+
 movement_is_from_the_shorter_files_report_under_the_same_formula()
 an_account_of_sixty_seasons_can_be_checked_by_hand()
+requested_matches_get_the_odds_that_they_would_as_fixtures()
