@@ -14,10 +14,12 @@ It chooses among 36,960 formulas by default, which takes under a tenth of a seco
 1. Fill in the week's scores in the results file, and add next week's fixtures.
 2. Run it with `--since` and the date in last week's RANKINGS heading, and look into any warning.
 3. If a reader asks why a club has its rating, add `--team`. Leave out `--since` for its whole history.
+4. If a cup draw is made, or a reader asks how two clubs would fare, add `--match`.
 
 ```
 tmp/tuner tmp/results.csv --since 2026-12-27 --chart tmp/accuracy.svg
 tmp/tuner tmp/results.csv --since 2026-12-27 --team "Ashby Town"
+tmp/tuner tmp/results.csv --match "2027-02-06,Ashby Town,Brook Rovers"
 ```
 
 Don't subtract last week's report by hand, since a new season may have retuned the formula.
@@ -53,6 +55,23 @@ result. DATE may be before the first result or after the latest.
 - If it shows a match from the tuning seasons, a last line says so, since the formula was chosen with
   that result in hand.
 
+### Odds on request
+`--match "DATE,HOME,AWAY"` gives odds for a match that needn't be in the results file. It's read as a row
+of that file is, so quote a name that has a comma, as in `--match '2025-01-11,"Lynn, King",Holt'`. A fourth
+cell is read as `neutral` is. Each `--match` gets a row after next week's odds, in the order given, so
+`--match "2025-01-11,Carrow,Ashby" --match "2024-11-02,Brook,Garth,yes"` adds:
+
+    ODDS ON REQUEST
+    Date        Home    Away                 Home win  Draw  Away win
+    2025-01-11  Carrow  Ashby                     59%   24%       17%
+    2024-11-02  Brook   Garth (provisional)       38%   29%       33%  neutral ground
+
+- The odds are worked out as next week's are. The ratings fade once if DATE is in any later season than
+  the latest result.
+- Names are matched as for `--team`. A team may be inactive, or known only from a fixture.
+- DATE has to be after the latest result, since a prediction never uses its own match or a later one.
+- If one of the matches can't have odds, the message says which and why, and there's no report or chart.
+
 ## The results file
 It's a CSV file in UTF-8, with its rows in any order. A row with blank scores is a fixture. `neutral`
 is optional, and other columns are ignored. A row is one line: a cell may be quoted, but a line break in
@@ -86,6 +105,7 @@ one team. Names that differ in an accent are two, and so is a club that was rena
 | `--chart FILE` | | Where to save the accuracy chart as an SVG picture |
 | `--since DATE` | | The date to show movement from, and to begin an account after |
 | `--team NAME` | | The team whose account ends the report |
+| `--match DATE,HOME,AWAY` | | A match to give odds for. It may be given several times |
 | `--season-start MONTH` | 7 | The month in which a season begins. Give 1 for a summer sport |
 | `--hold-out N` | a fifth | How many of the latest seasons are kept out of the tuning |
 | `--min-matches N` | 30 | A team with fewer matches is provisional |
@@ -99,7 +119,8 @@ A range is `FIRST:LAST:STEP`, `FIRST:LAST` or one number. Every combination is t
     tmp/tuner tmp/results.csv --hold-out 5 --speed 5:25 --margin-bonus 100:200:10 --fade 30
 
 The exit code is 1 for a mistake in the results, which includes a byte that isn't UTF-8. It's 2 for a bad
-option, a `--team` that's in no result or fixture, or a file that can't be read or written.
+option, a `--team` that's in no result or fixture, a `--match` that can't have odds, or a file that can't
+be read or written.
 
 ## The formula, for readers
 Every team starts at 1500. Halves are rounded away from zero.
