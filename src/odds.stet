@@ -67,7 +67,7 @@ spec fn is_upcoming(fixture: Fixture, history: History) -> Bool {
 }
 
 // Whether the fixture comes after every result that has gone into the ratings.
-spec fn follows_every_result(fixture: Fixture, history: History) -> Bool {
+pub spec fn follows_every_result(fixture: Fixture, history: History) -> Bool {
   year = history.season_of(fixture.date)
   every season in history.seasons {
     every played in season.matches {
@@ -168,6 +168,28 @@ pub fn previews_of(
   }
 
   previews
+}
+
+// A match that's asked for, and is also in next week, has the same odds in both tables.
+// Nothing calls this. It's here to be proved.
+pub fn both_tables_agree(
+  requested: [Fixture],
+  history: History,
+  ratings: Ratings,
+  draw_rate: DrawRate,
+) -> ProofOnly<Bool> {
+  proved require every fixture in requested { follows_every_result(fixture, history) }
+  claim result
+
+  on_request = previews_of(requested, history, ratings, draw_rate)
+  week = next_week(history, ratings, draw_rate)
+  proof_only(
+    every asked in on_request {
+      every listed in week.previews {
+        if asked.fixture == listed.fixture { asked.odds == listed.odds }
+      }
+    }
+  )
 }
 
 proof fn filter_keeps_order(fixtures: [Fixture], keep: fn(Fixture) -> Bool) {

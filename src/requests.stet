@@ -2,6 +2,7 @@
 import csv
 import ./history { Fixture, History, Pairing }
 import ./listings { Listing }
+import ./odds { follows_every_result }
 import ./roster { Roster }
 
 // `text` is the option's value, for a message to say which match it's about.
@@ -23,7 +24,34 @@ pub fn Request.parse(text: Str) -> Request {
   Request { text, listing }
 }
 
+spec fn Request.can_have_odds(self, history: History, roster: Roster) -> Bool {
+  roster.find(@listing.home) is not none
+    and roster.find(@listing.away) is not none
+    and if history.latest_result is some(latest) { @listing.date > latest }
+}
+
+spec fn Request.asks_for(self, fixture: Fixture, roster: Roster) -> Bool {
+  Pairing { home, away, is_neutral } = fixture.pairing
+  (fixture.date, is_neutral) == (@listing.date, @listing.is_neutral)
+    and roster.find(@listing.home) == home
+    and roster.find(@listing.away) == away
+}
+
 pub fn fixtures_of(requests: [Request], history: History) -> List<Fixture> {
+  spec teams = Roster.of(history.teams)
+
+  // They're only refused for an unknown name or too early a date, and otherwise none is lost.
+  claim succeeds == every request in requests { request.can_have_odds(history, teams) }
+  claim if succeeds {
+    result.size == requests.size
+      and every i, fixture in result { requests[i].asks_for(fixture, teams) }
+  }
+
+  // No result from a fixture's own day or a later one has gone into the ratings.
+  claim if succeeds {
+    every fixture in result { follows_every_result(fixture, history) }
+  }
+
   if requests.is_empty() { return [] }  // A plain run doesn't pay for a roster.
   roster = Roster.of(history.teams)
   var fixtures = List<Fixture>()
