@@ -188,8 +188,13 @@ src/rules.stet has the formula above in a form that proofs can use, and is the f
 - A team's count of matches has every result that was filed for it, and no fixture.
 - Each list has the highest rating first, and a rank is one more than the number of ranked teams with
   a higher rating.
-- A fixture only gets odds if it comes after every result. Those that do are the seven days from the
-  first one after the date of the latest result, and their ratings fade if a new season has begun.
+- A match only gets odds, next week or on request, if it comes after every result. Its ratings fade once
+  if it's in a later season than the latest result.
+- Next week's odds are for the fixtures in the seven days from the first after the latest result's date.
+- Once they've been read, the `--match` options are refused exactly when one has a name that isn't found,
+  or a date on or before the latest result's. Otherwise each gets odds, in the order given, for its own
+  date, sides and ground. Reading them and finding the names are only tested.
+- A match that's in next week's odds and in the odds on request has the same odds in both.
 - A match's odds add up to 100%, none is negative, and the side that's expected to do better never has
   the smaller chance. Given the draw rate, they're the formula's odds, to within a percentage point.
 
@@ -231,7 +236,9 @@ src/rules.stet has the formula above in a form that proofs can use, and is the f
   same history as the general one, and the order of the rows doesn't change the formula.
 - The warnings' words, numbers and order, and which repeat is named. They're compared with a plain
   version of their rules, on shuffled rows.
-- The subtractions that give Change and Move, and that `--since` and `--team` change nothing else.
+- The subtractions that give Change and Move, and that `--since`, `--team` and `--match` change nothing
+  else.
+- A `--match` is read as a row of the results is, and its names are matched as for `--team`.
 - An account has just one row for each result and each fading, in order. Its grounds, scores, opponents'
   ratings, running total and line about the tuning are right.
 - The date of the latest result is a result's own. It's only proved that no result comes after it.
