@@ -166,26 +166,23 @@ src/rules.stet has the formula above in a form that proofs can use, and is the f
 `stet prove` shows these for any results and any ranges, and takes about 90 seconds the first time.
 
 **The formula**
-- The published formula is one of those that were asked for, and none of them has less error by the
-  rules. Of formulas that tie, it's the first.
-- That covers each shortcut. A 32-bit lane has the rules' error. A 16-bit lane has their ratings, and
-  never more than their error. No formula beats its floor, with fading and clashes allowed for. So no
-  sum that wraps can change the winner.
-- It's the best on the tuning seasons alone. Two histories with the same tuning seasons get the same
-  formula, whatever comes after those.
+- The published formula is one of those that were asked for, and none of them has less error. A tie goes
+  to the lowest speed, then home advantage, margin bonus and fade.
+- None of the shortcuts under "Speed" can change the winner.
+- Only the tuning seasons count toward that error, so the held-out results have no say in it.
 
 **Ratings and forecasts**
 - The ratings that are ranked, and the forecast for every match, are the ones that the rules give.
 - In a match, one side gains exactly what the other loses, no other team's rating moves, and winning
   never costs points. Fading never moves a rating away from 1500, or past it.
 - Under one formula, a forecast only depends on who is playing, where, and the results of earlier days.
-- A result that the file's reader hands over is filed once, under its date. A fixture is kept, with
-  its date, its sides and its ground. Seasons and days are in order of date.
+- Once it's been read, a result is kept just once, and is replayed in order of date. A fixture is kept
+  with its date, its sides and its ground.
 
 **Rankings and odds**
 - Each team is in just one of the three lists, once, with its own rating. A team is provisional exactly
   when it has too few matches. Of the rest, just those with a result in the last two seasons are ranked.
-- A team's count of matches has every result that was filed for it, and no fixture.
+- A team's count of matches has each of its results, and no fixture.
 - Each list has the highest rating first, and a rank is one more than the number of ranked teams with
   a higher rating.
 - A match only gets odds, next week or on request, if it comes after every result. Its ratings fade once
@@ -194,31 +191,32 @@ src/rules.stet has the formula above in a form that proofs can use, and is the f
 - Once they've been read, the `--match` options are refused exactly when one has a name that isn't found,
   or a date on or before the latest result's. Otherwise each gets odds, in the order given, for its own
   date, sides and ground. Reading them and finding the names are only tested.
-- A match that's in next week's odds and in the odds on request has the same odds in both.
+- A match has the same odds next week and on request, if its date, sides and ground are the same. A
+  `--match` doesn't take its ground from a fixture, so add `,yes` for one on neutral ground.
 - A match's odds add up to 100%, none is negative, and the side that's expected to do better never has
   the smaller chance. Given the draw rate, they're the formula's odds, to within a percentage point.
 
 **Movement and accounts**
-- The ratings then are the ones that the rules give for just the results on or before DATE. Who was
-  ranked then, and where, follows from those results too, so no later one has a say.
-- An account opens on the rating then, or on 1500, and that plus its changes is the rating that the rules
-  give now.
+- The ratings and ranks on the `--since` DATE are the ones that the published formula gives for just the
+  results on or before it. Later results may still have helped to choose that formula.
+- An account opens on the team's rating on DATE, or on 1500 without `--since`. That plus its changes is
+  its rating now.
 - Each match in an account is a result of that team's from after DATE, with its date and opponent, and
   the rules' expected result, stake and change. The rules give the opponent the opposite change.
 
 **Warnings**
-- There's a warning of repeats exactly when two teams have more than one result on a date. The repeats
-  that it counts are each pair's results beyond the first on each date.
-- There's a warning of gaps exactly when two results are over 300 days apart with none between them.
-  The list that it counts has each such gap once, with the latest last.
-- The program only warns after it has printed the whole report.
+- The repeats that are found are exactly each pair of teams' results beyond the first on a date.
+- The gaps that are found are exactly those of over 300 days from one result to the next.
+- No warning comes before the report. That each one is printed, and that the report is complete, are only
+  tested.
 
 ### Where the proofs stop
-- They begin when the file's reader hands over a match, and end before anything is printed.
+- They begin once a row has been read, and don't cover the text that's printed.
 - They take the reader's word for which names are one team, so a club with two names is two teams.
 - They're about runs that finish, so they don't rule out a crash or say anything about speed.
-- The rules and the code share one table of Elo's curve. It's proved never to fall, and its
-  values are only tested.
+- The rules and the code share one table of Elo's curve, and one way to tell which season a date is in.
+  It's proved that the curve never falls, and that seasons keep dates in order. The curve's values, and
+  the day on which a season begins, are only tested.
 - They assume that Stet's loops on several cores give what a plain loop would.
 
 ## What's checked on every run
@@ -232,7 +230,7 @@ src/rules.stet has the formula above in a form that proofs can use, and is the f
 - src/rules.stet says what this page does. The program is compared with two replays that were written
   from this page, in src/replay.tests and test/replay.py.
 - Reading the file and the options, and telling which names are one team. Each line that gives a result
-  is handed over once, with the right date, sides and score, or the run stops. The quick reader gives the
+  is read once, with the right date, sides and score, or the run stops. The quick reader gives the
   same history as the general one, and the order of the rows doesn't change the formula.
 - The warnings' words, numbers and order, and which repeat is named. They're compared with a plain
   version of their rules, on shuffled rows.
