@@ -691,3 +691,17 @@ test "a file with no results has too few seasons, even with --match" with scenar
       == refusal("2 seasons of results are needed to tune and check, but found 0")
   })
 }
+
+const chart_refusal = CommandResult {
+  exit_code: 2,
+  stderr: "tuner: --chart would replace a file that isn't empty and doesn't begin with <svg\n",
+}
+
+test "leaving out the chart's name doesn't destroy results" with scenarios {
+  with_tool(() => {
+    write_file("a.csv", small_league)
+    run = run_command("--chart a.csv in {fixed_formula}")
+    expect read_file("a.csv") == small_league
+    expect run == chart_refusal
+  })
+}
