@@ -1,5 +1,6 @@
 // These tests run the real main on a simulated machine.
-import server/scenarios { CommandResult, read_file, run_command, write_file }
+import sim
+import server/scenarios { CommandResult, read_file, read_file_bytes, run_command, write_file }
 import ./helpers { header }
 
 // The first three matches are the ones that replay.tests works by hand.
@@ -703,5 +704,22 @@ test "leaving out the chart's name doesn't destroy results" with scenarios {
     run = run_command("--chart a.csv in {fixed_formula}")
     expect read_file("a.csv") == small_league
     expect run == chart_refusal
+  })
+}
+
+test "a chart replaces a file just if it's empty or begins with <svg" (rest: List<u8>)
+    with scenarios {
+  start: Str =
+    sim.one_of(["", "<svg", "<sv", "<SVG", " <svg", "\u{feff}<svg", "<?xml?><svg", header])
+  contents = concat([start, rest])
+  with_tool(() => {
+    plain = run_command("in --chart new.svg {fixed_formula}")
+    write_file("old.svg", contents)
+    run = run_command("in --chart old.svg {fixed_formula}")
+    if contents.is_empty() or contents.starts_with("<svg") {
+      expect run == plain and read_file("old.svg") == read_file("new.svg")
+    } else {
+      expect read_file_bytes("old.svg") == contents and run == chart_refusal
+    }
   })
 }
