@@ -21,6 +21,7 @@
 11. Neither `--since` nor `--team` changes the formula, ratings, ranks, odds, accuracy, chart or warnings.
 12. A match that's in next week's odds and in the odds on request has the same odds in both.
 13. `--match` changes nothing else in the report, the chart or the warnings.
+14. Saving a chart never destroys a results file.
 
 ## Other rules that a user would notice
 - Next week is the seven days from the first fixture after the latest result. The clock is never read, so
@@ -56,7 +57,10 @@
   side that's listed first. The baseline expects the tuning seasons' average home result, or 0.5 on
   neutral ground.
 - If one team has over 300,000 matches in the tuning seasons, exact errors are found without SIMD, which is slower.
-- `--chart` replaces its file, but refuses to replace the results.
+- A `--chart` file that mustn't be replaced is reported before the results are read, and is checked again
+  just before saving. One that isn't empty and can't be read is refused too.
+- `--chart /dev/stdout` or `/dev/stderr` adds to that stream, even if it goes to a file. Through a link of
+  your own, that file is checked as any other is.
 - With `--since`, a team goes by its latest spelling, even if that's from after the date.
 - On a season's first day, "Their rating" in an account is the opponent's after the fading.
 - An account's opponents are in the order that the rankings use for names, which is by code point, so

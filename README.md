@@ -118,9 +118,12 @@ A range is `FIRST:LAST:STEP`, `FIRST:LAST` or one number. Every combination is t
 
     tmp/tuner tmp/results.csv --hold-out 5 --speed 5:25 --margin-bonus 100:200:10 --fade 30
 
+`--chart` only replaces an ordinary file if it's empty or begins with `<svg`, as these charts do, and never
+the one that's being read. Otherwise there's no report, and the file is left as it was.
+
 The exit code is 1 for a mistake in the results, which includes a byte that isn't UTF-8. It's 2 for a bad
-option, a `--team` that's in no result or fixture, a `--match` that can't have odds, or a file that can't
-be read or written.
+option, a `--team` that's in no result or fixture, a `--match` that can't have odds, a `--chart` that's
+refused, or a file that can't be read or written.
 
 ## The formula, for readers
 Every team starts at 1500. Halves are rounded away from zero.

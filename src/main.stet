@@ -6,6 +6,7 @@ import time
 import ./account { Account }
 import ./accuracy { Accuracy }
 import ./chart
+import ./chart_file { NotAChart }
 import ./grid { Advantages, Bonuses, Grid, Percents, Span, Speeds }
 import ./history { History }
 import ./ledger
@@ -63,6 +64,9 @@ Options is cli.Cli {
 
 data ChartOverResults {}
 
+// No file is changed but by saving the chart.
+claim never uses files except [files.read, chart_file.save]
+
 // There's a scorebook if a team is named. Only the general reader keeps the scores for one.
 fn read_results(path: Path, first_month: time.Month, team: Text?) -> (History, Scorebook?) {
   if team is none and skim.read(path, first_month) is some(skimmed) { return (skimmed, none) }
@@ -77,8 +81,9 @@ fn run(options: Options) {
   // chart.
   claim before warn(_) { io.with_stdout returned _ }
 
-  if options.chart is some(file) and io.is_same_file(file.path(), options.results.path()) {
-    fail ChartOverResults {}
+  if options.chart is some(file) {
+    if io.is_same_file(file.path(), options.results.path()) { fail ChartOverResults {} }
+    chart_file.check(file.path())  // Saving checks again, but this saves the wait.
   }
 
   asked = options.matches.map(text => Request.parse(text))
@@ -115,9 +120,7 @@ fn run(options: Options) {
     sections.push(report.account_section(history, account, tuned, options.min_matches))
   }
 
-  if options.chart is some(file) {
-    io.save_or_print(file.path(), add => add(chart.draw(accuracy)))
-  }
+  if options.chart is some(file) { chart_file.save(file.path(), chart.draw(accuracy)) }
 
   io.with_stdout(add => add(sections.join("\n")))
   for warning in warnings.lines(history) { warn(warning) }
@@ -135,6 +138,8 @@ fn main() -> u8 {
     return match failure {
       io.Error(e) => complain(2, "{e}")
       ChartOverResults(_) => complain(2, "--chart would overwrite the results")
+      NotAChart(_) =>
+        complain(2, "--chart would replace a file that isn't empty and doesn't begin with <svg")
       UnknownTeam(e) => complain(2, "--team: \"{e.name}\" is in no result or fixture")
       BadRequest(e) => complain(2, "--match \"{e.text}\": {e.reason}")
       csv.ParseError(e) => complain(1, "{e}")

@@ -1,0 +1,30 @@
+// Saves the chart, and never in place of anything but an earlier one.
+import io
+
+pub data NotAChart {}
+
+// These are added to and never replaced, even if the shell has sent them to a file.
+const standard_streams: List<Text> = [
+  "/dev/stdout",
+  "/dev/stderr",
+  "/dev/fd/1",
+  "/dev/fd/2",
+  "/proc/self/fd/1",
+  "/proc/self/fd/2",
+]
+
+// Fails for an ordinary file, unless it's empty or can be seen to begin as a chart does.
+pub fn check(path: Path) {
+  if standard_streams.has(path.display()) { return }
+  stat = io.stat(path) else return
+  if stat.kind != :file or stat.size == 0 { return }
+  file = io.open(path) catch io.Error { reason: :denied, .. } { fail NotAChart {} }
+  if not (file.read_exact(0, 4) is some(start) and start == "<svg") { fail NotAChart {} }
+}
+
+pub fn save(path: Path, picture: Str) {
+  claim before io.save_or_print(out, _) { out == path and check(path) returned _ }
+
+  check(path)
+  io.save_or_print(path, add => add(picture))
+}
