@@ -723,3 +723,22 @@ test "a chart replaces a file just if it's empty or begins with <svg" (rest: Lis
     }
   })
 }
+
+const neutral_draws = """
+  yes,2023-09-01,Ashby,Brook,1,1
+  yes,2024-09-01,Ashby,Brook,1,1
+
+  """
+
+fn run_draws(heading: Str, more_rows: Str = "", options: Str = "") -> CommandResult {
+  write_file("draws", "{heading},date,home,away,home_score,away_score\n{neutral_draws}{more_rows}")
+  run_command("draws --speed 40 --home-advantage 100 --margin-bonus 0 --fade 0 {options}")
+}
+
+test "what can't be seen in its heading doesn't lose the neutral column" with scenarios {
+  heading =
+    each("neutral\u{a0}", "\u{200b}neutral", "\"\u{feff}neutral\"", "\u{feff}\u{feff}neutral")
+  with_tool(() => {
+    expect run_draws(heading).stdout.contains("Ashby    1500       2  2024-25\nBrook    1500")
+  })
+}
