@@ -22,6 +22,7 @@
 12. A match that's in next week's odds and in the odds on request has the same odds in both.
 13. `--match` changes nothing else in the report, the chart or the warnings.
 14. Saving a chart never destroys a results file.
+15. The same bytes give the same report from a file and from a pipe.
 
 ## Other rules that a user would notice
 - Next week is the seven days from the first fixture after the latest result. The clock is never read, so

@@ -78,6 +78,10 @@ is optional, and other columns are ignored. A row is one line: a cell may be quo
 any cell stops the run. So don't use ditto marks ("). Below the header, a row whose cells are all
 empty or only spaces is skipped.
 
+In a heading, capitals, invisible characters and any kind of space around it are ignored, and so are the
+byte order marks that begin the file. Two headings for one of the columns below stop the run. A misspelled
+heading is just another column.
+
     date,home,away,home_score,away_score,neutral
     2025-09-06,Ashby Town,Brook Rovers,2,1,
     2026-09-05,Brook Rovers,Ashby Town,0,0,yes

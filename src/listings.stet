@@ -42,11 +42,14 @@ pub fn text_of(file: [u8]) -> Str {
   }
 }
 
+const byte_order_mark = '\u{feff}'
+
 // A row is one line. CSV lets a quoted cell run on, but then two ditto marks would join their rows.
 pub fn parse(text: Str) -> List<Listing> {
   var reader = csv.named_line_reader_with(csv.Options { max_row_bytes: system.no_limit })
   var listings = List<Listing>()
-  for index, written in text.lines() {
+  (_, unmarked) = unicode.split_prefix_where(text, c => c == byte_order_mark)
+  for index, written in unmarked.lines() {
     line = index + 1
     step = if reader.names.is_empty() {
       reader.add_line(with_column_names(written))
@@ -99,7 +102,15 @@ fn has_only_empty_cells(line: Str) -> Bool {
   are_empty(reader.row)
 }
 
-pub fn column_name(heading: Str) -> Text { heading.trim().lower_ascii() }
+// No column that's read has a space in its name, so only the spaces around a heading matter.
+pub fn column_name(heading: Str) -> Text {
+  var visible = ""
+  for c in heading.chars {
+    if not unicode.is_default_ignorable(c) { visible.push_char(c) }
+  }
+
+  unicode.trim(visible).lower_ascii()
+}
 
 // Puts each column's name in place of its heading. A line that's blank or isn't CSV is left as it
 // is, for the reader to skip or refuse.

@@ -83,7 +83,7 @@ data Columns {
 
 fn Columns.of(buffer: [u8]) -> Columns? {
   line = try buffer[..try buffer.find('\n')].utf8()
-  header = line.trim_prefix("\u{feff}").trim_suffix("\r")
+  header = line.trim_suffix("\r")
   names = header.split(',').map(listings.column_name)
   if header.has('"') or header.has('\r') or Set.of(names).size < names.size { return none }
   Columns {
