@@ -742,3 +742,11 @@ test "what can't be seen in its heading doesn't lose the neutral column" with sc
     expect run_draws(heading).stdout.contains("Ashby    1500       2  2024-25\nBrook    1500")
   })
 }
+
+test "a ditto mark that a spreadsheet saved isn't a team, in a result or a fixture" with scenarios {
+  (row, line) = each(("2024-01-13,Ashby", 7), ("2024-09-21,Ashby", 14))
+  file = small_league.replace(row, row.replace("Ashby", each(`""""`, "”")))
+  with_tool(() => {
+    expect run_on(file) == refusal("a team's name has no letter or digit, on line {line}")
+  })
+}
