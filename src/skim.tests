@@ -171,3 +171,27 @@ test "a heading that looks different is just another column" {
   at_home = parsed(header + neutral_result.replace("yes", "no"))
   expect parsed(file) == at_home and skimmed(file) == at_home
 }
+
+// Says whether the readers take the name, and checks that they agree.
+fn is_taken_as_a_name(name: Str) -> Bool {
+  row = sim.one_of(["2020-01-01,{name},Ayr,1,0,", "2020-01-01,Ayr,{name},,,"])
+  history = parsed(header + row)
+  expect skimmed(header + row) == history
+  history is not none
+}
+
+test "a name is taken just if it has a letter or a digit" (signs: [u8; 3]) {
+  marks = "”“„\u{3003}\u{2033}'`-?*. \u{301}\u{3164}⚽".char_list()
+  [a, b, c] = signs.map(n => "{marks[n % marks.size]}") else panic("there are three")
+  expect not is_taken_as_a_name(a + b + c)
+  expect is_taken_as_a_name(a + b + sim.one_of(["x", "1860", "Άρης", "Ψ", "東", "٣", "፩", "Ⅻ"]) + c)
+}
+
+test "so it is for a character from anywhere in Unicode" {
+  for code in 0..0x2_0000 by 7 {
+    c = Char.of(u32(code)) else continue
+    kind = unicode.category(c).label
+    expect is_taken_as_a_name("{c}")
+      == ((kind.starts_with("L") or kind.starts_with("N")) and not unicode.is_default_ignorable(c))
+  }
+}
