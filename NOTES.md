@@ -46,6 +46,7 @@
 - Invisible characters in a name are ignored, and a no-break or other special space counts as a plain one.
 - When names are compared, a run of spaces counts as one space, and ‘ and ’ count as '. A tab inside a
   name isn't a space.
+- Any numeral, such as Ⅻ or ፩, counts as a digit in a name. A letter that can't be seen doesn't count.
 - Scores are from 0 to 65,535. One bad row stops the run, and the message gives its line.
 - A carriage return between quotation marks is a line break too. Unicode's other separators aren't.
 - A file that isn't UTF-8 is a mistake in the results. The message gives the first line with such a

@@ -75,8 +75,8 @@ cell is read as `neutral` is. Each `--match` gets a row after next week's odds, 
 ## The results file
 It's a CSV file in UTF-8, with its rows in any order. A row with blank scores is a fixture. `neutral`
 is optional, and other columns are ignored. A row is one line: a cell may be quoted, but a line break in
-any cell stops the run. So don't use ditto marks ("). Below the header, a row whose cells are all
-empty or only spaces is skipped.
+any cell stops the run. So does a name with no letter or digit of any script, such as a ditto mark (").
+Below the header, a row whose cells are all empty or only spaces is skipped.
 
 In a heading, capitals, invisible characters and any kind of space around it are ignored, and so are the
 byte order marks that begin the file. Two headings for one of the columns below stop the run. A misspelled

@@ -133,8 +133,9 @@ test "no letter's case makes another team" {
   for code in 0..0x2_0000 {
     letter = Char.of(u32(code)) else continue
     if not (unicode.is_upper(letter) or unicode.is_lower(letter)) { continue }
-    expect_one_team("{letter}", unicode.upper("{letter}"))
-    expect_one_team("{letter}", unicode.lower("{letter}"))
+    name = "1{letter}"  // A few symbols have a case, such as Ⓐ, and aren't names by themselves.
+    expect_one_team(name, unicode.upper(name))
+    expect_one_team(name, unicode.lower(name))
   }
 }
 

@@ -16,6 +16,7 @@ pub table Problem | message: Str {
   not_utf8        | "there's a byte that isn't UTF-8, so save the file as UTF-8"
   line_break      | "a cell has a line break or isn't closed, so check the quotation marks"
   missing_team    | "a team's name is blank"
+  not_a_name      | "a team's name has no letter or digit"
   plays_itself    | "a team can't play itself"
   half_a_score    | "give both scores for a result, or neither for a fixture"
   bad_neutral     | "neutral should be yes, no, true, false, 1, 0 or blank"
@@ -135,7 +136,8 @@ fn with_column_names(header: Str) -> Text {
 fn Row.to_listing(self) -> Listing {
   home = unicode.trim(@home)
   away = unicode.trim(@away)
-  if team_names.is_blank(home) or team_names.is_blank(away) { fail Problem.missing_team }
+  check_name(home)
+  check_name(away)
   if team_names.key(home) == team_names.key(away) { fail Problem.plays_itself }
 
   score: Score? = match (@home_score, @away_score) {
@@ -146,6 +148,11 @@ fn Row.to_listing(self) -> Listing {
 
   is_neutral = read_flag(@neutral else "no") else fail Problem.bad_neutral
   Listing { date: @date, home, away, is_neutral, score }
+}
+
+fn check_name(name: Str) {
+  if team_names.has_letter_or_digit(name) { return }
+  fail if team_names.is_blank(name) { Problem.missing_team } else { Problem.not_a_name }
 }
 
 pub fn read_flag(text: [u8]) -> Bool? {

@@ -41,6 +41,7 @@ test "a request that makes no sense is refused, with the reason" {
     ("2021-01-01,Ayr,Bath,maybe", "neutral should be yes, no, true, false, 1, 0 or blank"),
     ("2021-01-01,Ayr,AYR", "a team can't play itself"),
     ("2021-01-01,Ayr,\u{a0}", "a team's name is blank"),
+    ("2021-01-01,Ayr,”", "a team's name has no letter or digit"),
     ("2021-01-01,Áyr,Bath", "\"Áyr\" is in no result or fixture"),
     ("2021-01-01,Ayr,\"Bath, City\"", "\"Bath, City\" is in no result or fixture"),
   )

@@ -258,7 +258,7 @@ inline fn Reader.add_name(edit self, buffer: [u8], start: u16, size: Size) -> u1
 
 fn Reader.add_new_name(edit self, text: [u8]) -> u16 {
   name = unicode.trim(text.utf8() else fail Unusual {})
-  if team_names.is_blank(name) { fail Unusual {} }
+  if not team_names.has_letter_or_digit(name) { fail Unusual {} }
   @piece.names.push(name)
   u16(@piece.names.size - 1)
 }

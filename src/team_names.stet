@@ -12,6 +12,15 @@ pub fn is_blank(name: Str) -> Bool {
   unicode.trim_where(name, c => c.is_space() or unicode.is_default_ignorable(c)).is_empty()
 }
 
+// One that hasn't is a ditto mark, a dash or the like. Some scripts' numerals aren't decimal.
+pub fn has_letter_or_digit(name: Str) -> Bool {
+  if name.bytes.any(byte => byte.is_letter() or byte.is_digit()) { return true }
+  name.chars.any(c => {
+    is_numeral = unicode.category(c) is :decimal_number | :letter_number | :other_number
+    (is_numeral or unicode.is_letter(c)) and not unicode.is_default_ignorable(c)
+  })
+}
+
 const dot_above = '\u{307}'
 
 // Leaves out what can't be seen, and has one kind of apostrophe, and one space for a run of any
