@@ -750,3 +750,13 @@ test "a ditto mark that a spreadsheet saved isn't a team, in a result or a fixtu
     expect run_on(file) == refusal("a team's name has no letter or digit, on line {line}")
   })
 }
+
+const cup_final = "yes,2024-09-08,Ashby,Brook,,\n"
+
+test "a match that's listed on neutral ground has the same odds on request" with scenarios {
+  row = "2024-09-08  Ashby (provisional)  Brook (provisional)       25%   50%       25%  neutral ground\n"
+  with_tool(() => {
+    expect run_draws("neutral", cup_final).stdout.count(row) == 1
+    expect run_draws("neutral", cup_final, "--match 2024-09-08,Ashby,Brook").stdout.count(row) == 2
+  })
+}
