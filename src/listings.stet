@@ -75,8 +75,10 @@ pub fn parse(text: Str) -> List<Listing> {
   listings
 }
 
+pub data LoneFixture { listing: Listing, has_neutral_cell: Bool }
+
 // Reads one row that has only a date, two teams and perhaps `neutral`, in that order.
-pub fn parse_fixture(line: Str) -> Listing {
+pub fn parse_fixture(line: Str) -> LoneFixture {
   if line.has('\n') or line.has('\r') { fail Problem.line_break }
   header = match csv.rows(line, ',') {
     [[_, _, _]] => "date,home,away"
@@ -91,7 +93,8 @@ pub fn parse_fixture(line: Str) -> Listing {
 
   var reader = csv.named_reader("{header}\n{line}", ',')
   if not reader.next() { panic("the line has cells") }
-  reader.decode<Row>(options).to_listing()
+  listing = reader.decode<Row>(options).to_listing()
+  LoneFixture { listing, has_neutral_cell: reader.names.has("neutral") }
 }
 
 // A spreadsheet saves a row that has nothing in it as commas.

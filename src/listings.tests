@@ -213,9 +213,11 @@ test "a ditto mark is blamed even in a row that's too wide" {
 test "a fixture is read from three cells or four" {
   date = time.Date { year: 2020, month: 2, day: 29 }
   fixture = Listing { date, home: "Bath, City", away: "Ayr", is_neutral: false, score: none }
-  expect parse_fixture(" 2020-02-29 ,\"Bath, City\", Ayr{each("", ",", ", no", ",0")}") == fixture
+  ending = each("", ",", ", no", ",0")
+  expect parse_fixture(" 2020-02-29 ,\"Bath, City\", Ayr{ending}")
+    == LoneFixture { listing: fixture, has_neutral_cell: ending != "" }
   expect parse_fixture("2020-02-29,\"Bath, City\",Ayr,{each("YES", "true", "\"1\"")}")
-    == Listing { ..fixture, is_neutral: true }
+    == LoneFixture { listing: Listing { ..fixture, is_neutral: true }, has_neutral_cell: true }
 }
 
 test "a fixture has no other number of cells, even if they're empty" {
@@ -239,5 +241,5 @@ test "a fixture's cells are read just as they would be in the results" {
     return
   }
 
-  expect in_results == [parse_fixture(cells)]
+  expect in_results == [parse_fixture(cells).listing]
 }

@@ -1,17 +1,17 @@
 // The matches that --match asks odds for. They're kept out of the History, so they can't change it.
 import csv
 import ./history { Fixture, History, Pairing }
-import ./listings { Listing }
+import ./listings { Listing, LoneFixture }
 import ./odds { follows_every_result }
 import ./roster { Roster }
 
 // `text` is the option's value, for a message to say which match it's about.
-pub data Request { text: Text, listing: Listing }
+pub data Request { text: Text, listing: Listing, has_neutral_cell: Bool }
 
 pub data BadRequest { text: Text, reason: Text }
 
 pub fn Request.parse(text: Str) -> Request {
-  listing = listings.parse_fixture(text) catch failure {
+  LoneFixture { listing, has_neutral_cell } = listings.parse_fixture(text) catch failure {
     reason: Text = match failure {
       listings.Problem(problem) => problem.message
       csv.ParseError(e) => "{e.kind.message()}"
@@ -21,7 +21,7 @@ pub fn Request.parse(text: Str) -> Request {
     fail BadRequest { text, reason }
   }
 
-  Request { text, listing }
+  Request { text, listing, has_neutral_cell }
 }
 
 spec fn Request.can_have_odds(self, history: History, roster: Roster) -> Bool {
@@ -45,6 +45,18 @@ pub fn fixtures_of(requests: [Request], history: History) -> List<Fixture> {
   claim if succeeds {
     result.size == requests.size
       and every i, fixture in result { requests[i].asks_for(fixture, teams) }
+  }
+
+  // Without a fourth cell, a match that's in the results file is just what's listed there. So it
+  // has the same odds in both tables, by odds.both_tables_agree.
+  claim if succeeds {
+    every i, asked in result {
+      every listed in history.fixtures {
+        is_same_match = (asked.date, asked.pairing.home, asked.pairing.away)
+          == (listed.date, listed.pairing.home, listed.pairing.away)
+        if is_same_match and not requests[i].has_neutral_cell { asked == listed }
+      }
+    }
   }
 
   // No result from a fixture's own day or a later one has gone into the ratings.
