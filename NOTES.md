@@ -1,10 +1,10 @@
 # Notes
 
 ## Open questions about the spec
-- **Should `--match` give odds for a date on or before the latest result?** The ticket says "any match",
-  but the published ratings may already hold that match or later ones, which rule 3 forbids. So it's
-  refused with exit code 2, just as such a fixture gets no odds. To ask how two clubs would fare now,
-  name any later date.
+- **Who gets the odd point when a `--match` names a neutral fixture's teams the other way round?** If the
+  two are exactly equal, there may be an odd number of percentage points to share. The side that's named
+  first gets the extra one, so each team's chance can be a point away from next week's table. Any other
+  such request gets the table's odds, mirrored.
 
 ## Rules that must always hold
 1. Ratings are whole numbers, and are the ones that I'd get by replaying the matches one by one.
@@ -19,7 +19,8 @@
    is the opposite of that in the opponent's account.
 10. Under one formula, the ratings and ranks on the `--since` date don't depend on any later result.
 11. Neither `--since` nor `--team` changes the formula, ratings, ranks, odds, accuracy, chart or warnings.
-12. A match that's in next week's odds and in the odds on request has the same odds in both.
+12. A match that's in next week's odds and in the odds on request has the same odds in both, unless the
+    request's fourth cell gives it another ground.
 13. `--match` changes nothing else in the report, the chart or the warnings.
 14. Saving a chart never destroys a results file.
 15. The same bytes give the same report from a file and from a pipe.
@@ -70,6 +71,7 @@
 - A fading in the tuning seasons isn't a match, so it doesn't bring on the line about the tuning.
 - A bad row is reported before an unknown `--team`, and an unknown `--team` before too few seasons.
 - A `--match` is one line, so a line break anywhere in it is refused. So is one whose cells are all empty.
-- A `--match` that's given twice gets two rows. Its ground is its own, even if a fixture lists another.
-- A `--match` that can't be read is reported before the results are read. One with an unknown name or too
-  early a date is reported after a bad row or an unknown `--team`, and before too few seasons.
+- A `--match` that's given twice gets two rows.
+- A `--match` that can't be read is reported before the results are read. One with an unknown name, too
+  early a date or a ground that's in doubt is reported after a bad row or an unknown `--team`, and before
+  too few seasons.

@@ -69,6 +69,9 @@ cell is read as `neutral` is. Each `--match` gets a row after next week's odds, 
 - The odds are worked out as next week's are. The ratings fade once if DATE is in any later season than
   the latest result.
 - Names are matched as for `--team`. A team may be inactive, or known only from a fixture.
+- With no fourth cell, the ground is neutral if a fixture on DATE between those two teams is, in either
+  order, even beyond next week. If another such fixture isn't neutral, the request is refused. A fourth
+  cell, even an empty one, decides the ground whatever the fixtures say.
 - DATE has to be after the latest result, since a prediction never uses its own match or a later one.
 - If one of the matches can't have odds, the message says which and why, and there's no report or chart.
 
@@ -196,10 +199,11 @@ src/rules.stet has the formula above in a form that proofs can use, and is the f
   if it's in a later season than the latest result.
 - Next week's odds are for the fixtures in the seven days from the first after the latest result's date.
 - Once they've been read, the `--match` options are refused exactly when one has a name that isn't found,
-  or a date on or before the latest result's. Otherwise each gets odds, in the order given, for its own
-  date, sides and ground. Reading them and finding the names are only tested.
-- A match has the same odds next week and on request, if its date, sides and ground are the same. A
-  `--match` doesn't take its ground from a fixture, so add `,yes` for one on neutral ground.
+  a date on or before the latest result's, or no fourth cell and fixtures that disagree about the ground.
+  Otherwise each gets odds, in the order given, for its own date and sides, on the ground that its fourth
+  cell or else its fixtures give. Reading them and finding the names are only tested.
+- A match has the same odds next week and on request, if its date, home side and away side are the same,
+  unless a fourth cell gives it another ground.
 - A match's odds add up to 100%, none is negative, and the side that's expected to do better never has
   the smaller chance. Given the draw rate, they're the formula's odds, to within a percentage point.
 

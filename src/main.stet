@@ -32,7 +32,7 @@ data Options {
   since: time.Date?,
   // explain this team's rating, match by match
   team: Text?,
-  // give odds for a match after the latest result; add ,yes for neutral ground
+  // give odds for a match after the latest result; add ,yes or ,no to say if the ground is neutral
   matches: List<Text>,
   // the month in which a season begins
   season_start: time.Month = 7,

@@ -760,3 +760,41 @@ test "a match that's listed on neutral ground has the same odds on request" with
     expect run_draws("neutral", cup_final, "--match 2024-09-08,Ashby,Brook").stdout.count(row) == 2
   })
 }
+
+test "a --match takes its fixture's ground, unless it has a fourth cell" with scenarios {
+  file = """
+    date,home,away,home_score,away_score,neutral
+    2023-09-02,Ashby,Brook,1,1,yes
+    2023-12-09,Brook,Carrow,3,0,
+    2024-03-02,Carrow,Ashby,0,1,yes
+    2024-05-04,Ashby,Brook,2,0,
+    2024-09-07,Brook,Ashby,2,1,yes
+    2024-09-14,Carrow,Brook,0,2,
+    2024-09-21,Ashby,Brook,,,yes
+    2024-09-22,Carrow,Ashby,,,
+    2024-11-02,Brook,Carrow,,,yes
+
+    """
+  matches: [Str] = [
+    "2024-09-21,Ashby,Brook",
+    "2024-09-21,brook,ASHBY",
+    "2024-11-02,Brook,Carrow",
+    "2024-09-22,Carrow,Ashby",
+    "2024-09-22,Ashby,Brook",
+    "2024-09-21,Ashby,Brook,no",
+    "2024-09-21,Ashby,Brook,",
+  ]
+  odds_table = """
+    Date        Home    Away    Home win  Draw  Away win
+    2024-09-21  Ashby   Brook        30%   26%       44%  neutral ground
+    2024-09-21  Brook   Ashby        44%   26%       30%  neutral ground
+    2024-11-02  Brook   Carrow       55%   23%       22%  neutral ground
+    2024-09-22  Carrow  Ashby        41%   26%       33%
+    2024-09-22  Ashby   Brook        45%   25%       30%
+    2024-09-21  Ashby   Brook        45%   25%       30%
+    2024-09-21  Ashby   Brook        45%   25%       30%
+    """
+  with_tool(
+    () => expect_odds(matches, odds_table, "--speed 40 --home-advantage 100 --fade 25", file)
+  )
+}

@@ -1,5 +1,6 @@
 // The matches that --match asks odds for. They're kept out of the History, so they can't change it.
 import csv
+import time
 import ./history { Fixture, History, Pairing }
 import ./listings { Listing, LoneFixture }
 import ./odds { follows_every_result }
@@ -24,27 +25,43 @@ pub fn Request.parse(text: Str) -> Request {
   Request { text, listing, has_neutral_cell }
 }
 
+// Some fixture on its date, between its teams in either order, is on this kind of ground.
+spec fn Request.is_listed(self, is_neutral: Bool, history: History, roster: Roster) -> Bool {
+  (some(home), some(away)) =
+    (roster.find(@listing.home), roster.find(@listing.away)) else return false
+  any fixture in history.fixtures {
+    fixture.date == @listing.date
+      and (fixture.pairing == Pairing { home, away, is_neutral }
+        or fixture.pairing == Pairing { home: away, away: home, is_neutral })
+  }
+}
+
 spec fn Request.can_have_odds(self, history: History, roster: Roster) -> Bool {
   roster.find(@listing.home) is not none
     and roster.find(@listing.away) is not none
+    and (@has_neutral_cell
+      or not (@is_listed(true, history, roster) and @is_listed(false, history, roster)))
     and if history.latest_result is some(latest) { @listing.date > latest }
 }
 
-spec fn Request.asks_for(self, fixture: Fixture, roster: Roster) -> Bool {
+spec fn Request.asks_for(self, fixture: Fixture, history: History, roster: Roster) -> Bool {
   Pairing { home, away, is_neutral } = fixture.pairing
-  (fixture.date, is_neutral) == (@listing.date, @listing.is_neutral)
+  fixture.date == @listing.date
     and roster.find(@listing.home) == home
     and roster.find(@listing.away) == away
+    and is_neutral
+      == if @has_neutral_cell { @listing.is_neutral } else { @is_listed(true, history, roster) }
 }
 
 pub fn fixtures_of(requests: [Request], history: History) -> List<Fixture> {
   spec teams = Roster.of(history.teams)
 
-  // They're only refused for an unknown name or too early a date, and otherwise none is lost.
+  // They're only refused for an unknown name, too early a date or a ground that's in doubt, and
+  // otherwise none is lost.
   claim succeeds == every request in requests { request.can_have_odds(history, teams) }
   claim if succeeds {
     result.size == requests.size
-      and every i, fixture in result { requests[i].asks_for(fixture, teams) }
+      and every i, fixture in result { requests[i].asks_for(fixture, history, teams) }
   }
 
   // Without a fourth cell, a match that's in the results file is just what's listed there. So it
@@ -72,15 +89,38 @@ pub fn fixtures_of(requests: [Request], history: History) -> List<Fixture> {
 }
 
 fn Request.fixture(self, history: History, roster: Roster) -> Fixture {
-  Listing { date, home, away, is_neutral, .. } = @listing
-  pairing = Pairing { home: @team(home, roster), away: @team(away, roster), is_neutral }
+  claim succeeds == @can_have_odds(history, roster)
+  claim if succeeds { @asks_for(result, history, roster) }
+
+  date = @listing.date
+  (home, away) = (@team(@listing.home, roster), @team(@listing.away, roster))
 
   // A prediction never uses its own match or a later one, and the ratings hold every result.
   if history.latest_result is some(latest) and date <= latest {
     fail BadRequest { text: @text, reason: "the date must be after the latest result, on {latest}" }
   }
 
-  Fixture { date, pairing }
+  if @has_neutral_cell {
+    return Fixture { date, pairing: Pairing { home, away, is_neutral: @listing.is_neutral } }
+  }
+
+  is_neutral = has_fixture(history, date, Pairing { home, away, is_neutral: true })
+  if is_neutral and has_fixture(history, date, Pairing { home, away, is_neutral: false }) {
+    fail BadRequest {
+      text: @text,
+      reason: "only some of its fixtures are on neutral ground, so add ,yes or ,no",
+    }
+  }
+
+  Fixture { date, pairing: Pairing { home, away, is_neutral } }
+}
+
+// The fixture may have the sides in either order.
+fn has_fixture(history: History, date: time.Date, pairing: Pairing) -> Bool {
+  swapped = Pairing { ..pairing, home: pairing.away, away: pairing.home }
+  history.fixtures.any(
+    listed => listed.date == date and (listed.pairing == pairing or listed.pairing == swapped)
+  )
 }
 
 fn Request.team(self, name: Str, roster: Roster) -> u32 {

@@ -1,4 +1,3 @@
-import time
 import ./helpers { history_of }
 
 const rows: [Str] = [
@@ -60,4 +59,17 @@ test "a damaged request is a fixture or is refused, and never panics" (position:
   text = whole[..at] + typed + each(whole[at..], "")
   fixtures = fixtures_for([text]) catch BadRequest(_) { return }
   expect fixtures is [only] and only.pairing.home != only.pairing.away
+}
+
+test "fixtures that disagree about the ground need a fourth cell to settle it" {
+  other = each("Cork,Ayr", "Ayr,Cork")
+  history = history_of(rows + ["2020-06-01,{other},,,yes"])
+  text = "2020-06-01,{each("Cork,Ayr", "Ayr,Cork")}"
+  expect fixtures_of([Request.parse(text)], history) fails BadRequest {
+    reason: "only some of its fixtures are on neutral ground, so add ,yes or ,no",
+    ..,
+  }
+
+  settled = fixtures_of([",yes", ",no", ","].map(cell => Request.parse(text + cell)), history)
+  expect settled.map(fixture => fixture.pairing.is_neutral) == [true, false, false]
 }
