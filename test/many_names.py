@@ -1,0 +1,47 @@
+#!/usr/bin/env python3
+"""Checks that $PROGRAM's time depends on how many teams are active, and not on how many are named.
+
+It compares processor time between two runs, so a slow or busy machine doesn't matter.
+"""
+import os
+import pathlib
+import random
+import re
+import subprocess
+
+ACTIVE, RESULTS_EACH = 4000, 7000
+
+
+def archive(casts):
+    """Returns the rows for a season among each list of players. The last is in 2025."""
+    rng, rows = random.Random(1), []
+    for year, cast in enumerate(casts, 2026 - len(casts)):
+        for _ in range(RESULTS_EACH):
+            a, b = rng.sample(cast, 2)
+            won = rng.random() < 0.5 + (a % 9 - b % 9) / 20
+            rows.append(f"{year}-{rng.randint(7, 12):02}-{rng.randint(10, 28)},P{a},P{b},{+won},{1 - won},yes")
+    return rows
+
+
+def oldest_replaced(seasons, count):
+    return [range(n * count, n * count + ACTIVE) for n in range(seasons)]
+
+
+def run(rows):
+    """Returns the published formula, and the processor's seconds."""
+    pathlib.Path("results.csv").write_text("\n".join(["date,home,away,home_score,away_score,neutral", *rows]))
+    before = os.times()
+    report = subprocess.run([os.environ["PROGRAM"], "results.csv"], capture_output=True, check=True).stdout
+    after = os.times()
+    formula = tuple(int(re.search(rb"\d+", line)[0]) for line in report.splitlines()[1:5])
+    return formula, after.children_user - before.children_user
+
+
+def an_archive_of_212_000_players_takes_a_few_times_as_long_as_one_of_4000():
+    _, usual = run(archive(oldest_replaced(140, 0)))
+    formula, seconds = run(archive(oldest_replaced(140, 1500)))
+    assert formula == (40, 0, 0, 0)
+    assert seconds < 12 * usual, (seconds, usual)
+
+
+an_archive_of_212_000_players_takes_a_few_times_as_long_as_one_of_4000()
