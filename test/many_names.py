@@ -27,6 +27,14 @@ def oldest_replaced(seasons, count):
     return [range(n * count, n * count + ACTIVE) for n in range(seasons)]
 
 
+def anyone_replaced(seasons, count):
+    rng, casts = random.Random(2), [list(range(ACTIVE))]
+    for n in range(seasons - 1):
+        newcomers = range(ACTIVE + n * count, ACTIVE + (n + 1) * count)
+        casts.append([*rng.sample(casts[-1], ACTIVE - count), *newcomers])
+    return casts
+
+
 def run(rows):
     """Returns the published formula, and the processor's seconds."""
     pathlib.Path("results.csv").write_text("\n".join(["date,home,away,home_score,away_score,neutral", *rows]))
@@ -44,4 +52,21 @@ def an_archive_of_212_000_players_takes_a_few_times_as_long_as_one_of_4000():
     assert seconds < 12 * usual, (seconds, usual)
 
 
+def names_outside_the_tuning_seasons_cost_next_to_nothing():
+    rows = archive(oldest_replaced(30, 0))
+    plain_formula, usual = run(rows)
+    for date, score in (("2026-08-01", ","), ("1999-08-01", ","), ("2025-08-01", "1,0")):
+        formula, seconds = run([f"{date},A{n},B{n},{score}," for n in range(60_000)] + rows)
+        assert formula == plain_formula and seconds < 3 * usual, (date, seconds, usual)
+
+
+def it_doesnt_matter_who_is_replaced():
+    _, usual = run(archive(oldest_replaced(60, 0)))
+    for count in (1500, ACTIVE):
+        _, seconds = run(archive(anyone_replaced(60, count)))
+        assert seconds < 12 * usual, (count, seconds, usual)
+
+
+names_outside_the_tuning_seasons_cost_next_to_nothing()
+it_doesnt_matter_who_is_replaced()
 an_archive_of_212_000_players_takes_a_few_times_as_long_as_one_of_4000()
