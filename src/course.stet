@@ -13,6 +13,7 @@ pub data Stage {
   is_clash: Bool,
   begins_season: Bool,
   begins_leg: Bool,
+  newcomers: [u32],  // Its season's.
   start: ProofOnly<Point>,
   leg: ProofOnly<Leg>,
 }
@@ -94,6 +95,7 @@ pub fn Course.of(seasons: [Season], team_count: Size, boldest: Formula) -> Cours
             is_clash: stretch.is_clash,
             begins_season,
             begins_leg,
+            newcomers: season.newcomers,
             start: proof_only(start),
             leg: proof_only(leg),
           })

@@ -119,7 +119,7 @@ fn expect_fade_allowed_for(grid: Grid, formula: Formula, guide_offset: GuideOffs
   guides = Guides.of(grid)
   before = replay_from([guide_offset, guide_offset], guides, formula, elo.Outcome.of(1, 0))
   var after = copy before
-  after.fade(anywhere())
+  after.begin_season([], anywhere())
   floors = floors_between(before, after)
   for offset in -2000..=2000 {
     faded = formula.faded(1500 + offset) - 1500
@@ -140,6 +140,17 @@ test "nor does one that's unlike its guide's, or one that only rounds differentl
   fades = each(Span { first: 0, last: 100 }, Span { first: 2, last: 50, step: 48 })
   grid = grid_for(formula, Span { first: 0, last: 150, step: 10 }, fades)
   expect_fade_allowed_for(grid, formula, each(-9000, 10, 9000))
+}
+
+test "a newcomer begins level with its guide, whatever its number's last holder had" (
+  family: Formula,
+  guide_offset: GuideOffset,
+) {
+  grid = grid_for(family, any_span(elo.max_advantage), any_span(100))
+  var replay =
+    replay_from([guide_offset, guide_offset], Guides.of(grid), family, elo.Outcome.of(1, 0))
+  replay.begin_season([1], anywhere())
+  expect replay.ratings[1] == [bias; width]
 }
 
 // Two teams play the same match `count` times in a day.

@@ -38,7 +38,7 @@ inline fn Replay.play(edit self, stage: Stage, edit hints: [u8]) {
   proved require @is_sound() and stage.is_sound() and @has_tables_for(stage.matches)
   claim if succeeds { @follows(old self, stage.eve(), stage.end()) }
 
-  if stage.begins_season { @fade(stage.start) }
+  if stage.begins_season { @begin_season(stage.newcomers, stage.start) }
   if stage.is_clash {
     @play_clash(stage.matches, edit hints, stage.start)
   } else {
@@ -46,7 +46,7 @@ inline fn Replay.play(edit self, stage: Stage, edit hints: [u8]) {
   }
 }
 
-inline fn Replay.fade(edit self, opening: ProofOnly<Point>) {
+inline fn Replay.begin_season(edit self, newcomers: [u32], opening: ProofOnly<Point>) {
   require @ratings.size <= u32.max_value()
   proved require @is_sound() and opening.played == 0 and opening.season >= 0
   claim @follows(old self, rules.eve_of(opening.seasons, opening.season), opening)
@@ -73,6 +73,7 @@ inline fn Replay.fade(edit self, opening: ProofOnly<Point>) {
     guide_fades_closely(row[k], percents[k])
   }
 
+  history.start_newcomers(edit @ratings, newcomers, [bias; width])
   @totals.faded_count += @ratings.size
   @totals.faded_sizes = added(@totals.faded_sizes, sizes)
   @totals.faded_squares = added(@totals.faded_squares, squares)

@@ -43,6 +43,20 @@ pub fn history_of_games(games: [Game]) -> History {
   ledger.history_of(games.map(game => game.listing()), 7)
 }
 
+// A team is replaced each season, and the rest of the five carry on.
+pub fn history_of_short_careers(games: [Game]) -> History {
+  rows = games.map(game => {
+    first = (game.quarter + 2) / 4
+    listings.Listing {
+      ..game.listing(),
+      home: "{first + game.home}",
+      away: "{first + game.away()}",
+    }
+  })
+
+  ledger.history_of(rows, 7)
+}
+
 // Eight teams of unequal strength play 25 rounds in a season. One round in ten has a clash.
 pub fn made_up_league(seed: Int, season_count: Size) -> History {
   var rng = random.new(seed)

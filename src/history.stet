@@ -23,6 +23,8 @@ pub type Season {
   pub readonly matches: List<Match>,
   pub readonly day_ends: List<Size>,
   pub readonly stretches: List<Stretch>,
+  // The numbers that pass to another team as it begins. Only careers.stet's seasons have any.
+  pub readonly newcomers: List<u32> = [],
 }
   claim is_in_date_order(@matches) and is_cut_into_days(@matches, @day_ends)
   claim stretches.cover(@stretches, @matches, @matches.size)
@@ -74,6 +76,22 @@ fn Season.cut_short(self, count: Size) -> Season {
     day_ends: find_day_ends(matches),
     stretches: @stretches.map(stretch => stretch.cut_short(count)),
   }
+}
+
+// The same season, with each team under its entry in `numbers`.
+pub fn Season.renumbered(self, numbers: [u32], take newcomers: List<u32>) -> Season {
+  matches = @matches.map(played => Match {
+    ..played,
+    home: numbers[played.home],
+    away: numbers[played.away],
+  })
+
+  Season { year: @year, matches, day_ends: @day_ends, stretches: @stretches, newcomers }
+}
+
+// Gives each newcomer the starting rating, in whatever form a replay keeps that.
+pub inline fn start_newcomers<T: Plain>(edit ratings: [T], newcomers: [u32], start: T) {
+  for number in newcomers { ratings[number] = start }
 }
 
 fn has_rising_days(matches: [Match]) -> Bool {

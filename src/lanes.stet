@@ -89,6 +89,7 @@ simd fn replay(seasons: [Season], team_count: Size, settings: Settings) -> [u64;
       fade(edit row, settings.fade)
     }
 
+    history.start_newcomers(edit ratings, season.newcomers, [0; width])
     for i, stretch in season.stretches {
       spec at = opening.plus(stretches.next_start(season.stretches, i))
 

@@ -121,6 +121,7 @@ fn Ratings.play_season(edit self, seasons: [Season], number: Size) -> List<Forec
 
   season = seasons[number]
   @fade()  // Before the first season, this changes nothing.
+  history.start_newcomers(edit @points, season.newcomers, elo.starting_rating)
   var forecasts = List<Forecast>.filled(season.matches.size, 0), start: Size = 0
   for day, end in season.day_ends {
     invariant start == history.day_start(season.day_ends, day) and @are_at(opening.plus(start))

@@ -69,6 +69,15 @@ pub spec fn Point.matches(self) -> [Match] { matches_of(@seasons, @season) }
 pub spec fn Point.has_next(self) -> Bool { 0 <= @played < @matches().size }
 pub spec fn Point.plus(self, count: Int) -> Point { Point { ..self, played: @played + count } }
 
+// In the search, a team's number may pass to a new team between seasons. In a History none does.
+pub spec fn newcomers_of(seasons: [Season], season: Int) -> [u32] {
+  if 0 <= season < seasons.size { seasons[season].newcomers } else { [] }
+}
+
+pub spec fn Point.has_newcomer(self, team: Int) -> Bool {
+  any number in newcomers_of(@seasons, @season) { number == team }
+}
+
 pub spec fn Point.next(self) -> Match {
   require @has_next()
 
@@ -124,6 +133,7 @@ pub spec fn Point.rating(self, formula: Formula, team: Int) -> Int {
   if @season < 0 { return starting_rating }
   before = @plus(-1)
   if not before.has_next() {
+    if @has_newcomer(team) { return starting_rating }
     return faded(eve_of(@seasons, @season).rating(formula, team), formula.fade)
   }
 

@@ -225,6 +225,10 @@ inline fn Screen.begin_leg(edit self, stage: Stage) {
     if stage.begins_season { fade(edit @ratings, v, @fades[v]) }
   }
 
+  if stage.begins_season {
+    history.start_newcomers(edit @ratings, stage.newcomers, zeros)
+  }
+
   prove every lane, formula in @formulas { @has_lane_at(lane, stage.start) } by {
     if stage.begins_season {
       rules.season_begins(formula, stage.start.seasons, stage.start.season)

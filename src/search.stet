@@ -3,6 +3,7 @@
 import cores
 import parallel
 import ./agenda { Agenda, Job, Queue }
+import ./careers
 import ./course { Course }
 import ./elo { Formula }
 import ./grid { Grid, every_formula_has_an_index }
@@ -56,7 +57,23 @@ fn limit_of(leader: Leader) -> Int { leader?.error else Int.max_value() }
 const min_family_size = 48
 const min_family_forecasts = 100_000
 
+// Fading a rating costs about as much as a match. With this many, renumbering would save too
+// little.
+const min_matches_per_fade = 4
+
 pub fn best(seasons: [Season], team_count: Size, grid: Grid) -> Candidate {
+  claim is_the_best(result.formula, grid, seasons) and result.is_right(seasons)
+
+  match_count = seasons.sum(season => season.matches.size)
+  if match_count >= min_matches_per_fade * team_count * seasons.size {
+    return best_as_numbered(seasons, team_count, grid)
+  }
+
+  renumbered = careers.renumber(seasons, team_count)
+  best_as_numbered(renumbered.seasons, renumbered.team_count, grid)
+}
+
+fn best_as_numbered(seasons: [Season], team_count: Size, grid: Grid) -> Candidate {
   claim is_the_best(result.formula, grid, seasons) and result.is_right(seasons)
 
   judge = Judge.new(seasons, team_count)

@@ -1,5 +1,7 @@
 import ./grid { Span }
-import ./helpers { Game, history_of, history_of_games, made_up_league, small_grid }
+import ./helpers {
+  Game, history_of, history_of_games, history_of_short_careers, made_up_league, small_grid,
+}
 import ./history { History }
 
 // Replays every formula by itself, and takes the first with the least error.
@@ -21,6 +23,16 @@ fn expect_plain_best(history: History, grid: Grid) {
 
 test "each search finds the first formula with the least error" (games: List<Game>) {
   expect_plain_best(history_of_games(games), small_grid)
+}
+
+test "so they do when teams' numbers pass to newcomers" (games: List<Game>) {
+  history = history_of_short_careers(games)
+  renumbered = careers.renumber(history.seasons, history.teams.size)
+  judge = Judge.new(renumbered.seasons, renumbered.team_count)
+  expected = plain_best(history, small_grid)
+  expect by_trying_all(judge, small_grid) == expected
+  expect by_sifting(judge, small_grid) == expected
+  expect best(history.seasons, history.teams.size, small_grid) == expected
 }
 
 test "so they do with no matches at all" { expect_plain_best(history_of([]), small_grid) }

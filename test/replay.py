@@ -7,6 +7,7 @@ import csv
 import itertools
 import os
 import pathlib
+import random
 import re
 import subprocess
 import sys
@@ -67,6 +68,23 @@ def the_best_formula_is_published():
     assert run_tuner(options) == (best, replay(matches, best)[0])
 
 
+def the_best_formula_is_published_when_careers_are_short():
+    rng, matches = random.Random(1), []
+    for season in range(10):
+        for _ in range(300):
+            home, away = rng.sample(range(20 * season, 20 * season + 50), 2)
+            margin = rng.randrange(3 + home % 4) - rng.randrange(2 + away % 4)
+            matches.append((f"{2000 + season}-09-{rng.randint(10, 28)}", f"P{home}", f"P{away}", margin))
+    matches.sort()
+    with open("results.csv", "w") as out:
+        out.write("date,home,away,home_score,away_score\n")
+        out.writelines(f"{date},{home},{away},{9 + margin},9\n" for date, home, away, margin in matches)
+    grid = itertools.product((20, 40), range(0, 121, 30), (50,), range(0, 51, 5))
+    best = min(grid, key=lambda formula: sum(replay(matches, formula)[1][:8]))
+    options = "--speed 20:40:20 --home-advantage 0:120:30 --margin-bonus 50"
+    assert run_tuner(options) == (best, replay(matches, best)[0])
+
+
 def decades_of_results_match_a_plain_replay():
     matches = make_league(60, 92)
     formula, ratings = run_tuner("--chart chart.svg")
@@ -102,6 +120,7 @@ def huge_ratings_dont_wrap():
 
 
 the_best_formula_is_published()
+the_best_formula_is_published_when_careers_are_short()
 decades_of_results_match_a_plain_replay()
 ruling_formulas_out_never_loses_the_best()
 a_file_is_read_as_a_pipe_is()
