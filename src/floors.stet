@@ -13,7 +13,7 @@
 // formula can't keep beating its guide, since each time that it does, it's pulled toward it.
 //
 // Fading and clashes can also make the sum grow, and the most that they could is taken off too.
-// proofs/floors.stet has this argument in full.
+// A newcomer only shrinks it. proofs/floors.stet has this argument in full.
 import masks
 import cpu/simd512
 import ./charges {

@@ -49,6 +49,7 @@ inline fn Replay.play(edit self, stage: Stage, edit hints: [u8]) {
 inline fn Replay.begin_season(edit self, newcomers: [u32], opening: ProofOnly<Point>) {
   require @ratings.size <= u32.max_value()
   proved require @is_sound() and opening.played == 0 and opening.season >= 0
+  proved require newcomers == rules.newcomers_of(opening.seasons, opening.season)
   claim @follows(old self, rules.eve_of(opening.seasons, opening.season), opening)
 
   percents = @basis.guides.fades
@@ -73,7 +74,12 @@ inline fn Replay.begin_season(edit self, newcomers: [u32], opening: ProofOnly<Po
     guide_fades_closely(row[k], percents[k])
   }
 
+  prove every team, row in before {
+    every k in 0..width { @ratings[team][k] == faded(row[k], fraction_of(percents[k])) }
+  }
+
   history.start_newcomers(edit @ratings, newcomers, [bias; width])
+  prove every k in 0..width { has_faded(before, @ratings, k, percents[k], opening) }
   @totals.faded_count += @ratings.size
   @totals.faded_sizes = added(@totals.faded_sizes, sizes)
   @totals.faded_squares = added(@totals.faded_squares, squares)

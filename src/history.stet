@@ -57,6 +57,7 @@ pub fn Season.of(year: Int, take matches: List<Match>, edit appearances: Appeara
 
   // No match is lost, repeated or changed.
   claim result.year == year and is_permutation(result.matches, old matches)
+  claim result.newcomers.is_empty()
 
   if not has_rising_days(matches) { matches.sort_by_int(played => played.day) }
   day_ends = find_day_ends(matches)
@@ -68,6 +69,7 @@ pub fn Season.of(year: Int, take matches: List<Match>, edit appearances: Appeara
 fn Season.cut_short(self, count: Size) -> Season {
   require 0 < count <= @matches.size
   claim result.year == @year and result.matches == @matches[..count]
+  claim result.newcomers == @newcomers
 
   matches = @matches[..count]
   Season {
@@ -75,11 +77,38 @@ fn Season.cut_short(self, count: Size) -> Season {
     matches,
     day_ends: find_day_ends(matches),
     stretches: @stretches.map(stretch => stretch.cut_short(count)),
+    newcomers: @newcomers,
   }
 }
 
-// The same season, with each team under its entry in `numbers`.
-pub fn Season.renumbered(self, numbers: [u32], take newcomers: List<u32>) -> Season {
+pub spec fn holds_a_number(team: Int, numbers: [u32], holders: [u32]) -> Bool {
+  numbers.get(team) is some(number) and holders.get(number) is some(holder) and holder == team
+}
+
+// Each match is the same, but for its teams' numbers, which are their entries in `numbers`.
+pub spec fn are_renumbered(matches: [Match], originals: [Match], numbers: [u32]) -> Bool {
+  matches.size == originals.size and every i, original in originals {
+    played = matches[i]
+    numbers.get(original.home) == played.home
+      and numbers.get(original.away) == played.away
+      and (played.is_neutral, played.outcome, played.day)
+        == (original.is_neutral, original.outcome, original.day)
+  }
+}
+
+// `holders` gives each number's team, which shows that no two of these teams share one.
+pub fn Season.renumbered(
+  self,
+  numbers: [u32],
+  holders: ProofOnly<List<u32>>,
+  take newcomers: List<u32>,
+) -> Season {
+  proved require every played in @matches {
+    holds_a_number(played.home, numbers, holders) and holds_a_number(played.away, numbers, holders)
+  }
+
+  claim are_renumbered(result.matches, @matches, numbers) and result.newcomers == old newcomers
+
   matches = @matches.map(played => Match {
     ..played,
     home: numbers[played.home],
@@ -91,6 +120,13 @@ pub fn Season.renumbered(self, numbers: [u32], take newcomers: List<u32>) -> Sea
 
 // Gives each newcomer the starting rating, in whatever form a replay keeps that.
 pub inline fn start_newcomers<T: Plain>(edit ratings: [T], newcomers: [u32], start: T) {
+  claim every team, rating in ratings {
+    identical(
+      rating,
+      if any number in newcomers { number == team } { start } else { (old ratings)[team] },
+    )
+  }
+
   for number in newcomers { ratings[number] = start }
 }
 
@@ -130,7 +166,7 @@ pub type History {
   pub readonly fixtures: List<Fixture>,
   pub readonly latest_result: time.Date?,
 }
-  claim are_in_order(@seasons) and are_in_date_order(@fixtures)
+  claim are_in_order(@seasons) and are_in_date_order(@fixtures) and keep_their_numbers(@seasons)
   claim every season in @seasons {
     is_over_by(season.year, season.matches, @latest_result, @first_month)
   }
@@ -142,6 +178,11 @@ pub spec fn are_in_order(seasons: [Season]) -> Bool {
   every j in 0..seasons.size {
     every i in 0..j { seasons[i].year < seasons[j].year }
   }
+}
+
+// Each number stands for one team throughout.
+pub spec fn keep_their_numbers(seasons: [Season]) -> Bool {
+  every season in seasons { season.newcomers.is_empty() }
 }
 
 pub spec fn are_in_date_order(fixtures: [Fixture]) -> Bool {
@@ -185,7 +226,9 @@ pub fn History.of(
   take fixtures: List<Fixture>,
   latest_result: time.Date?,
 ) -> History {
-  proved require are_in_order(seasons) and are_in_date_order(fixtures)
+  proved require are_in_order(seasons)
+    and are_in_date_order(fixtures)
+    and keep_their_numbers(seasons)
   proved require every season in seasons {
     is_over_by(season.year, season.matches, latest_result, first_month)
   }
@@ -230,7 +273,7 @@ pub fn History.until(self, date: time.Date) -> History {
   last_day = @day_of(date)
   var seasons = List<Season>(), latest_result: time.Date? = none
   for number, season in @seasons {
-    invariant seasons.size == number
+    invariant seasons.size == number and keep_their_numbers(seasons)
     invariant every i, kept in seasons { kept.is_cut_from(@seasons[i], last_day) }
 
     count = season.matches.partition_point(played => (season.year, played.day) <= last_day)

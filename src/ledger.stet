@@ -213,7 +213,7 @@ pub fn Ledger.finish(take self) -> History {
 
   var appearances = Appearances.new(@records.size), seasons = List<Season>()
   for at, draft in take @drafts {
-    invariant seasons.size == at
+    invariant seasons.size == at and history.keep_their_numbers(seasons)
     invariant every i, season in seasons {
       season.year == drafts[i].year and is_permutation(season.matches, drafts[i].matches)
     }

@@ -69,7 +69,8 @@ pub spec fn Point.matches(self) -> [Match] { matches_of(@seasons, @season) }
 pub spec fn Point.has_next(self) -> Bool { 0 <= @played < @matches().size }
 pub spec fn Point.plus(self, count: Int) -> Point { Point { ..self, played: @played + count } }
 
-// In the search, a team's number may pass to a new team between seasons. In a History none does.
+// In the search, a team's number may pass to a new team between seasons. A History is proved to
+// have no such newcomers, so they play no part in what's claimed of anything that's published.
 pub spec fn newcomers_of(seasons: [Season], season: Int) -> [u32] {
   if 0 <= season < seasons.size { seasons[season].newcomers } else { [] }
 }
@@ -85,7 +86,7 @@ pub spec fn Point.next(self) -> Match {
 }
 
 // Where the day of the match at this position began.
-spec fn morning(matches: [Match], at: Int) -> Int {
+pub spec fn morning(matches: [Match], at: Int) -> Int {
   require 0 <= at < matches.size
   claim 0 <= result <= at
   claim every i in result..at + 1 { matches[i].day == matches[at].day }
@@ -171,6 +172,7 @@ pub spec fn is_at_least_as_good(a: Formula, b: Formula, seasons: [Season]) -> Bo
 pub proof fn forecasts_only_use_earlier_days(formula: Formula, a: Point, b: Point) {
   require a.has_next(), b.has_next(), a.next().pairing() == b.next().pairing()
   require a.seasons[..a.season] == b.seasons[..b.season]
+  require history.keep_their_numbers(a.seasons), history.keep_their_numbers(b.seasons)
   require a.matches().filter(played => played.day < a.next().day)
     == b.matches().filter(played => played.day < b.next().day)
   claim a.forecast(formula) == b.forecast(formula)

@@ -62,6 +62,7 @@ const min_family_forecasts = 100_000
 const min_matches_per_fade = 4
 
 pub fn best(seasons: [Season], team_count: Size, grid: Grid) -> Candidate {
+  proved require history.keep_their_numbers(seasons)
   claim is_the_best(result.formula, grid, seasons) and result.is_right(seasons)
 
   match_count = seasons.sum(season => season.matches.size)

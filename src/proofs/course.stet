@@ -10,6 +10,7 @@ pub spec fn Stage.end(self) -> Point { @start.plus(@matches.size) }
 pub spec fn Stage.is_sound(self) -> Bool {
   (if @is_clash { @start.is_before_clash(@matches) } else { @start.is_before_run(@matches) })
     and @matches.size > 0
+    and @newcomers == rules.newcomers_of(@start.seasons, @start.season)
     and (not @begins_season or @begins_leg and @start.played == 0)
     and (not @begins_leg or identical(@leg.start, @start))
     and @leg.has(@start)

@@ -520,9 +520,18 @@ proof fn one_fade_is_bounded(before: Int, after: Int, fade: Int, difference: Int
   squares_keep_their_order(rest, most)
 }
 
-spec fn has_faded(before: [Row], after: [Row], k: Int, percent: Fade) -> Bool {
+// A newcomer starts level with its guide, so its square can only fall.
+proof fn no_distance_is_bounded(before: Int, fade: elo.Percent, difference: Int, size: Int) {
+  require difference >= 0, size >= 0
+  claim fade * (200 - fade) * (0 - before * before)
+    <= fade_squares(difference, 1, size, size * size)
+}
+
+spec fn has_faded(before: [Row], after: [Row], k: Int, percent: Fade, opening: Point) -> Bool {
   0 <= k < width and after.size == before.size and every team, row in before {
-    row[k] >= 0 and after[team][k] == faded(row[k], fraction_of(percent))
+    row[k] >= 0
+      and after[team][k]
+        == if opening.has_newcomer(team) { bias } else { faded(row[k], fraction_of(percent)) }
   }
 }
 
@@ -535,7 +544,7 @@ proof fn fades_are_bounded(
   opening: Point,
   count: Int,
 ) {
-  require has_faded(before, after, k, percent),
+  require has_faded(before, after, k, percent, opening),
     opening.played == 0,
     opening.season >= 0,
     0 <= count <= before.size
@@ -546,7 +555,7 @@ proof fn fades_are_bounded(
 
   decreases count
 
-  claim formula.fade > 0 or percent > 0 or growth == 0
+  claim formula.fade > 0 or percent > 0 or growth <= 0
   claim formula.fade * (200 - formula.fade) * growth
     <= fade_squares(difference, count, total_size(before, k, count), total_square(before, k, count))
 
@@ -558,9 +567,15 @@ proof fn fades_are_bounded(
   fades_are_bounded(before, after, k, percent, formula, opening, team)
   guide_fades_closely(before[team][k], percent)
   formula_fades_closely(eve.rating(formula, team), formula.fade)
-  prove (100 * now - (100 - formula.fade) * was + (formula.fade - percent) * offset).abs()
-    <= fade_rounding
-  one_fade_is_bounded(was, now, formula.fade, difference, offset.abs())
+  if opening.has_newcomer(team) {
+    prove now == 0
+    no_distance_is_bounded(was, formula.fade, difference, offset.abs())
+  } else {
+    prove (100 * now - (100 - formula.fade) * was + (formula.fade - percent) * offset).abs()
+      <= fade_rounding
+    one_fade_is_bounded(was, now, formula.fade, difference, offset.abs())
+  }
+
   prove growth
     == spread(after, k, formula, opening, team)
       - spread(before, k, formula, eve, team)
@@ -583,7 +598,7 @@ proof fn fade_is_allowed_for(basis: Basis, formula: Formula, before: Standing, a
   spec was = before.totals.account(k)
   spec now = after.totals.account(k)
 
-  require basis.covers(formula), has_faded(before.ratings, after.ratings, k, percent)
+  require basis.covers(formula), has_faded(before.ratings, after.ratings, k, percent, after.at)
   require after.at.played == 0,
     after.at.season >= 0,
     identical(before.at, rules.eve_of(after.at.seasons, after.at.season))

@@ -44,7 +44,11 @@ pub proof fn season_begins(formula: Formula, seasons: [Season], season: Int) {
   claim start.error(formula) == eve_of(seasons, season).error(formula)
   claim every team: Int {
     start.rating(formula, team)
-      == faded(eve_of(seasons, season).rating(formula, team), formula.fade)
+      == if start.has_newcomer(team) {
+        starting_rating
+      } else {
+        faded(eve_of(seasons, season).rating(formula, team), formula.fade)
+      }
   }
 }
 
@@ -93,6 +97,10 @@ pub proof fn same_past_same_ratings(formula: Formula, a: Point, b: Point) {
   require 0 <= a.played <= min(a.matches().size, b.matches().size)
   require every season in 0..a.season {
     matches_of(a.seasons, season) == matches_of(b.seasons, season)
+  }
+
+  require every season in 0..a.season + 1 {
+    newcomers_of(a.seasons, season) == newcomers_of(b.seasons, season)
   }
 
   require every i in 0..a.played { a.matches()[i] == b.matches()[i] }
