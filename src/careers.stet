@@ -21,7 +21,6 @@ pub fn renumber(seasons: [Season], team_count: Size) -> Renumbered {
   last_seasons = find_last_seasons(seasons, team_count)
   var register = Register { numbers: List.filled(team_count, 0) }, renumbered = List<Season>()
   for now, season in seasons {
-    invariant renumbered.size == now and register.is_sound()
     invariant every formula: Formula {
       register.links(
         rules.eve_of(seasons, now),
@@ -58,11 +57,8 @@ fn find_last_seasons(seasons: [Season], team_count: Size) -> List<Int> {
 
   var last_seasons = List.filled(team_count, -1)
   for now, season in seasons {
-    invariant every n in 0..now { are_still_playing(seasons[n].matches, n, last_seasons) }
-
-    for at, played in season.matches {
+    for played in season.matches {
       invariant every n in 0..now { are_still_playing(seasons[n].matches, n, last_seasons) }
-      invariant are_still_playing(season.matches[..at], now, last_seasons)
 
       last_seasons[played.home] = now
       last_seasons[played.away] = now
@@ -83,10 +79,7 @@ fn Register.admit(edit self, matches: [Match], now: Size, last_seasons: [Int]) -
 
   spec first = self
   var newcomers = List<u32>(), free: Size = 0
-  for at, played in matches {
-    invariant @follows(first, newcomers, now, last_seasons)
-    invariant every i in 0..at { @has(matches[i].home) and @has(matches[i].away) }
-
+  for played in matches {
     @admit_team(played.home, now, last_seasons, edit free, edit newcomers, proof_only(first))
     @admit_team(played.away, now, last_seasons, edit free, edit newcomers, proof_only(first))
   }

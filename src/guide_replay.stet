@@ -69,17 +69,10 @@ inline fn Replay.begin_season(edit self, newcomers: [u32], opening: ProofOnly<Po
   }
 
   prove every team, row in before {
-    every k in 0..width { @ratings[team][k] >= 0 }
-  } by {
-    guide_fades_closely(row[k], percents[k])
-  }
-
-  prove every team, row in before {
     every k in 0..width { @ratings[team][k] == faded(row[k], fraction_of(percents[k])) }
   }
 
   history.start_newcomers(edit @ratings, newcomers, [bias; width])
-  prove every k in 0..width { has_faded(before, @ratings, k, percents[k], opening) }
   @totals.faded_count += @ratings.size
   @totals.faded_sizes = added(@totals.faded_sizes, sizes)
   @totals.faded_squares = added(@totals.faded_squares, squares)

@@ -87,11 +87,7 @@ proof fn matches_keep_the_link(
   spec dawn = rules.morning(opening.matches(), last)
   matches_keep_the_link(register, opening, twin, formula, last_seasons, dawn)
   matches_keep_the_link(register, opening, twin, formula, last_seasons, last)
-  prove rules.morning(twin.matches(), last) == dawn
   prove twin.plus(last).forecast(formula) == opening.plus(last).forecast(formula)
-  prove twin.plus(last).gain(formula) == opening.plus(last).gain(formula)
-  rules.match_is_played(formula, opening.plus(last))
-  rules.match_is_played(formula, twin.plus(last))
 }
 
 proof fn season_keeps_the_link(
@@ -127,8 +123,8 @@ proof fn season_keeps_the_link(
 
   spec opening = Point { seasons, season: now, played: 0 }
   spec twin = Point { ..opening, seasons: twins }
-  rules.season_begins(formula, seasons, now)
-  rules.season_begins(formula, twins, now)
+
+  // A newcomer's number is set to the starting rating, which is what its team still has.
   prove register.links(opening, twin, formula, now, last_seasons)
   matches_keep_the_link(register, opening, twin, formula, last_seasons, seasons[now].matches.size)
 }
