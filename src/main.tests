@@ -761,20 +761,23 @@ test "a match that's listed on neutral ground has the same odds on request" with
   })
 }
 
-test "a --match takes its fixture's ground, unless it has a fourth cell" with scenarios {
-  file = """
-    date,home,away,home_score,away_score,neutral
-    2023-09-02,Ashby,Brook,1,1,yes
-    2023-12-09,Brook,Carrow,3,0,
-    2024-03-02,Carrow,Ashby,0,1,yes
-    2024-05-04,Ashby,Brook,2,0,
-    2024-09-07,Brook,Ashby,2,1,yes
-    2024-09-14,Carrow,Brook,0,2,
-    2024-09-21,Ashby,Brook,,,yes
-    2024-09-22,Carrow,Ashby,,,
-    2024-11-02,Brook,Carrow,,,yes
+const mixed_grounds = """
+  date,home,away,home_score,away_score,neutral
+  2023-09-02,Ashby,Brook,1,1,yes
+  2023-12-09,Brook,Carrow,3,0,
+  2024-03-02,Carrow,Ashby,0,1,yes
+  2024-05-04,Ashby,Brook,2,0,
+  2024-09-07,Brook,Ashby,2,1,yes
+  2024-09-14,Carrow,Brook,0,2,
+  2024-09-21,Ashby,Brook,,,yes
+  2024-09-22,Carrow,Ashby,,,
+  2024-11-02,Brook,Carrow,,,yes
 
-    """
+  """
+
+const mixed_formula = "--speed 40 --home-advantage 100 --fade 25"
+
+test "a --match takes its fixture's ground, unless it has a fourth cell" with scenarios {
   matches: [Str] = [
     "2024-09-21,Ashby,Brook",
     "2024-09-21,brook,ASHBY",
@@ -794,7 +797,63 @@ test "a --match takes its fixture's ground, unless it has a fourth cell" with sc
     2024-09-21  Ashby   Brook        45%   25%       30%
     2024-09-21  Ashby   Brook        45%   25%       30%
     """
-  with_tool(
-    () => expect_odds(matches, odds_table, "--speed 40 --home-advantage 100 --fade 25", file)
+  with_tool(() => expect_odds(matches, odds_table, mixed_formula, mixed_grounds))
+}
+
+const mixed_report = """
+  FORMULA, the best of 1 formula on 4 matches in 2023-24
+  Update speed        40  points at stake in a match  (fixed)
+  Home advantage     100  points                      (fixed)
+  Winning margin     50%  more for each doubling      (fixed)
+  Off-season fading  25%  of the way back to 1500     (fixed)
+  Seasons begin in July. Equal sides draw 26.01% of the time.
+
+  RANKINGS after the matches of 2024-09-14
+  Rank  Team    Rating  Played
+     1  Brook     1556       5
+     2  Ashby     1509       4
+     3  Carrow    1435       3
+
+  NEXT WEEK'S ODDS
+  Date        Home    Away   Home win  Draw  Away win
+  2024-09-21  Ashby   Brook       30%   26%       44%  neutral ground
+  2024-09-22  Carrow  Ashby       41%   26%       33%
+
+  ACCURACY on the seasons that were kept out of the tuning
+  Season   Matches   Error  Baseline  Home won  Favorite won  0%         50%        100%
+  2024-25        2  0.3091    0.6250     50.0%          0.0%  ··························
+  All            2  0.3091    0.6250     50.0%          0.0%  ··························
+  Error is the mean squared error, so lower is better. The baseline knows only who is at home.
+  The percentages leave out drawn matches.
+
+  """
+
+test "the report is the same under any header that looks the same" with scenarios {
+  hidden = "date\u{a0},home,a\u{200b}way,home_score,away_score,\u{a0}neutral\u{200b}\n"
+  neutral_first = mixed_grounds.lines().map(line => {
+    (rest, last) = line.cut_last(',')
+    "{last else panic("it has cells")},{rest}\n"
+  })
+
+  file: Text = each(
+    mixed_grounds,
+    mixed_grounds.replace(header, hidden),
+    "\u{feff}\u{feff}" + neutral_first.join(""),
   )
+  with_tool(() => {
+    expect run_cup([], mixed_formula, file) == CommandResult { stdout: mixed_report }
+  })
+}
+
+test "a name may be all digits or in another script" with scenarios {
+  file = mixed_grounds.replace("Ashby", "1860").replace("Brook", "Άρης").replace("Carrow", "Ψ")
+  rankings = """
+       1  Άρης    1556       5
+       2  1860    1509       4
+       3  Ψ       1435       3
+    """
+  with_tool(() => {
+    run = run_cup([], mixed_formula, file)
+    expect run.exit_code == 0 and run.stdout.contains(rankings)
+  })
 }
