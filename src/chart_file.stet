@@ -24,6 +24,7 @@ pub fn check(path: Path) {
 
 pub fn save(path: Path, picture: Str) {
   claim before io.save_or_print(out, _) { out == path and check(path) returned _ }
+  claim never uses files except [files.read, io.save_or_print]
 
   check(path)
   io.save_or_print(path, add => add(picture))
