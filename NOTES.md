@@ -60,6 +60,7 @@
   side that's listed first. The baseline expects the tuning seasons' average home result, or 0.5 on
   neutral ground.
 - If one team has over 300,000 matches in the tuning seasons, exact errors are found without SIMD, which is slower.
+  Teams that take over one another's place in the search count as one for this.
 - A `--chart` file that mustn't be replaced is reported before the results are read, and is checked again
   just before saving. One that isn't empty and can't be read is refused too.
 - `--chart /dev/stdout` or `/dev/stderr` adds to that stream, even if it goes to a file. Through a link of

@@ -171,6 +171,24 @@ It gains less if teams often play twice in a day. A file with quoted cells or ro
 or a pipe, is read by a general CSV reader, which adds about 0.05 s and 18 MB. So is any file with
 `--team`, since the quick reader keeps no scores.
 
+### What many names cost
+Every rating fades before every season, under every formula. So the search only keeps a rating for a team
+from its first tuning season to its last, including any that it sat out, and then reuses its place
+(src/careers.stet). Its time grows with the number of tuning seasons times the most careers that overlap.
+Retired players, and names that are only in fixtures or held-out seasons, add nothing to that. They still
+have to be read, faded under the winning formula and listed, which takes a few seconds for a million names.
+
+These have 7,000 results in each of 140 seasons, with the default options, on four cores with AVX-512.
+
+| Players | Names | Time | Memory |
+|-|-|-|-|
+| 4,000, with nobody replaced | 4,000 | 1.5 s | 70 MB |
+| 4,000, with 1,500 replaced each season | 212,000 | 3 s | 115 MB |
+| Any of them may play in any season | 212,000 | 2 min | 310 MB |
+
+The last is slow because nearly all its careers overlap. So is a history with one hugely crowded season.
+Narrower ranges cut the time.
+
 ## What's proved
 src/rules.stet has the formula above in a form that proofs can use, and is the file to review.
 `stet prove` shows these for any results and any ranges, and takes about 90 seconds the first time.
@@ -178,7 +196,7 @@ src/rules.stet has the formula above in a form that proofs can use, and is the f
 **The formula**
 - The published formula is one of those that were asked for, and none of them has less error. A tie goes
   to the lowest speed, then home advantage, margin bonus and fade.
-- None of the shortcuts under "Speed" can change the winner.
+- None of the shortcuts under "Speed" can change the winner. Nor can reusing a retired team's place.
 - Only the tuning seasons count toward that error, so the held-out results have no say in it.
 
 **Ratings and forecasts**
@@ -221,6 +239,10 @@ src/rules.stet has the formula above in a form that proofs can use, and is the f
 - No warning comes before the report. That each one is printed, and that the report is complete, are only
   tested.
 
+**Files**
+- The program changes no file but by saving the chart, and only saves that once its file has passed a
+  check. Which files pass is only tested. One that's filled between the check and the save isn't noticed.
+
 ### Where the proofs stop
 - They begin once a row has been read, and don't cover the text that's printed.
 - They take the reader's word for which names are one team, so a club with two names is two teams.
@@ -240,9 +262,9 @@ src/rules.stet has the formula above in a form that proofs can use, and is the f
 ## What's only tested
 - src/rules.stet says what this page does. The program is compared with two replays that were written
   from this page, in src/replay.tests and test/replay.py.
-- Reading the file and the options, and telling which names are one team. Each line that gives a result
-  is read once, with the right date, sides and score, or the run stops. The quick reader gives the
-  same history as the general one, and the order of the rows doesn't change the formula.
+- Reading the file, its headings and the options, and telling which names are valid and which are one team.
+  Each line that gives a result is read once, with the right date, sides and score, or the run stops. The
+  quick reader gives the same history as the general one, and the order of the rows doesn't change the formula.
 - The warnings' words, numbers and order, and which repeat is named. They're compared with a plain
   version of their rules, on shuffled rows.
 - The subtractions that give Change and Move, and that `--since`, `--team` and `--match` change nothing
@@ -254,4 +276,5 @@ src/rules.stet has the formula above in a form that proofs can use, and is the f
 - Teams with equal ratings are in order of name.
 - src/main.stet hands each step's results to the next, and the report prints them.
 - The draw rate, the accuracy figures and the charts.
+- That the search's time depends on the careers that overlap, and not on the number of names.
 - On usual leagues, the three checks above pass, and the lower bounds are close enough to be useful.

@@ -1,7 +1,8 @@
 #!/usr/bin/env python3
 """Checks that $PROGRAM's time depends on how many teams are active, and not on how many are named.
 
-It compares processor time between two runs, so a slow or busy machine doesn't matter.
+It compares processor time between two runs, so a slow or busy machine doesn't matter. Run it with
+--thorough, which makes an optimized build. A development build takes several minutes.
 """
 import os
 import pathlib
