@@ -49,7 +49,7 @@ There are none.
 - Wherever teams are in order of name, it's by code point, so capitals come before small letters.
 - A team that appears only in fixtures is provisional, at 1500.
 - The report counts the fixtures that get no odds because they're dated on or before the latest result.
-- Odds are whole percentages, so a lopsided match can show 100%. The draw rate is at most 50%.
+- Odds are whole percentages, so a lopsided match can show 100%.
 - If exactly equal sides have an odd number of percentage points to share, the side that's named first
   gets the extra one. So a `--match` that reverses such a neutral fixture is a point away from next
   week's table, where any other gets the table's odds, mirrored.

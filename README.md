@@ -102,9 +102,8 @@ and change neither the report, the chart nor the exit code. Fixtures never cause
 - A *gap* is more than 300 days from one result to the next in order of date. It may be a pause in the
   league, or a mistyped year, which can fade every rating and remove all odds.
 
-The program can't spot a wrong date that leaves no such gap, a repeat under another date, or a club with
-two names. Names that differ in case, in the number of spaces between words or in a curly apostrophe are
-one team. Names that differ in an accent are two, and so is a club that was renamed.
+Names that differ in case, in the number of spaces between words or in a curly apostrophe are one team.
+Names that differ in an accent are two.
 
 ## Options
 | Option | Default | What it sets |
@@ -131,6 +130,20 @@ the one that's being read. Otherwise there's no report, and the file is left as 
 The exit code is 1 for a mistake in the results, which includes a byte that isn't UTF-8. It's 2 for a bad
 option, a `--team` that's in no result or fixture, a `--match` that can't have odds, a `--chart` that's
 refused, or a file that can't be read or written.
+
+## Known limits
+The program gives no warning of these.
+- **One result in a new season fades every rating.** That may be a final that was put off to 1 July, or a
+  date with its day and month swapped.
+- **A wrong date counts** if it leaves no gap of over 300 days, and so does a repeat under another date.
+- **A club with two names is two teams.** It may have been renamed, or written once with a hyphen, or in
+  Greek capitals without their accents.
+- **A file that's cut off in its last score is read,** so a 2-10 that lost its 0 counts as 2-1.
+- **The draw rate is capped at 50%,** and a rate at that cap is printed with no remark.
+- **"Try wider" can appear where only another step would help.** `--margin-bonus 0:200:30` stops at 180,
+  though its range can't be any wider.
+- **A second `--team` replaces the first,** so only one account is printed.
+- **Sending the report to the chart's file loses the report,** as in `--chart out > out`.
 
 ## The formula, for readers
 Every team starts at 1500. Halves are rounded away from zero.
