@@ -3,8 +3,48 @@ import sim
 import server/scenarios { CommandResult, read_file, read_file_bytes, run_command, write_file }
 import ./helpers { header }
 
+fn with_tool(scene: fn()) { scenarios.run(main, autostart: false, scene) }
+
+// Saves the file as results.csv, and runs the tool on it with just these options.
+fn run_on(file: [u8], options: Str) -> CommandResult {
+  write_file("results.csv", file)
+  run_command("results.csv {options}")
+}
+
+fn refusal(exit_code: u8, message: Str) -> CommandResult {
+  CommandResult { exit_code, stderr: "tuner: {message}\n" }
+}
+
+// The parts of a report that --since, --match and --team write.
+data Sections { rankings: Str? = none, requested_odds: Str? = none, account: Str? = none }
+
+// Checks that `more_options` give the report these sections, and change nothing else in it, in the
+// warnings or in the chart.
+fn expect_only_changes(file: Str, options: Str, more_options: Str, sections: Sections) {
+  plain = run_on(file, "{options} --chart plain.svg")
+  expect plain.exit_code == 0
+
+  var stdout = copy plain.stdout
+  if sections.rankings is some(rankings) {
+    start = stdout.find_bytes("RANKINGS") else panic("a report has rankings")
+    end = stdout.find_bytes("\nNEXT WEEK") else panic("a report has odds")
+    stdout = stdout[..start] + rankings + stdout[end..]
+  }
+
+  if sections.requested_odds is some(rows) {
+    stdout = stdout.replace("\nACCURACY", "\nODDS ON REQUEST\n{rows}\n\nACCURACY")
+  }
+
+  if sections.account is some(account) { stdout.add("\n{account}") }
+
+  expect run_on(file, "{options} --chart more.svg {more_options}")
+    == CommandResult { ..plain, stdout }
+  expect read_file("more.svg") is some(chart) and read_file("plain.svg") == chart
+}
+
 // The first three matches are the ones that replay.tests works by hand.
-const results = """
+const tiny_league = """
+  date,home,away,home_score,away_score,neutral
   2020-01-01,Ayr,Bath,4,0,
   2020-01-08,Bath,Ayr,1,1,yes
   2020-08-01,Bath,Ayr,0,1,
@@ -15,11 +55,7 @@ const results = """
 
 const fixed_formula = "--speed 20 --home-advantage 100 --margin-bonus 50 --fade 50"
 
-fn with_tool(scene: fn()) {
-  scenarios.run(main, autostart: false, files: [("in", header + results)], scene)
-}
-
-test "the whole report" with scenarios {
+test "the report has a formula, rankings, odds and accuracy, in that order" with scenarios {
   expected = """
     FORMULA, the best of 1 formula on 2 matches in 2019-20
     Update speed        20  points at stake in a match  (fixed)
@@ -52,21 +88,23 @@ test "the whole report" with scenarios {
 
     """
   with_tool(() => {
-    expect run_command("in --min-matches 3 {fixed_formula}") == CommandResult { stdout: expected }
+    expect run_on(tiny_league, "--min-matches 3 {fixed_formula}")
+      == CommandResult { stdout: expected }
   })
 }
 
 test "the desk can say when seasons begin, and how many to hold out" with scenarios {
   with_tool(() => {
-    write_file("three", header + results + "\n2021-02-01,Ayr,Bath,0,0,\n2022-02-01,Ayr,Bath,0,0,")
-    expect run_command("three --season-start 1 --hold-out 2 {fixed_formula}").stdout
+    file = tiny_league + "\n2021-02-01,Ayr,Bath,0,0,\n2022-02-01,Ayr,Bath,0,0,"
+    expect run_on(file, "--season-start 1 --hold-out 2 {fixed_formula}").stdout
       .starts_with("FORMULA, the best of 1 formula on 3 matches in 2020\n")
   })
 }
 
 test "the chart is saved, and the report stays the same" with scenarios {
   with_tool(() => {
-    expect run_command("in --chart out.svg {fixed_formula}") == run_command("in {fixed_formula}")
+    expect run_on(tiny_league, "--chart out.svg {fixed_formula}")
+      == run_on(tiny_league, fixed_formula)
     expect read_file("out.svg") is some(svg) and svg.starts_with("<svg") and svg.contains("2020-21")
   })
 }
@@ -79,10 +117,7 @@ test "bad results exit with 1, and print no report" with scenarios {
     ("2020-02-03,Ayr,Bath,1,0,", "2 seasons of results are needed to tune and check, but found 1"),
     ("", "2 seasons of results are needed to tune and check, but found 0"),
   )
-  with_tool(() => {
-    write_file("bad", header + rows)
-    expect run_command("bad") == CommandResult { exit_code: 1, stderr: "tuner: {message}\n" }
-  })
+  with_tool(() => { expect run_on(header + rows, "") == refusal(1, message) })
 }
 
 test "a missing file or a bad option exits with 2" with scenarios {
@@ -94,18 +129,18 @@ test "a missing file or a bad option exits with 2" with scenarios {
     ("in --hold-out 0", "--hold-out: must be at least 1 (see --help)"),
   )
   with_tool(() => {
-    expect run_command(arguments) == CommandResult { exit_code: 2, stderr: "tuner: {message}\n" }
+    write_file("in", tiny_league)
+    expect run_command(arguments) == refusal(2, message)
   })
 }
 
 test "a damaged file gets a report or a message, and never a panic" (position: u16, new_byte: u8?)
     with scenarios {
-  var input = (header + results).into_bytes()
+  var input = copy tiny_league.bytes
   index = Int(position) % input.size
   if new_byte is some(byte) { input[index] = byte } else { input.truncate(index) }
   with_tool(() => {
-    write_file("damaged", input)
-    run = run_command("damaged {fixed_formula}")
+    run = run_on(input, fixed_formula)
     if run.exit_code == 0 {
       expect run.stdout.contains("RANKINGS")
     } else {
@@ -116,15 +151,6 @@ test "a damaged file gets a report or a message, and never a panic" (position: u
 }
 
 const desk_options = "--min-matches 2 --speed 20 --home-advantage 50 --margin-bonus 50 --fade 25"
-
-fn run_on(file: [u8]) -> CommandResult {
-  write_file("results.csv", file)
-  run_command("results.csv {desk_options}")
-}
-
-fn refusal(message: Str) -> CommandResult {
-  CommandResult { exit_code: 1, stderr: "tuner: {message}\n" }
-}
 
 const line_break = "a cell has a line break or isn't closed, so check the quotation marks"
 
@@ -147,8 +173,8 @@ test "ditto marks stop the run, whether or not their column is read" with scenar
 
     """
   with_tool(() => {
-    expect run_on(in_ground) == refusal("{line_break}, on line 3")
-    expect run_on(in_home) == refusal("{line_break}, on line 4")
+    expect run_on(in_ground, desk_options) == refusal(1, "{line_break}, on line 3")
+    expect run_on(in_home, desk_options) == refusal(1, "{line_break}, on line 4")
   })
 }
 
@@ -170,7 +196,7 @@ test "a space or an apostrophe doesn't split a club, but an accent does" with sc
     NEXT WEEK'S ODDS
     """
   with_tool(() => {
-    run = run_on(file)
+    run = run_on(file, desk_options)
     expect run.stdout.contains(rankings) and run.exit_code == 0 and run.stderr == ""
   })
 }
@@ -180,7 +206,8 @@ test "a file that isn't UTF-8 is refused at its first such line" with scenarios 
   message = "there's a byte that isn't UTF-8, so save the file as UTF-8, on line 4"
   with_tool(() => {
     above = "{header}2020-01-01,Évry,Ayr,1,{each("0", "nil")},\r\n\n"
-    expect run_on(concat([above, malaga, malaga, results])) == refusal(message)
+    expect run_on(concat([above, malaga, malaga, tiny_league[header.size..]]), desk_options)
+      == refusal(1, message)
   })
 }
 
@@ -206,7 +233,7 @@ test "rows of empty cells are skipped, and quoted cells are read" with scenarios
     2024-09-14  Brook  Ashby, North       28%   50%       22%
     """
   with_tool(() => {
-    run = run_on(file)
+    run = run_on(file, desk_options)
     expect run.stdout.contains(tables) and run.exit_code == 0 and run.stderr == ""
   })
 }
@@ -221,7 +248,8 @@ test "a row with something in an ignored column isn't skipped" with scenarios {
 
     """
   with_tool(() => {
-    expect run_on(file) == refusal("date: must be a date, such as 2026-01-02, on line 4")
+    expect run_on(file, desk_options)
+      == refusal(1, "date: must be a date, such as 2026-01-02, on line 4")
   })
 }
 
@@ -244,7 +272,7 @@ test "repeated results get a warning, and still count" with scenarios {
        3  Brook     1486       3
     """
   with_tool(() => {
-    run = run_on(pasted_twice)
+    run = run_on(pasted_twice, desk_options)
     expect run.exit_code == 0 and run.stdout.contains(rankings)
     expect run.stderr
       == "tuner: warning: repeated results: 2, the latest on 2024-05-04 (Ashby and Brook)\n"
@@ -269,7 +297,7 @@ test "a mistyped year gets a warning, and still counts" with scenarios {
        3  Brook     1484       2
     """
   with_tool(() => {
-    run = run_on(file)
+    run = run_on(file, desk_options)
     expect run.exit_code == 0 and run.stdout.contains(rankings)
     expect run.stderr == "{gap_warning} 1, the latest from 2024-09-07 to 2204-09-14\n"
   })
@@ -287,7 +315,7 @@ test "301 days are a gap, but 300 aren't, and nor is the wait for a fixture" wit
 
     """
   with_tool(() => {
-    run = run_on(file)
+    run = run_on(file, desk_options)
     expect run.exit_code == 0
     expect run.stdout.contains("2026-01-10  Ashby  Brook       36%   48%       16%")
     expect run.stderr == "{gap_warning} 1, the latest from 2023-05-06 to 2024-03-02\n"
@@ -297,8 +325,7 @@ test "301 days are a gap, but 300 aren't, and nor is the wait for a fixture" wit
 test "a run that prints no report gives no warning" with scenarios {
   (option, exit_code) = each(("--hold-out 2", 1), ("--chart missing/out.svg", 2))
   with_tool(() => {
-    write_file("twice", pasted_twice)
-    run = run_command("twice {option} {fixed_formula}")
+    run = run_on(pasted_twice, "{option} {fixed_formula}")
     expect run.exit_code == exit_code and run.stdout == "" and not run.stderr.contains("warning")
   })
 }
@@ -321,21 +348,7 @@ const small_league = """
 
   """
 
-const one_formula = "--speed 15 --home-advantage 50"
-
-fn run_weekly(file: Str, options: Str, ranges: Str = one_formula) -> CommandResult {
-  write_file("results.csv", file)
-  run_command(
-    "results.csv --chart out.svg --min-matches 2 --margin-bonus 25 --fade 25 {ranges} {options}"
-  )
-}
-
-// The run with other rankings in place of its own.
-fn with_rankings(run: CommandResult, rankings: Str) -> CommandResult {
-  start = run.stdout.find_bytes("RANKINGS") else panic("a report has rankings")
-  end = run.stdout.find_bytes("\nNEXT WEEK") else panic("a report has odds")
-  CommandResult { ..run, stdout: run.stdout[..start] + rankings + run.stdout[end..] }
-}
+const weekly_options = "--min-matches 2 --speed 15 --home-advantage 50 --margin-bonus 25 --fade 25"
 
 test "--since shows what has moved in each list, and changes nothing else" with scenarios {
   rankings = """
@@ -357,27 +370,17 @@ test "--since shows what has moved in each list, and changes nothing else" with 
 
     """
   with_tool(() => {
-    plain = run_weekly(small_league, "")
-    plain_chart = read_file("out.svg")
-    expect run_weekly(small_league, "--since 2024-09-07") == with_rankings(plain, rankings)
-    expect read_file("out.svg") == plain_chart
+    expect_only_changes(small_league, weekly_options, "--since 2024-09-07", Sections { rankings })
   })
 }
 
 test "a bad --since exits with 2, and gives no report or chart" with scenarios {
   date = each("2024-02-30", "2024-9-7", "07/09/2024", "20240907", "2024-09-07T00:00:00Z")
   with_tool(() => {
-    expect run_weekly(small_league, "--since {date}") == CommandResult {
-      exit_code: 2,
-      stderr: "tuner: --since must be a date, such as 2026-01-02 (see --help)\n",
-    }
-
+    expect run_on(small_league, "{weekly_options} --chart out.svg --since {date}")
+      == refusal(2, "--since must be a date, such as 2026-01-02 (see --help)")
     expect read_file("out.svg") is none
   })
-}
-
-fn with_account(run: CommandResult, account: Str) -> CommandResult {
-  CommandResult { ..run, stdout: "{run.stdout}\n{account}" }
 }
 
 test "--team adds an account of the whole history, and changes nothing else" with scenarios {
@@ -396,10 +399,7 @@ test "--team adds an account of the whole history, and changes nothing else" wit
 
     """
   with_tool(() => {
-    plain = run_weekly(small_league, "")
-    plain_chart = read_file("out.svg")
-    expect run_weekly(small_league, "--team ashby") == with_account(plain, account)
-    expect read_file("out.svg") == plain_chart
+    expect_only_changes(small_league, weekly_options, "--team ashby", Sections { account })
   })
 }
 
@@ -437,13 +437,15 @@ test "a team that was inactive is new, and its account begins after the date" wi
     2023-09-09  Brook     away      1-1          1436    0.5488  40.00      -2    1518
 
     """
-  ranges = "--speed 10:40:10 --home-advantage 0:100:50"
+  options = "--min-matches 2 --speed 10:40:10 --home-advantage 0:100:50 --margin-bonus 25 --fade 25"
   with_tool(() => {
-    expect run_weekly(file, "--since 2023-08-31 --team Holt", ranges)
-      == with_account(with_rankings(run_weekly(file, "", ranges), rankings), account)
+    expect_only_changes(file, options, "--since 2023-08-31 --team Holt", Sections {
+      rankings,
+      account,
+    })
 
     // Holt sat out two of the tuning seasons, and a fading isn't a forecast.
-    longer = run_weekly(file, "--since 2021-04-24 --team Holt", ranges).stdout
+    longer = run_on(file, "{options} --since 2021-04-24 --team Holt").stdout
     expect longer.count("(fading)") == 3 and not longer.contains("were used in the tuning")
   })
 }
@@ -456,7 +458,7 @@ const early_results = """
 
   """
 
-test "one day's matches are in order of opponent, ground and score" with scenarios {
+test "an account has one day's matches in order of opponent, ground and score" with scenarios {
   busy_day = """
     2024-09-14,King's Lynn,Carrow,10,2,
     2024-09-14,King's Lynn,Carrow,2,4,
@@ -481,15 +483,15 @@ test "one day's matches are in order of opponent, ground and score" with scenari
     2024-09-14  Carrow    home      10-2          1492    0.5841  26.25     +11    1502
 
     """
+  file = early_results + busy_day
+  asked = `--since 2024-09-07 --team "KING’S  LYNN"`
   with_tool(() => {
-    plain = run_weekly(early_results + busy_day, "")
-    expect plain.stderr.contains("repeated results: 2")
-    expect run_weekly(early_results + busy_day, `--since 2024-09-07 --team "KING’S  LYNN"`)
-      == with_account(with_rankings(plain, rankings), account)
+    expect run_on(file, weekly_options).stderr.contains("repeated results: 2")
+    expect_only_changes(file, weekly_options, asked, Sections { rankings, account })
   })
 }
 
-test "the date may be before the first result" with scenarios {
+test "the --since date may be before the first result" with scenarios {
   rankings = """
     RANKINGS after the matches of 2024-09-07, with changes since 2020-01-01
     Rank  Move  Team         Rating  Change  Played
@@ -509,9 +511,9 @@ test "the date may be before the first result" with scenarios {
     Matches up to 2023-24 were used in the tuning.
 
     """
+  asked = "--since 2020-01-01 --team Carrow"
   with_tool(() => {
-    expect run_weekly(early_results, "--since 2020-01-01 --team Carrow")
-      == with_account(with_rankings(run_weekly(early_results, ""), rankings), account)
+    expect_only_changes(early_results, weekly_options, asked, Sections { rankings, account })
   })
 }
 
@@ -536,27 +538,25 @@ test "nothing has moved since the latest result, and a new team has nothing to s
 
     """
   account = "ACCOUNT of Garth (provisional), from 1500 to 1500\nNothing to show.\n"
+  asked = "--since 2024-09-15 --team Garth"
   with_tool(() => {
-    expect run_weekly(small_league, "--since 2024-09-15 --team Garth")
-      == with_account(with_rankings(run_weekly(small_league, ""), rankings), account)
+    expect_only_changes(small_league, weekly_options, asked, Sections { rankings, account })
   })
 }
 
 test "an unknown --team exits with 2, and gives no report or chart" with scenarios {
   name = each("Ashby Town", "Áshby’s", "")
   with_tool(() => {
-    expect run_weekly(small_league, "--team \"{name}\"") == CommandResult {
-      exit_code: 2,
-      stderr: "tuner: --team: \"{name}\" is in no result or fixture\n",
-    }
-
+    expect run_on(small_league, "{weekly_options} --chart out.svg --team \"{name}\"")
+      == refusal(2, "--team: \"{name}\" is in no result or fixture")
     expect read_file("out.svg") is none
   })
 }
 
 test "a control character in a name doesn't reach the account's heading" with scenarios {
   with_tool(() => {
-    report = run_weekly(small_league.replace("Ashby", "Ash\u{1b}by"), "--team Ash\u{1b}by").stdout
+    file = small_league.replace("Ashby", "Ash\u{1b}by")
+    report = run_on(file, "{weekly_options} --team Ash\u{1b}by").stdout
     expect report.contains("ACCOUNT of Ash\u{fffd}by, from") and not report.contains("\u{1b}")
   })
 }
@@ -578,95 +578,89 @@ const cup_league = """
 
   """
 
-const cup_formula = "--speed 40 --home-advantage 50"
+const cup_options = "--min-matches 2 --speed 40 --home-advantage 50 --margin-bonus 50 --fade 50"
 
-fn run_cup(matches: [Str], options: Str = cup_formula, file: Str = cup_league) -> CommandResult {
-  write_file("results.csv", file)
-  asked = matches.map(cells => "--match '{cells}'").join(" ")
-  run_command(
-    "results.csv --chart out.svg --min-matches 2 --margin-bonus 50 --fade 50 {options} {asked}"
-  )
-}
-
-// Checks that the matches add this table after next week's odds, and change nothing else.
-fn expect_odds(
-  matches: [Str],
-  odds_table: Str,
-  options: Str = cup_formula,
-  file: Str = cup_league,
-) {
-  plain = run_cup([], options, file)
-  plain_chart = read_file("out.svg")
-  stdout = plain.stdout.replace("\nACCURACY", "\nODDS ON REQUEST\n{odds_table}\n\nACCURACY")
-  expect plain.exit_code == 0
-  expect run_cup(matches, options, file) == CommandResult { ..plain, stdout }
-  expect read_file("out.svg") == plain_chart
-}
+fn asking_for(matches: [Str]) -> Text { matches.map(cells => "--match '{cells}'").join(" ") }
 
 test "--match adds a row for each match, in the order given and marked as next week's are"
     with scenarios {
-  odds_table = """
+  requested_odds = """
     Date        Home    Away                 Home win  Draw  Away win
     2025-01-11  Carrow  Ashby                     59%   24%       17%
     2024-11-02  Brook   Garth (provisional)       38%   29%       33%  neutral ground
     """
-  with_tool(
-    () => expect_odds(["2025-01-11,Carrow,Ashby", "2024-11-02,Brook,Garth,yes"], odds_table)
-  )
+  asked = asking_for(["2025-01-11,Carrow,Ashby", "2024-11-02,Brook,Garth,yes"])
+  with_tool(() => {
+    expect_only_changes(cup_league, cup_options, asked, Sections { requested_odds })
+  })
 }
 
 test "ratings fade once for a match in any later season" with scenarios {
   matches: [Str] = ["2025-06-30,Carrow,Ashby", "2025-07-01,Carrow,Ashby", "2030-01-05,Carrow,Ashby"]
-  odds_table = """
+  requested_odds = """
     Date        Home    Away   Home win  Draw  Away win
     2025-06-30  Carrow  Ashby       59%   24%       17%
     2025-07-01  Carrow  Ashby       51%   27%       22%
     2030-01-05  Carrow  Ashby       51%   27%       22%
     """
-  with_tool(() => expect_odds(matches, odds_table))
+  with_tool(() => {
+    expect_only_changes(cup_league, cup_options, asking_for(matches), Sections { requested_odds })
+  })
 }
 
 test "one of next week's matches has the same odds on request, on the same ground" with scenarios {
   fixture = "2024-09-21,Ashby,Carrow"
-  odds_table = """
+  requested_odds = """
     Date        Home   Away    Home win  Draw  Away win
     2024-09-21  Ashby  Carrow       28%   28%       44%
     2024-09-21  Ashby  Carrow       22%   27%       51%  neutral ground
     2024-09-21  Ashby  Carrow       28%   28%       44%
     """
   with_tool(() => {
-    expect run_cup([]).stdout.contains("2024-09-21  Ashby  Carrow       28%   28%       44%\n")
-    expect_odds(["{fixture},", "{fixture},1", "{fixture},no"], odds_table)
+    expect run_on(cup_league, cup_options).stdout
+      .contains("2024-09-21  Ashby  Carrow       28%   28%       44%\n")
+    asked = asking_for(["{fixture},", "{fixture},1", "{fixture},no"])
+    expect_only_changes(cup_league, cup_options, asked, Sections { requested_odds })
   })
 }
 
 test "a requested team keeps its usual spelling, and may be inactive" with scenarios {
-  odds_table = """
+  requested_odds = """
     Date        Home          Away  Home win  Draw  Away win
     2024-12-26  Lynn, King's  Holt       35%   29%       36%
     """
-  with_tool(() => expect_odds([`2024-12-26,"LYNN,  KING’S", holt`], odds_table))
+  asked = asking_for([`2024-12-26,"LYNN,  KING’S", holt`])
+  with_tool(() => {
+    expect_only_changes(cup_league, cup_options, asked, Sections { requested_odds })
+  })
 }
 
 test "--match works with tuning, --since and --team" with scenarios {
-  options = "--speed 10:40:10 --home-advantage 0:100:50 --since 2024-09-07 --team Carrow"
-  odds_table = """
+  options = "--min-matches 2 --speed 10:40:10 --home-advantage 0:100:50 --margin-bonus 50 --fade 50"
+    + " --since 2024-09-07 --team Carrow"
+  requested_odds = """
     Date        Home   Away    Home win  Draw  Away win
     2024-10-05  Brook  Carrow       37%   29%       34%
     """
-  with_tool(() => expect_odds(["2024-10-05,Brook,Carrow"], odds_table, options))
+  asked = asking_for(["2024-10-05,Brook,Carrow"])
+  with_tool(() => {
+    expect_only_changes(cup_league, options, asked, Sections { requested_odds })
+  })
 }
 
 test "--match follows --season-start, and needs no fixture to come" with scenarios {
   // Every fixture is overdue, and the seasons have the same results as if they began in July.
   file = cup_league.replace("2024-09-21", "2024-09-14").replace("2024-10-19", "2024-09-01")
   matches: [Str] = ["2024-09-15,Carrow,Ashby", "2025-01-01,Carrow,Ashby"]
-  odds_table = """
+  requested_odds = """
     Date        Home    Away   Home win  Draw  Away win
     2024-09-15  Carrow  Ashby       59%   24%       17%
     2025-01-01  Carrow  Ashby       51%   27%       22%
     """
-  with_tool(() => expect_odds(matches, odds_table, "{cup_formula} --season-start 1", file))
+  options = "{cup_options} --season-start 1"
+  with_tool(() => {
+    expect_only_changes(file, options, asking_for(matches), Sections { requested_odds })
+  })
 }
 
 test "a match that can't have odds exits with 2, and gives no report or chart" with scenarios {
@@ -680,30 +674,29 @@ test "a match that can't have odds exits with 2, and gives no report or chart" w
     ("2024-09-14,Ashby,Brook", "the date must be after the latest result, on 2024-09-14"),
   )
   with_tool(() => {
-    expect run_cup(["2025-01-11,Carrow,Ashby", cells])
-      == CommandResult { exit_code: 2, stderr: "tuner: --match \"{cells}\": {reason}\n" }
+    asked = asking_for(["2025-01-11,Carrow,Ashby", cells])
+    expect run_on(cup_league, "{cup_options} --chart out.svg {asked}")
+      == refusal(2, "--match \"{cells}\": {reason}")
     expect read_file("out.svg") is none
   })
 }
 
 test "a file with no results has too few seasons, even with --match" with scenarios {
   with_tool(() => {
-    expect run_cup(["2025-01-11,Ayr,Bath"], file: "{header}2025-01-11,Ayr,Bath,,,")
-      == refusal("2 seasons of results are needed to tune and check, but found 0")
+    expect run_on("{header}2025-01-11,Ayr,Bath,,,", "{cup_options} --match 2025-01-11,Ayr,Bath")
+      == refusal(1, "2 seasons of results are needed to tune and check, but found 0")
   })
 }
 
-const chart_refusal = CommandResult {
-  exit_code: 2,
-  stderr: "tuner: --chart would replace a file that isn't empty and doesn't begin with <svg\n",
-}
+const not_a_chart = "--chart would replace a file that isn't empty and doesn't begin with <svg"
 
 test "leaving out the chart's name doesn't destroy results" with scenarios {
   with_tool(() => {
     write_file("a.csv", small_league)
-    run = run_command("--chart a.csv in {fixed_formula}")
+    write_file("b.csv", tiny_league)
+    run = run_command("--chart a.csv b.csv {fixed_formula}")
     expect read_file("a.csv") == small_league
-    expect run == chart_refusal
+    expect run == refusal(2, not_a_chart)
   })
 }
 
@@ -713,33 +706,32 @@ test "a chart replaces a file just if it's empty or begins with <svg" (rest: Lis
     sim.one_of(["", "<svg", "<sv", "<SVG", " <svg", "\u{feff}<svg", "<?xml?><svg", header])
   contents = concat([start, rest])
   with_tool(() => {
-    plain = run_command("in --chart new.svg {fixed_formula}")
+    plain = run_on(tiny_league, "--chart new.svg {fixed_formula}")
     write_file("old.svg", contents)
-    run = run_command("in --chart old.svg {fixed_formula}")
+    run = run_on(tiny_league, "--chart old.svg {fixed_formula}")
     if contents.is_empty() or contents.starts_with("<svg") {
       expect run == plain and read_file("old.svg") == read_file("new.svg")
     } else {
-      expect read_file_bytes("old.svg") == contents and run == chart_refusal
+      expect read_file_bytes("old.svg") == contents and run == refusal(2, not_a_chart)
     }
   })
 }
 
 const neutral_draws = """
+  neutral,date,home,away,home_score,away_score
   yes,2023-09-01,Ashby,Brook,1,1
   yes,2024-09-01,Ashby,Brook,1,1
 
   """
 
-fn run_draws(heading: Str, more_rows: Str = "", options: Str = "") -> CommandResult {
-  write_file("draws", "{heading},date,home,away,home_score,away_score\n{neutral_draws}{more_rows}")
-  run_command("draws --speed 40 --home-advantage 100 --margin-bonus 0 --fade 0 {options}")
-}
+const draws_formula = "--speed 40 --home-advantage 100 --margin-bonus 0 --fade 0"
 
 test "what can't be seen in its heading doesn't lose the neutral column" with scenarios {
   heading =
     each("neutral\u{a0}", "\u{200b}neutral", "\"\u{feff}neutral\"", "\u{feff}\u{feff}neutral")
   with_tool(() => {
-    expect run_draws(heading).stdout.contains("Ashby    1500       2  2024-25\nBrook    1500")
+    report = run_on(neutral_draws.replace("neutral", heading), draws_formula).stdout
+    expect report.contains("Ashby    1500       2  2024-25\nBrook    1500")
   })
 }
 
@@ -747,17 +739,17 @@ test "a ditto mark that a spreadsheet saved isn't a team, in a result or a fixtu
   (row, line) = each(("2024-01-13,Ashby", 7), ("2024-09-21,Ashby", 14))
   file = small_league.replace(row, row.replace("Ashby", each(`""""`, "”")))
   with_tool(() => {
-    expect run_on(file) == refusal("a team's name has no letter or digit, on line {line}")
+    expect run_on(file, desk_options)
+      == refusal(1, "a team's name has no letter or digit, on line {line}")
   })
 }
 
-const cup_final = "yes,2024-09-08,Ashby,Brook,,\n"
-
 test "a match that's listed on neutral ground has the same odds on request" with scenarios {
+  file = neutral_draws + "yes,2024-09-08,Ashby,Brook,,\n"
   row = "2024-09-08  Ashby (provisional)  Brook (provisional)       25%   50%       25%  neutral ground\n"
   with_tool(() => {
-    expect run_draws("neutral", cup_final).stdout.count(row) == 1
-    expect run_draws("neutral", cup_final, "--match 2024-09-08,Ashby,Brook").stdout.count(row) == 2
+    expect run_on(file, draws_formula).stdout.count(row) == 1
+    expect run_on(file, "{draws_formula} --match 2024-09-08,Ashby,Brook").stdout.count(row) == 2
   })
 }
 
@@ -775,7 +767,7 @@ const mixed_grounds = """
 
   """
 
-const mixed_formula = "--speed 40 --home-advantage 100 --fade 25"
+const mixed_options = "--min-matches 2 --speed 40 --home-advantage 100 --margin-bonus 50 --fade 25"
 
 test "a --match takes its fixture's ground, unless it has a fourth cell" with scenarios {
   matches: [Str] = [
@@ -787,7 +779,7 @@ test "a --match takes its fixture's ground, unless it has a fourth cell" with sc
     "2024-09-21,Ashby,Brook,no",
     "2024-09-21,Ashby,Brook,",
   ]
-  odds_table = """
+  requested_odds = """
     Date        Home    Away    Home win  Draw  Away win
     2024-09-21  Ashby   Brook        30%   26%       44%  neutral ground
     2024-09-21  Brook   Ashby        44%   26%       30%  neutral ground
@@ -797,7 +789,11 @@ test "a --match takes its fixture's ground, unless it has a fourth cell" with sc
     2024-09-21  Ashby   Brook        45%   25%       30%
     2024-09-21  Ashby   Brook        45%   25%       30%
     """
-  with_tool(() => expect_odds(matches, odds_table, mixed_formula, mixed_grounds))
+  with_tool(() => {
+    expect_only_changes(mixed_grounds, mixed_options, asking_for(matches), Sections {
+      requested_odds,
+    })
+  })
 }
 
 const mixed_report = """
@@ -841,7 +837,7 @@ test "the report is the same under any header that looks the same" with scenario
     "\u{feff}\u{feff}" + neutral_first.join(""),
   )
   with_tool(() => {
-    expect run_cup([], mixed_formula, file) == CommandResult { stdout: mixed_report }
+    expect run_on(file, "{mixed_options} --chart out.svg") == CommandResult { stdout: mixed_report }
   })
 }
 
@@ -853,7 +849,7 @@ test "a name may be all digits or in another script" with scenarios {
        3  Ψ       1435       3
     """
   with_tool(() => {
-    run = run_cup([], mixed_formula, file)
+    run = run_on(file, "{mixed_options} --chart out.svg")
     expect run.exit_code == 0 and run.stdout.contains(rankings)
   })
 }
