@@ -1,26 +1,30 @@
 // These tests run the real main on a simulated machine.
 import sim
 import server/scenarios { CommandResult, read_file, read_file_bytes, run_command, write_file }
+import ./end_to_end/leagues {
+  draws_formula, fixed_formula, mixed_grounds, mixed_options, neutral_draws, small_league,
+  tiny_league,
+}
 import ./helpers { header }
 
-fn with_tool(scene: fn()) { scenarios.run(main, autostart: false, scene) }
+pub fn with_tool(scene: fn()) { scenarios.run(main, autostart: false, scene) }
 
 // Saves the file as results.csv, and runs the tool on it with just these options.
-fn run_on(file: [u8], options: Str) -> CommandResult {
+pub fn run_on(file: [u8], options: Str) -> CommandResult {
   write_file("results.csv", file)
   run_command("results.csv {options}")
 }
 
-fn refusal(exit_code: u8, message: Str) -> CommandResult {
+pub fn refusal(exit_code: u8, message: Str) -> CommandResult {
   CommandResult { exit_code, stderr: "tuner: {message}\n" }
 }
 
 // The parts of a report that --since, --match and --team write.
-data Sections { rankings: Str? = none, requested_odds: Str? = none, account: Str? = none }
+pub data Sections { rankings: Str? = none, requested_odds: Str? = none, account: Str? = none }
 
 // Checks that `more_options` give the report these sections, and change nothing else in it, in the
 // warnings or in the chart.
-fn expect_only_changes(file: Str, options: Str, more_options: Str, sections: Sections) {
+pub fn expect_only_changes(file: Str, options: Str, more_options: Str, sections: Sections) {
   plain = run_on(file, "{options} --chart plain.svg")
   expect plain.exit_code == 0
 
@@ -41,19 +45,6 @@ fn expect_only_changes(file: Str, options: Str, more_options: Str, sections: Sec
     == CommandResult { ..plain, stdout }
   expect read_file("more.svg") is some(chart) and read_file("plain.svg") == chart
 }
-
-// The first three matches are the ones that replay.tests works by hand.
-const tiny_league = """
-  date,home,away,home_score,away_score,neutral
-  2020-01-01,Ayr,Bath,4,0,
-  2020-01-08,Bath,Ayr,1,1,yes
-  2020-08-01,Bath,Ayr,0,1,
-  2020-08-08,Ayr,Cork,,,
-  2020-08-09,Bath,Ayr,,,yes
-  2020-03-01,Ayr,Bath,,,
-  """
-
-const fixed_formula = "--speed 20 --home-advantage 100 --margin-bonus 50 --fade 50"
 
 test "the report has a formula, rankings, odds and accuracy, in that order" with scenarios {
   expected = """
@@ -330,364 +321,6 @@ test "a run that prints no report gives no warning" with scenarios {
   })
 }
 
-const small_league = """
-  date,home,away,home_score,away_score,neutral
-  2023-04-15,Ashby,Brook,2,0,
-  2023-04-15,Carrow,Elmley,1,1,
-  2023-04-22,Elmley,Ashby,3,0,
-  2023-04-22,Brook,Carrow,0,1,
-  2024-04-20,Brook,Ashby,1,1,
-  2024-01-13,Ashby,Carrow,4,0,
-  2024-04-27,Carrow,Brook,2,1,
-  2024-09-07,Dunmore,Ashby,2,0,
-  2024-09-07,Brook,Carrow,3,1,
-  2024-09-14,Ashby,Brook,0,5,yes
-  2024-09-14,Carrow,Dunmore,1,1,
-  2024-09-15,Fenwick,Carrow,0,4,
-  2024-09-21,Ashby,Garth,,,
-
-  """
-
-const weekly_options = "--min-matches 2 --speed 15 --home-advantage 50 --margin-bonus 25 --fade 25"
-
-test "--since shows what has moved in each list, and changes nothing else" with scenarios {
-  rankings = """
-    RANKINGS after the matches of 2024-09-15, with changes since 2024-09-07
-    Rank  Move  Team     Rating  Change  Played
-       1   new  Dunmore    1509      +1       2
-       2     0  Brook      1505     +11       6
-       2    +1  Carrow     1505     +12       7
-       4    -3  Ashby      1489     -11       6
-
-    PROVISIONAL, with fewer than 2 matches
-    Team     Rating  Change  Played  Last season
-    Garth      1500       0       0  none
-    Fenwick    1487     -13       1  2024-25
-
-    INACTIVE, with no result in the last two seasons
-    Team    Rating  Change  Played  Last season
-    Elmley    1505       0       2  2022-23
-
-    """
-  with_tool(() => {
-    expect_only_changes(small_league, weekly_options, "--since 2024-09-07", Sections { rankings })
-  })
-}
-
-test "a bad --since exits with 2, and gives no report or chart" with scenarios {
-  date = each("2024-02-30", "2024-9-7", "07/09/2024", "20240907", "2024-09-07T00:00:00Z")
-  with_tool(() => {
-    expect run_on(small_league, "{weekly_options} --chart out.svg --since {date}")
-      == refusal(2, "--since must be a date, such as 2026-01-02 (see --help)")
-    expect read_file("out.svg") is none
-  })
-}
-
-test "--team adds an account of the whole history, and changes nothing else" with scenarios {
-  account = """
-    ACCOUNT of Ashby, from 1500 to 1489
-    Date        Opponent  Ground   Score  Their rating  Expected  Stake  Change  Rating
-    2023-04-15  Brook     home       2-0          1500    0.5715  18.75      +8    1508
-    2023-04-22  Elmley    away       0-3          1501    0.4384  18.75      -8    1500
-    2024-01-13  (fading)                                                      0    1500
-    2024-01-13  Carrow    home       4-0          1505    0.5644  22.50     +10    1510
-    2024-04-20  Brook     away       1-1          1488    0.4598  15.00      +1    1511
-    2024-09-07  (fading)                                                     -3    1508
-    2024-09-07  Dunmore   away       0-2          1500    0.4398  18.75      -8    1500
-    2024-09-14  Brook     neutral    0-5          1494    0.5086  22.50     -11    1489
-    Matches up to 2023-24 were used in the tuning.
-
-    """
-  with_tool(() => {
-    expect_only_changes(small_league, weekly_options, "--team ashby", Sections { account })
-  })
-}
-
-test "a team that was inactive is new, and its account begins after the date" with scenarios {
-  file = """
-    date,home,away,home_score,away_score,neutral
-    2021-04-17,Holt,Ashby,3,0,
-    2021-04-24,Brook,Holt,0,2,
-    2021-10-09,Ashby,Brook,2,1,
-    2022-04-23,Carrow,Ashby,1,0,
-    2022-04-30,Brook,Carrow,0,0,
-    2022-10-08,Ashby,Brook,1,0,
-    2023-04-22,Brook,Ashby,0,2,
-    2023-04-29,Brook,Ashby,1,2,
-    2023-09-09,Brook,Holt,1,1,
-    2023-09-16,Ashby,Brook,0,1,
-
-    """
-  rankings = """
-    RANKINGS after the matches of 2023-09-16, with changes since 2023-08-31
-    Rank  Move  Team   Rating  Change  Played
-       1   new  Holt     1518      -9       3
-       2    -1  Ashby    1506     -40       7
-       3     0  Brook    1466     +52       8
-
-    INACTIVE, with no result in the last two seasons
-    Team    Rating  Change  Played  Last season
-    Carrow    1510      -3       2  2021-22
-
-    """
-  account = """
-    ACCOUNT of Holt, from 1527 to 1518
-    Date        Opponent  Ground  Score  Their rating  Expected  Stake  Change  Rating
-    2023-09-09  (fading)                                                    -7    1520
-    2023-09-09  Brook     away      1-1          1436    0.5488  40.00      -2    1518
-
-    """
-  options = "--min-matches 2 --speed 10:40:10 --home-advantage 0:100:50 --margin-bonus 25 --fade 25"
-  with_tool(() => {
-    expect_only_changes(file, options, "--since 2023-08-31 --team Holt", Sections {
-      rankings,
-      account,
-    })
-
-    // Holt sat out two of the tuning seasons, and a fading isn't a forecast.
-    longer = run_on(file, "{options} --since 2021-04-24 --team Holt").stdout
-    expect longer.count("(fading)") == 3 and not longer.contains("were used in the tuning")
-  })
-}
-
-const early_results = """
-  date,home,away,home_score,away_score,neutral
-  2024-04-20,Ashby,King's Lynn,2,0,
-  2024-04-27,Carrow,King's Lynn,1,3,
-  2024-09-07,King's Lynn,Ashby,1,1,
-
-  """
-
-test "an account has one day's matches in order of opponent, ground and score" with scenarios {
-  busy_day = """
-    2024-09-14,King's Lynn,Carrow,10,2,
-    2024-09-14,King's Lynn,Carrow,2,4,
-    2024-09-14,Carrow,King's Lynn,0,1,
-    2024-09-14,King's Lynn,Ashby,0,1,yes
-
-    """
-  rankings = """
-    RANKINGS after the matches of 2024-09-14, with changes since 2024-09-07
-    Rank  Move  Team         Rating  Change  Played
-       1     0  Ashby          1514      +7       3
-       2     0  King's Lynn    1502      +1       7
-       3   new  Carrow         1484      -8       4
-
-    """
-  account = """
-    ACCOUNT of King's Lynn, from 1501 to 1502
-    Date        Opponent  Ground   Score  Their rating  Expected  Stake  Change  Rating
-    2024-09-14  Ashby     neutral    0-1          1507    0.4914  15.00      -7    1494
-    2024-09-14  Carrow    away       1-0          1492    0.4413  15.00      +8    1502
-    2024-09-14  Carrow    home       2-4          1492    0.5841  18.75     -11    1491
-    2024-09-14  Carrow    home      10-2          1492    0.5841  26.25     +11    1502
-
-    """
-  file = early_results + busy_day
-  asked = `--since 2024-09-07 --team "KING’S  LYNN"`
-  with_tool(() => {
-    expect run_on(file, weekly_options).stderr.contains("repeated results: 2")
-    expect_only_changes(file, weekly_options, asked, Sections { rankings, account })
-  })
-}
-
-test "the --since date may be before the first result" with scenarios {
-  rankings = """
-    RANKINGS after the matches of 2024-09-07, with changes since 2020-01-01
-    Rank  Move  Team         Rating  Change  Played
-       1   new  Ashby          1507      +7       2
-       2   new  King's Lynn    1501      +1       3
-
-    PROVISIONAL, with fewer than 2 matches
-    Team    Rating  Change  Played  Last season
-    Carrow    1492      -8       1  2023-24
-
-    """
-  account = """
-    ACCOUNT of Carrow (provisional), from 1500 to 1492
-    Date        Opponent     Ground  Score  Their rating  Expected  Stake  Change  Rating
-    2024-04-27  King's Lynn  home      1-3          1492    0.5827  18.75     -11    1489
-    2024-09-07  (fading)                                                       +3    1492
-    Matches up to 2023-24 were used in the tuning.
-
-    """
-  asked = "--since 2020-01-01 --team Carrow"
-  with_tool(() => {
-    expect_only_changes(early_results, weekly_options, asked, Sections { rankings, account })
-  })
-}
-
-test "nothing has moved since the latest result, and a new team has nothing to show"
-    with scenarios {
-  rankings = """
-    RANKINGS after the matches of 2024-09-15, with changes since 2024-09-15
-    Rank  Move  Team     Rating  Change  Played
-       1     0  Dunmore    1509       0       2
-       2     0  Brook      1505       0       6
-       2     0  Carrow     1505       0       7
-       4     0  Ashby      1489       0       6
-
-    PROVISIONAL, with fewer than 2 matches
-    Team     Rating  Change  Played  Last season
-    Garth      1500       0       0  none
-    Fenwick    1487       0       1  2024-25
-
-    INACTIVE, with no result in the last two seasons
-    Team    Rating  Change  Played  Last season
-    Elmley    1505       0       2  2022-23
-
-    """
-  account = "ACCOUNT of Garth (provisional), from 1500 to 1500\nNothing to show.\n"
-  asked = "--since 2024-09-15 --team Garth"
-  with_tool(() => {
-    expect_only_changes(small_league, weekly_options, asked, Sections { rankings, account })
-  })
-}
-
-test "an unknown --team exits with 2, and gives no report or chart" with scenarios {
-  name = each("Ashby Town", "Áshby’s", "")
-  with_tool(() => {
-    expect run_on(small_league, "{weekly_options} --chart out.svg --team \"{name}\"")
-      == refusal(2, "--team: \"{name}\" is in no result or fixture")
-    expect read_file("out.svg") is none
-  })
-}
-
-test "a control character in a name doesn't reach the account's heading" with scenarios {
-  with_tool(() => {
-    file = small_league.replace("Ashby", "Ash\u{1b}by")
-    report = run_on(file, "{weekly_options} --team Ash\u{1b}by").stdout
-    expect report.contains("ACCOUNT of Ash\u{fffd}by, from") and not report.contains("\u{1b}")
-  })
-}
-
-// Holt is inactive, and Garth has only a fixture.
-const cup_league = """
-  date,home,away,home_score,away_score,neutral
-  2022-09-03,Ashby,Holt,0,3,
-  2022-09-10,Holt,Brook,2,0,
-  2022-09-17,Brook,Carrow,1,1,
-  2023-09-09,Ashby,Brook,2,0,
-  2023-09-16,Carrow,Ashby,4,0,
-  2023-09-23,"Lynn, King's",Carrow,0,2,
-  2023-09-30,Brook,"Lynn, King's",1,1,yes
-  2024-09-07,Ashby,Brook,0,2,
-  2024-09-14,Carrow,"Lynn, King's",3,0,
-  2024-09-21,Ashby,Carrow,,,
-  2024-10-19,Garth,Brook,,,
-
-  """
-
-const cup_options = "--min-matches 2 --speed 40 --home-advantage 50 --margin-bonus 50 --fade 50"
-
-fn asking_for(matches: [Str]) -> Text { matches.map(cells => "--match '{cells}'").join(" ") }
-
-test "--match adds a row for each match, in the order given and marked as next week's are"
-    with scenarios {
-  requested_odds = """
-    Date        Home    Away                 Home win  Draw  Away win
-    2025-01-11  Carrow  Ashby                     59%   24%       17%
-    2024-11-02  Brook   Garth (provisional)       38%   29%       33%  neutral ground
-    """
-  asked = asking_for(["2025-01-11,Carrow,Ashby", "2024-11-02,Brook,Garth,yes"])
-  with_tool(() => {
-    expect_only_changes(cup_league, cup_options, asked, Sections { requested_odds })
-  })
-}
-
-test "ratings fade once for a match in any later season" with scenarios {
-  matches: [Str] = ["2025-06-30,Carrow,Ashby", "2025-07-01,Carrow,Ashby", "2030-01-05,Carrow,Ashby"]
-  requested_odds = """
-    Date        Home    Away   Home win  Draw  Away win
-    2025-06-30  Carrow  Ashby       59%   24%       17%
-    2025-07-01  Carrow  Ashby       51%   27%       22%
-    2030-01-05  Carrow  Ashby       51%   27%       22%
-    """
-  with_tool(() => {
-    expect_only_changes(cup_league, cup_options, asking_for(matches), Sections { requested_odds })
-  })
-}
-
-test "one of next week's matches has the same odds on request, on the same ground" with scenarios {
-  fixture = "2024-09-21,Ashby,Carrow"
-  requested_odds = """
-    Date        Home   Away    Home win  Draw  Away win
-    2024-09-21  Ashby  Carrow       28%   28%       44%
-    2024-09-21  Ashby  Carrow       22%   27%       51%  neutral ground
-    2024-09-21  Ashby  Carrow       28%   28%       44%
-    """
-  with_tool(() => {
-    expect run_on(cup_league, cup_options).stdout
-      .contains("2024-09-21  Ashby  Carrow       28%   28%       44%\n")
-    asked = asking_for(["{fixture},", "{fixture},1", "{fixture},no"])
-    expect_only_changes(cup_league, cup_options, asked, Sections { requested_odds })
-  })
-}
-
-test "a requested team keeps its usual spelling, and may be inactive" with scenarios {
-  requested_odds = """
-    Date        Home          Away  Home win  Draw  Away win
-    2024-12-26  Lynn, King's  Holt       35%   29%       36%
-    """
-  asked = asking_for([`2024-12-26,"LYNN,  KING’S", holt`])
-  with_tool(() => {
-    expect_only_changes(cup_league, cup_options, asked, Sections { requested_odds })
-  })
-}
-
-test "--match works with tuning, --since and --team" with scenarios {
-  options = "--min-matches 2 --speed 10:40:10 --home-advantage 0:100:50 --margin-bonus 50 --fade 50"
-    + " --since 2024-09-07 --team Carrow"
-  requested_odds = """
-    Date        Home   Away    Home win  Draw  Away win
-    2024-10-05  Brook  Carrow       37%   29%       34%
-    """
-  asked = asking_for(["2024-10-05,Brook,Carrow"])
-  with_tool(() => {
-    expect_only_changes(cup_league, options, asked, Sections { requested_odds })
-  })
-}
-
-test "--match follows --season-start, and needs no fixture to come" with scenarios {
-  // Every fixture is overdue, and the seasons have the same results as if they began in July.
-  file = cup_league.replace("2024-09-21", "2024-09-14").replace("2024-10-19", "2024-09-01")
-  matches: [Str] = ["2024-09-15,Carrow,Ashby", "2025-01-01,Carrow,Ashby"]
-  requested_odds = """
-    Date        Home    Away   Home win  Draw  Away win
-    2024-09-15  Carrow  Ashby       59%   24%       17%
-    2025-01-01  Carrow  Ashby       51%   27%       22%
-    """
-  options = "{cup_options} --season-start 1"
-  with_tool(() => {
-    expect_only_changes(file, options, asking_for(matches), Sections { requested_odds })
-  })
-}
-
-test "a match that can't have odds exits with 2, and gives no report or chart" with scenarios {
-  (cells, reason) = each(
-    ("2025-01-11,Brook,Ashby Town", "\"Ashby Town\" is in no result or fixture"),
-    ("2025-01-11,Carrow,carrow", "a team can't play itself"),
-    ("2025-02-30,Carrow,Ashby", "date: must be a date, such as 2026-01-02"),
-    ("2025-01-11,Carrow,Ashby,2", "neutral should be yes, no, true, false, 1, 0 or blank"),
-    ("", "give a date, two teams and perhaps neutral, and quote a name that has a comma"),
-    ("2024-09-07,Ashby,Brook", "the date must be after the latest result, on 2024-09-14"),
-    ("2024-09-14,Ashby,Brook", "the date must be after the latest result, on 2024-09-14"),
-  )
-  with_tool(() => {
-    asked = asking_for(["2025-01-11,Carrow,Ashby", cells])
-    expect run_on(cup_league, "{cup_options} --chart out.svg {asked}")
-      == refusal(2, "--match \"{cells}\": {reason}")
-    expect read_file("out.svg") is none
-  })
-}
-
-test "a file with no results has too few seasons, even with --match" with scenarios {
-  with_tool(() => {
-    expect run_on("{header}2025-01-11,Ayr,Bath,,,", "{cup_options} --match 2025-01-11,Ayr,Bath")
-      == refusal(1, "2 seasons of results are needed to tune and check, but found 0")
-  })
-}
-
 const not_a_chart = "--chart would replace a file that isn't empty and doesn't begin with <svg"
 
 test "leaving out the chart's name doesn't destroy results" with scenarios {
@@ -717,15 +350,6 @@ test "a chart replaces a file just if it's empty or begins with <svg" (rest: Lis
   })
 }
 
-const neutral_draws = """
-  neutral,date,home,away,home_score,away_score
-  yes,2023-09-01,Ashby,Brook,1,1
-  yes,2024-09-01,Ashby,Brook,1,1
-
-  """
-
-const draws_formula = "--speed 40 --home-advantage 100 --margin-bonus 0 --fade 0"
-
 test "what can't be seen in its heading doesn't lose the neutral column" with scenarios {
   heading =
     each("neutral\u{a0}", "\u{200b}neutral", "\"\u{feff}neutral\"", "\u{feff}\u{feff}neutral")
@@ -741,58 +365,6 @@ test "a ditto mark that a spreadsheet saved isn't a team, in a result or a fixtu
   with_tool(() => {
     expect run_on(file, desk_options)
       == refusal(1, "a team's name has no letter or digit, on line {line}")
-  })
-}
-
-test "a match that's listed on neutral ground has the same odds on request" with scenarios {
-  file = neutral_draws + "yes,2024-09-08,Ashby,Brook,,\n"
-  row = "2024-09-08  Ashby (provisional)  Brook (provisional)       25%   50%       25%  neutral ground\n"
-  with_tool(() => {
-    expect run_on(file, draws_formula).stdout.count(row) == 1
-    expect run_on(file, "{draws_formula} --match 2024-09-08,Ashby,Brook").stdout.count(row) == 2
-  })
-}
-
-const mixed_grounds = """
-  date,home,away,home_score,away_score,neutral
-  2023-09-02,Ashby,Brook,1,1,yes
-  2023-12-09,Brook,Carrow,3,0,
-  2024-03-02,Carrow,Ashby,0,1,yes
-  2024-05-04,Ashby,Brook,2,0,
-  2024-09-07,Brook,Ashby,2,1,yes
-  2024-09-14,Carrow,Brook,0,2,
-  2024-09-21,Ashby,Brook,,,yes
-  2024-09-22,Carrow,Ashby,,,
-  2024-11-02,Brook,Carrow,,,yes
-
-  """
-
-const mixed_options = "--min-matches 2 --speed 40 --home-advantage 100 --margin-bonus 50 --fade 25"
-
-test "a --match takes its fixture's ground, unless it has a fourth cell" with scenarios {
-  matches: [Str] = [
-    "2024-09-21,Ashby,Brook",
-    "2024-09-21,brook,ASHBY",
-    "2024-11-02,Brook,Carrow",
-    "2024-09-22,Carrow,Ashby",
-    "2024-09-22,Ashby,Brook",
-    "2024-09-21,Ashby,Brook,no",
-    "2024-09-21,Ashby,Brook,",
-  ]
-  requested_odds = """
-    Date        Home    Away    Home win  Draw  Away win
-    2024-09-21  Ashby   Brook        30%   26%       44%  neutral ground
-    2024-09-21  Brook   Ashby        44%   26%       30%  neutral ground
-    2024-11-02  Brook   Carrow       55%   23%       22%  neutral ground
-    2024-09-22  Carrow  Ashby        41%   26%       33%
-    2024-09-22  Ashby   Brook        45%   25%       30%
-    2024-09-21  Ashby   Brook        45%   25%       30%
-    2024-09-21  Ashby   Brook        45%   25%       30%
-    """
-  with_tool(() => {
-    expect_only_changes(mixed_grounds, mixed_options, asking_for(matches), Sections {
-      requested_odds,
-    })
   })
 }
 
