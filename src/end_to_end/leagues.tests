@@ -59,3 +59,7 @@ pub const mixed_grounds = """
 
 pub const mixed_options =
   "--min-matches 2 --speed 40 --home-advantage 100 --margin-bonus 50 --fade 25"
+
+// For the files that a test writes out for itself.
+pub const desk_options =
+  "--min-matches 2 --speed 20 --home-advantage 50 --margin-bonus 50 --fade 25"
