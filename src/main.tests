@@ -88,6 +88,63 @@ test "the desk can say when seasons begin, and how many to hold out" with scenar
   })
 }
 
+const four_years = """
+  date,home,away,home_score,away_score,neutral
+  2021-04-10,Ashby,Brook,4,0,
+  2021-06-12,Carrow,Ashby,0,3,
+  2021-09-11,Brook,Carrow,1,1,
+  2021-10-09,Ashby,Carrow,2,0,yes
+  2022-04-09,Brook,Ashby,0,2,
+  2022-06-11,Ashby,Carrow,3,1,
+  2022-09-10,Carrow,Brook,1,0,
+  2023-04-08,Ashby,Brook,1,1,
+  2023-09-09,Carrow,Ashby,0,1,
+  2024-04-13,Brook,Carrow,2,0,
+  2024-09-14,Ashby,Carrow,2,1,
+  2024-09-21,Brook,Ashby,,,
+
+  """
+
+test "the desk's ranges are tried, and a winner at an end of one is pointed out" with scenarios {
+  options = "--season-start 1 --hold-out 2 --min-matches 2 --speed 10:40:10"
+    + " --home-advantage 0:100:50 --margin-bonus 0:200:30 --fade 0:50:25"
+  expected = """
+    FORMULA, the best of 252 formulas on 7 matches from 2021 to 2022
+    Update speed         40  points at stake in a match  (at an end of 10:40:10, so try wider)
+    Home advantage       50  points                      (tried 0:100:50)
+    Winning margin     180%  more for each doubling      (at an end of 0:200:30, so try wider)
+    Off-season fading    0%  of the way back to 1500     (tried 0:50:25)
+    Seasons begin in January. Equal sides draw 16.82% of the time.
+
+    RANKINGS after the matches of 2024-09-14
+    Rank  Team    Rating  Played
+       1  Ashby     1700       8
+       2  Brook     1443       6
+       3  Carrow    1357       8
+
+    NEXT WEEK'S ODDS
+    Date        Home   Away   Home win  Draw  Away win
+    2024-09-21  Brook  Ashby       17%   12%       71%
+
+    ACCURACY on the seasons that were kept out of the tuning
+    Season  Matches   Error  Baseline  Home won  Favorite won  0%         50%        100%
+    2023          2  0.1040    0.1736      0.0%        100.0%  ██████████████████████████
+    2024          2  0.1092    0.1736    100.0%        100.0%  ██████████████████████████
+    All           4  0.1066    0.1736     66.7%        100.0%  ██████████████████████████
+    Error is the mean squared error, so lower is better. The baseline knows only who is at home.
+    The percentages leave out drawn matches.
+
+    """
+  with_tool(() => { expect run_on(four_years, options).stdout == expected })
+}
+
+test "holding out every season exits with 1" with scenarios {
+  with_tool(() => {
+    expect run_on(four_years, "--season-start 1 --hold-out 4")
+      == refusal(1, "5 seasons of results are needed to tune and check, but found 4")
+  })
+}
+
 test "a missing file or a bad option exits with 2" with scenarios {
   (arguments, message) = each(
     ("x", "\"x\": no such file or folder"),

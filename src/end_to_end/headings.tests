@@ -1,8 +1,8 @@
 // The header of the results file is read as it looks.
 import server/scenarios { CommandResult }
 import ../helpers { header }
-import ../main { run_on, with_tool }
-import ./leagues { draws_formula, mixed_grounds, mixed_options, neutral_draws }
+import ../main { refusal, run_on, with_tool }
+import ./leagues { draws_formula, equal_sides, mixed_grounds, mixed_options, neutral_draws }
 
 test "what can't be seen in its heading doesn't lose the neutral column" with scenarios {
   heading =
@@ -55,5 +55,12 @@ test "the report is the same under any header that looks the same" with scenario
   )
   with_tool(() => {
     expect run_on(file, "{mixed_options} --chart out.svg") == CommandResult { stdout: mixed_report }
+  })
+}
+
+test "two headings that look like one column's stop the run" with scenarios {
+  file = equal_sides.replace("\n", ",\n").replace("neutral,", "neutral,Neutral\u{a0}")
+  with_tool(() => {
+    expect run_on(file, mixed_options) == refusal(1, "two columns have the same name, on line 1")
   })
 }

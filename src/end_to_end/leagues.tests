@@ -60,6 +60,19 @@ pub const mixed_grounds = """
 pub const mixed_options =
   "--min-matches 2 --speed 40 --home-advantage 100 --margin-bonus 50 --fade 25"
 
+// Ashby and Brook are exactly equal, and next meet on neutral ground. It goes with mixed_options.
+pub const equal_sides = """
+  date,home,away,home_score,away_score,neutral
+  2023-09-02,Carrow,Dunmore,1,1,yes
+  2023-12-09,Carrow,Dunmore,3,0,
+  2024-03-02,Dunmore,Carrow,0,1,
+  2024-05-04,Carrow,Dunmore,2,0,
+  2024-09-07,Ashby,Brook,0,0,yes
+  2024-09-14,Brook,Ashby,2,2,yes
+  2024-09-21,Ashby,Brook,,,yes
+
+  """
+
 // For the files that a test writes out for itself.
 pub const desk_options =
   "--min-matches 2 --speed 20 --home-advantage 50 --margin-bonus 50 --fade 25"

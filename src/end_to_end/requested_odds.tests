@@ -2,7 +2,7 @@
 import server/scenarios { read_file }
 import ../helpers { header }
 import ../main { Sections, expect_only_changes, refusal, run_on, with_tool }
-import ./leagues { draws_formula, mixed_grounds, mixed_options, neutral_draws }
+import ./leagues { draws_formula, equal_sides, mixed_grounds, mixed_options, neutral_draws }
 
 // Holt is inactive, and Garth has only a fixture.
 const cup_league = """
@@ -139,6 +139,55 @@ test "a --match takes its fixture's ground, unless it has a fourth cell" with sc
     expect_only_changes(mixed_grounds, mixed_options, asking_for(matches), Sections {
       requested_odds,
     })
+  })
+}
+
+test "between exactly equal sides, the odd point goes to the side that's named first"
+    with scenarios {
+  asked = asking_for(["2024-09-21,Ashby,Brook", "2024-09-21,Brook,Ashby"])
+  expected = """
+    FORMULA, the best of 1 formula on 4 matches in 2023-24
+    Update speed        40  points at stake in a match  (fixed)
+    Home advantage     100  points                      (fixed)
+    Winning margin     50%  more for each doubling      (fixed)
+    Off-season fading  25%  of the way back to 1500     (fixed)
+    Seasons begin in July. Equal sides draw 27.41% of the time.
+
+    RANKINGS after the matches of 2024-09-14
+    Rank  Team     Rating  Played
+       1  Carrow     1545       4
+       2  Ashby      1500       2
+       2  Brook      1500       2
+       4  Dunmore    1455       4
+
+    NEXT WEEK'S ODDS
+    Date        Home   Away   Home win  Draw  Away win
+    2024-09-21  Ashby  Brook       37%   27%       36%  neutral ground
+
+    ODDS ON REQUEST
+    Date        Home   Away   Home win  Draw  Away win
+    2024-09-21  Ashby  Brook       37%   27%       36%  neutral ground
+    2024-09-21  Brook  Ashby       37%   27%       36%  neutral ground
+
+    ACCURACY on the seasons that were kept out of the tuning
+    Season   Matches   Error  Baseline  Home won  Favorite won  0%         50%        100%
+    2024-25        2  0.0000    0.0000         -             -
+    All            2  0.0000    0.0000         -             -
+    Error is the mean squared error, so lower is better. The baseline knows only who is at home.
+    The percentages leave out drawn matches.
+
+    """
+  with_tool(() => {
+    expect run_on(equal_sides, "{mixed_options} {asked}").stdout == expected
+  })
+}
+
+test "a --match whose fixtures disagree about the ground exits with 2" with scenarios {
+  file = equal_sides + "2024-09-21,Brook,Ashby,,,\n"
+  reason = "only some of its fixtures are on neutral ground, so add ,yes or ,no"
+  with_tool(() => {
+    expect run_on(file, "{mixed_options} --match 2024-09-21,Ashby,Brook")
+      == refusal(2, "--match \"2024-09-21,Ashby,Brook\": {reason}")
   })
 }
 
