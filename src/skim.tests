@@ -2,7 +2,8 @@ import csv
 import sim
 import ./helpers { Game, header }
 
-fn skimmed(file: [u8], piece_size: Size = 30) -> History? {
+// What the quick reader makes of a file, or none if it gives up.
+pub fn skimmed(file: [u8], piece_size: Size = 30) -> History? {
   read_pieces(Cuts { file_size: file.size, piece_size, overlap: 120 }, 7, (at, edit into) => {
     piece = file[at..].first_items(into.size)
     into[..piece.size].copy_from(piece)
@@ -12,7 +13,8 @@ fn skimmed(file: [u8], piece_size: Size = 30) -> History? {
   }
 }
 
-fn parsed(file: [u8]) -> History? {
+// What the general reader makes of a file, or none if it refuses it.
+pub fn parsed(file: [u8]) -> History? {
   rows = listings.parse(try file.utf8()) catch _ { return none }
   ledger.history_of(rows, 7)
 }
@@ -97,14 +99,6 @@ test "it gives up on a row that's unusual or wrong" {
   expect skimmed(header + row) is none
 }
 
-test "neither reader takes a name that has nothing to see" (first: u8, rest: List<u8>) {
-  hidden: List<Text> = [" ", "\u{a0}", "\u{ad}", "\u{200b}", "\u{200e}", "\u{feff}"]
-  name = ([first] + rest.first_items(9)).map(n => hidden[n % hidden.size]).join("")
-  file = header + each("2020-01-01,{name},Ayr,1,0,", "2020-01-01,Ayr,{name},,,")
-  expect skimmed(file) is none
-  expect listings.parse(file) fails listings.BadRow { problem: :missing_team, .. }
-}
-
 test "it gives up on a header that lacks a column or repeats one" {
   expect skimmed(each("", "date,home,away\n", "HOME,{header}")) is none
 }
@@ -170,28 +164,4 @@ test "a heading that looks different is just another column" {
   file = header.replace("neutral", heading) + neutral_result
   at_home = parsed(header + neutral_result.replace("yes", "no"))
   expect parsed(file) == at_home and skimmed(file) == at_home
-}
-
-// Says whether the readers take the name, and checks that they agree.
-fn is_taken_as_a_name(name: Str) -> Bool {
-  row = sim.one_of(["2020-01-01,{name},Ayr,1,0,", "2020-01-01,Ayr,{name},,,"])
-  history = parsed(header + row)
-  expect skimmed(header + row) == history
-  history is not none
-}
-
-test "a name is taken just if it has a letter or a digit" (signs: [u8; 3]) {
-  marks = "”“„\u{3003}\u{2033}'`-?*. \u{301}\u{3164}⚽".char_list()
-  [a, b, c] = signs.map(n => "{marks[n % marks.size]}") else panic("there are three")
-  expect not is_taken_as_a_name(a + b + c)
-  expect is_taken_as_a_name(a + b + sim.one_of(["x", "1860", "Άρης", "Ψ", "東", "٣", "፩", "Ⅻ"]) + c)
-}
-
-test "so it is for a character from anywhere in Unicode" {
-  for code in 0..0x2_0000 by 7 {
-    c = Char.of(u32(code)) else continue
-    kind = unicode.category(c).label
-    expect is_taken_as_a_name("{c}")
-      == ((kind.starts_with("L") or kind.starts_with("N")) and not unicode.is_default_ignorable(c))
-  }
 }
