@@ -4,6 +4,7 @@ import system
 import time
 import unicode
 import ./team_names
+import ./visible
 
 pub data Score { home: u16, away: u16 }
 
@@ -107,14 +108,7 @@ fn has_only_empty_cells(line: Str) -> Bool {
 }
 
 // No column that's read has a space in its name, so only the spaces around a heading matter.
-pub fn column_name(heading: Str) -> Text {
-  var visible = ""
-  for c in heading.chars {
-    if not unicode.is_default_ignorable(c) { visible.push_char(c) }
-  }
-
-  unicode.trim(visible).lower_ascii()
-}
+pub fn column_name(heading: Str) -> Text { visible.look_of(heading).lower_ascii() }
 
 // Puts each column's name in place of its heading. A line that's blank or isn't CSV is left as it
 // is, for the reader to skip or refuse.

@@ -1,5 +1,6 @@
-// Decides which spellings are one team.
+// Decides what is a name, and which spellings are one team.
 import unicode
+import ./visible { can_be_seen }
 
 // Two names are one team if they have the same key.
 pub fn key(name: Str) -> Text {
@@ -8,16 +9,14 @@ pub fn key(name: Str) -> Text {
 }
 
 // Whether there's nothing to see in it.
-pub fn is_blank(name: Str) -> Bool {
-  unicode.trim_where(name, c => c.is_space() or unicode.is_default_ignorable(c)).is_empty()
-}
+pub fn is_blank(name: Str) -> Bool { visible.look_of(name).is_empty() }
 
-// One that hasn't is a ditto mark, a dash or the like. Some scripts' numerals aren't decimal.
+// A name with neither is a ditto mark, a dash or the like. Some scripts' numerals aren't decimal.
 pub fn has_letter_or_digit(name: Str) -> Bool {
   if name.bytes.any(byte => byte.is_letter() or byte.is_digit()) { return true }
   name.chars.any(c => {
     is_numeral = unicode.category(c) is :decimal_number | :letter_number | :other_number
-    (is_numeral or unicode.is_letter(c)) and not unicode.is_default_ignorable(c)
+    (is_numeral or unicode.is_letter(c)) and can_be_seen(c)
   })
 }
 
@@ -31,7 +30,7 @@ const dot_above = '\u{307}'
 fn simplified(name: Str) -> Text {
   var plain = ""
   for c in unicode.nfd(name).chars {
-    if unicode.is_default_ignorable(c) { continue }
+    if not can_be_seen(c) { continue }
     if c == dot_above and (plain.ends_with("i") or plain.ends_with("I")) { continue }
     if c == ' ' or (c.is_space() and Int(c) >= 0x80) {
       if not plain.ends_with(" ") { plain.push(' ') }
