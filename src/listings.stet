@@ -3,8 +3,8 @@ import csv
 import system
 import time
 import unicode
+import ./headings
 import ./team_names
-import ./visible
 
 pub data Score { home: u16, away: u16 }
 
@@ -50,17 +50,21 @@ const byte_order_mark = '\u{feff}'
 pub fn parse(text: Str) -> List<Listing> {
   var reader = csv.named_line_reader_with(csv.Options { max_row_bytes: system.no_limit })
   var listings = List<Listing>()
+
+  // A script can double the mark. Any that's left would spoil a quoted first heading.
   (_, unmarked) = unicode.split_prefix_where(text, c => c == byte_order_mark)
   for index, written in unmarked.lines() {
     line = index + 1
     step = if reader.names.is_empty() {
-      reader.add_line(with_column_names(written))
+      reader.add_line(headings.as_column_names(written, csv.column_names<Row>()))
     } else {
       reader.add_line(written)
     }
 
-    has_quoted_return = written.has('\r') and step is not :invalid(:bare_cr)
-    if reader.is_mid_row() or has_quoted_return { fail BadRow { line, problem: :line_break } }
+    if reader.is_mid_row() or has_quoted_return(written, step) {
+      fail BadRow { line, problem: :line_break }
+    }
+
     match step {
       :need_input => {}
       :row if are_empty(reader.row) => {}
@@ -74,6 +78,13 @@ pub fn parse(text: Str) -> List<Listing> {
   }
 
   listings
+}
+
+// Lines are split at line feeds, so one can still hold a carriage return. The reader reports one
+// that's outside quotation marks as :bare_cr, but quietly keeps one that's inside them. So if it
+// didn't report that, the return was quoted, or else the line has a misplaced quotation mark too.
+fn has_quoted_return(line: Str, step: csv.LineResult) -> Bool {
+  line.has('\r') and step is not :invalid(:bare_cr)
 }
 
 pub data LoneFixture { listing: Listing, has_neutral_cell: Bool }
@@ -105,29 +116,6 @@ fn has_only_empty_cells(line: Str) -> Bool {
   var reader = csv.reader_with_blank_lines(line, ',')
   _ = reader.next() catch csv.ParseError(_) { return false }
   are_empty(reader.row)
-}
-
-// No column that's read has a space in its name, so only the spaces around a heading matter.
-pub fn column_name(heading: Str) -> Text { visible.look_of(heading).lower_ascii() }
-
-// Puts each column's name in place of its heading. A line that's blank or isn't CSV is left as it
-// is, for the reader to skip or refuse.
-fn with_column_names(header: Str) -> Text {
-  rows = csv.rows(header, ',') catch csv.ParseError(_) { return header }
-  headings = rows.first() else return header
-  var names = headings.map(column_name)
-
-  // The reader refuses two columns of one name, even if neither is read. So those get numbers.
-  if Set.of(names).size < names.size {
-    wanted = csv.column_names<Row>()
-    for at, edit name in names {
-      if not wanted.has(name) { name = column_name("{at} {headings[at]}") }
-    }
-  }
-
-  var writer = csv.Writer.for_programs(',')
-  writer.write_row(names)
-  writer.take_text()
 }
 
 fn Row.to_listing(self) -> Listing {

@@ -6,6 +6,7 @@ import masks
 import time
 import unicode
 import ./elo { Outcome }
+import ./headings
 import ./history { History }
 import ./ledger { Ledger, Side }
 import ./listings
@@ -81,10 +82,12 @@ data Columns {
   neutral: Size?,
 }
 
+// Byte order marks needn't be skipped. They can't be seen, so column_name drops them from the first
+// heading. They'd only matter before a quotation mark or a blank line, and it gives up on those.
 fn Columns.of(buffer: [u8]) -> Columns? {
   line = try buffer[..try buffer.find('\n')].utf8()
   header = line.trim_suffix("\r")
-  names = header.split(',').map(listings.column_name)
+  names = header.split(',').map(headings.column_name)
   if header.has('"') or header.has('\r') or Set.of(names).size < names.size { return none }
   Columns {
     count: names.size,
