@@ -21,7 +21,6 @@ pub table Problem | message: Str {
   plays_itself    | "a team can't play itself"
   half_a_score    | "give both scores for a result, or neither for a fixture"
   bad_neutral     | "neutral should be yes, no, true, false, 1, 0 or blank"
-  not_a_fixture   | "give a date, two teams and perhaps neutral, and quote a name that has a comma"
 }
 
 data Row {
@@ -87,28 +86,6 @@ fn has_quoted_return(line: Str, step: csv.LineResult) -> Bool {
   line.has('\r') and step is not :invalid(:bare_cr)
 }
 
-pub data LoneFixture { listing: Listing, has_neutral_cell: Bool }
-
-// Reads one row that has only a date, two teams and perhaps `neutral`, in that order.
-pub fn parse_fixture(line: Str) -> LoneFixture {
-  if line.has('\n') or line.has('\r') { fail Problem.line_break }
-  header = match csv.rows(line, ',') {
-    [[_, _, _]] => "date,home,away"
-    [[_, _, _, _]] => "date,home,away,neutral"
-    else => fail Problem.not_a_fixture
-  }
-
-  options = csv.RecordOptions {
-    ..row_options,
-    allow_missing: ["home_score", "away_score", "neutral"],
-  }
-
-  var reader = csv.named_reader("{header}\n{line}", ',')
-  if not reader.next() { panic("the line has cells") }
-  listing = reader.decode<Row>(options).to_listing()
-  LoneFixture { listing, has_neutral_cell: reader.names.has("neutral") }
-}
-
 // A spreadsheet saves a row that has nothing in it as commas.
 fn are_empty(cells: [Text]) -> Bool { cells.all(cell => unicode.trim(cell).is_empty()) }
 
@@ -119,26 +96,32 @@ fn has_only_empty_cells(line: Str) -> Bool {
 }
 
 fn Row.to_listing(self) -> Listing {
-  home = unicode.trim(@home)
-  away = unicode.trim(@away)
-  check_name(home)
-  check_name(away)
-  if team_names.key(home) == team_names.key(away) { fail Problem.plays_itself }
-
+  (home, away) = read_teams(@home, @away)
   score: Score? = match (@home_score, @away_score) {
     (some(home_score), some(away_score)) => Score { home: home_score, away: away_score }
     (none, none) => none
     else => fail Problem.half_a_score
   }
 
-  is_neutral = read_flag(@neutral else "no") else fail Problem.bad_neutral
-  Listing { date: @date, home, away, is_neutral, score }
+  Listing { date: @date, home, away, is_neutral: read_neutral(@neutral), score }
+}
+
+// Returns the two names without the spaces around them.
+pub inline fn read_teams(home_cell: Str, away_cell: Str) -> (Text, Text) {
+  (home, away) = (unicode.trim(home_cell), unicode.trim(away_cell))
+  check_name(home)
+  check_name(away)
+  if team_names.key(home) == team_names.key(away) { fail Problem.plays_itself }
+  (home, away)
 }
 
 fn check_name(name: Str) {
   if team_names.has_letter_or_digit(name) { return }
   fail if team_names.is_blank(name) { Problem.missing_team } else { Problem.not_a_name }
 }
+
+// A blank cell means no.
+pub fn read_neutral(cell: Text?) -> Bool { read_flag(cell else "no") else fail Problem.bad_neutral }
 
 pub fn read_flag(text: [u8]) -> Bool? {
   if text == "0" or text.equals_no_case_ascii("no") or text.equals_no_case_ascii("false") {

@@ -209,37 +209,3 @@ test "a ditto mark is blamed even in a row that's too wide" {
   text = "{header}2020-01-01,Ayr,Bath,1,0,,,,\"\n2020-01-08,Ayr,Bath,1,0,,,,\"\n"
   expect parse(text) fails BadRow { line: 2, problem: :line_break }
 }
-
-test "a fixture is read from three cells or four" {
-  date = time.Date { year: 2020, month: 2, day: 29 }
-  fixture = Listing { date, home: "Bath, City", away: "Ayr", is_neutral: false, score: none }
-  ending = each("", ",", ", no", ",0")
-  expect parse_fixture(" 2020-02-29 ,\"Bath, City\", Ayr{ending}")
-    == LoneFixture { listing: fixture, has_neutral_cell: ending != "" }
-  expect parse_fixture("2020-02-29,\"Bath, City\",Ayr,{each("YES", "true", "\"1\"")}")
-    == LoneFixture { listing: Listing { ..fixture, is_neutral: true }, has_neutral_cell: true }
-}
-
-test "a fixture has no other number of cells, even if they're empty" {
-  line = each("", " ", "2020-01-01,Ayr", "2020-01-01,Ayr,Bath,,", "2020-01-01,Ayr,Bath,1,0,no")
-  expect parse_fixture(line) fails Problem.not_a_fixture
-}
-
-test "a fixture is one line" {
-  row = "2020-01-01,Ayr,Bath"
-  line = each("{row}\n{row}", "{row}\n", "\n{row}", "{row}\r", "2020-01-01,\"A\nyr\",Bath")
-  expect parse_fixture(line) fails Problem.line_break
-}
-
-test "a fixture's cells are read just as they would be in the results" {
-  date = each("2020-01-01", "\t2020-01-01 ", "\u{feff}2020-01-01", "2020-1-1", "2021-02-29", "")
-  home = each("Ayr", "\u{a0}Ayr ", "\"A, \"\"B\"\"\"", " \"Ayr\"", "A\"yr", "BATH", "\u{200e}", "")
-  neutral = each("", " ", "Yes", "\" 0\"", "maybe")
-  cells = "{date},{home},Bath,{neutral}"
-  in_results = parse("date,home,away,neutral,home_score,away_score\n{cells},,") catch _ {
-    expect parse_fixture(cells) fails _
-    return
-  }
-
-  expect in_results == [parse_fixture(cells).listing]
-}

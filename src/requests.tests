@@ -19,6 +19,54 @@ fn reason_for(text: Str) -> Text {
   panic("the request was accepted")
 }
 
+test "a request is read from three cells or four" {
+  date = time.Date { year: 2020, month: 2, day: 29 }
+  (ending, is_neutral): (Str, Bool?) = each(
+    ("", none),
+    (",", false),
+    (", no", false),
+    (",0", false),
+    (",YES", true),
+    (",true", true),
+    (",\"1\"", true),
+  )
+  text = each(" 2020-02-29 ,\"Bath, City\", Ayr{ending}", "2020-02-29,\"Bath, City\",Ayr{ending}")
+  expect Request.parse(text) == Request { text, date, home: "Bath, City", away: "Ayr", is_neutral }
+}
+
+test "a request has no other number of cells, even if they're empty" {
+  line = each("", " ", "2020-01-01,Ayr", "2020-01-01,Ayr,Bath,,", "2020-01-01,Ayr,Bath,1,0,no")
+  expect Request.read(line) fails WrongCellCount {}
+}
+
+test "a request is one line" {
+  row = "2020-01-01,Ayr,Bath"
+  line = each("{row}\n{row}", "{row}\n", "\n{row}", "{row}\r", "2020-01-01,\"A\nyr\",Bath")
+  expect Request.read(line) fails Problem.line_break
+}
+
+test "a request's cells are read just as they would be in the results" {
+  date = each("2020-01-01", "\t2020-01-01 ", "\u{feff}2020-01-01", "2020-1-1", "2021-02-29", "")
+  home = each("Ayr", "\u{a0}Ayr ", "\"A, \"\"B\"\"\"", " \"Ayr\"", "A\"yr", "BATH", "\u{200e}", "")
+  neutral = each("", " ", "Yes", "\" 0\"", "maybe")
+  text = "{date},{home},Bath,{neutral}"
+  in_results = listings.parse("date,home,away,neutral,home_score,away_score\n{text},,") catch _ {
+    expect Request.parse(text) fails _
+    return
+  }
+
+  request = Request.parse(text)
+  expect in_results == [
+    listings.Listing {
+      date: request.date,
+      home: request.home,
+      away: request.away,
+      is_neutral: request.is_neutral else panic("it has a fourth cell"),
+      score: none,
+    },
+  ]
+}
+
 test "each request becomes a fixture, in the order given, under any spelling" {
   expect fixtures_for(["2021-01-01,cork,KING’S  LYNN,yes", "2020-05-02, Ayr ,\u{200e}Bath"]) == [
     Fixture {
