@@ -15,7 +15,8 @@ import ./odds
 import ./past { Past }
 import ./report
 import ./requests { BadRequest, Request }
-import ./scorebook { Scorebook, UnknownTeam }
+import ./roster { UnknownTeam }
+import ./scorebook { Scorebook }
 import ./skim
 import ./standings { MinMatches, Standings }
 import ./tuning { SeasonCount }
@@ -140,7 +141,7 @@ fn main() -> u8 {
       ChartOverResults(_) => complain(2, "--chart would overwrite the results")
       NotAChart(_) =>
         complain(2, "--chart would replace a file that isn't empty and doesn't begin with <svg")
-      UnknownTeam(e) => complain(2, "--team: \"{e.name}\" is in no result or fixture")
+      UnknownTeam(e) => complain(2, "--team: {e.message()}")
       BadRequest(e) => complain(2, "--match \"{e.text}\": {e.reason}")
       csv.ParseError(e) => complain(1, "{e}")
       csv.RecordError(e) => complain(1, "{e}")

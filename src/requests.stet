@@ -4,7 +4,7 @@ import time
 import ./history { Fixture, History, Pairing }
 import ./listings { Problem }
 import ./odds { follows_every_result }
-import ./roster { Roster }
+import ./roster { Roster, UnknownTeam }
 
 pub data Request {
   text: Text,  // The option's value, for a message to say which match it's about.
@@ -153,6 +153,5 @@ fn has_fixture(history: History, date: time.Date, pairing: Pairing) -> Bool {
 }
 
 fn Request.team(self, name: Str, roster: Roster) -> u32 {
-  roster.find(name)
-    else fail BadRequest { text: @text, reason: "\"{name}\" is in no result or fixture" }
+  roster.find(name) else fail BadRequest { text: @text, reason: UnknownTeam { name }.message() }
 }

@@ -3,9 +3,7 @@ import time
 import ./elo { Outcome }
 import ./history { History, Match, Pairing }
 import ./listings { Listing, Score }
-import ./roster { Roster }
-
-pub data UnknownTeam { name: Text }
+import ./roster { Roster, UnknownTeam }
 
 // All that a History knows of a result. Several can share it, as 2-0 and 3-1 on one day would.
 data Summary { date: time.Date, pairing: Pairing, outcome: Outcome }
