@@ -6,7 +6,7 @@ import time
 import ./account { Account }
 import ./accuracy { Accuracy }
 import ./chart
-import ./chart_file { NotAChart }
+import ./chart_file
 import ./grid { Advantages, Bonuses, Grid, Percents, Span, Speeds }
 import ./history { History }
 import ./ledger
@@ -63,8 +63,6 @@ Options is cli.Cli {
   fade as "--fade RANGE"
 }
 
-data ChartOverResults {}
-
 // No file is changed but by saving the chart.
 claim never uses files except [files.read, chart_file.save]
 
@@ -82,10 +80,7 @@ fn run(options: Options) {
   // chart.
   claim before warn(_) { io.with_stdout returned _ }
 
-  if options.chart is some(file) {
-    if io.is_same_file(file.path(), options.results.path()) { fail ChartOverResults {} }
-    chart_file.check(file.path())  // Saving checks again, but this saves the wait.
-  }
+  if options.chart is some(file) { chart_file.check_early(file.path(), options.results.path()) }
 
   asked = options.matches.map(text => Request.parse(text))
   (history, scorebook) = read_results(options.results.path(), options.season_start, options.team)
@@ -138,9 +133,7 @@ fn main() -> u8 {
   run(options) catch failure {
     return match failure {
       io.Error(e) => complain(2, "{e}")
-      ChartOverResults(_) => complain(2, "--chart would overwrite the results")
-      NotAChart(_) =>
-        complain(2, "--chart would replace a file that isn't empty and doesn't begin with <svg")
+      chart_file.Refusal(refusal) => complain(2, "--chart {refusal.message}")
       UnknownTeam(e) => complain(2, "--team: {e.message()}")
       BadRequest(e) => complain(2, "--match \"{e.text}\": {e.reason}")
       csv.ParseError(e) => complain(1, "{e}")
