@@ -3,22 +3,19 @@ import csv
 import io
 import system
 import time
-import ./account { Account }
-import ./accuracy { Accuracy }
 import ./chart
 import ./chart_file
+import ./findings { Findings, Settings }
 import ./grid { Advantages, Bonuses, Grid, Percents, Span, Speeds }
 import ./history { History }
 import ./ledger
 import ./listings
-import ./odds
-import ./past { Past }
 import ./report
 import ./requests { BadRequest, Request }
 import ./roster { UnknownTeam }
 import ./scorebook { Scorebook }
 import ./skim
-import ./standings { MinMatches, Standings }
+import ./standings { MinMatches }
 import ./tuning { SeasonCount }
 import ./warnings
 
@@ -63,6 +60,17 @@ Options is cli.Cli {
   fade as "--fade RANGE"
 }
 
+fn Options.settings(self) -> Settings {
+  grid = Grid {
+    speed: @speed,
+    home_advantage: @home_advantage,
+    margin_bonus: @margin_bonus,
+    fade: @fade,
+  }
+
+  Settings { grid, hold_out: @hold_out, min_matches: @min_matches, since: @since }
+}
+
 // No file is changed but by saving the chart.
 claim never uses files except [files.read, chart_file.save]
 
@@ -84,41 +92,12 @@ fn run(options: Options) {
 
   asked = options.matches.map(text => Request.parse(text))
   (history, scorebook) = read_results(options.results.path(), options.season_start, options.team)
-  requested = requests.fixtures_of(asked, history)
-  grid = Grid {
-    speed: options.speed,
-    home_advantage: options.home_advantage,
-    margin_bonus: options.margin_bonus,
-    fade: options.fade,
-  }
+  settings = options.settings()
+  findings = Findings.of(history, settings, asked, scorebook)
+  text = report.write(history, settings, findings)
+  if options.chart is some(file) { chart_file.save(file.path(), chart.draw(findings.accuracy)) }
 
-  tuned = tuning.tune(history, grid, options.hold_out)
-  standings = Standings.of(history, tuned.replay.ratings.points, options.min_matches)
-  formula = tuned.replay.ratings.formula
-  past = options.since.map(date => Past.of(history, date, formula, options.min_matches))
-  draw_rate =
-    odds.fit_draw_rate(history.seasons[..tuned.tuning_count], tuned.replay.forecasts_by_season)
-  week = odds.next_week(history, tuned.replay.ratings, draw_rate)
-  accuracy = Accuracy.of(history, tuned)
-  var sections: List<Text> = [
-    report.formula_section(history, grid, tuned, draw_rate),
-    report.rankings_section(history, standings, options.min_matches, past),
-    report.odds_section(history, week, options.min_matches),
-  ]
-  if not requested.is_empty() {
-    previews = odds.previews_of(requested, history, tuned.replay.ratings, draw_rate)
-    sections.push(report.requests_section(history, previews, options.min_matches))
-  }
-
-  sections.push(report.accuracy_section(accuracy))
-  if scorebook is some(scores) {
-    account = Account.of(history, scores, formula, options.since)
-    sections.push(report.account_section(history, account, tuned, options.min_matches))
-  }
-
-  if options.chart is some(file) { chart_file.save(file.path(), chart.draw(accuracy)) }
-
-  io.with_stdout(add => add(sections.join("\n")))
+  io.with_stdout(add => add(text))
   for warning in warnings.lines(history) { warn(warning) }
 }
 

@@ -1,9 +1,10 @@
-// Writes the sections of the report, as plain text.
+// Writes the report, as plain text.
 import time
 import unicode
 import ./account { Account, Cause, Encounter }
 import ./accuracy { Accuracy, Tally }
 import ./elo { Formula }
+import ./findings { Findings, Settings }
 import ./grid { Grid, Span }
 import ./history { Fixture, History, Season, Team }
 import ./odds { DrawRate, Odds, Preview, Week }
@@ -11,7 +12,25 @@ import ./past { Past }
 import ./standings { Entry, MinMatches, Standings }
 import ./tuning { Tuned }
 
-pub fn formula_section(history: History, grid: Grid, tuned: Tuned, draw_rate: DrawRate) -> Text {
+pub fn write(history: History, settings: Settings, findings: Findings) -> Text {
+  min_matches = settings.min_matches
+  var sections = List<Text>()
+  sections.push(formula_section(history, settings.grid, findings.tuned, findings.draw_rate))
+  sections.push(rankings_section(history, findings.standings, min_matches, findings.past))
+  sections.push(odds_section(history, findings.week, min_matches))
+  if not findings.on_request.is_empty() {
+    sections.push(requests_section(history, findings.on_request, min_matches))
+  }
+
+  sections.push(accuracy_section(findings.accuracy))
+  if findings.account is some(account) {
+    sections.push(account_section(history, account, findings.tuned, min_matches))
+  }
+
+  sections.join("\n")
+}
+
+fn formula_section(history: History, grid: Grid, tuned: Tuned, draw_rate: DrawRate) -> Text {
   Formula { speed, home_advantage, margin_bonus, fade } = tuned.replay.ratings.formula
   rows: [List<Text>; 4] = [
     [
@@ -61,7 +80,7 @@ fn range_note(value: Int, tried: Span, lowest: Int, highest: Int) -> Text {
 }
 
 // With a `past`, the lists also show what has moved since then.
-pub fn rankings_section(
+fn rankings_section(
   history: History,
   standings: Standings,
   min_matches: MinMatches,
@@ -125,7 +144,7 @@ fn signed(number: Int) -> Text {
   if number > 0 { "+{number}" } else { "{number}" }
 }
 
-pub fn odds_section(history: History, week: Week, min_matches: MinMatches) -> Text {
+fn odds_section(history: History, week: Week, min_matches: MinMatches) -> Text {
   var text = "NEXT WEEK'S ODDS\n"
   if week.previews.is_empty() {
     text.add("No fixtures follow the latest result. List them as rows with blank scores.\n")
@@ -141,7 +160,7 @@ pub fn odds_section(history: History, week: Week, min_matches: MinMatches) -> Te
   text
 }
 
-pub fn requests_section(history: History, previews: [Preview], min_matches: MinMatches) -> Text {
+fn requests_section(history: History, previews: [Preview], min_matches: MinMatches) -> Text {
   "ODDS ON REQUEST\n" + odds_table(history, previews, min_matches)
 }
 
@@ -164,7 +183,7 @@ fn marked_name(team: Team, min_matches: MinMatches) -> Text {
   if standings.is_provisional(team, min_matches) { "{team.name} (provisional)" } else { team.name }
 }
 
-pub fn accuracy_section(accuracy: Accuracy) -> Text {
+fn accuracy_section(accuracy: Accuracy) -> Text {
   var rows: List<List<Text>> = [
     ["Season", "Matches", "Error", "Baseline", "Home won", "Favorite won", bar_scale],
   ]
@@ -199,7 +218,7 @@ fn percent(rate: F64?) -> Text {
   rate.map(fraction => "{(100.0 * fraction).to_fixed(1)}%") else "-"
 }
 
-pub fn account_section(
+fn account_section(
   history: History,
   account: Account,
   tuned: Tuned,
