@@ -101,43 +101,58 @@ fn ranked_list(standings: Standings, past: Past?) -> Text {
     return "No active team has played enough matches to be ranked.\n"
   }
 
-  var rows: List<List<Text>> = [["Rank", "Team", "Rating", "Played"]]
-  for entry in standings.ranked {
-    rows.push([
-      "{standings.rank(entry.rating)}",
-      entry.team.name,
-      "{entry.rating}",
-      "{entry.team.played}",
-    ])
+  entries = standings.ranked
+  ranks = entries.map(entry => "{standings.rank(entry.rating)}")
+  var columns: List<Column> = [Column { heading: "Rank", align: :right, cells: ranks }]
+  if past is some(then) {
+    moves = entries.map(entry => {
+      then.places_climbed(entry, standings.rank(entry.rating)).map(signed) else "new"
+    })
+
+    columns.push(Column { heading: "Move", align: :right, cells: moves })
   }
 
-  then = past else return unicode.format_table(rows, [:right, :left, :right, :right])
-  moves = standings.ranked.map(entry => then.places_climbed(entry, standings.rank(entry.rating)))
-  insert_column(edit rows, 1, "Move", moves.map(places => places.map(signed) else "new"))
-  insert_column(edit rows, 4, "Change", changes(standings.ranked, then))
-  unicode.format_table(rows, [:right, :right, :left, :right, :right, :right])
+  columns.append(team_columns(entries, past))
+  format_columns(columns)
 }
 
 fn unranked_list(title: Str, entries: [Entry], history: History, past: Past?) -> Text {
   if entries.is_empty() { return "" }
-  var rows: List<List<Text>> = [["Team", "Rating", "Played", "Last season"]]
-  for entry in entries {
-    last_season = entry.team.last_season.map(year => history.season_name(year)) else "none"
-    rows.push([entry.team.name, "{entry.rating}", "{entry.team.played}", last_season])
+  var columns = team_columns(entries, past)
+  seasons =
+    entries.map(entry => entry.team.last_season.map(year => history.season_name(year)) else "none")
+  columns.push(Column { heading: "Last season", align: :left, cells: seasons })
+  "\n{title}\n{format_columns(columns)}"
+}
+
+// The columns that every list of teams has.
+fn team_columns(entries: [Entry], past: Past?) -> List<Column> {
+  var columns: List<Column> = [
+    Column { heading: "Team", align: :left, cells: entries.map(entry => entry.team.name) },
+    Column { heading: "Rating", align: :right, cells: entries.map(entry => "{entry.rating}") },
+  ]
+  if past is some(then) {
+    changes = entries.map(entry => signed(then.points_gained(entry)))
+    columns.push(Column { heading: "Change", align: :right, cells: changes })
   }
 
-  then = past else return "\n{title}\n{unicode.format_table(rows, [:left, :right, :right])}"
-  insert_column(edit rows, 2, "Change", changes(entries, then))
-  "\n{title}\n{unicode.format_table(rows, [:left, :right, :right, :right])}"
+  counts = entries.map(entry => "{entry.team.played}")
+  columns.push(Column { heading: "Played", align: :right, cells: counts })
+  columns
 }
 
-fn changes(entries: [Entry], past: Past) -> List<Text> {
-  entries.map(entry => signed(past.points_gained(entry)))
-}
+data Column { heading: Text, align: unicode.Align, cells: List<Text> }
 
-fn insert_column(edit rows: [List<Text>], at: Size, heading: Str, cells: [Text]) {
-  rows[0].insert(at, heading)
-  for i, cell in cells { rows[i + 1].insert(at, cell) }
+fn format_columns(take columns: List<Column>) -> Text {
+  alignments = columns.map(column => column.align)
+  var rows = List.filled(1 + columns[0].cells.size, List<Text>())
+  for edit row in rows { row.reserve_exact(columns.size) }
+  for column in take columns {
+    rows[0].push(column.heading)
+    for i, cell in take column.cells { rows[i + 1].push(cell) }
+  }
+
+  unicode.format_table(rows, alignments)
 }
 
 fn signed(number: Int) -> Text {
