@@ -121,6 +121,9 @@ fn Line.sort_key(self, history: History) -> (time.Date, Str, Str, u16, u16) {
   }
 }
 
+// This follows Ratings.play_season, but stops each morning to write that day's lines. It starts no
+// newcomers, since only the search's renumbered seasons have any, and a History is proved to have
+// none.
 fn add_season(
   history: History,
   number: Size,

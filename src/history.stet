@@ -16,7 +16,9 @@ pub type History {
   pub readonly fixtures: List<Fixture>,
   pub readonly latest_result: time.Date?,
 }
-  claim are_in_order(@seasons) and are_in_date_order(@fixtures) and keep_their_numbers(@seasons)
+  claim seasons_are_in_year_order(@seasons)
+    and fixtures_are_in_date_order(@fixtures)
+    and keep_their_numbers(@seasons)
   claim every season in @seasons {
     is_over_by(season.year, season.matches, @latest_result, @first_month)
   }
@@ -24,7 +26,7 @@ pub type History {
   // A team's record counts every result that it had, at home or away, and no fixture.
   claim every number, team in @teams { team.is_counted_from(number, @seasons) }
 
-pub spec fn are_in_order(seasons: [Season]) -> Bool {
+pub spec fn seasons_are_in_year_order(seasons: [Season]) -> Bool {
   every j in 0..seasons.size {
     every i in 0..j { seasons[i].year < seasons[j].year }
   }
@@ -35,7 +37,7 @@ pub spec fn keep_their_numbers(seasons: [Season]) -> Bool {
   every season in seasons { season.newcomers.is_empty() }
 }
 
-pub spec fn are_in_date_order(fixtures: [Fixture]) -> Bool {
+pub spec fn fixtures_are_in_date_order(fixtures: [Fixture]) -> Bool {
   every j in 0..fixtures.size {
     every i in 0..j { fixtures[i].date <= fixtures[j].date }
   }
@@ -76,8 +78,8 @@ pub fn History.of(
   take fixtures: List<Fixture>,
   latest_result: time.Date?,
 ) -> History {
-  proved require are_in_order(seasons)
-    and are_in_date_order(fixtures)
+  proved require seasons_are_in_year_order(seasons)
+    and fixtures_are_in_date_order(fixtures)
     and keep_their_numbers(seasons)
   proved require every season in seasons {
     is_over_by(season.year, season.matches, latest_result, first_month)

@@ -2,7 +2,7 @@
 import time
 import ./elo { Share, whole }
 import ./history {
-  Fixture, History, Pairing, Season, are_in_date_order, dates_keep_their_order, season_day,
+  Fixture, History, Pairing, Season, fixtures_are_in_date_order, dates_keep_their_order, season_day,
 }
 import ./replay { Forecast, Ratings }
 import ./rules
@@ -186,6 +186,6 @@ pub fn both_tables_agree(
 }
 
 proof fn filter_keeps_order(fixtures: [Fixture], keep: fn(Fixture) -> Bool) {
-  require are_in_date_order(fixtures)
-  claim are_in_date_order(fixtures.filter(keep))
+  require fixtures_are_in_date_order(fixtures)
+  claim fixtures_are_in_date_order(fixtures.filter(keep))
 }

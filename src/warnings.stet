@@ -43,7 +43,7 @@ fn Meeting.names(self, history: History) -> (Str, Str) {
 
 // Lists a meeting once for each result that it has beyond the first.
 fn find_repeats(seasons: [Season]) -> List<Meeting> {
-  proved require history.are_in_order(seasons)
+  proved require history.seasons_are_in_year_order(seasons)
   claim every meeting: Meeting {
     result.count_of(meeting) == max(meeting.result_count(seasons) - 1, 0)
   }

@@ -22,10 +22,10 @@ pub type Season {
   // The numbers that pass to another team as it begins. Only careers.stet's seasons have any.
   pub readonly newcomers: List<u32> = [],
 }
-  claim is_in_date_order(@matches) and is_cut_into_days(@matches, @day_ends)
+  claim matches_are_in_day_order(@matches) and is_cut_into_days(@matches, @day_ends)
   claim stretches.cover(@stretches, @matches, @matches.size)
 
-pub spec fn is_in_date_order(matches: [Match]) -> Bool {
+pub spec fn matches_are_in_day_order(matches: [Match]) -> Bool {
   every j in 0..matches.size {
     every i in 0..j { matches[i].day <= matches[j].day }
   }
@@ -62,7 +62,7 @@ pub fn Season.of(year: Int, take matches: List<Match>, edit appearances: Appeara
 }
 
 fn has_rising_days(matches: [Match]) -> Bool {
-  claim if result { is_in_date_order(matches) }
+  claim if result { matches_are_in_day_order(matches) }
 
   for at in 1..matches.size {
     if matches[at - 1].day > matches[at].day { return false }
@@ -72,7 +72,7 @@ fn has_rising_days(matches: [Match]) -> Bool {
 }
 
 fn find_day_ends(matches: [Match]) -> List<Size> {
-  proved require is_in_date_order(matches) and matches.size > 0
+  proved require matches_are_in_day_order(matches) and matches.size > 0
   claim is_cut_into_days(matches, result)
 
   var ends = List<Size>()
