@@ -1,4 +1,4 @@
-import ./helpers { Game, history_of_games }
+import ./helpers { Game, history_of_games, season_of_quarter }
 import ./ledger
 import ./past { Past }
 
@@ -53,8 +53,8 @@ fn plain_outline(games: [Game], team: Int) -> List<Text> {
     today = games.filter(game => game.quarter == quarter)
     date = (today.first() else continue).listing().date
     has_played = games.any(game => game.quarter < quarter and [game.home, game.away()].has(team))
-    if (quarter + 2) / 4 != season and has_played { outline.push("{date} fading") }
-    season = (quarter + 2) / 4
+    if season_of_quarter(quarter) != season and has_played { outline.push("{date} fading") }
+    season = season_of_quarter(quarter)
 
     var sides = List<(Int, Str, u16, u16)>()
     for game in today {

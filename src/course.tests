@@ -1,6 +1,4 @@
-import ./helpers { Game, history_of, history_of_games }
-
-const boldest = Formula { speed: 100, home_advantage: 0, margin_bonus: 200, fade: 0 }
+import ./helpers { Game, history_of, history_of_games, wildest }
 
 test "the stages have every match, and no leg can move a rating too far" (
   games: List<Game>,
@@ -32,8 +30,8 @@ test "the stages have every match, and no leg can move a rating too far" (
 test "a leg ends before a clash that it has no room for, and never inside one" {
   rout = "2020-01-02,Ayr,Bath,65535,0,"[..]
   fitting = history_of(["2020-01-01,Ayr,Bath,65535,0,", rout, rout, rout])
-  course = Course.of(fitting.seasons, 2, boldest) else panic("it was refused")
+  course = Course.of(fitting.seasons, 2, wildest) else panic("it was refused")
   expect course.stages.map(stage => (stage.matches.size, stage.begins_leg))
     == [(1, true), (3, true)]
-  expect Course.of(history_of([rout, rout, rout, rout]).seasons, 2, boldest) is none
+  expect Course.of(history_of([rout, rout, rout, rout]).seasons, 2, wildest) is none
 }

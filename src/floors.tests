@@ -1,6 +1,6 @@
 import sim
 import ./grid { Span }
-import ./helpers { Game, history_of, history_of_games, made_up_league }
+import ./helpers { Game, history_of, history_of_games, made_up_league, wildest }
 import ./history { History }
 import ./replay as plain
 
@@ -72,7 +72,6 @@ test "every formula is within reach of its guide, which only fades if it does" (
 test "guides that outgrow 16 bits are refused" {
   history =
     history_of(List.filled(3, "2020-01-01,Ayr,Bath,65535,0,"[..]) + ["2021-01-01,Ayr,Bath,1,0,"])
-  wildest = Formula { speed: 100, home_advantage: 0, margin_bonus: 200, fade: 0 }
   zero = Span { first: 0, last: 0 }
   expect expect_floors_hold(history, grid_for(wildest, zero, zero), wildest) fails Outgrown {}
 }

@@ -1,5 +1,6 @@
 import random
 import time
+import ./elo { Formula }
 import ./grid { Grid, Span }
 import ./history { History }
 import ./ledger
@@ -23,9 +24,12 @@ pub data Game {
 }
 
 pub const game_teams = 5
-type Quarter = Int where 0 <= it < 20
+type Quarter = Int where 0 <= it < 20  // Quarters of a year, counted from January 2000.
 type TeamNumber = Int where 0 <= it < game_teams
 type AwayOffset = Int where 1 <= it < game_teams
+
+// Counts the seasons from 0. They begin in July, which is two quarters into a year.
+pub fn season_of_quarter(quarter: Int) -> Int { (quarter + 2) / 4 }
 
 pub fn Game.away(self) -> Int { (@home + @away_offset) % game_teams }
 
@@ -46,7 +50,7 @@ pub fn history_of_games(games: [Game]) -> History {
 // A team is replaced each season, and the rest of the five carry on.
 pub fn history_of_short_careers(games: [Game]) -> History {
   rows = games.map(game => {
-    first = (game.quarter + 2) / 4
+    first = season_of_quarter(game.quarter)
     listings.Listing {
       ..game.listing(),
       home: "{first + game.home}",
@@ -81,6 +85,9 @@ pub fn made_up_league(seed: Int, season_count: Size) -> History {
 
   ledger.history_of(rows, 7)
 }
+
+// No formula has more at stake in a match.
+pub const wildest = Formula { speed: 100, home_advantage: 0, margin_bonus: 200, fade: 0 }
 
 // This has 72 formulas, which is four full batches and part of another.
 pub const small_grid = Grid {

@@ -1,4 +1,4 @@
-import ./helpers { Game, game_teams, history_of, history_of_games }
+import ./helpers { Game, game_teams, history_of, history_of_games, season_of_quarter }
 
 test "a replay that was worked by hand" {
   history = history_of([
@@ -19,8 +19,8 @@ fn model(games: [Game], formula: Formula) -> (List<F64>, F64) {
   var ratings = List.filled(game_teams, 1500.0), error = 0.0, season = -1
   for quarter in 0..20 {
     today = games.filter(game => game.quarter == quarter)
-    if not today.is_empty() and (quarter + 2) / 4 != season {
-      season = (quarter + 2) / 4
+    if not today.is_empty() and season_of_quarter(quarter) != season {
+      season = season_of_quarter(quarter)
       ratings =
         ratings.map(rating => rating - ((rating - 1500.0) * F64(formula.fade) / 100.0).round())
     }

@@ -1,6 +1,6 @@
 import random
 import ./course { Course }
-import ./helpers { Game, history_of, history_of_games, made_up_league }
+import ./helpers { Game, history_of, history_of_games, made_up_league, wildest }
 import ./history { History }
 import ./replay
 
@@ -66,7 +66,6 @@ test "over a usual league, the error is low by under 0.3%" {
 test "ratings that outgrow 16 bits are refused" {
   history =
     history_of(List.filled(3, "2020-01-01,Ayr,Bath,65535,0,"[..]) + ["2021-01-01,Ayr,Bath,1,0,"])
-  wildest = Formula { speed: 100, home_advantage: 0, margin_bonus: 200, fade: 0 }
   expect expect_plain_ratings(history, wildest, 1, 0) fails Outgrown {}
 }
 
