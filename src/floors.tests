@@ -134,7 +134,7 @@ test "a fade takes no formula further from its guide than is allowed for" (
   expect_fade_allowed_for(grid, grid.formula(Sim.below(grid.size())), guide_offset)
 }
 
-test "nor does one that's unlike its guide's, or one that only rounds differently" {
+test "a fade is allowed for if it's unlike its guide's, or only rounds differently" {
   formula = Formula { speed: 20, home_advantage: 0, margin_bonus: 0, fade: each(2, 50) }
   fades = each(Span { first: 0, last: 100 }, Span { first: 2, last: 50, step: 48 })
   grid = grid_for(formula, Span { first: 0, last: 150, step: 10 }, fades)
@@ -188,7 +188,7 @@ test "a match or a clash is charged no more than it costs, whatever the formula'
   expect_day_charged(grid, formula, played, count, guide_gap) catch Outgrown(_) {}
 }
 
-test "nor is one at either end of a guide's range of advantages" {
+test "no match is overcharged at either end of a guide's range of advantages" {
   formula = Formula { speed: 40, home_advantage: each(0, 40), margin_bonus: 0, fade: 0 }
   grid = grid_for(formula, Span { first: 0, last: 400, step: 10 }, Span { first: 0, last: 50 })
   played = Match {

@@ -44,7 +44,7 @@ test "every lane is right over a long history" {
   expect_plain_errors(history_of_games(games), full_batch(each(1, 2)))
 }
 
-test "the largest upsets, and leads that are off the end of the curve" {
+test "lanes are right for the largest upsets, and for leads off the end of the curve" {
   rows = List.filled(50, "2020-01-01,Ayr,Bath,0,65535,"[..]) + [
     "2020-01-02,Ayr,Bath,65535,0,",
     "2020-01-02,Bath,Ayr,0,65535,",

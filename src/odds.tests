@@ -1,7 +1,7 @@
 import ./elo { Formula }
 import ./helpers { history_of }
 
-test "odds that were worked by hand" {
+test "odds are those that were worked by hand" {
   expect Odds.of(5000, 2600) == Odds { home: 37, draw: 26, away: 37 }
   expect Odds.of(7500, 2400) == Odds { home: 66, draw: 18, away: 16 }
   expect Odds.of(2500, 0) == Odds { home: 25, draw: 0, away: 75 }

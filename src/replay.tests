@@ -1,6 +1,6 @@
 import ./helpers { Game, game_teams, history_of, history_of_games, season_of_quarter }
 
-test "a replay that was worked by hand" {
+test "a short replay matches one that was worked by hand" {
   history = history_of([
     "2020-01-01,Ayr,Bath,4,0,",     // A lead of 100 expects 0.6401, and 40 * 0.3599 is 14.
     "2020-01-08,Bath,Ayr,1,1,yes",  // A lead of -28 expects 0.4598, and 20 * 0.0402 is 1.

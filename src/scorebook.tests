@@ -24,7 +24,7 @@ test "a team that has only a fixture is known, and has no scores" {
   expect scorebook_of("Cork").1 == Scorebook { team: 3, scores: Map() }
 }
 
-test "any other name is unknown" {
+test "a name that's in no result or fixture is unknown" {
   expect scorebook_of(each("", " ", "King's", "Áyr", "Ayr Town")) fails UnknownTeam { .. }
 }
 

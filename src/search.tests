@@ -25,7 +25,9 @@ test "each search finds the first formula with the least error" (games: List<Gam
   expect_plain_best(history_of_games(games), small_grid)
 }
 
-test "so they do when teams' numbers pass to newcomers" (games: List<Game>) {
+test "each search finds the best formula when teams' numbers pass to newcomers" (
+  games: List<Game>,
+) {
   history = history_of_short_careers(games)
   renumbered = careers.renumber(history.seasons, history.teams.size)
   judge = Judge.new(renumbered.seasons, renumbered.team_count)
@@ -35,9 +37,11 @@ test "so they do when teams' numbers pass to newcomers" (games: List<Game>) {
   expect best(history.seasons, history.teams.size, small_grid) == expected
 }
 
-test "so they do with no matches at all" { expect_plain_best(history_of([]), small_grid) }
+test "each search finds the first formula when there are no matches at all" {
+  expect_plain_best(history_of([]), small_grid)
+}
 
-test "so they do over a longer history" {
+test "each search finds the best formula over a longer history" {
   expect_plain_best(made_up_league(each(1, 2), 4), small_grid)
 }
 
@@ -59,7 +63,7 @@ test "the busiest team's matches are counted at home and away" {
   expect most_played(history.seasons, 3) == 2
 }
 
-test "so many clashes that the floors are below zero" {
+test "each search finds the best formula when clashes put the floors below zero" {
   var rows = List<Text>()
   for i in 0..60 { rows.push("{2000 + i / 20}-01-01,Ayr,Bath,{i % 3},1,") }
   expect_plain_best(history_of(rows.map(row => row[..])), small_grid)

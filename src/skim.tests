@@ -81,7 +81,7 @@ test "a damaged file is left alone, or read as the general reader reads it" (gam
   if skimmed(file) is some(history) { expect parsed(file) == history }
 }
 
-test "it gives up on a row that's unusual or wrong" {
+test "the quick reader gives up on a row that's unusual or wrong" {
   row = each(
     "2020-01-01,\"Ayr\",Bath,1,0,",
     "2020-01-01,Ayr,Bath\n1,0,",
@@ -98,7 +98,7 @@ test "it gives up on a row that's unusual or wrong" {
   expect skimmed(header + row) is none
 }
 
-test "it gives up on a header that lacks a column or repeats one" {
+test "the quick reader gives up on a header that lacks a column or repeats one" {
   expect skimmed(each("", "date,home,away\n", "HOME,{header}")) is none
 }
 

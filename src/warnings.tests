@@ -45,7 +45,7 @@ fn Entry.listing(self, start: time.Date) -> Listing {
   }
 }
 
-// The ticket's rules, applied to the rows themselves.
+// README.md's rules for repeats and gaps, applied to the rows themselves.
 fn plain_lines(rows: [Listing]) -> List<Text> {
   results = rows.filter(row => row.score is not none)
   var found = List<Text>()
