@@ -2,10 +2,10 @@
 """Tries $PROGRAM's --chart with real pipes, links and devices, which the simulated machine lacks."""
 import pathlib
 import subprocess
-import sys
 
-LEAGUE = pathlib.Path(__file__).resolve().parent.parent / "demo" / "league.py"
-ROWS = subprocess.check_output([sys.executable, LEAGUE])
+from tuner import as_bytes, demo
+
+ROWS = as_bytes(demo("league.py"))
 RESULTS = pathlib.Path("results.csv")
 
 

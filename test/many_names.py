@@ -5,10 +5,9 @@ It compares processor time between two runs, so a slow or busy machine doesn't m
 --thorough, which makes an optimized build. A development build takes several minutes.
 """
 import os
-import pathlib
 import random
-import re
-import subprocess
+
+from tuner import formula_in, report_of, run_file
 
 ACTIVE, RESULTS_EACH = 4000, 7000
 
@@ -38,12 +37,9 @@ def anyone_replaced(seasons, count):
 
 def run(rows):
     """Returns the published formula, and the processor's seconds."""
-    pathlib.Path("results.csv").write_text("\n".join(["date,home,away,home_score,away_score,neutral", *rows]))
     before = os.times()
-    report = subprocess.run([os.environ["PROGRAM"], "results.csv"], capture_output=True, check=True).stdout
-    after = os.times()
-    formula = tuple(int(re.search(rb"\d+", line)[0]) for line in report.splitlines()[1:5])
-    return formula, after.children_user - before.children_user
+    report = report_of(run_file(["date,home,away,home_score,away_score,neutral", *rows]))
+    return formula_in(report), os.times().children_user - before.children_user
 
 
 def an_archive_of_212_000_players_takes_a_few_times_as_long_as_one_of_4000():

@@ -2,40 +2,19 @@
 """Tries --since, --team and --match on 110,000 results, and checks $PROGRAM's reports as a reader could."""
 import decimal
 import itertools
-import os
-import pathlib
 import random
 import re
-import subprocess
-import sys
 
-DIVISIONS = pathlib.Path(__file__).resolve().parent.parent / "demo" / "divisions.py"
-HEADER, *ROWS = subprocess.check_output([sys.executable, "-B", DIVISIONS], text=True).splitlines()
+from tuner import demo, formula_in, report_of, run_file_and_pipe, table, teams_in
+
+HEADER, *ROWS = demo("divisions.py")
 SETTINGS = ("--speed", "--home-advantage", "--margin-bonus", "--fade")
 
 
 def run(rows, *options):
     """Returns the report, which is the same for a file and for its shuffled rows in a pipe."""
-    pathlib.Path("results.csv").write_text("\n".join([HEADER, *rows]))
-    shuffled = "\n".join([HEADER, *random.Random(1).sample(rows, len(rows))])
-    from_file, from_pipe = [
-        subprocess.check_output([os.environ["PROGRAM"], name, *options], input=piped, encoding="utf-8")
-        for name, piped in (("results.csv", ""), ("/dev/stdin", shuffled))
-    ]
-    assert from_file == from_pipe
-    return from_file
-
-
-def table(report, title):
-    """Returns the cells of each line below the title."""
-    section = next((part for part in report.split("\n\n") if part.startswith(title)), "")
-    return [re.split("  +", line.strip()) for line in section.splitlines()[1:]]
-
-
-def teams_in(report):
-    lists = [table(report, title) for title in ("RANKINGS", "PROVISIONAL", "INACTIVE")]
-    rows = [dict(zip(lines[0], cells)) for lines in lists for cells in lines[1:]]
-    return {row["Team"]: row for row in rows}
+    shuffled = random.Random(1).sample(rows, len(rows))
+    return report_of(run_file_and_pipe([HEADER, *rows], *options, piped_lines=[HEADER, *shuffled]))
 
 
 def signed(number):
@@ -43,7 +22,7 @@ def signed(number):
 
 
 PLAIN = run(ROWS)
-FORMULA = dict(zip(SETTINGS, (int(cells[1].rstrip("%")) for cells in table(PLAIN, "FORMULA"))))
+FORMULA = dict(zip(SETTINGS, formula_in(PLAIN)))
 
 
 def teams_as_of(date):
