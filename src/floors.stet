@@ -175,7 +175,7 @@ pub inline fn Floors.head_start(
 
 // The floor for all that the totals cover.
 fn Basis.floor(self, totals: Totals, formula: Formula) -> Int {
-  claim result == @credit(totals.account(@lane(formula)), formula)
+  claim result == @credit(totals.in_lane(@lane(formula)), formula)
 
   lane = @guides.lane(formula)
   extra_advantage = tenths * formula.home_advantage - Int(@guides.advantages[lane])
@@ -193,7 +193,7 @@ const fade_rounding = 600
 // A fade of f turns a distance d into (1 - f)d + x, whose square is at most x² / f(2 - f) more than
 // d's. x comes from the guide's different fade, and from rounding.
 fn fade_growth(fade: elo.Percent, guide_fade: Int, totals: Totals, lane: Size) -> Int {
-  claim result == fade_allowance(fade, guide_fade, totals.account(lane))
+  claim result == fade_allowance(fade, guide_fade, totals.in_lane(lane))
 
   if fade == 0 { return 0 }
   difference = (fade - guide_fade).abs()
@@ -234,7 +234,7 @@ pub simd fn Floors.of(course: Course, guides: Guides, family: Formula) -> Floors
   terms = guides.terms(family)
   tables = Charges.of(terms, course.outcomes)
   basis = Basis { guides, terms, scale: tables.scale }
-  var replay = Replay.new(course.team_count, tables, basis)
+  var replay = GuideReplay.new(course.team_count, tables, basis)
   spec first = replay
   var hints = List.filled(course.match_count(), u8(0))
   spacing = max(course.match_count() / max_checkpoints, min_matches_per_team * course.team_count)

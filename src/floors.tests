@@ -82,15 +82,20 @@ test "guides that outgrow 16 bits are refused" {
 type GuideOffset = Int where -bias <= it < bias
 
 // The guides' replay for two teams, which begin this many tenths from the starting rating.
-fn replay_from(offsets: [Int], guides: Guides, family: Formula, outcome: elo.Outcome) -> Replay {
+fn replay_from(
+  offsets: [Int],
+  guides: Guides,
+  family: Formula,
+  outcome: elo.Outcome,
+) -> GuideReplay {
   terms = guides.terms(family)
   tables = Charges.of(terms, [outcome])
-  var replay = Replay.new(2, tables, Basis { guides, terms, scale: tables.scale })
+  var replay = GuideReplay.new(2, tables, Basis { guides, terms, scale: tables.scale })
   replay.ratings = offsets.map(offset => [i16(bias + offset); width])
   replay
 }
 
-fn floors_between(before: Replay, after: Replay) -> Floors {
+fn floors_between(before: GuideReplay, after: GuideReplay) -> Floors {
   Floors {
     basis: after.basis,
     totals: after.totals,

@@ -2,7 +2,7 @@
 // `follows`: it charges no formula more than the step really cost it.
 part of floors
 
-data Replay {
+data GuideReplay {
   basis: Basis,
   charges: Charges,
   // What turns a gap in ratings into a table's lead, at home and on neutral ground.
@@ -13,7 +13,7 @@ data Replay {
   totals: Totals = Totals {},
 }
 
-fn Replay.new(team_count: Size, take tables: Charges, take basis: Basis) -> Replay {
+fn GuideReplay.new(team_count: Size, take tables: Charges, take basis: Basis) -> GuideReplay {
   proved require basis.scale == tables.scale and basis.terms.reach == basis.guides.reach
   claim result.is_sound()
     and result.basis == basis
@@ -26,7 +26,7 @@ fn Replay.new(team_count: Size, take tables: Charges, take basis: Basis) -> Repl
   neutral: Row = [i16(-basis.terms.origin); width]
   var at_home: Row = [0; width]
   for k in 0..width { at_home[k] = neutral[k] + basis.guides.advantages[k] }
-  Replay {
+  GuideReplay {
     basis,
     charges: tables,
     shifts: [at_home, neutral],
@@ -34,7 +34,7 @@ fn Replay.new(team_count: Size, take tables: Charges, take basis: Basis) -> Repl
   }
 }
 
-inline fn Replay.play(edit self, stage: Stage, edit hints: [u8]) {
+inline fn GuideReplay.play(edit self, stage: Stage, edit hints: [u8]) {
   proved require @is_sound() and stage.is_sound() and @has_tables_for(stage.matches)
   claim if succeeds { @follows(old self, stage.eve(), stage.end()) }
 
@@ -46,7 +46,7 @@ inline fn Replay.play(edit self, stage: Stage, edit hints: [u8]) {
   }
 }
 
-inline fn Replay.begin_season(edit self, newcomers: [u32], opening: ProofOnly<Point>) {
+inline fn GuideReplay.begin_season(edit self, newcomers: [u32], opening: ProofOnly<Point>) {
   require @ratings.size <= u32.max_value()
   proved require @is_sound() and opening.played == 0 and opening.season >= 0
   proved require newcomers == rules.newcomers_of(opening.seasons, opening.season)
@@ -225,11 +225,11 @@ data Sums {
 
 inline fn Block.add(edit self, entry: Entry, is_neutral: Bool) {
   proved require every k in 0..width {
-    @account(k).fits(charges.block_size - 1) and entry.account(k, is_neutral).fits(1)
+    @in_lane(k).fits(charges.block_size - 1) and entry.in_lane(k, is_neutral).fits(1)
   }
 
   claim every k in 0..width {
-    @account(k) == (old self).account(k).plus(entry.account(k, is_neutral))
+    @in_lane(k) == (old self).in_lane(k).plus(entry.in_lane(k, is_neutral))
   }
 
   for k in 0..width { @heights[k] +%= entry.heights[k] }
@@ -238,8 +238,8 @@ inline fn Block.add(edit self, entry: Entry, is_neutral: Bool) {
 }
 
 inline fn Sums.add(edit self, block: Block) {
-  proved require every k in 0..width { @account(k).fits(course.max_stage_size) }
-  claim every k in 0..width { @account(k) == (old self).account(k).plus(block.account(k)) }
+  proved require every k in 0..width { @in_lane(k).fits(course.max_stage_size) }
+  claim every k in 0..width { @in_lane(k) == (old self).in_lane(k).plus(block.in_lane(k)) }
 
   for k in 0..width { @heights[k] +%= i32(block.heights[k]) }
   for k in 0..width { @rises[k] +%= i32(block.rises[k]) }
@@ -248,7 +248,7 @@ inline fn Sums.add(edit self, block: Block) {
 
 inline fn Totals.add(edit self, sums: Sums, match_count: Size) {
   claim every k in 0..width {
-    @account(k) == (old self).account(k).plus(sums.account(k)).with_matches(match_count)
+    @in_lane(k) == (old self).in_lane(k).plus(sums.in_lane(k)).with_matches(match_count)
   }
 
   @match_count += match_count
@@ -257,7 +257,7 @@ inline fn Totals.add(edit self, sums: Sums, match_count: Size) {
   for k in 0..width { @home_slopes[k] += Int(sums.home_slopes[k]) }
 }
 
-simd fn Replay.play_in_turn(
+simd fn GuideReplay.play_in_turn(
   edit self,
   matches: [Match],
   edit hints: [u8],
@@ -274,7 +274,7 @@ simd fn Replay.play_in_turn(
   (tables, shifts) = (@charges.tables[..], @shifts[..2])
   var sums = Sums {}, all_bits: Row = [0; width], at: Size = 0
   while at < matches.size {
-    invariant every k in 0..width { sums.account(k).fits(at) }
+    invariant every k in 0..width { sums.in_lane(k).fits(at) }
 
     block_end = min(at + charges.block_size, matches.size)
     spec block_start = at
@@ -283,12 +283,12 @@ simd fn Replay.play_in_turn(
       invariant block_start <= at <= block_end
         and ratings.size == before.ratings.size
         and are_in_range(ratings, all_bits)
-      invariant every k in 0..width { block.account(k).fits(at - block_start) }
+      invariant every k in 0..width { block.in_lane(k).fits(at - block_start) }
       invariant every formula: Formula {
         k = basis.lane(formula)
         if basis.covers(formula) and all_bits[k] >= 0 {
           basis.slack_of(
-            before.totals.account(k).plus(sums.account(k)).plus(block.account(k)).with_matches(at),
+            before.totals.in_lane(k).plus(sums.in_lane(k)).plus(block.in_lane(k)).with_matches(at),
             ratings,
             start.plus(at),
             formula,
@@ -305,16 +305,16 @@ simd fn Replay.play_in_turn(
       block.add(entry, played.is_neutral)
       prove every formula: Formula {
         k = basis.lane(formula)
-        so_far = before.totals.account(k).plus(sums.account(k))
+        so_far = before.totals.in_lane(k).plus(sums.in_lane(k))
         if basis.covers(formula) and all_bits[k] >= 0 {
           basis.slack_of(
-            so_far.plus(block.account(k)).with_matches(at + 1),
+            so_far.plus(block.in_lane(k)).with_matches(at + 1),
             ratings,
             start.plus(at + 1),
             formula,
           )
             >= basis.slack_of(
-              so_far.plus(earlier.account(k)).with_matches(at),
+              so_far.plus(earlier.in_lane(k)).with_matches(at),
               morning,
               start.plus(at),
               formula,
@@ -322,12 +322,12 @@ simd fn Replay.play_in_turn(
         }
       } by {
         spec k = basis.lane(formula)
-        spec so_far = before.totals.account(k).plus(sums.account(k))
+        spec so_far = before.totals.in_lane(k).plus(sums.in_lane(k))
         if basis.covers(formula) and all_bits[k] >= 0 {
           match_is_paid_for(
             before,
             formula,
-            so_far.plus(earlier.account(k)).with_matches(at),
+            so_far.plus(earlier.in_lane(k)).with_matches(at),
             entry,
             morning,
             start.plus(at),
@@ -351,7 +351,7 @@ simd fn Replay.play_in_turn(
 
 // A charge counts on the distances that the day began with. If they've strayed from those by s in
 // all, then an excess of e adds at most 2es more to the squares.
-inline fn Replay.play_clash(
+inline fn GuideReplay.play_clash(
   edit self,
   matches: [Match],
   edit hints: [u8],
@@ -427,7 +427,7 @@ inline fn Replay.play_clash(
         match_is_paid_for(
           before,
           formula,
-          earlier.totals.account(k),
+          earlier.totals.in_lane(k),
           entry,
           before.ratings,
           start,
@@ -481,9 +481,9 @@ inline fn Totals.add_in_clash(
   away_strays: [u32; width],
 ) {
   claim every k in 0..width {
-    @account(k)
-      == (old self).account(k)
-        .plus(entry.account(k, is_neutral))
+    @in_lane(k)
+      == (old self).in_lane(k)
+        .plus(entry.in_lane(k, is_neutral))
         .with_matches(1)
         .with_clash_growth(excesses[k], home_strays[k] + away_strays[k])
   }

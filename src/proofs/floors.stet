@@ -21,7 +21,7 @@ spec fn Basis.covers(self, formula: Formula) -> Bool {
 }
 
 // One lane's totals, or a part of them.
-spec data Account {
+spec data LaneTotals {
   match_count: Int = 0,
   heights: Int = 0,
   rises: Int = 0,
@@ -32,8 +32,8 @@ spec data Account {
   faded_squares: Int = 0,
 }
 
-spec fn Account.plus(self, lines: Account) -> Account {
-  Account {
+spec fn LaneTotals.plus(self, lines: LaneTotals) -> LaneTotals {
+  LaneTotals {
     ..self,
     heights: @heights + lines.heights,
     rises: @rises + lines.rises,
@@ -41,25 +41,25 @@ spec fn Account.plus(self, lines: Account) -> Account {
   }
 }
 
-spec fn Account.with_matches(self, count: Int) -> Account {
-  Account { ..self, match_count: @match_count + count }
+spec fn LaneTotals.with_matches(self, count: Int) -> LaneTotals {
+  LaneTotals { ..self, match_count: @match_count + count }
 }
 
-spec fn Account.with_clash_growth(self, excess: Int, strays: Int) -> Account {
-  Account { ..self, clash_growth: @clash_growth + 2 * excess * strays }
+spec fn LaneTotals.with_clash_growth(self, excess: Int, strays: Int) -> LaneTotals {
+  LaneTotals { ..self, clash_growth: @clash_growth + 2 * excess * strays }
 }
 
 // Its lines could be those of that many matches.
-spec fn Account.fits(self, count: Int) -> Bool {
+spec fn LaneTotals.fits(self, count: Int) -> Bool {
   @heights <= count * charges.max_height
     and @heights >= 0
     and @rises.abs() <= count * max_slope
     and @home_slopes.abs() <= count * max_slope
 }
 
-spec fn Totals.account(self, k: Int) -> Account {
-  if not 0 <= k < width { return Account {} }
-  Account {
+spec fn Totals.in_lane(self, k: Int) -> LaneTotals {
+  if not 0 <= k < width { return LaneTotals {} }
+  LaneTotals {
     match_count: @match_count,
     heights: @heights[k],
     rises: @rises[k],
@@ -71,22 +71,22 @@ spec fn Totals.account(self, k: Int) -> Account {
   }
 }
 
-spec fn Sums.account(self, k: Int) -> Account {
+spec fn Sums.in_lane(self, k: Int) -> LaneTotals {
   require 0 <= k < width
 
-  Account { heights: @heights[k], rises: @rises[k], home_slopes: @home_slopes[k] }
+  LaneTotals { heights: @heights[k], rises: @rises[k], home_slopes: @home_slopes[k] }
 }
 
-spec fn Block.account(self, k: Int) -> Account {
+spec fn Block.in_lane(self, k: Int) -> LaneTotals {
   require 0 <= k < width
 
-  Account { heights: @heights[k], rises: @rises[k], home_slopes: @home_slopes[k] }
+  LaneTotals { heights: @heights[k], rises: @rises[k], home_slopes: @home_slopes[k] }
 }
 
-spec fn Entry.account(self, k: Int, is_neutral: Bool) -> Account {
+spec fn Entry.in_lane(self, k: Int, is_neutral: Bool) -> LaneTotals {
   require 0 <= k < width
 
-  Account {
+  LaneTotals {
     heights: @heights[k],
     rises: @rises[k],
     home_slopes: if is_neutral { 0 } else { @slopes[k] },
@@ -97,7 +97,7 @@ spec fn Entry.is_from(self, table: Table, k: Int, table_lead: Int) -> Bool {
   require 0 <= k < width
 
   bucket = charges.bucket_of(table_lead)
-  @account(k, false).fits(1)
+  @in_lane(k, false).fits(1)
     and @moves[k] == table.moves[bucket]
     and @heights[k] == table.heights[bucket]
     and @slopes[k] == table.slopes[bucket]
@@ -111,13 +111,13 @@ spec fn fade_squares(difference: Int, count: Int, sizes: Int, squares: Int) -> I
     + fade_rounding * fade_rounding * count
 }
 
-spec fn fade_allowance(fade: elo.Percent, guide_fade: Int, account: Account) -> Int {
+spec fn fade_allowance(fade: elo.Percent, guide_fade: Int, totals: LaneTotals) -> Int {
   if fade == 0 { return 0 }
   fade_squares(
     (fade - guide_fade).abs(),
-    account.faded_count,
-    account.faded_sizes,
-    account.faded_squares,
+    totals.faded_count,
+    totals.faded_sizes,
+    totals.faded_squares,
   ).floor_div(fade * (200 - fade))
 }
 
@@ -125,17 +125,17 @@ spec fn Basis.extra_advantage(self, formula: Formula) -> Int {
   tenths * formula.home_advantage - @guides.advantages[@lane(formula)]
 }
 
-spec fn Basis.charged(self, account: Account, formula: Formula) -> Int {
-  @scale.base * account.match_count
-    + @scale.unit * account.heights
-    + slope_unit * (bucket_size * account.rises + @extra_advantage(formula) * account.home_slopes)
+spec fn Basis.charged(self, totals: LaneTotals, formula: Formula) -> Int {
+  @scale.base * totals.match_count
+    + @scale.unit * totals.heights
+    + slope_unit * (bucket_size * totals.rises + @extra_advantage(formula) * totals.home_slopes)
 }
 
-spec fn Basis.credit(self, account: Account, formula: Formula) -> Int {
+spec fn Basis.credit(self, totals: LaneTotals, formula: Formula) -> Int {
   opaque
 
-  @charged(account, formula) - @terms.weight * (
-    account.clash_growth + fade_allowance(formula.fade, @guides.fades[@lane(formula)], account)
+  @charged(totals, formula) - @terms.weight * (
+    totals.clash_growth + fade_allowance(formula.fade, @guides.fades[@lane(formula)], totals)
   )
 }
 
@@ -167,7 +167,7 @@ pub spec fn Floors.have_no_more_teams_than(self, course: Course) -> Bool {
 
 pub spec fn Floors.credit_after(self, checkpoint: Checkpoint, formula: Formula) -> Int {
   k = @basis.lane(formula)
-  @basis.credit(@totals.account(k), formula) - @basis.credit(checkpoint.totals.account(k), formula)
+  @basis.credit(@totals.in_lane(k), formula) - @basis.credit(checkpoint.totals.in_lane(k), formula)
 }
 
 pub spec fn Floors.head_start_at(self, checkpoint: Checkpoint, formula: Formula, at: Point) -> Int {
@@ -178,18 +178,24 @@ pub spec fn Floors.head_start_at(self, checkpoint: Checkpoint, formula: Formula,
 }
 
 // The whole argument is that this never falls.
-spec fn Basis.slack_of(self, account: Account, ratings: [Row], at: Point, formula: Formula) -> Int {
+spec fn Basis.slack_of(
+  self,
+  totals: LaneTotals,
+  ratings: [Row],
+  at: Point,
+  formula: Formula,
+) -> Int {
   opaque
 
   at.error(formula)
-    - @credit(account, formula)
+    - @credit(totals, formula)
     - @terms.weight * spread(ratings, @lane(formula), formula, at, ratings.size)
 }
 
 // Where the guides are at some point of the replay.
 spec data Standing { totals: Totals, ratings: [Row], at: Point }
 
-spec fn Replay.standing(self, at: Point) -> Standing {
+spec fn GuideReplay.standing(self, at: Point) -> Standing {
   Standing { totals: @totals, ratings: @ratings, at }
 }
 
@@ -198,7 +204,7 @@ spec fn Checkpoint.standing(self, course: Course) -> Standing {
 }
 
 spec fn Basis.slack(self, standing: Standing, formula: Formula) -> Int {
-  @slack_of(standing.totals.account(@lane(formula)), standing.ratings, standing.at, formula)
+  @slack_of(standing.totals.in_lane(@lane(formula)), standing.ratings, standing.at, formula)
 }
 
 spec fn Basis.keeps_up(self, earlier: Standing, later: Standing) -> Bool {
@@ -207,7 +213,7 @@ spec fn Basis.keeps_up(self, earlier: Standing, later: Standing) -> Bool {
   }
 }
 
-spec fn Replay.is_sound(self) -> Bool {
+spec fn GuideReplay.is_sound(self) -> Bool {
   @basis.scale == @charges.scale
     and @basis.terms.reach == @basis.guides.reach
     and @shifts.size == 2
@@ -220,12 +226,12 @@ spec fn Replay.is_sound(self) -> Bool {
     }
 }
 
-spec fn Replay.has_tables_for(self, matches: [Match]) -> Bool {
+spec fn GuideReplay.has_tables_for(self, matches: [Match]) -> Bool {
   every played in matches { @charges.has_table_for(played.outcome, @basis.terms) }
 }
 
 // It has gone on from `earlier`, between these points, and no formula's slack has fallen.
-spec fn Replay.follows(self, earlier: Replay, from: Point, to: Point) -> Bool {
+spec fn GuideReplay.follows(self, earlier: GuideReplay, from: Point, to: Point) -> Bool {
   @is_sound()
     and @basis == earlier.basis
     and @charges == earlier.charges
@@ -318,7 +324,7 @@ proof fn growth_is_bounded(
 
 // The entry's line is below the match's charge, by the ratings at `dawn`.
 proof fn entry_is_below_the_charge(
-  replay: Replay,
+  replay: GuideReplay,
   formula: Formula,
   entry: Entry,
   morning: [Row],
@@ -346,7 +352,7 @@ proof fn entry_is_below_the_charge(
   claim basis.terms.least_gain(played.outcome)
     <= entry.moves[k]
     <= basis.terms.most_gain(played.outcome)
-  claim basis.charged(entry.account(k, played.is_neutral).with_matches(1), formula)
+  claim basis.charged(entry.in_lane(k, played.is_neutral).with_matches(1), formula)
     <= sag.error_at(lead, played.outcome.home_share())
       - basis.terms.weight * (2 * excess * (gap + excess))
 
@@ -355,7 +361,7 @@ proof fn entry_is_below_the_charge(
     table, basis.scale, basis.terms, played.outcome, lead, table_lead, extra,
   )
   prove gap == tenths * lead - (basis.terms.origin + table_lead + extra)
-  prove basis.charged(entry.account(k, played.is_neutral).with_matches(1), formula)
+  prove basis.charged(entry.in_lane(k, played.is_neutral).with_matches(1), formula)
     <= basis.terms.charge(
       played.outcome,
       lead,
@@ -367,14 +373,14 @@ proof fn entry_is_below_the_charge(
 proof fn credit_adds_up(
   basis: Basis,
   formula: Formula,
-  account: Account,
-  lines: Account,
+  totals: LaneTotals,
+  lines: LaneTotals,
   excess: Int,
   strays: Int,
 ) {
   require lines.match_count == 0
-  claim basis.credit(account.plus(lines).with_matches(1).with_clash_growth(excess, strays), formula)
-    == basis.credit(account, formula)
+  claim basis.credit(totals.plus(lines).with_matches(1).with_clash_growth(excess, strays), formula)
+    == basis.credit(totals, formula)
       + basis.charged(lines.with_matches(1), formula)
       - basis.terms.weight * (2 * excess * strays)
 }
@@ -382,9 +388,9 @@ proof fn credit_adds_up(
 // The match at `at` takes the guides from `before` to `after`. It was looked up by their ratings at
 // `dawn`, from which its two teams' distances have strayed by at most `strays` in all.
 proof fn match_is_paid_for(
-  replay: Replay,
+  replay: GuideReplay,
   formula: Formula,
-  account: Account,
+  totals: LaneTotals,
   entry: Entry,
   morning: [Row],
   dawn: Point,
@@ -425,12 +431,12 @@ proof fn match_is_paid_for(
   spec (least, most) =
     (basis.terms.least_gain(played.outcome), basis.terms.most_gain(played.outcome))
   spec most_excess = max(move - least, most - move)
-  spec grown = account.plus(entry.account(k, played.is_neutral))
+  spec grown = totals.plus(entry.in_lane(k, played.is_neutral))
     .with_matches(1)
     .with_clash_growth(most_excess, strays)
   claim least <= move <= most and most - least <= i16.max_value()
   claim basis.slack_of(grown, after, at.plus(1), formula)
-    >= basis.slack_of(account, before, at, formula)
+    >= basis.slack_of(totals, before, at, formula)
   claim every team in 0..before.size {
     (distance(after, k, formula, at.plus(1), team) - distance(before, k, formula, at, team)).abs()
       <= if played.has(team) { most_excess } else { 0 }
@@ -455,7 +461,7 @@ proof fn match_is_paid_for(
     2 * excess * (gap + excess),
     2 * most_excess * strays,
   )
-  credit_adds_up(basis, formula, account, entry.account(k, played.is_neutral), most_excess, strays)
+  credit_adds_up(basis, formula, totals, entry.in_lane(k, played.is_neutral), most_excess, strays)
 }
 
 proof fn weighs_no_more(weight: Int, was: Int, now: Int, a: Int, b: Int) {
@@ -521,7 +527,7 @@ proof fn one_fade_is_bounded(before: Int, after: Int, fade: Int, difference: Int
 }
 
 // A newcomer starts level with its guide, so its square can only fall.
-proof fn no_distance_is_bounded(before: Int, fade: elo.Percent, difference: Int, size: Int) {
+proof fn fade_of_a_newcomer_is_bounded(before: Int, fade: elo.Percent, difference: Int, size: Int) {
   require difference >= 0, size >= 0
   claim fade * (200 - fade) * (0 - before * before)
     <= fade_squares(difference, 1, size, size * size)
@@ -569,7 +575,7 @@ proof fn fades_are_bounded(
   formula_fades_closely(eve.rating(formula, team), formula.fade)
   if opening.has_newcomer(team) {
     prove now == 0
-    no_distance_is_bounded(was, formula.fade, difference, offset.abs())
+    fade_of_a_newcomer_is_bounded(was, formula.fade, difference, offset.abs())
   } else {
     prove (100 * now - (100 - formula.fade) * was + (formula.fade - percent) * offset).abs()
       <= fade_rounding
@@ -595,14 +601,14 @@ proof fn fade_is_allowed_for(basis: Basis, formula: Formula, before: Standing, a
   spec k = basis.lane(formula)
   spec percent = basis.guides.fades[k]
   spec count = before.ratings.size
-  spec was = before.totals.account(k)
-  spec now = after.totals.account(k)
+  spec was = before.totals.in_lane(k)
+  spec now = after.totals.in_lane(k)
 
   require basis.covers(formula), has_faded(before.ratings, after.ratings, k, percent, after.at)
   require after.at.played == 0,
     after.at.season >= 0,
     identical(before.at, rules.eve_of(after.at.seasons, after.at.season))
-  require now == Account {
+  require now == LaneTotals {
     ..was,
     faded_count: was.faded_count + count,
     faded_sizes: was.faded_sizes + total_size(before.ratings, k, count),
