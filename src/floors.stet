@@ -21,10 +21,9 @@ import ./charges {
 }
 import ./course { Course, Outgrown, Stage }
 import ./elo { Formula, starting_rating }
-import ./gains { Row, width }
 import ./grid { Grid }
 import ./history { Match }
-import ./rows
+import ./rows { Row, width }
 import ./rules { Point }
 import ./sag
 import ./stretches

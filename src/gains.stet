@@ -7,10 +7,8 @@ import masks
 import cpu/simd512
 import ./elo { Formula, Outcome, millionths }
 import ./lanes
+import ./rows { Row, width }
 import ./rules
-
-pub const width = 32
-pub type Row = [i16; width]
 
 // A rough surprise is this many times the real one, give or take the tolerance.
 pub const scale = 3

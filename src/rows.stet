@@ -1,5 +1,7 @@
-// Arithmetic on a vector of 16-bit lanes. It wraps, so its callers prove that their sums fit.
-import ./gains { Row, width }
+// A vector of 16-bit lanes, and its arithmetic. That wraps, so callers prove that their sums fit.
+
+pub const width = 32
+pub type Row = [i16; width]
 
 pub inline fn plus(a: Row, b: Row) -> Row {
   claim every k in 0..width { result[k] == a[k] +% b[k] }

@@ -10,10 +10,10 @@ import cpu/simd512
 import ./course { Leg, Outgrown, Stage }
 import ./elo { Formula, Outcome, decisive_lead }
 import ./floors { hint_count }
-import ./gains { Gains, Row, Window, WindowNumber, width }
+import ./gains { Gains, Window, WindowNumber }
 import ./history { Match }
 import ./lanes
-import ./rows { minus, plus, with_bits_of }
+import ./rows { Row, minus, plus, width, with_bits_of }
 import ./rules { Point }
 
 part proofs/screen
