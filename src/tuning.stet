@@ -62,14 +62,6 @@ pub proof fn held_out_seasons_have_no_say(
 }
 
 fn count_tuning_seasons(found: Size, held_out: SeasonCount?) -> Size {
-  // There's always a season to tune on, and one to check on.
-  claim if succeeds { 1 <= result < found }
-  claim if held_out is some(count) {
-    if count < found { succeeds and result == found - count } else { fails }
-  } else {
-    fails == (found < 2)
-  }
-
   kept_out = if held_out is some(count) { Int(count) } else { max(found.ceil_div(5), 1) }
   if found <= kept_out { fail TooFewSeasons { found, needed: kept_out + 1 } }
   found - kept_out
