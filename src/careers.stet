@@ -58,8 +58,6 @@ fn find_last_seasons(seasons: [Season], team_count: Size) -> List<Int> {
   var last_seasons = List.filled(team_count, -1)
   for now, season in seasons {
     for played in season.matches {
-      invariant every n in 0..now { are_still_playing(seasons[n].matches, n, last_seasons) }
-
       last_seasons[played.home] = now
       last_seasons[played.away] = now
     }

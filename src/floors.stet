@@ -280,6 +280,7 @@ pub simd fn Floors.of(course: Course, guides: Guides, family: Formula) -> Floors
   prove every formula: Formula {
     if basis.covers(formula) { floors.hold_for(formula, course) }
   } by {
+    // The sum of squared distances can't end below zero, so the error is at least the credit.
     prove basis.terms.weight * spread(
       replay.ratings,
       basis.lane(formula),

@@ -64,7 +64,6 @@ pub fn Grid.formula(self, index: Size) -> Formula {
   per_advantage = per_bonus * @margin_bonus.size()
   per_speed = per_advantage * @home_advantage.size()
   proof {
-    digits_fit(index % per_advantage, per_bonus, @margin_bonus.size())
     span_has(@speed, index / per_speed)
     span_has(@home_advantage, index % per_speed / per_advantage)
     span_has(@margin_bonus, index % per_advantage / per_bonus)

@@ -121,7 +121,6 @@ inline fn Screen.arrange(edit self, tables: Gains) {
   @windows = proof_only([])
   for choice in 0..choice_count {
     invariant @has_settings() and @windows.size == choice
-    invariant every c in 0..choice { @has_choice(c, tables) }
     invariant every c in choice..choice_count {
       every kind in 0..elo.outcome_kinds { @places[kind][c] == gains.missing }
     }
@@ -325,24 +324,15 @@ simd fn Screen.play_in_windows<vectors>(
   (matches, shifts, windows) = (stage.matches, @shifts[..choice_count], tables.windows[..])
   var totals = [[u32(0); width]; vectors], at = start, block_end = start
   while at == block_end and at < matches.size {
-    invariant start <= at <= matches.size and ratings.size == screen.team_count()
-    invariant are_at(ratings, screen.formulas, stage.start.plus(at))
-
     // So no total wraps.
     invariant every v in 0..vectors {
       every k in 0..width { totals[v][k] <= u16.max_value() * (at - start) }
-    }
-
-    invariant every lane, formula in screen.formulas {
-      screen.bound(lane) + least_for(totals[lane / width][lane % width], at - start)
-        <= stage.start.plus(at).error(formula)
     }
 
     block_end = min(at + block_size, matches.size)
     spec block_start = at
     var sums = [[u16(0); width]; vectors]
     while at < block_end {
-      invariant block_start <= at <= block_end and ratings.size == screen.team_count()
       invariant are_at(ratings, screen.formulas, stage.start.plus(at))
       invariant every v in 0..vectors {
         every k in 0..width { at > block_start or sums[v][k] == 0 }

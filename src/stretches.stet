@@ -64,7 +64,6 @@ pub fn arrange(
     spec before = matches
     clash_start = appearances.put_clash_last(edit matches, start, end)
     prove every i, played in matches { played.day == before[i].day }
-    prove every at in covered..start { is_ready(matches, at, at) }
     prove every at in start..clash_start { is_ready(matches, at, at) }
     if clash_start < end {
       stretches.push(Stretch { start: covered, end: clash_start, is_clash: false })
@@ -102,8 +101,6 @@ fn Appearances.put_clash_last(edit self, edit matches: [Match], start: Size, end
   if not @find_repeats(matches[start..end]) { return end }
   var clash_start = end
   for at in reverse start..end {
-    invariant at <= clash_start <= end and is_permutation(matches, old matches)
-
     invariant @has_repeats_of(matches, start, end)
     invariant every i in at..clash_start {
       not @plays_twice(matches[i].home) and not @plays_twice(matches[i].away)

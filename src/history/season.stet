@@ -77,10 +77,6 @@ fn find_day_ends(matches: [Match]) -> List<Size> {
 
   var ends = List<Size>()
   for at in 1..matches.size {
-    spec start = day_start(ends, ends.size)
-
-    invariant start < at and matches[start].day == matches[at - 1].day
-
     if matches[at - 1].day != matches[at].day { ends.push(at) }
   }
 

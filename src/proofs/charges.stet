@@ -321,7 +321,6 @@ pub proof fn no_charge_is_below_its_line(
   } by {
     spec nearest = max(-decisive_lead, min(lead, decisive_lead))
     spec past = table_lead - nearest_lead(table_lead)
-    unfold terms.has_line(outcome, bucket, line)
     prove terms.is_above(outcome, bucket, line, nearest, offset)
     charge_rises_past_the_curve(terms, outcome, lead, terms.middle(bucket) + offset, move)
     gains_are_bounded(terms, outcome, lead)

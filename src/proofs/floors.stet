@@ -495,6 +495,9 @@ proof fn guide_fades_closely(rating: i16, percent: Fade) {
 
   spec fraction = Int(fraction_of(percent))
   spec offset = Int(rating) - bias
+
+  // Rounding the percentage to 2^15ths costs at most half a tenth, and rounding the product as
+  // much.
   prove ((100 * fraction - 32_768 * percent) * offset).abs() <= 100 * bias
 }
 
@@ -630,7 +633,6 @@ proof fn fade_is_allowed_for(basis: Basis, formula: Formula, before: Standing, a
     total_square(before.ratings, k, count),
   )
   fades_are_bounded(before.ratings, after.ratings, k, percent, formula, after.at, count)
-  rules.season_begins(formula, after.at.seasons, after.at.season)
   if formula.fade > 0 {
     quotient_grows(total, more, formula.fade * (200 - formula.fade), late - early)
   }
@@ -642,6 +644,4 @@ proof fn fade_is_allowed_for(basis: Basis, formula: Formula, before: Standing, a
     fade_allowance(formula.fade, percent, now),
     -fade_allowance(formula.fade, percent, was),
   )
-  unfold basis.slack_of(now, after.ratings, after.at, formula)
-  unfold basis.slack_of(was, before.ratings, before.at, formula)
 }

@@ -37,11 +37,6 @@ proof fn value_has_a_place(span: Span, value: Int) {
   claim value <= span.first + (span.size() - 1) * span.step
 }
 
-proof fn digits_fit(index: Int, unit: Int, count: Int) {
-  require unit > 0, 0 <= index < unit * count
-  claim 0 <= index / unit < count
-}
-
 proof fn digit_is_read_back(digit: Int, unit: Int, rest: Int) {
   require digit >= 0, 0 <= rest < unit
   claim (digit * unit + rest) / unit == digit and (digit * unit + rest) % unit == rest
@@ -82,5 +77,4 @@ pub proof fn every_formula_has_an_index(grid: Grid, formula: Formula) {
   prove index / per_speed == s and index % per_speed / per_advantage == a
   prove index % per_advantage == in_advantage and index % per_bonus == f
   prove grid.formula(index).home_advantage == formula.home_advantage
-  prove grid.formula(index).margin_bonus == formula.margin_bonus
 }

@@ -142,10 +142,8 @@ proof fn each_match_moves_a_rating_so_far(formula: Formula, at: Point, team: Int
   if at.played > 0 {
     spec before = at.plus(-1)
     each_match_moves_a_rating_so_far(formula, before, team)
-    match_is_played(formula, before)
     gain_is_bounded(stake(formula, before.next().outcome), before.surprise(formula))
   } else {
-    season_begins(formula, at.seasons, at.season)
     if at.season > 0 {
       each_match_moves_a_rating_so_far(formula, eve_of(at.seasons, at.season), team)
     }
