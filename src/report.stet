@@ -88,71 +88,74 @@ fn rankings_section(
 ) -> Text {
   latest = history.latest_result else panic("a tuned history has results")
   since = past.map(then => ", with changes since {then.date}") else ""
-  too_few = "PROVISIONAL, with fewer than {counted(min_matches, "match", "matches")}"
-  inactive = "INACTIVE, with no result in the last two seasons"
-  "RANKINGS after the matches of {latest}{since}\n"
-    + ranked_list(standings, past)
-    + unranked_list(too_few, standings.provisional, history, past)
-    + unranked_list(inactive, standings.inactive, history, past)
-}
-
-fn ranked_list(standings: Standings, past: Past?) -> Text {
+  var text = "RANKINGS after the matches of {latest}{since}\n"
   if standings.ranked.is_empty() {
-    return "No active team has played enough matches to be ranked.\n"
+    text.add("No active team has played enough matches to be ranked.\n")
+  } else {
+    text.add(team_list(standings.ranked, ranked_columns, history, standings, past))
   }
 
-  entries = standings.ranked
-  ranks = entries.map(entry => "{standings.rank(entry.rating)}")
-  var columns: List<Column> = [Column { heading: "Rank", align: :right, cells: ranks }]
-  if past is some(then) {
-    moves = entries.map(entry => {
+  if not standings.provisional.is_empty() {
+    text.add("\nPROVISIONAL, with fewer than {counted(min_matches, "match", "matches")}\n")
+    text.add(team_list(standings.provisional, unranked_columns, history, standings, past))
+  }
+
+  if not standings.inactive.is_empty() {
+    text.add("\nINACTIVE, with no result in the last two seasons\n")
+    text.add(team_list(standings.inactive, unranked_columns, history, standings, past))
+  }
+
+  text
+}
+
+table Column  | heading: Str  | align: unicode.Align | needs_past: Bool {
+  rank        | "Rank"        | :right               | false
+  move        | "Move"        | :right               | true
+  team        | "Team"        | :left                | false
+  rating      | "Rating"      | :right               | false
+  change      | "Change"      | :right               | true
+  played      | "Played"      | :right               | false
+  last_season | "Last season" | :left                | false
+}
+
+const ranked_columns: [Column] = [:rank, :move, :team, :rating, :change, :played]
+const unranked_columns: [Column] = [:team, :rating, :change, :played, :last_season]
+
+fn team_list(
+  entries: [Entry],
+  columns: [Column],
+  history: History,
+  standings: Standings,
+  past: Past?,
+) -> Text {
+  shown = columns.filter(column => past is not none or not column.needs_past)
+  var rows: List<List<Text>> = [shown.map(column => "{column.heading}")]
+  for entry in entries {
+    rows.push(shown.map(column => column.cell(entry, history, standings, past)))
+  }
+
+  unicode.format_table(rows, shown.map(column => column.align))
+}
+
+inline fn Column.cell(
+  self,
+  entry: Entry,
+  history: History,
+  standings: Standings,
+  past: Past?,
+) -> Text {
+  match self {
+    :rank => "{standings.rank(entry.rating)}"
+    :team => entry.team.name
+    :rating => "{entry.rating}"
+    :played => "{entry.team.played}"
+    :last_season => entry.team.last_season.map(year => history.season_name(year)) else "none"
+    :move => {
+      then = past else panic("it's only shown with a past")
       then.places_climbed(entry, standings.rank(entry.rating)).map(signed) else "new"
-    })
-
-    columns.push(Column { heading: "Move", align: :right, cells: moves })
+    }
+    :change => signed((past else panic("it's only shown with a past")).points_gained(entry))
   }
-
-  columns.append(team_columns(entries, past))
-  format_columns(columns)
-}
-
-fn unranked_list(title: Str, entries: [Entry], history: History, past: Past?) -> Text {
-  if entries.is_empty() { return "" }
-  var columns = team_columns(entries, past)
-  seasons =
-    entries.map(entry => entry.team.last_season.map(year => history.season_name(year)) else "none")
-  columns.push(Column { heading: "Last season", align: :left, cells: seasons })
-  "\n{title}\n{format_columns(columns)}"
-}
-
-// The columns that every list of teams has.
-fn team_columns(entries: [Entry], past: Past?) -> List<Column> {
-  var columns: List<Column> = [
-    Column { heading: "Team", align: :left, cells: entries.map(entry => entry.team.name) },
-    Column { heading: "Rating", align: :right, cells: entries.map(entry => "{entry.rating}") },
-  ]
-  if past is some(then) {
-    changes = entries.map(entry => signed(then.points_gained(entry)))
-    columns.push(Column { heading: "Change", align: :right, cells: changes })
-  }
-
-  counts = entries.map(entry => "{entry.team.played}")
-  columns.push(Column { heading: "Played", align: :right, cells: counts })
-  columns
-}
-
-data Column { heading: Text, align: unicode.Align, cells: List<Text> }
-
-fn format_columns(take columns: List<Column>) -> Text {
-  alignments = columns.map(column => column.align)
-  var rows = List.filled(1 + columns[0].cells.size, List<Text>())
-  for edit row in rows { row.reserve_exact(columns.size) }
-  for column in take columns {
-    rows[0].push(column.heading)
-    for i, cell in take column.cells { rows[i + 1].push(cell) }
-  }
-
-  unicode.format_table(rows, alignments)
 }
 
 fn signed(number: Int) -> Text {
