@@ -45,7 +45,7 @@ There are none.
   one another's place in the search count as one for this.
 
 ### Rankings, odds and accuracy
-- Rankings are as of the latest result. Teams with equal ratings share a rank.
+- Rankings are as of the latest result. Teams with equal ratings share a rank, and are listed by name.
 - Wherever teams are in order of name, it's by code point, so capitals come before small letters.
 - A team that appears only in fixtures is provisional, at 1500.
 - The report counts the fixtures that get no odds because they're dated on or before the latest result.

@@ -1,26 +1,86 @@
 # Sports Desk Rating Tuner
 
-Replays decades of match results under thousands of Elo formulas, one in each SIMD lane. From the
-formula that predicted best, it prints team rankings, next week's odds, and an accuracy chart for the
-seasons that were kept out of the tuning.
+This command gives a newspaper's sports desk team ratings that it can defend to readers. You give it a
+file of dated match results. It replays them under thousands of versions of the Elo formula, which moves
+points from the loser to the winner, and picks the version that predicted the results best. It then prints
+rankings, next week's odds, and a chart of how well that formula did on the latest seasons, which had no
+part in choosing it.
 
-    stet build -o tmp/tuner
-    python3 demo/league.py > tmp/results.csv    # 40 made-up seasons
-    tmp/tuner tmp/results.csv --chart tmp/accuracy.svg
+The main rules are proved for every history, such as that the best formula wins and that no prediction uses
+hindsight. Reading the file and printing the report are only tested.
+[The details are below.](#what-is-proved-and-what-is-only-tested)
 
-It chooses among 36,960 formulas by default, which takes under a tenth of a second for 60 seasons.
+## Try it
+You need Stet and Python 3. From this folder, build the program with `stet build -o tmp/tuner`. Then make
+up 40 seasons of results, and run it on those.
+
+    $ python3 demo/league.py > tmp/results.csv
+    $ tmp/tuner tmp/results.csv --chart tmp/accuracy.svg
+    FORMULA, the best of 36,960 formulas on 4,224 matches from 1987-88 to 2018-19
+    Update speed         14  points at stake in a match  (tried 2:60:2)
+    Home advantage       60  points                      (tried 0:150:10)
+    Winning margin     150%  more for each doubling      (at an end of 0:150:25, so try wider)
+    Off-season fading   35%  of the way back to 1500     (tried 0:50:5)
+    Seasons begin in July. Equal sides draw 26.38% of the time.
+
+    RANKINGS after the matches of 2027-01-03
+    Rank  Team              Rating  Played
+       1  Ashby Albion        1678     458
+       2  Dunmore Athletic    1583     876
+       3  Fenwick Albion      1545     876
+       4  Brook Rovers        1535     876
+       5  Carrow United       1532     876
+       6  Holt Town           1522     876
+       7  Lorne City          1481     876
+       8  Garth Wanderers     1473     876
+       8  Kelby Athletic      1473     876
+      10  Irwell Rovers       1468     876
+      11  Ashby Town          1437     876
+      12  Jarrow United       1378     858
+
+    PROVISIONAL, with fewer than 30 matches
+    Team             Rating  Played  Last season
+    Brook Wanderers    1393      18  2026-27
+
+    INACTIVE, with no result in the last two seasons
+    Team         Rating  Played  Last season
+    Elmley City    1499     418  2005-06
+
+    NEXT WEEK'S ODDS
+    Date        Home              Away                           Home win  Draw  Away win
+    2027-01-09  Ashby Town        Holt Town                           33%   26%       41%
+    2027-01-09  Dunmore Athletic  Brook Rovers                        53%   24%       23%
+    2027-01-09  Lorne City        Brook Wanderers (provisional)       59%   22%       19%
+    2027-01-10  Ashby Albion      Carrow United                       67%   19%       14%
+    2027-01-10  Garth Wanderers   Kelby Athletic                      46%   26%       28%
+    2027-01-10  Irwell Rovers     Fenwick Albion                      35%   26%       39%
+
+    ACCURACY on the seasons that were kept out of the tuning
+    Season   Matches   Error  Baseline  Home won  Favorite won  0%         50%        100%
+    2019-20      132  0.1583    0.1877     63.8%         74.3%  ███████████████████·······
+    2020-21      132  0.1722    0.2011     54.7%         70.8%  ██████████████████········
+    2021-22      132  0.1488    0.1799     60.2%         70.4%  ██████████████████········
+    2022-23      132  0.1459    0.1625     67.7%         66.7%  █████████████████·········
+    2023-24      132  0.1600    0.1900     60.6%         67.3%  ██████████████████········
+    2024-25      132  0.1653    0.1724     63.5%         61.5%  ████████████████··········
+    2025-26      132  0.1583    0.1823     56.7%         67.0%  █████████████████·········
+    2026-27      108  0.1778    0.1906     60.0%         67.1%  █████████████████·········
+    All        1,032  0.1604    0.1831     60.8%         68.2%  ██████████████████········
+    Error is the mean squared error, so lower is better. The baseline knows only who is at home.
+    The percentages leave out drawn matches.
+
+The accuracy chart is also saved as a picture, in tmp/accuracy.svg. A run takes under a second for a league
+like this, but an archive of hundreds of thousands of players can take minutes.
+
+A team with too few matches is *provisional*, and has no rank. Nor has an *inactive* one, which has enough
+matches but no result in the last two seasons. *Next week* is the seven days from the first fixture after
+the latest result. The odds for a fixture in a later season use ratings that have faded once.
 
 ## The weekly routine
 1. Fill in the week's scores in the results file, and add next week's fixtures.
 2. Run it with `--since` and the date in last week's RANKINGS heading, and look into any warning.
 3. If a reader asks why a club has its rating, add `--team`. Leave out `--since` for its whole history.
 4. If a cup draw is made, or a reader asks how two clubs would fare, add `--match`.
-
-```
-tmp/tuner tmp/results.csv --since 2026-12-27 --chart tmp/accuracy.svg
-tmp/tuner tmp/results.csv --since 2026-12-27 --team "Ashby Town"
-tmp/tuner tmp/results.csv --match "2027-02-06,Ashby Town,Brook Rovers"
-```
 
 Don't subtract last week's report by hand, since a new season may have retuned the formula.
 
@@ -29,11 +89,14 @@ Don't subtract last week's report by hand, since a new season may have retuned t
 under the formula that this report publishes. A fading counts as being on the date of its season's first
 result. DATE may be before the first result or after the latest.
 
-    RANKINGS after the matches of 2024-09-15, with changes since 2024-09-07
-    Rank  Move  Team     Rating  Change  Played
-       1   new  Dunmore    1509      +1       2
-       2     0  Brook      1505     +11       6
-       2    +1  Carrow     1505     +12       7
+    $ tmp/tuner tmp/results.csv --since 2026-12-27 | grep -A 6 RANKINGS
+    RANKINGS after the matches of 2027-01-03, with changes since 2026-12-27
+    Rank  Move  Team              Rating  Change  Played
+       1     0  Ashby Albion        1678     -27     458
+       2     0  Dunmore Athletic    1583     +28     876
+       3    +1  Fenwick Albion      1545     +14     876
+       4     0  Brook Rovers        1535      +4     876
+       5    -2  Carrow United       1532      -2     876
 
 - *Change* is the rating now less the rating then, which was 1500 for a team that hadn't played. The
   provisional and inactive lists have it too.
@@ -43,10 +106,10 @@ result. DATE may be before the first result or after the latest.
 ### A team's account
 `--team NAME` ends the report with that team's account. NAME is matched as names in the results are.
 
-    ACCOUNT of Holt, from 1527 to 1518
-    Date        Opponent  Ground  Score  Their rating  Expected  Stake  Change  Rating
-    2023-09-09  (fading)                                                    -7    1520
-    2023-09-09  Brook     away      1-1          1436    0.5488  40.00      -2    1518
+    $ tmp/tuner tmp/results.csv --since 2026-12-27 --team "Ashby Albion" | grep -A 2 ACCOUNT
+    ACCOUNT of Ashby Albion, from 1705 to 1678
+    Date        Opponent        Ground  Score  Their rating  Expected  Stake  Change  Rating
+    2027-01-02  Kelby Athletic  away      0-3          1446    0.7587  35.00     -27    1678
 
 - Each of its results has a row, with its own score first and its own expected result. *Their rating* is
   from the start of that day. A reader can check each Change as Stake × (actual - Expected), rounded.
@@ -57,14 +120,13 @@ result. DATE may be before the first result or after the latest.
 
 ### Odds on request
 `--match "DATE,HOME,AWAY"` gives odds for a match that needn't be in the results file. It's read as a row
-of that file is, so quote a name that has a comma, as in `--match '2025-01-11,"Lynn, King",Holt'`. A fourth
-cell is read as `neutral` is. Each `--match` gets a row after next week's odds, in the order given, so
-`--match "2025-01-11,Carrow,Ashby" --match "2024-11-02,Brook,Garth,yes"` adds:
+of that file is, so a name that has a comma goes in double quotation marks. A fourth cell is read as
+`neutral` is. Each `--match` gets a row after next week's odds, in the order given.
 
+    $ tmp/tuner tmp/results.csv --match "2027-02-06,Holt Town,Brook Rovers,yes" | grep -A 2 REQUEST
     ODDS ON REQUEST
-    Date        Home    Away                 Home win  Draw  Away win
-    2025-01-11  Carrow  Ashby                     59%   24%       17%
-    2024-11-02  Brook   Garth (provisional)       38%   29%       33%  neutral ground
+    Date        Home       Away          Home win  Draw  Away win
+    2027-02-06  Holt Town  Brook Rovers       35%   26%       39%  neutral ground
 
 - The odds are worked out as next week's are. The ratings fade once if DATE is in any later season than
   the latest result.
@@ -76,10 +138,10 @@ cell is read as `neutral` is. Each `--match` gets a row after next week's odds, 
 - If one of the matches can't have odds, the message says which and why, and there's no report or chart.
 
 ## The results file
-It's a CSV file in UTF-8, with its rows in any order. A row with blank scores is a fixture. `neutral`
-is optional, and other columns are ignored. A row is one line: a cell may be quoted, but a line break in
-any cell stops the run. So does a name with no letter or digit of any script, such as a ditto mark (").
-Below the header, a row whose cells are all empty or only spaces is skipped.
+The results are a CSV file in UTF-8, with its rows in any order. A row with blank scores is a fixture.
+`neutral` is optional, and other columns are ignored. A row is one line: a cell may be quoted, but a line
+break in any cell stops the run. So does a name with no letter or digit of any script, such as a ditto
+mark ("). Below the header, a row whose cells are all empty or only spaces is skipped.
 
 In a heading, capitals, invisible characters and any kind of space around it are ignored, and so are the
 byte order marks that begin the file. Two headings for one of the columns below stop the run. A misspelled
@@ -132,7 +194,7 @@ option, a `--team` that's in no result or fixture, a `--match` that can't have o
 refused, or a file that can't be read or written.
 
 ## Known limits
-The program gives no warning of these.
+The program doesn't warn of any of these.
 - **One result in a new season fades every rating.** That may be a final that was put off to 1 July, or a
   date with its day and month swapped.
 - **A wrong date counts** if it leaves no gap of over 300 days, and so does a repeat under another date.
@@ -159,135 +221,84 @@ Every team starts at 1500. Halves are rounded away from zero.
 5. Between seasons, each rating moves the fading percentage of the way back to 1500, by a rounded
    number of points.
 
-The best formula has the least total of (actual - expected)² over the tuning seasons. In the odds, the
-chance of a draw is 4 × expected × (1 - expected) × the draw rate for equal sides, which is fitted on
-those seasons too. Each side's chance of winning is its expected result less half the chance of a draw.
+The best formula has the least total of (actual - expected)² over the tuning seasons. A tie goes to the
+lowest speed, then home advantage, margin bonus and fade.
 
-## Speed
-These are for `python3 demo/divisions.py`, which has 60 seasons and 110,000 results, on four cores with
-the chart saved. The finer grid is `--speed 1:40 --home-advantage 0:150:5 --margin-bonus 0:200:10`.
+In the odds, the chance of a draw is 4 × expected × (1 - expected) × the draw rate for equal sides, which
+is fitted on the tuning seasons. Each side's chance of winning is its expected result less half the chance
+of a draw.
 
-| Formulas | With AVX-512 | With AVX2 | Memory |
-|-|-|-|-|
-| 36,960 | 0.07 s | 0.3 s | 8.5 MB |
-| 286,440 | 0.4 s | 1.7 s | 9 MB |
+## What is proved, and what is only tested
+Stet's prover checks the statements below for every history and every range of settings. It checks them
+against src/rules.stet, which has the formula above in a form that proofs can use.
 
-The winner is the one that replaying every formula in full would give. A formula is only dropped when a
-lower bound on its error is above another's exact error. src/search.stet does that in three steps.
-1. One replay finds a floor for the errors of all the formulas that share a speed and a margin bonus,
-   which rules out over half of them. The top of src/floors.stet says why none can beat its floor.
-2. The rest are replayed in 16-bit lanes, with exact ratings and slightly low errors. Each drops out
-   once its error so far and its floor for the remaining matches are too much (src/screen.stet).
-3. The few that are left get their exact errors in 32-bit lanes (src/lanes.stet).
+**The best formula wins.** The published formula is one of those that were asked for, none of them has less
+error, and a tie goes as described above. Only the tuning seasons count toward that error, so the held-out
+results have no say. None of the search's shortcuts can change the winner.
 
-It gains less if teams often play twice in a day. A file with quoted cells or rows of empty cells,
-or a pipe, is read by a general CSV reader, which adds about 0.05 s and 18 MB. So is any file with
-`--team`, since the quick reader keeps no scores.
+**The ratings follow the formula.** The published ratings, and the forecast for every match, are the ones
+that the formula gives. In a match, one side gains exactly what the other loses, no other rating moves, and
+winning never costs points. Fading never moves a rating away from 1500, or past it. Under one formula, a
+forecast depends only on who is playing, where, and the results of earlier days. Once it's been read, each
+result is kept just once and replayed in order of date, and each fixture keeps its date, sides and ground.
 
-### What many names cost
-Every rating fades before every season, under every formula. So the search only keeps a rating for a team
-from its first tuning season to its last, including any that it sat out, and then reuses its place
-(src/careers.stet). Its time grows with the number of tuning seasons times the most careers that overlap.
-Retired players, and names that are only in fixtures or held-out seasons, add nothing to that. They still
-have to be read, faded under the winning formula and listed, which takes a few seconds for a million names.
+**The lists follow the ratings.** Each team is in just one of the three lists, once, with its own rating
+and a count of its results. It's provisional or inactive exactly when the rules above say so. Each list
+has the highest rating first, and a rank is one more than the number of ranked teams with a higher rating.
 
-These have 7,000 results in each of 140 seasons, with the default options, on four cores with AVX-512.
+**The odds use no hindsight.** A match only gets odds if it comes after every result, with ratings that
+have faded once if it's in a later season. Next week has just the fixtures in its seven days. A match's
+odds add up to 100%, none is negative, and the favorite never has the smaller chance. Given the draw rate,
+they're the formula's odds to within a percentage point.
 
-| Players | Names | Time | Memory |
-|-|-|-|-|
-| 4,000, with nobody replaced | 4,000 | 1.5 s | 70 MB |
-| 4,000, with 1,500 replaced each season | 212,000 | 3 s | 115 MB |
-| Any of them may play in any season | 212,000 | 2 min | 310 MB |
+**A request gets the match that it asks for.** Once they've been read, the `--match` options are refused
+exactly when one has a name that isn't found, too early a date or a ground that's in doubt. Otherwise each
+gets odds, in order, for its own date, sides and ground. If next week has a fixture with the same date,
+home side and away side, the two have the same odds, unless a fourth cell gives the request another
+ground.
 
-The last is slow because nearly all its careers overlap. So is a history with one hugely crowded season.
-Narrower ranges cut the time.
+**Movement and accounts add up.** The ratings and ranks on the `--since` date are those that the published
+formula gives for the results up to then, though later results may have helped to choose that formula. An
+account opens on the team's rating then, or on 1500 without `--since`, and that plus its changes is its
+rating now. Each match in it is one of the team's results from after that date, with the right date,
+opponent, expected result, stake and change. The formula gives the opponent the opposite change.
 
-## What's proved
-src/rules.stet has the formula above in a form that proofs can use, and is the file to review.
-`stet prove` shows these for any results and any ranges, and takes about 90 seconds the first time.
+**Warnings are exact, and only the chart is saved.** The repeats and gaps that are found are exactly those
+described above, and no warning comes before the report. The program changes no file but by saving the
+chart, and only does that once the file has passed a check. A file that's filled between the check and the
+save isn't noticed.
 
-**The formula**
-- The published formula is one of those that were asked for, and none of them has less error. A tie goes
-  to the lowest speed, then home advantage, margin bonus and fade.
-- None of the shortcuts under "Speed" can change the winner. Nor can reusing a retired team's place.
-- Only the tuning seasons count toward that error, so the held-out results have no say in it.
+### What is checked on every run
+Three of the search's shortcuts aren't proved: its tables of gains, its choice of guides and its sharing
+of work among cores. Proved code checks what they give, and if a check fails, slower code finds the same
+winner. The winning formula is then replayed plainly to give the published ratings. If its error isn't
+exactly the one that the search found, the program stops and publishes nothing.
 
-**Ratings and forecasts**
-- The ratings that are ranked, and the forecast for every match, are the ones that the rules give.
-- In a match, one side gains exactly what the other loses, no other team's rating moves, and winning
-  never costs points. Fading never moves a rating away from 1500, or past it.
-- Under one formula, a forecast only depends on who is playing, where, and the results of earlier days.
-- Once it's been read, a result is kept just once, and is replayed in order of date. A fixture is kept
-  with its date, its sides and its ground.
+### What is only tested
+The proofs begin once a row has been read, and end before any text is printed. They're about runs that
+finish, so they don't rule out a crash, and they assume that Stet's loops on several cores give what a plain
+loop would. Tests alone cover the rest.
+- **Reading** is only tested. That includes the file, its headings, the options and each `--match`, which
+  names are valid and which are one team, and which files a chart may replace. The tests check that each
+  result is read once, that a file and a pipe agree, and that the order of rows doesn't change the formula.
+- **The report** is only tested. That includes handing each step's results to the next, the draw rate, the
+  accuracy figures, the charts, the subtractions behind Change and Move, the order of equal teams, and that
+  each warning is printed with the right words and numbers. So is the rule that `--since`, `--team` and
+  `--match` change nothing else.
+- **Some details** are only tested. An account has one row for each result and fading, in order, with the
+  right grounds, scores, opponents' ratings, running total and last line. The date of the latest result is
+  a result's own, where the proof only says that no result comes after it.
+- **That src/rules.stet says what this page does** is tested against two replays that were written from
+  this page. The proofs share the program's table of Elo's curve and its calendar, so the curve's values
+  and the day on which a season begins are only tested too.
+- **Speed** is only tested. On usual leagues the shortcuts work, and the search's time depends on the careers
+  that overlap, and not on the number of names.
 
-**Rankings and odds**
-- Each team is in just one of the three lists, once, with its own rating. A team is provisional exactly
-  when it has too few matches. Of the rest, just those with a result in the last two seasons are ranked.
-- A team's count of matches has each of its results, and no fixture.
-- Each list has the highest rating first, and a rank is one more than the number of ranked teams with
-  a higher rating.
-- A match only gets odds, next week or on request, if it comes after every result. Its ratings fade once
-  if it's in a later season than the latest result.
-- Next week's odds are for the fixtures in the seven days from the first after the latest result's date.
-- Once they've been read, the `--match` options are refused exactly when one has a name that isn't found,
-  a date on or before the latest result's, or no fourth cell and fixtures that disagree about the ground.
-  Otherwise each gets odds, in the order given, for its own date and sides, on the ground that its fourth
-  cell or else its fixtures give. Reading them and finding the names are only tested.
-- A match has the same odds next week and on request, if its date, home side and away side are the same,
-  unless a fourth cell gives it another ground.
-- A match's odds add up to 100%, none is negative, and the side that's expected to do better never has
-  the smaller chance. Given the draw rate, they're the formula's odds, to within a percentage point.
+## Running the tests
+    stet test                         # the tests in src/, in under a minute
+    stet test --thorough --scripts    # those in full and the scripts in test/, in about a minute
+    stet prove --thorough             # the proofs, in about 90 seconds the first time
 
-**Movement and accounts**
-- The ratings and ranks on the `--since` DATE are the ones that the published formula gives for just the
-  results on or before it. Later results may still have helped to choose that formula.
-- An account opens on the team's rating on DATE, or on 1500 without `--since`. That plus its changes is
-  its rating now.
-- Each match in an account is a result of that team's from after DATE, with its date and opponent, and
-  the rules' expected result, stake and change. The rules give the opponent the opposite change.
-
-**Warnings**
-- The repeats that are found are exactly each pair of teams' results beyond the first on a date.
-- The gaps that are found are exactly those of over 300 days from one result to the next.
-- No warning comes before the report. That each one is printed, and that the report is complete, are only
-  tested.
-
-**Files**
-- The program changes no file but by saving the chart, and only saves that once its file has passed a
-  check. Which files pass is only tested. One that's filled between the check and the save isn't noticed.
-
-### Where the proofs stop
-- They begin once a row has been read, and don't cover the text that's printed.
-- They take the reader's word for which names are one team, so a club with two names is two teams.
-- They're about runs that finish, so they don't rule out a crash or say anything about speed.
-- The rules and the code share one table of Elo's curve, and one way to tell which season a date is in.
-  It's proved that the curve never falls, and that seasons keep dates in order. The curve's values, and
-  the day on which a season begins, are only tested.
-- They assume that Stet's loops on several cores give what a plain loop would.
-
-## What's checked on every run
-- Three parts of the search aren't proved, and proved code checks what they give: the 16-bit tables of
-  gains, the choice of guides for the floors, and the sharing of work among cores. If a check fails,
-  slower code takes over, and the winner is the same.
-- The winning formula is replayed without SIMD, and the published ratings come from that replay. If its
-  error isn't exactly the one that the search found, the program stops and publishes nothing.
-
-## What's only tested
-- src/rules.stet says what this page does. The program is compared with two replays that were written
-  from this page, in src/replay.tests and test/replay.py.
-- Reading the file, its headings and the options, and telling which names are valid and which are one team.
-  Each line that gives a result is read once, with the right date, sides and score, or the run stops. The
-  quick reader gives the same history as the general one, and the order of the rows doesn't change the formula.
-- The warnings' words, numbers and order, and which repeat is named. They're compared with a plain
-  version of their rules, on shuffled rows.
-- The subtractions that give Change and Move, and that `--since`, `--team` and `--match` change nothing
-  else.
-- A `--match` is read as a row of the results is, and its names are matched as for `--team`.
-- An account has just one row for each result and each fading, in order. Its grounds, scores, opponents'
-  ratings, running total and line about the tuning are right.
-- The date of the latest result is a result's own. It's only proved that no result comes after it.
-- Teams with equal ratings are in order of name.
-- src/main.stet hands each step's results to the next, and the report prints them.
-- The draw rate, the accuracy figures and the charts.
-- That the search's time depends on the careers that overlap, and not on the number of names.
-- On usual leagues, the three checks above pass, and the lower bounds are close enough to be useful.
+A change has to pass the last two. Always give `--thorough` with `--scripts`. Without it, the scripts run
+on an unoptimized build, and some take several minutes. [DESIGN.md](DESIGN.md) shows programmers around
+the code, and [NOTES.md](NOTES.md) has the finer rules.
